@@ -1,0 +1,107 @@
+// All of the trees, the air between them, and an account of every leaf.
+import random { Rng }
+import ./air { Air }
+import ./crown { Reach }
+import ./plain { Spot }
+import ./tree { Tree }
+import ./wind { Wind }
+
+pub const most_trees = 30
+pub const least_gap = 520
+const ticks_between_puffs = 3
+
+pub type Woodland {
+  pub readonly trees: List<Tree> = [],
+  pub readonly air: Air = Air(),
+  pub readonly sprouted: Int = 0,
+  pub readonly eaten: Int = 0,
+  pub readonly fallen: Int = 0,
+}
+  // Each leaf that ever sprouted is on a tree, was eaten, or fell with its tree.
+  claim @sprouted == @trees.sum(tree => tree.crown.leaves) + @eaten + @fallen
+
+pub fn Woodland.new() -> Woodland {
+  claim result.eaten == 0
+
+  Woodland {}
+}
+
+pub fn Woodland.find(self, place: Spot) -> Int? { @trees.find_where(tree => tree.place == place) }
+
+pub fn Woodland.has_room_at(self, place: Spot) -> Bool {
+  @trees.size < most_trees
+    and place.is_on_plain()
+    and not @trees.any(tree => tree.place.is_within(least_gap, place))
+}
+
+// Returns false if there's no room.
+pub fn Woodland.plant(edit self, place: Spot, edit rng: Rng) -> Bool {
+  claim @eaten == old @eaten and identical(@air, old @air)
+
+  if not @has_room_at(place) { return false }
+  @trees.push(Tree.new(place, edit rng))
+  true
+}
+
+// Returns how many leaves came away.
+pub fn Woodland.bite(edit self, index: Int, twig: Int, reach: Reach) -> Size {
+  require 0 <= index < @trees.size and 0 <= twig < @trees[index].crown.twigs.size
+  spec bitten = old @trees[index]
+  claim @eaten == old @eaten + result
+  claim if result > 0 { reach.covers(bitten.place, bitten.crown.twigs[twig]) }
+
+  // No other tree hears of it, until the scent arrives.
+  claim every k, before in old @trees { k == index or identical(@trees[k], before) }
+  claim @trees[index].wariness == bitten.wariness and identical(@air, old @air)
+
+  taken = @trees[index].bite(twig, reach)
+  @eaten += taken
+  taken
+}
+
+pub fn Woodland.tickle(edit self, index: Int) {
+  require 0 <= index < @trees.size
+  claim @eaten == old @eaten and identical(@air, old @air)
+  claim every k, before in old @trees { k == index or identical(@trees[k], before) }
+  claim @trees[index].wariness == old @trees[index].wariness
+
+  @trees[index].tickle()
+}
+
+pub fn Woodland.tick(edit self, blowing: Wind, tick: Int) {
+  claim @eaten == old @eaten
+
+  // A tree only grows warier while another's scent is on it.
+  claim @trees.size == old @trees.size
+  claim every k, before in old @trees {
+    @trees[k].wariness <= before.wariness or @air.scent_at(before.place) > 0
+  }
+
+  @air.drift(blowing, tick)
+  if tick % ticks_between_puffs == 0 { give_off_scent(@trees, edit @air) }
+  for edit tree in @trees {
+    tree.breathe(@air)
+    @sprouted += tree.grow()
+  }
+}
+
+fn give_off_scent(trees: [Tree], edit air: Air) {
+  // New scent starts at a tree that's been bitten or tickled, and nowhere else.
+  claim every puff in air.puffs[old air.puffs.size..] {
+    any tree in trees {
+      tree.alarm > 0 and puff.place == tree.place and puff.source == tree.place
+    }
+  }
+
+  for tree in trees {
+    if tree.alarm > 0 { air.release(tree.place) }
+  }
+}
+
+// Takes away a tree that has died of old age, if there is one.
+pub fn Woodland.clear_dead_wood(edit self) {
+  claim @eaten == old @eaten
+
+  index = @trees.find_where(tree => tree.is_gone()) else return
+  @fallen += @trees.remove(index).crown.leaves
+}
