@@ -1,0 +1,90 @@
+// When to leave a tree. This is the marginal value theorem: stay while the mouthfuls here are as
+// good as the recent past, counting the walks between trees, and not a mouthful longer.
+import ./plain { Spot }
+
+pub const ticks_per_mouthful = 10
+pub const meals_remembered = 5
+
+// What a giraffe got from one tree, and how long it took, including the walk there.
+pub data Meal { tree: Spot, food: Size, ticks: Size }
+
+// `food` and `ticks` are the meal so far, and `mouthfuls` are what each of its bites was worth.
+pub type Appetite {
+  pub readonly meals: List<Meal>,
+  pub readonly mouthfuls: List<Size> = [],
+  pub readonly food: Size = 0,
+  pub readonly ticks: Size = 0,
+}
+  claim @meals.size <= meals_remembered
+
+// A giraffe arrives remembering one ordinary meal, from somewhere beyond the plain.
+pub fn Appetite.new() -> Appetite {
+  Appetite { meals: [Meal { tree: Spot { x: 0, y: -1 }, food: 2600, ticks: 170 }] }
+}
+
+// The food and the ticks of the remembered meals at other trees than this one.
+fn Appetite.elsewhere(self, tree: Spot) -> (Int, Int) {
+  var food = 0, ticks = 0
+  for meal in @meals {
+    if meal.tree == tree { continue }
+    food += meal.food
+    ticks += meal.ticks
+  }
+
+  (food, ticks)
+}
+
+// What it has lately averaged elsewhere in the time that a mouthful takes, rounded up.
+pub fn Appetite.standard(self, tree: Spot) -> Int {
+  (food, ticks) = @elsewhere(tree)
+  if ticks == 0 { 0 } else { (food * ticks_per_mouthful).ceil_div(ticks) }
+}
+
+pub fn Appetite.is_too_poor(self, tree: Spot, mouthful: Size) -> Bool {
+  spec others = @meals.filter(meal => meal.tree != tree)
+  spec food = others.sum(meal => meal.food)
+  spec ticks = others.sum(meal => meal.ticks)
+
+  // This is mouthful / ticks_per_mouthful < food / ticks, without the rounding.
+  claim if mouthful > 0 and ticks > 0 { result == (mouthful * ticks < food * ticks_per_mouthful) }
+  claim if mouthful > 0 and ticks == 0 { not result }
+
+  // However lean the past has been, no giraffe starves at a bare tree.
+  claim if mouthful == 0 { result }
+
+  mouthful == 0 or mouthful < @standard(tree)
+}
+
+pub fn Appetite.tick(edit self) {
+  claim identical(self, Appetite { ..old self, ticks: @ticks }) and @ticks == old @ticks + 1
+
+  @ticks += 1
+}
+
+// Returns true if the mouthful was good enough to stay for another. Otherwise the meal is over, and
+// it takes the place of the oldest in memory.
+pub fn Appetite.swallow(edit self, tree: Spot, mouthful: Size) -> Bool {
+  claim result == not (old self).is_too_poor(tree, mouthful)
+  claim if result {
+    @meals == old @meals and @food == old @food + mouthful and @ticks == old @ticks
+  }
+
+  claim if not result {
+    spec latest = @meals[@meals.size - 1]
+    latest.tree == tree and latest.food == old @food + mouthful and latest.ticks == old @ticks
+  }
+
+  claim if not result { @food == 0 and @ticks == 0 }
+
+  is_poor = @is_too_poor(tree, mouthful)
+  @mouthfuls.push(mouthful)
+  @food += mouthful
+  if not is_poor { return true }
+
+  if @meals.size == meals_remembered { _ = @meals.remove(0) }
+  @meals.push(Meal { tree, food: @food, ticks: @ticks })
+  (@food, @ticks) = (0, 0)
+  false
+}
+
+pub fn Appetite.begin_meal(edit self) { @mouthfuls.clear() }
