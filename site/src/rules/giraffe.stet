@@ -1,0 +1,132 @@
+// A giraffe, which walks to a tree, and browses it until a mouthful is too poor.
+import ./appetite { Appetite, ticks_per_mouthful }
+import ./kin { Berth, Kin }
+import ./plain { Spot }
+import ./tree { Tree }
+import ./woodland { Woodland }
+import ./twig
+
+// How far from the best stance a giraffe may be before it moves its feet.
+const lazy_lean = 25
+const ticks_to_decide = 14
+
+// While it's browsing, `twig` is the one that it's after, and `ticks` count from the last bite.
+pub type Activity =
+  | deciding(left: Berth?, ticks: Int)
+  | walking(berth: Berth)
+  | browsing(berth: Berth, twig: Int?, ticks: Int)
+
+// `was` is where it was a tick ago, and `swallowed` counts all the leaves that it has eaten.
+pub type Giraffe {
+  pub readonly kin: Kin,
+  pub readonly place: Spot,
+  pub readonly was: Spot,
+  pub readonly activity: Activity = :deciding(none, 0),
+  pub readonly appetite: Appetite = Appetite(),
+  pub readonly swallowed: Int = 0,
+}
+
+pub fn Giraffe.new(kin: Kin, place: Spot) -> Giraffe {
+  claim result.swallowed == 0
+
+  Giraffe { kin, place, was: place }
+}
+
+// The berth that it's at, or on its way to.
+pub fn Giraffe.berth(self) -> Berth? {
+  match @activity {
+    :deciding(_, _) => none
+    :walking(berth) | :browsing(berth, _, _) => berth
+  }
+}
+
+pub fn Giraffe.is_ready_to_go(self) -> Bool {
+  @activity is :deciding(_, ticks) and ticks >= ticks_to_decide
+}
+
+// It does nothing unless the giraffe has finished with its last tree.
+pub fn Giraffe.set_out(edit self, berth: Berth) {
+  claim @swallowed == old @swallowed
+  claim if old @activity is :browsing(_, _, _) { identical(self, old self) }
+
+  if @is_ready_to_go() { @activity = :walking(berth) }
+}
+
+pub fn Giraffe.tick(edit self, edit woodland: Woodland) {
+  claim @swallowed - old @swallowed == woodland.eaten - old woodland.eaten
+
+  @was = @place
+  @appetite.tick()
+  match @activity {
+    :deciding(left, ticks) => @activity = :deciding(left, ticks + 1)
+    :walking(berth) => @walk(berth)
+    :browsing(berth, twig, ticks) => @browse(edit woodland, berth, twig, ticks)
+  }
+}
+
+fn Giraffe.walk(edit self, berth: Berth) {
+  doorstep = @kin.doorstep(berth)
+  @place = @place.toward(doorstep, @kin.stride())
+  if @place == doorstep {
+    @appetite.begin_meal()
+    @activity = :browsing(berth, none, 0)
+  }
+}
+
+fn Giraffe.browse(edit self, edit woodland: Woodland, berth: Berth, wanted: Int?, ticks: Int) {
+  claim @swallowed - old @swallowed == woodland.eaten - old woodland.eaten
+
+  // A tree that has died, or has nothing left within reach, gives an empty mouthful.
+  index = woodland.find(berth.tree) else return @taste(berth, 0)
+  twig = wanted else @pick_twig(woodland.trees[index], berth) else return @taste(berth, 0)
+
+  target = woodland.trees[index].crown.twigs[twig]
+  stance = @kin.stance(berth, target.offset(), target.height)
+  is_in_place = @place.is_within(lazy_lean, stance)
+  if not is_in_place { @place = @place.toward(stance, @kin.stride() * 2 / 3) }
+  if is_in_place and ticks + 1 >= ticks_per_mouthful {
+    @bite(edit woodland, berth, index, twig)
+  } else {
+    @activity = :browsing(berth, twig, ticks + 1)
+  }
+}
+
+// The fullest mouthful, and of those the one that takes the least moving of head and feet.
+fn Giraffe.pick_twig(self, tree: Tree, berth: Berth) -> Int? {
+  if not tree.is_grown() { return none }
+  var best: Int? = none, least_cost = Int.max_value()
+  for index, candidate in tree.crown.twigs {
+    if not @kin.can_browse(candidate, berth.side) { continue }
+    shuffle = (@kin.stance(berth, candidate.offset(), candidate.height).x - @place.x).abs()
+    missing = max(twig.leaves_per_bite - candidate.leaves(), 0)
+    cost = missing * 1000 + shuffle + (@kin.height - candidate.height) / 2
+    if cost < least_cost { (best, least_cost) = (index, cost) }
+  }
+
+  best
+}
+
+fn Giraffe.bite(edit self, edit woodland: Woodland, berth: Berth, index: Int, twig: Int) {
+  require 0 <= index < woodland.trees.size and 0 <= twig < woodland.trees[index].crown.twigs.size
+  spec bitten = old woodland.trees[index]
+  claim @swallowed - old @swallowed == woodland.eaten - old woodland.eaten
+
+  // No giraffe eats over its own head, or farther away than its neck is long.
+  claim if @swallowed > old @swallowed { bitten.crown.twigs[twig].height <= @kin.height }
+  claim if @swallowed > old @swallowed {
+    (bitten.place.x + bitten.crown.twigs[twig].offset() - @place.x).abs() < @kin.height
+  }
+
+  leaves = woodland.bite(index, twig, @kin.reach(@place))
+  @swallowed += leaves
+  @taste(berth, leaves * woodland.trees[index].sweetness())
+}
+
+// This is the only way out of a meal.
+fn Giraffe.taste(edit self, berth: Berth, mouthful: Size) {
+  claim (@activity is :browsing(_, _, _)) == not (old @appetite).is_too_poor(berth.tree, mouthful)
+  claim @swallowed == old @swallowed and @kin == old @kin and @place == old @place
+
+  is_staying = @appetite.swallow(berth.tree, mouthful)
+  @activity = if is_staying { :browsing(berth, none, 0) } else { :deciding(berth, 0) }
+}

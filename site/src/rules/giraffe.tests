@@ -1,0 +1,61 @@
+import random
+import ./kin { Side }
+import ./wind { Wind }
+
+const trunk = Spot { x: 0, y: 1000 }
+const breeze = Wind { east: 25, north: 0 }
+
+// A tree at `trunk`, and another upwind of it.
+fn two_trees() -> Woodland {
+  var woodland = Woodland(), rng = random.new(4)
+  expect woodland.plant(trunk, edit rng) and woodland.plant(Spot { x: -700, y: 1000 }, edit rng)
+  for tick in 0..tree.growing_ticks { woodland.tick(breeze, tick) }
+  woodland
+}
+
+// Sends a giraffe to the tree at `trunk`, and returns it as it turns away.
+fn after_a_meal(edit woodland: Woodland, kin: Kin, side: Side) -> Giraffe {
+  var giraffe = Giraffe.new(kin, Spot { x: 0, y: 800 })
+  for tick in 0..1000 {
+    woodland.tick(breeze, tick)
+    giraffe.tick(edit woodland)
+    if giraffe.activity is :deciding(some(_), _) { return giraffe }
+    giraffe.set_out(Berth { tree: trunk, side })
+  }
+
+  panic("it never left")
+}
+
+test "a giraffe eats until the first mouthful that's below its average" {
+  var woodland = two_trees()
+  giraffe = after_a_meal(edit woodland, each(Kin.zuri, Kin.jabu), each(Side.west, Side.east))
+  mouthfuls = giraffe.appetite.mouthfuls
+  expect mouthfuls.size > 8 and mouthfuls[0] == 300
+  expect mouthfuls[..mouthfuls.size - 1].all(worth => worth >= 153)
+  expect 0 < mouthfuls[mouthfuls.size - 1] < 153
+}
+
+test "each giraffe carves its own side of the crown, at its own height" {
+  kin = Kin.all[each(0..6)]
+  var woodland = two_trees()
+  giraffe = after_a_meal(edit woodland, kin, :west)
+  nipped = woodland.trees[0].crown.twigs.filter(twig => twig.nips > 0)
+  expect nipped.size >= 2 and giraffe.swallowed == nipped.sum(twig => twig.eaten)
+  expect nipped.all(twig => kin.height * 7 / 10 <= twig.height <= kin.height and twig.offset() <= 0)
+}
+
+test "a tree that was warned gives less than half the meal" {
+  var calm = two_trees(), warned = two_trees()
+  for tick in 0..150 {
+    warned.tickle(1)
+    warned.tick(breeze, tick)
+  }
+
+  expect after_a_meal(edit warned, :zuri, :east).swallowed * 2
+    < after_a_meal(edit calm, :zuri, :east).swallowed
+}
+
+test "a giraffe that finds its tree gone moves on" {
+  var woodland = Woodland()
+  expect after_a_meal(edit woodland, :pip, :west).appetite.mouthfuls == [0]
+}
