@@ -6,11 +6,11 @@ import ./twig { Twig }
 // `devotion` is the percentage of a meal that a giraffe will give up to stay near its companion.
 pub table Kin | title: Str | height: Int | devotion: Int | is_female: Bool {
   mosi        | "Mosi"     | 580         | 15            | false
-  zuri        | "Zuri"     | 510         | 60            | true
-  amani       | "Amani"    | 460         | 40            | true
-  jabu        | "Jabu"     | 410         | 25            | false
-  nia         | "Nia"      | 350         | 50            | true
-  pip         | "Pip"      | 290         | 80            | false
+  zuri        | "Zuri"     | 510         | 85            | true
+  amani       | "Amani"    | 460         | 55            | true
+  jabu        | "Jabu"     | 410         | 35            | false
+  nia         | "Nia"      | 350         | 70            | true
+  pip         | "Pip"      | 290         | 90            | false
 }
 
 // Centimeters in a tick. The young ones trot to keep up.

@@ -1,0 +1,104 @@
+// Which crown a giraffe tries next, and whether it stays near a shorter companion.
+import ./appetite { ticks_per_mouthful }
+import ./giraffe { Giraffe }
+import ./kin { Berth, Kin, Side }
+import ./plain { Spot }
+import ./tree { Tree }
+import ./twig { leaves_per_bite }
+import ./wind { Wind }
+
+// Two giraffes are keeping company if their trees are this close.
+pub const near = 1100
+
+// Few meals last longer, since the tree turns bitter first.
+const longest_meal = 14
+
+// Four mouthfuls of sweet leaves, in the units of a Prospect's `meal`.
+const worthwhile_meal = 4 * leaves_per_bite * 100 * 100
+
+// A giraffe that has come to the upwind end of the woodland circles back, to start over.
+pub type Course = upwind | downwind | circling_back
+
+pub data Choice { kin: Kin, berth: Berth, course: Course, companion: Kin, is_together: Bool }
+
+// A free berth. `meal` is what it looks to be worth, `walk` is in ticks, and `upwind` runs from 100
+// for straight into the wind to -100 for straight down it.
+data Prospect { berth: Berth, meal: Int, walk: Int, upwind: Int }
+
+// A giraffe can't see which trees are wary, but it has learned that those upwind seldom are. When
+// it's circling back, a long walk is the point, since it leaves more trees ahead.
+fn Prospect.promise(self, is_circling: Bool) -> Int {
+  if is_circling { return @meal * max(-@upwind * @walk, 1) }
+  @meal * (100 + @upwind * 7 / 10) / (@walk + longest_meal * ticks_per_mouthful / 2)
+}
+
+// It's none if no free tree has anything that the giraffe can reach.
+pub fn choose(chooser: Giraffe, herd: [Giraffe], trees: [Tree], blowing: Wind) -> Choice? {
+  options = prospects(chooser, herd, trees, blowing)
+  is_circling = not options.any(option => option.upwind > 0 and option.meal >= worthwhile_meal)
+  best = try options.max_by(option => option.promise(is_circling))
+
+  companion = companion_of(chooser, herd)
+  meeting_place = companion.berth()?.tree else companion.place
+  nearby = options.filter(option => option.berth.tree.is_within(near, meeting_place))
+  least_promise = best.promise(is_circling) * (100 - chooser.kin.devotion) / 100
+  chosen = match nearby.max_by(option => option.promise(is_circling)) {
+    some(close) if close.promise(is_circling) >= least_promise => close
+    else => best
+  }
+
+  Choice {
+    kin: chooser.kin,
+    berth: chosen.berth,
+    course: if chosen.upwind > 0 {
+      :upwind
+    } else if is_circling {
+      :circling_back
+    } else {
+      :downwind
+    },
+    companion: companion.kin,
+    is_together: chosen.berth.tree.is_within(near, meeting_place),
+  }
+}
+
+// The nearest giraffe that's shorter. The calf has none, and looks to its mother.
+fn companion_of(chooser: Giraffe, herd: [Giraffe]) -> Giraffe {
+  shorter = herd.filter(other => other.kin.height < chooser.kin.height)
+  shorter.min_by(other => other.place.distance_to(chooser.place))
+    else herd.first_where(other => other.kin == :zuri)
+    else chooser
+}
+
+fn last_tree(chooser: Giraffe) -> Spot? {
+  if chooser.activity is :deciding(some(left), _) { left.tree } else { none }
+}
+
+fn prospects(chooser: Giraffe, herd: [Giraffe], trees: [Tree], blowing: Wind) -> List<Prospect> {
+  var found = List<Prospect>()
+  for tree in trees {
+    if not tree.is_grown() or last_tree(chooser) == tree.place { continue }
+    upwind = how_upwind(last_tree(chooser) else chooser.place, tree.place, blowing)
+    for side in Side.all {
+      berth = Berth { tree: tree.place, side }
+      meal = meal_hoped_for(chooser.kin, tree, side)
+      if meal == 0 or herd.any(other => other.berth() == berth) { continue }
+      walk = chooser.place.distance_to(chooser.kin.doorstep(berth)) / chooser.kin.stride()
+      found.push(Prospect { berth, meal, walk, upwind })
+    }
+  }
+
+  found
+}
+
+// A giraffe can see how many leaves are at its height, and how dark they've turned. A bitter tree
+// is bad twice over, since its mouthfuls are poorer and there will be fewer of them.
+fn meal_hoped_for(kin: Kin, tree: Tree, side: Side) -> Int {
+  leaves = tree.crown.twigs.sum(twig => if kin.can_browse(twig, side) { twig.leaves() } else { 0 })
+  min(leaves, longest_meal * leaves_per_bite) * tree.sweetness() * tree.sweetness()
+}
+
+fn how_upwind(from: Spot, to: Spot, blowing: Wind) -> Int {
+  speed = Spot { x: 0, y: 0 }.distance_to(Spot { x: blowing.east, y: blowing.north })
+  -100 * blowing.along(from, to) / (speed * max(from.distance_to(to), 1))
+}

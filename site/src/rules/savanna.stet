@@ -1,0 +1,94 @@
+// The whole of the rules: the weather, the woodland and the herd, a tick at a time.
+import math { pi }
+import random { Rng }
+import ./choice { Choice }
+import ./giraffe { Giraffe }
+import ./kin { Kin }
+import ./plain { Spot, ticks_per_second }
+import ./wind { Weather }
+import ./woodland { Woodland }
+
+const trees_in_a_grove = 3
+
+// Wild seedlings come up while there are fewer trees than this.
+pub const wild_trees = 15
+
+// The first trees stand in loose groves, with clearings to see the giraffes cross.
+const first_trees: [(Int, Int); _] = [
+  (-1750, 250), (-950, 750), (-1950, 1350), (250, 150), (1500, 450), (2150, 1150), (650, 1350),
+  (-450, 2000), (1500, 2300), (-1600, 2700), (-2700, 3000), (2700, 2900), (450, 3300),
+  (-900, 3900), (1900, 3950),
+]
+
+// `choices` are those that were made in the last tick.
+pub type Savanna {
+  pub readonly woodland: Woodland,
+  pub readonly herd: List<Giraffe>,
+  pub readonly weather: Weather,
+  pub readonly choices: List<Choice> = [],
+  pub readonly ticks: Int = 0,
+  rng: Rng,
+}
+  // Each leaf that was eaten went into exactly one giraffe.
+  claim @herd.sum(giraffe => giraffe.swallowed) == @woodland.eaten
+
+// The wind starts in the west, and the herd in the east.
+pub fn Savanna.new(seed: u32) -> Savanna {
+  var woodland = Woodland(), rng = random.new(seed), herd = List<Giraffe>()
+  for (x, y) in first_trees { _ = woodland.plant(Spot { x, y }, edit rng) }
+  for k, kin in Kin.all {
+    herd.push(Giraffe.new(kin, Spot { x: 2300, y: 2400 - k * 400 }))
+  }
+
+  Savanna { woodland, herd, weather: Weather.new(pi * 0.02), rng }
+}
+
+pub fn Savanna.tick(edit self) {
+  @ticks += 1
+  @weather.tick()
+  @woodland.tick(@weather.wind(), @ticks)
+  @woodland.clear_dead_wood()
+  @sow()
+  for edit giraffe in @herd { giraffe.tick(edit @woodland) }
+  @send_on()
+}
+
+fn Savanna.sow(edit self) {
+  if @ticks % (3 * ticks_per_second) == 0 and @woodland.trees.size < wild_trees {
+    _ = @woodland.plant(@somewhere(), edit @rng)
+  }
+}
+
+// They choose one at a time, so that no two pick the same berth.
+fn Savanna.send_on(edit self) {
+  @choices.clear()
+  for k in 0..@herd.size {
+    if not @herd[k].is_ready_to_go() { continue }
+    chosen = choice.choose(@herd[k], @herd, @woodland.trees, @weather.wind()) else continue
+    @herd[k].set_out(chosen.berth)
+    @choices.push(chosen)
+  }
+}
+
+// A place on the plain, at random.
+pub fn Savanna.somewhere(edit self) -> Spot {
+  y = @rng.between(0, plain.depth)
+  Spot { x: @rng.between(-plain.half_width(y), plain.half_width(y)), y }
+}
+
+pub fn Savanna.turn_wind(edit self, angle: F64, strength: F64) { @weather.turn(angle, strength) }
+
+pub fn Savanna.tickle(edit self, tree: Spot) {
+  if @woodland.find(tree) is some(index) { @woodland.tickle(index) }
+}
+
+// Plants a tree at the place and a couple more around it, as far as there's room. Returns how many.
+pub fn Savanna.plant_grove(edit self, center: Spot) -> Int {
+  var planted = 0, place = center
+  for _ in 0..24 {
+    if planted < trees_in_a_grove and @woodland.plant(place, edit @rng) { planted += 1 }
+    place = Spot { x: center.x + @rng.between(-650, 650), y: center.y + @rng.between(-650, 650) }
+  }
+
+  planted
+}
