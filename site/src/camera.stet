@@ -1,0 +1,16 @@
+// Which part of the picture the window shows.
+import shading { Camera2d, Vec2, clamp, vec2 }
+
+// `aspect` is the window's width over its height.
+pub type Camera { aspect: F32 = 1.6 }
+
+pub fn Camera.new() -> Camera { Camera {} }
+
+pub fn Camera.resize(edit self, aspect: F32) { @aspect = aspect }
+
+// A wide window shows the whole plain. A narrow one would make everything tiny, so it shows a part.
+pub fn Camera.view(self) -> Camera2d {
+  height = clamp(55 / @aspect, 34, 44)
+  size = vec2(height * @aspect, height)
+  Camera2d { top_left: vec2(size.x / -2, -0.4 - height * 0.87), size }
+}
