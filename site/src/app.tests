@@ -1,4 +1,7 @@
+import shading { Vec2, vec2 }
 import test_tabs { BrowserTab, TestColor, css, open_blank_tab, open_tab, wait }
+import ./picture/stage { Cutout, meters }
+import ./rules/tree { Tree }
 
 with test_tabs
 
@@ -25,6 +28,37 @@ fn pass_time(tab: BrowserTab, time: Duration) {
 
 fn color_at(tab: BrowserTab, x: F64, y: F64) -> TestColor { tab.color_at(css("canvas"), x, y) }
 
+// The page's world is the same each time, so a twin of it tells a test where to look.
+fn twin_after(time: Duration) -> World {
+  var world = World.new(1)
+  for _ in 1..time.ms() / 100 { world.step(0.1) }
+  world
+}
+
+// The pixel that shows a place in the picture, while the camera hasn't been moved.
+fn pixel_of(at: Vec2) -> (F64, F64) {
+  view = World.new(1).camera.view()
+  uv = (at - view.top_left) / view.size
+  (F64(uv.x) * F64(width), F64(uv.y) * F64(height))
+}
+
+fn color_in_picture(tab: BrowserTab, at: Vec2) -> TestColor {
+  (x, y) = pixel_of(at)
+  color_at(tab, x, y)
+}
+
+fn colors_near(tab: BrowserTab, at: Vec2) -> List<TestColor> {
+  List.filled_by(5, k => color_in_picture(tab, at + vec2(F32(k) * 0.1 - 0.2, 0)))
+}
+
+fn on_tree(tree: Tree, x: F32, y: F32) -> Vec2 {
+  Cutout.at(stage.ground_of(tree.place)).to_picture(vec2(x, y))
+}
+
+fn is_leaf_green(color: TestColor) -> Bool { color.g > color.r + 20 and color.b < 110 }
+
+fn is_plum(color: TestColor) -> Bool { color.r > color.g + 10 and color.b > color.g - 10 }
+
 test "there's a blue sky over a green plain, even after the GPU has been lost" {
   set_time_limit(3m)
   tab = open_savanna()
@@ -38,4 +72,19 @@ test "there's a blue sky over a green plain, even after the GPU has been lost" {
 
 test "a browser without WebGPU is told so" {
   expect open_tab("/").is_visible("This page needs WebGPU.")
+}
+
+test "each tree has a trunk and a shadow, and its leaves are green or plum as the rules say" {
+  set_time_limit(3m)
+  (tab, world) = (open_savanna(), twin_after(500ms))
+  trees = world.savanna.woodland.trees
+  sweet = trees.first_where(tree => tree.bitterness == 0) else panic("no tree is sweet")
+  bitter = trees.max_by(tree => tree.bitterness - tree.wariness) else panic("there are no trees")
+  expect colors_near(tab, on_tree(sweet, 0, meters(sweet.crown.height) - 0.4)).all(is_leaf_green)
+  expect colors_near(tab, on_tree(bitter, 0, meters(bitter.crown.height) - 0.4)).all(is_plum)
+
+  trunk = color_in_picture(tab, on_tree(sweet, 0, 0.4))
+  expect trunk.r > trunk.g > trunk.b and trunk.r < 130
+  shade = color_in_picture(tab, on_tree(sweet, -2, -1.2))
+  expect shade.r + 20 < color_in_picture(tab, on_tree(sweet, -2, -2.2)).r
 }

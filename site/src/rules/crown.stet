@@ -3,9 +3,9 @@ import random { Rng }
 import ./plain { Spot }
 import ./twig { Twig }
 
-pub const lowest_twig = 205
-const row_gap = 36
-const twig_gap = 46
+pub const lowest_twig = 215
+const row_gap = 22
+const twig_gap = 40
 
 // How far north or south of a trunk a giraffe can stand, and still get at its twigs.
 pub const crown_depth = 100
@@ -27,29 +27,35 @@ pub type Crown {
 }
   claim @leaves == @twigs.sum(twig => twig.leaves())
 
-// A bare crown, with its twigs in rough rows from the bottom up.
+// A bare crown: flat boughs on either side of the trunk, one above another, and an umbrella on top.
 pub fn Crown.new(height: Int, radius: Int, edit rng: Rng) -> Crown {
   claim result.leaves == 0
 
   var twigs = List<Twig>()
-  for level in lowest_twig..=height by row_gap {
-    width = width_at(level, height, radius)
-    count = width * 2 / twig_gap + 1
-    for k in 0..count {
-      offset = (2 * k + 1 - count) * twig_gap / 2
-      twigs.push(Twig.new(level + rng.between(0, 22), i16(offset + rng.between(-14, 14))))
+  for side in [-1, 1] {
+    var level = lowest_twig + rng.between(0, 30)
+    while level < height - 135 {
+      length = radius * (rng.between(42, 62) + level * 35 / height) / 100
+      add_row(edit twigs, level, side * 45, side * length, edit rng)
+      add_row(edit twigs, level + row_gap, side * length / 3, side * (length - 35), edit rng)
+      level += rng.between(82, 100)
     }
+  }
+
+  for row, percent in [100, 90, 68, 36] {
+    length = radius * percent / 100
+    add_row(edit twigs, height - (3 - row) * row_gap, -length, length, edit rng)
   }
 
   Crown { twigs, height, radius }
 }
 
-// An unbrowsed crown is a full bowl under a low dome.
-fn width_at(level: Int, height: Int, radius: Int) -> Int {
-  widest = height - 130
-  extent = if level > widest { 145 } else { widest - lowest_twig + 45 }
-  share = F64(level - widest) / F64(max(extent, 1))
-  (F64(radius) * max(1.0 - share * share, 0.0).sqrt()).to_int_clamped(0, 1000)
+fn add_row(edit twigs: List<Twig>, level: Int, from: Int, to: Int, edit rng: Rng) {
+  gaps = max((to - from).abs() / twig_gap, 1)
+  for k in 0..=gaps {
+    offset = from + (to - from) * k / gaps + rng.between(-10, 10)
+    twigs.push(Twig.new(level + rng.between(0, 12), i16(offset)))
+  }
 }
 
 // Grows a leaf on one twig, and returns how many grew.

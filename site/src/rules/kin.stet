@@ -48,5 +48,5 @@ pub fn Kin.stance(self, berth: Berth, offset: Int, twig_height: Int) -> Spot {
 
 // Where a walk to a tree ends, just clear of its crown.
 pub fn Kin.doorstep(self, berth: Berth) -> Spot {
-  @stance(berth, berth.side.sign() * 200, @height * 9 / 10)
+  @stance(berth, berth.side.sign() * 260, @height * 9 / 10)
 }

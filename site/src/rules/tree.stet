@@ -33,10 +33,10 @@ pub fn Tree.new(place: Spot, edit rng: Rng) -> Tree {
   claim result.place == place and result.crown.leaves == 0
   claim result.alarm == 0 and result.wariness == 0 and result.bitterness == 0
 
-  height = rng.between(560, 790)
+  height = rng.between(600, 800)
   Tree {
     place,
-    crown: Crown.new(height, height * rng.between(37, 45) / 100, edit rng),
+    crown: Crown.new(height, height * rng.between(48, 58) / 100, edit rng),
     lifespan: rng.between(15 * 60, 30 * 60) * ticks_per_second,
   }
 }

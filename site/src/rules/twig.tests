@@ -7,7 +7,7 @@ fn leafy_twig() -> Twig {
 test "a full twig gives two mouthfuls, and then nothing" {
   var twig = leafy_twig()
   expect [twig.bite(), twig.bite(), twig.bite()] == [3, 3, 0]
-  expect twig.offset() == -200
+  expect twig.offset() == -186
 }
 
 test "a twig that's browsed again and again ends up short, but still feeds a giraffe" {

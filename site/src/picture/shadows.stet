@@ -1,0 +1,49 @@
+// Shadows are drawn first, into a texture of how much light is blocked, so that where two overlap
+// the ground is no darker.
+import gpu
+import graphics { RenderPass, Texture }
+import shading { Quad, Vec2, rgb, rgba, smoothstep, vec2, white }
+import ./acacia { Acacia, Sprig }
+import ./foliage
+import ./scene { Scene }
+import ./stage { Cutout }
+
+// Where the shadow of a place on a cutout falls. The sun is behind, so that's toward the viewer.
+pub fn cast(cutout: Cutout, own: Vec2, scene: Scene) -> Vec2 {
+  cutout.foot
+    + vec2(own.x - own.y * scene.lamp.x * 0.022, own.y * 0.2 * cutout.scale) * cutout.scale
+}
+
+pub fn draw_tree(edit pass: RenderPass, tree: Acacia, sprigs: gpu.Buffer<Sprig>, scene: Scene) {
+  pass.draw_quads(
+    sprigs,
+    :max,
+    sprig => {
+      radius = foliage.tuft_radius(tree, sprig) * tree.cutout.scale
+      Quad {
+        center: cast(tree.cutout, tree.bent(sprig.tip), scene),
+        across: vec2(radius * 1.2, 0),
+        down: vec2(0, radius * 0.42),
+      }
+    },
+    (pixel, _) => rgba(smoothstep(0.5, 0.35, (pixel.uv - 0.5).length()), 0, 0, 1),
+  )
+  pass.draw_quads(
+    gpu.Buffer.of(tree.limbs()),
+    :max,
+    stick => Quad.stroke(
+      cast(tree.cutout, tree.bent(stick.from), scene),
+      cast(tree.cutout, tree.bent(stick.to), scene),
+      stick.to_radius * tree.size() * tree.cutout.scale,
+    ),
+    (pixel, _) => rgba(smoothstep(0.5, 0.25, (pixel.uv.y - 0.5).abs()) * tree.opacity(), 0, 0, 1),
+  )
+}
+
+// They fade as the sun or the moon nears the hills, so they don't jump when one takes over.
+pub fn lay_on_ground(edit pass: RenderPass, blocked: Texture, scene: Scene) {
+  strength = smoothstep(21, 19, scene.lamp.x.abs())
+  pass.fill_with_alpha(:multiply, pixel => {
+    white.mix(rgb(0.52, 0.64, 0.72), pixel.sample(blocked, pixel.uv).r * strength).opaque()
+  })
+}
