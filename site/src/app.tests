@@ -1,5 +1,6 @@
 import shading { Vec2, vec2 }
 import test_tabs { BrowserTab, TestColor, css, open_blank_tab, open_tab, wait }
+import ./picture/figure { Figure }
 import ./picture/stage { Cutout, meters }
 import ./rules/tree { Tree }
 
@@ -87,4 +88,22 @@ test "each tree has a trunk and a shadow, and its leaves are green or plum as th
   expect trunk.r > trunk.g > trunk.b and trunk.r < 130
   shade = color_in_picture(tab, on_tree(sweet, -2, -1.2))
   expect shade.r + 20 < color_in_picture(tab, on_tree(sweet, -2, -2.2)).r
+}
+
+fn is_giraffe_orange(color: TestColor) -> Bool { color.r > color.g + 20 and color.g > color.b + 15 }
+
+// Whether most of what's seen along its back is a giraffe's coat.
+fn shows_giraffe(tab: BrowserTab, figure: Figure) -> Bool {
+  colors_near(tab, figure.pose(0).to_picture(vec2(-0.04, 0.52))).count(is_giraffe_orange) >= 3
+}
+
+test "the giraffes are drawn where they stand, and are gone from there once they've moved on" {
+  set_time_limit(3m)
+  (tab, first) = (open_savanna(), twin_after(500ms))
+  expect first.figures.all(figure => shows_giraffe(tab, figure))
+
+  pass_time(tab, 20s)
+  later = twin_after(20.5s)
+  expect later.figures.count(figure => shows_giraffe(tab, figure)) >= 4
+  expect first.figures.count(figure => shows_giraffe(tab, figure)) <= 2
 }

@@ -10,7 +10,7 @@ pub fn Camera.resize(edit self, aspect: F32) { @aspect = aspect }
 
 // A wide window shows the whole plain. A narrow one would make everything tiny, so it shows a part.
 pub fn Camera.view(self) -> Camera2d {
-  height = clamp(55 / @aspect, 34, 44)
+  height = clamp(51 / @aspect, 31.5, 42)
   size = vec2(height * @aspect, height)
-  Camera2d { top_left: vec2(size.x / -2, -0.4 - height * 0.87), size }
+  Camera2d { top_left: vec2(size.x / -2, -1.5 - height * 0.85), size }
 }

@@ -1,12 +1,15 @@
 // Draws the world, from the back to the front.
 import browser
 import gpu
-import graphics { Frame }
+import graphics { Frame, RenderPass }
 import shading { black, transparent }
-import ./picture/acacia { Acacia }
+import ./picture/acacia { Acacia, Sprig }
+import ./picture/coat
 import ./picture/foliage
 import ./picture/ground { Tussock }
 import ./picture/paper
+import ./picture/pose { Pose }
+import ./picture/scene { Scene }
 import ./picture/shadows
 import ./world { World }
 
@@ -15,31 +18,62 @@ pub type Painter { grass: gpu.Buffer<Tussock> }
 
 pub fn Painter.new() -> Painter { Painter { grass: ground.tussocks() } }
 
+// Something that stands on the plain.
+type Actor = tree(Acacia, gpu.Buffer<Sprig>) | giraffe(Pose)
+
+fn Actor.foot_y(self) -> F32 {
+  match self {
+    :tree(tree, _) => tree.cutout.foot.y
+    :giraffe(giraffe) => giraffe.cutout.foot.y
+  }
+}
+
+fn actors_from_far_to_near(world: World, scene: Scene) -> List<Actor> {
+  var actors = world.figures.map(figure => Actor.giraffe(figure.pose(scene.time)))
+  for tree in world.savanna.woodland.trees {
+    actors.push(:tree(Acacia.of(tree, scene, world.between), gpu.Buffer.of(acacia.sprigs(tree))))
+  }
+
+  actors.sort_by(actor => actor.foot_y())
+  actors
+}
+
 pub fn Painter.draw(self, world: World, canvas: HTMLCanvasElement) {
   var frame = Frame.new(canvas)
   scene = world.scene(frame.height)
-  trees = world.savanna.woodland.trees
-    .map(tree => (Acacia.of(tree, scene, world.between), acacia.sprigs(tree)))
-    .sorted_by(((tree, _)) => tree.cutout.foot.y)
+  actors = actors_from_far_to_near(world, scene)
   blocked = frame.render_to_texture(
     frame.width,
     frame.height,
     transparent,
     format: :r8,
-    (edit pass) => {
-      pass.camera = scene.view
-      for (tree, sprigs) in trees {
-        shadows.draw_tree(edit pass, tree, gpu.Buffer.of(sprigs), scene)
-      }
-    },
+    (edit pass) => draw_shadows(edit pass, actors, scene),
   )
-
   frame.render_to_screen(black, (edit pass) => {
     pass.camera = scene.view
     ground.draw_backdrop(edit pass, scene)
     ground.draw_grass(edit pass, @grass, scene)
     shadows.lay_on_ground(edit pass, blocked, scene)
-    for (tree, sprigs) in trees { foliage.draw(edit pass, tree, gpu.Buffer.of(sprigs), scene) }
+    draw_actors(edit pass, actors, scene)
     paper.draw(edit pass)
   })
+}
+
+fn draw_shadows(edit pass: RenderPass, actors: [Actor], scene: Scene) {
+  pass.camera = scene.view
+  for actor in actors {
+    match actor {
+      :tree(tree, sprigs) => shadows.draw_tree(edit pass, tree, sprigs, scene)
+      :giraffe(giraffe) => shadows.draw_giraffe(edit pass, giraffe, scene)
+    }
+  }
+}
+
+fn draw_actors(edit pass: RenderPass, actors: [Actor], scene: Scene) {
+  for actor in actors {
+    match actor {
+      :tree(tree, sprigs) => foliage.draw(edit pass, tree, sprigs, scene)
+      :giraffe(giraffe) => coat.draw(edit pass, giraffe, scene)
+    }
+  }
 }

@@ -2,6 +2,7 @@
 // smoothly in between.
 import shading { Vec2, vec2 }
 import ./camera { Camera }
+import ./picture/figure { Figure }
 import ./picture/scene { Scene }
 import ./picture/stage { meters }
 import ./rules/plain { ticks_per_second }
@@ -13,6 +14,7 @@ const opening_ticks = 45 * ticks_per_second
 // `between` is how far the picture has come from the tick before last to the last, from 0.0 to 1.0.
 pub type World {
   pub readonly savanna: Savanna,
+  pub readonly figures: List<Figure>,
   pub readonly between: F32 = 0,
   pub camera: Camera = Camera(),
   seconds: F64 = 0.0,
@@ -22,7 +24,8 @@ pub type World {
 pub fn World.new(seed: u32) -> World {
   var savanna = Savanna.new(seed)
   for _ in 0..opening_ticks { savanna.tick() }
-  World { savanna }
+  figures = savanna.herd.map(giraffe => Figure.new(giraffe, savanna.woodland))
+  World { savanna, figures }
 }
 
 pub fn World.step(edit self, seconds: F32) {
@@ -32,6 +35,10 @@ pub fn World.step(edit self, seconds: F32) {
   while @between >= 1 {
     @between -= 1
     @savanna.tick()
+  }
+
+  for k, giraffe in @savanna.herd {
+    @figures[k].follow(giraffe, @savanna.woodland, @between, seconds)
   }
 }
 

@@ -63,7 +63,7 @@ pub fn Scene.new(view: Camera2d, pixel: F32, seconds: F64, wind: Vec2, blown: Ve
     blown,
     light: dusk + (noon - dusk) * day + (midnight - dusk) * night,
     night,
-    lamp: vec2(cos(arc) * 21, horizon + 1.2 - sin(arc).abs().sqrt() * 8.4),
+    lamp: vec2(cos(arc) * 21, horizon + 1.2 - sin(arc).abs().sqrt() * 7.4),
     is_moon: if is_moon { 1 } else { 0 },
   }
 }

@@ -5,6 +5,7 @@ import graphics { RenderPass, Texture }
 import shading { Quad, Vec2, rgb, rgba, smoothstep, vec2, white }
 import ./acacia { Acacia, Sprig }
 import ./foliage
+import ./pose { Pose }
 import ./scene { Scene }
 import ./stage { Cutout }
 
@@ -37,6 +38,18 @@ pub fn draw_tree(edit pass: RenderPass, tree: Acacia, sprigs: gpu.Buffer<Sprig>,
       stick.to_radius * tree.size() * tree.cutout.scale,
     ),
     (pixel, _) => rgba(smoothstep(0.5, 0.25, (pixel.uv.y - 0.5).abs()) * tree.opacity(), 0, 0, 1),
+  )
+}
+
+pub fn draw_giraffe(edit pass: RenderPass, giraffe: Pose, scene: Scene) {
+  pass.draw_quads(
+    gpu.Buffer.of([giraffe]),
+    :max,
+    posed => posed.quad(own => cast(posed.cutout, own, scene)),
+    (pixel, posed) => {
+      at = pose.place_in_quad(pixel.uv)
+      rgba(smoothstep(0.025, 0, min(posed.hide(at), posed.legs(at, 1))), 0, 0, 1)
+    },
   )
 }
 

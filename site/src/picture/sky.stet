@@ -15,7 +15,7 @@ const far_tree = srgb(0x5d8f86)
 pub fn color_at(at: Vec2, scene: Scene) -> Rgb {
   altitude = horizon - at.y
   wash = altitude + (blotch(at * vec2(0.08, 0.4)) - 0.5) * 2.5
-  var color = scene.light.haze.mix(scene.light.zenith, smoothstep(0.5, 12, wash))
+  var color = scene.light.haze.mix(scene.light.zenith, smoothstep(0.5, 9, wash))
   color += moon * (stars(at, scene) * scene.night * smoothstep(2, 7, altitude))
   color = with_lamp(color, at, scene)
   color = with_clouds(color, at, scene)
