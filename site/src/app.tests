@@ -107,3 +107,20 @@ test "the giraffes are drawn where they stand, and are gone from there once they
   expect later.figures.count(figure => shows_giraffe(tab, figure)) >= 4
   expect first.figures.count(figure => shows_giraffe(tab, figure)) <= 2
 }
+
+fn is_amber(color: TestColor) -> Bool { color.r > 215 and color.r > color.b + 95 }
+
+// How many of some places in the air are amber, from 5 to 11 meters east or west of a tree.
+fn amber_beside(tab: BrowserTab, tree: Tree, way: F32) -> Int {
+  List
+    .filled_by(21, k => on_tree(tree, way * (5 + F32(k / 3)), 3.3 + F32(k % 3)))
+    .count(at => is_amber(color_in_picture(tab, at)))
+}
+
+test "amber drifts downwind of a tree that's being browsed, and not upwind" {
+  set_time_limit(3m)
+  (tab, world) = (open_savanna(), twin_after(500ms))
+  browsed = world.savanna.woodland.trees.filter(tree => tree.alarm > 0)
+  foremost = browsed.min_by(tree => tree.place.x) else panic("no tree is being browsed")
+  expect amber_beside(tab, foremost, 1) >= 3 and amber_beside(tab, foremost, -1) == 0
+}

@@ -4,6 +4,7 @@ import gpu
 import graphics { Frame, RenderPass }
 import shading { black, transparent }
 import ./picture/acacia { Acacia, Sprig }
+import ./picture/amber { Wisp }
 import ./picture/coat
 import ./picture/foliage
 import ./picture/ground { Tussock }
@@ -42,6 +43,9 @@ pub fn Painter.draw(self, world: World, canvas: HTMLCanvasElement) {
   var frame = Frame.new(canvas)
   scene = world.scene(frame.height)
   actors = actors_from_far_to_near(world, scene)
+  wisps = world.savanna.woodland.air.puffs
+    .map(puff => Wisp.of(puff, world.between))
+    .sorted_by(wisp => wisp.cutout.foot.y)
   blocked = frame.render_to_texture(
     frame.width,
     frame.height,
@@ -54,7 +58,8 @@ pub fn Painter.draw(self, world: World, canvas: HTMLCanvasElement) {
     ground.draw_backdrop(edit pass, scene)
     ground.draw_grass(edit pass, @grass, scene)
     shadows.lay_on_ground(edit pass, blocked, scene)
-    draw_actors(edit pass, actors, scene)
+    amber.draw_glow(edit pass, wisps, scene)
+    draw_actors(edit pass, actors, wisps, scene)
     paper.draw(edit pass)
   })
 }
@@ -69,11 +74,19 @@ fn draw_shadows(edit pass: RenderPass, actors: [Actor], scene: Scene) {
   }
 }
 
-fn draw_actors(edit pass: RenderPass, actors: [Actor], scene: Scene) {
+// The scent drifts between the actors. It passes behind a tree that it's level with, so that it
+// doesn't hide a giraffe that's browsing there.
+fn draw_actors(edit pass: RenderPass, actors: [Actor], wisps: [Wisp], scene: Scene) {
+  var drawn = 0
   for actor in actors {
+    behind = wisps.partition_point(wisp => wisp.cutout.foot.y < actor.foot_y() + 0.6)
+    amber.draw(edit pass, wisps[drawn..behind], scene)
+    drawn = behind
     match actor {
       :tree(tree, sprigs) => foliage.draw(edit pass, tree, sprigs, scene)
       :giraffe(giraffe) => coat.draw(edit pass, giraffe, scene)
     }
   }
+
+  amber.draw(edit pass, wisps[drawn..], scene)
 }

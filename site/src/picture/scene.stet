@@ -22,14 +22,14 @@ const noon = Light {
 const dusk = Light {
   zenith: srgb(0x7a76b0),
   haze: srgb(0xffbf8a),
-  tint: rgb(0.95, 0.66, 0.6),
+  tint: rgb(1.02, 0.68, 0.62),
   cloud: srgb(0xffc4b4),
 }
 
 const midnight = Light {
   zenith: srgb(0x151c48),
   haze: srgb(0x4a5c96),
-  tint: rgb(0.19, 0.26, 0.52),
+  tint: rgb(0.11, 0.19, 0.5),
   cloud: srgb(0x5a68a0),
 }
 

@@ -19,7 +19,7 @@ pub fn color_at(at: Vec2, scene: Scene) -> Rgb {
   color += moon * (stars(at, scene) * scene.night * smoothstep(2, 7, altitude))
   color = with_lamp(color, at, scene)
   color = with_clouds(color, at, scene)
-  color = with_mountain(color, vec2(at.x + 11, altitude), scene)
+  color = with_mountain(color, vec2(at.x - 4, altitude) / 0.8, scene)
   with_hills(color, vec2(at.x, altitude), scene)
 }
 

@@ -18,7 +18,7 @@ pub type Puff {
   claim (@place.y - @source.y).abs() <= @age * longest_drift
 
 // A puff spreads and thins as it goes.
-pub fn Puff.radius(self) -> Int { 150 + @age * 2 }
+pub fn Puff.radius(self) -> Int { 170 + @age * 5 / 2 }
 
 pub fn Puff.strength(self) -> Size { max(lifetime - @age, 0) }
 

@@ -71,7 +71,7 @@ fn expect_lawful_tick(before: Savanna, after: Savanna) {
   for k, tree in before.woodland.trees {
     if after.woodland.trees[k].wariness > tree.wariness {
       expect after.woodland.air.puffs.any(
-        puff => puff.source != tree.place and puff.place.distance_to(tree.place) <= 370
+        puff => puff.source != tree.place and puff.place.distance_to(tree.place) <= 445
       )
     }
   }
