@@ -1,56 +1,62 @@
-// The page: it steps the world and draws it on each frame.
-import browser
-import gpu
-import graphics
-import ./painter { Painter }
-import ./world { World }
+// The page: the picture, and the words and controls that lie on it.
+import icons { Icon }
+import widgets/shortcuts { Command }
+import widgets/tooltips
+import ./plain_view { Plain }
+import ./play
+import ./touch { Wish }
+import ./vane { Vane, eighth_turn }
 
-// A hidden tab gets no frames, and the world waits for it.
-const longest_frame_ms = 250.0
-
-var screen: HTMLCanvasElement? = none
-var has_gpu: Bool? = none
-var painter: Painter? = none
-
-// A browser may take its GPU away, as after a long sleep, and then have none for a while.
-task find_gpu {
-  loop {
-    @has_gpu = await gpu.start()
-    if @has_gpu == true {
-      @painter = Painter()
-      await gpu.lost()
-      @painter = none
-    }
-
-    await sleep(2s)
-  }
-}
-
-task play {
-  run while @screen is some(canvas)
-
-  var world = World.new(1)
-  var last_frame = await Window.next_frame()
-  loop {
-    now = await Window.next_frame()
-    seconds = F32(min(now - last_frame, longest_frame_ms) / 1000.0)
-    last_frame = now
-    if @painter is some(painter) {
-      graphics.resize_to_display(canvas)
-      world.camera.resize(F32(canvas.width) / F32(max(canvas.height, 1)))
-      world.step(seconds)
-      painter.draw(world, canvas)
-    }
-  }
-}
+live commands = [
+  Command { id: Wish.turn_wind(eighth_turn), label: "Turn the wind left", keys: "left" },
+  Command { id: Wish.turn_wind(-eighth_turn), label: "Turn the wind right", keys: "right" },
+  Command { id: Wish.tickle_a_tree, label: "Tickle a tree", keys: "t" },
+  Command { id: Wish.plant_a_grove, label: "Plant a grove", keys: "p" },
+]
 
 view Page() {
-  <main>
-    <canvas
-      role="img"
-      aria-label="A storybook savanna, where giraffes browse among acacias and amber scent drifts on the wind."
-      on.mount={@screen = element}
-    ></canvas>
-    if @has_gpu == false { <p>"This page needs WebGPU."</p> }
+  var listener = shortcuts.Listener()
+
+  <main
+    class="light"
+    on.keydown={if @listener.press(event, @commands) is some(wish) { play.ask(wish) }}
+  >
+    <Plain/>
+    <header class="leaf">
+      <h1>"Browsing Into the Wind"</h1>
+      <p>"Drag to turn the wind. Tap a tree to tickle it, or the grass to plant a grove."</p>
+    </header>
+    if play.has_gpu == false {
+      <p class="notice leaf" role="alert">"This page needs WebGPU."</p>
+    } else {
+      <footer>
+        <Vane/>
+        <Tools/>
+      </footer>
+    }
+    <tooltips.Tooltips/>
   </main>
+}
+
+view Tools() {
+  <section class="tools leaf" aria-label="Things to do">
+    <Tool
+      label="Tickle a tree"
+      shortcut="T"
+      icon={icons.feather}
+      on.click={play.ask(:tickle_a_tree)}
+    />
+    <Tool
+      label="Plant a grove"
+      shortcut="P"
+      icon={icons.sprout}
+      on.click={play.ask(:plant_a_grove)}
+    />
+  </section>
+}
+
+view Tool(label: Str, shortcut: Str, icon: icons.Drawing, ...button) {
+  <button class="ghost icon" aria-label={label} data-tip={label} data-tip-keys={shortcut} ...>
+    <Icon name={icon}/>
+  </button>
 }

@@ -3,6 +3,7 @@ import test_tabs { BrowserTab, TestColor, css, open_blank_tab, open_tab, wait }
 import ./picture/figure { Figure }
 import ./picture/stage { Cutout, meters }
 import ./rules/tree { Tree }
+import ./world { World }
 
 with test_tabs
 
@@ -123,4 +124,52 @@ test "amber drifts downwind of a tree that's being browsed, and not upwind" {
   browsed = world.savanna.woodland.trees.filter(tree => tree.alarm > 0)
   foremost = browsed.min_by(tree => tree.place.x) else panic("no tree is being browsed")
   expect amber_beside(tab, foremost, 1) >= 3 and amber_beside(tab, foremost, -1) == 0
+}
+
+fn tap(tab: BrowserTab, at: Vec2) {
+  (x, y) = pixel_of(at)
+  tab.point_at(css("canvas"), x, y)
+  tab.pointer_down()
+  tab.pointer_up()
+}
+
+test "a tickled tree gives off amber, which goes the way that the viewer dragged the wind" {
+  set_time_limit(3m)
+  tab = open_savanna()
+  tab.point_at(css("canvas"), 500.0, 200.0)
+  tab.pointer_down()
+  tab.point_at(css("canvas"), 420.0, 200.0)
+  pass_time(tab, 200ms)
+  expect color_at(tab, 440.0, 200.0).b > 200
+  tab.pointer_up()
+
+  quiet = twin_after(500ms).savanna.woodland.trees[11]
+  pass_time(tab, 2s)
+  expect tab.is_visible("Wind from the east") and amber_beside(tab, quiet, -1) == 0
+  tap(tab, on_tree(quiet, 0, meters(quiet.crown.height) - 0.4))
+  pass_time(tab, 5s)
+  expect amber_beside(tab, quiet, -1) >= 3 and amber_beside(tab, quiet, 1) == 0
+}
+
+test "a tap on the grass plants a tree there" {
+  set_time_limit(3m)
+  tab = open_savanna()
+  trunk = stage.project(vec2(-7, 0.5), height: 0.5)
+  expect color_in_picture(tab, trunk).g > 150
+  tap(tab, stage.project(vec2(-7, 0.5)))
+  pass_time(tab, 6s)
+  expect color_in_picture(tab, trunk).g < 110
+}
+
+test "the buttons and the keys turn the wind" {
+  set_time_limit(3m)
+  tab = open_savanna()
+  tab.set_gpu_drawing(false)
+  expect tab.is_visible("Wind from the west")
+  tab.click("Turn the wind left")
+  wait(2s)
+  expect tab.is_visible("Wind from the southwest")
+  for _ in 0..3 { tab.press("right") }
+  wait(2s)
+  expect tab.is_visible("Wind from the north")
 }

@@ -14,3 +14,6 @@ pub fn Camera.view(self) -> Camera2d {
   size = vec2(height * @aspect, height)
   Camera2d { top_left: vec2(size.x / -2, -1.5 - height * 0.85), size }
 }
+
+// The place in the picture for a place in the window, which runs from (0, 0) to (1, 1).
+pub fn Camera.to_picture(self, at: Vec2) -> Vec2 { @view().top_left + at * @view().size }

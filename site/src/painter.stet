@@ -8,6 +8,7 @@ import ./picture/amber { Wisp }
 import ./picture/coat
 import ./picture/foliage
 import ./picture/ground { Tussock }
+import ./picture/marks
 import ./picture/paper
 import ./picture/pose { Pose }
 import ./picture/scene { Scene }
@@ -60,6 +61,7 @@ pub fn Painter.draw(self, world: World, canvas: HTMLCanvasElement) {
     shadows.lay_on_ground(edit pass, blocked, scene)
     amber.draw_glow(edit pass, wisps, scene)
     draw_actors(edit pass, actors, wisps, scene)
+    if world.mark is some(mark) { marks.draw(edit pass, mark, scene) }
     paper.draw(edit pass)
   })
 }

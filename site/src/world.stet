@@ -3,10 +3,12 @@
 import shading { Vec2, vec2 }
 import ./camera { Camera }
 import ./picture/figure { Figure }
+import ./picture/marks { Mark }
 import ./picture/scene { Scene }
 import ./picture/stage { meters }
-import ./rules/plain { ticks_per_second }
+import ./rules/plain { Spot, ticks_per_second }
 import ./rules/savanna { Savanna }
+import ./touch { Wish }
 
 // The page opens on a herd that's already at work.
 const opening_ticks = 45 * ticks_per_second
@@ -16,6 +18,7 @@ pub type World {
   pub readonly savanna: Savanna,
   pub readonly figures: List<Figure>,
   pub readonly between: F32 = 0,
+  pub readonly mark: Mark? = none,
   pub camera: Camera = Camera(),
   seconds: F64 = 0.0,
   blown: Vec2 = Vec2.zero(),
@@ -39,6 +42,50 @@ pub fn World.step(edit self, seconds: F32) {
 
   for k, giraffe in @savanna.herd {
     @figures[k].follow(giraffe, @savanna.woodland, @between, seconds)
+  }
+
+  if edit @mark is some(mark) { mark.fade = min(mark.fade + seconds * 1.3, 1) }
+}
+
+pub fn World.grant(edit self, wish: Wish) {
+  match wish {
+    :tap(at) => @tap(@camera.to_picture(at))
+    :drag(from, to) => @drag(@camera.to_picture(from), @camera.to_picture(to))
+    :turn_wind(angle) => {
+      weather = @savanna.weather
+      @savanna.turn_wind(weather.wanted_angle + angle, weather.strength)
+    }
+    :tickle_a_tree => @tickle_a_tree()
+    :plant_a_grove => @plant_a_grove()
+  }
+}
+
+fn World.tap(edit self, at: Vec2) {
+  @mark = Mark { from: at, to: at }
+  match touch.target_at(at, @savanna.woodland.trees) {
+    :tree(place) => @savanna.tickle(place)
+    :grass(place) => _ = @savanna.plant_grove(place)
+    :sky => {}
+  }
+}
+
+fn World.drag(edit self, from: Vec2, to: Vec2) {
+  @mark = Mark { from, to }
+  (angle, strength) = touch.wind_along(to - from, @camera.view().size.y)
+  @savanna.turn_wind(angle, strength)
+}
+
+// It picks the calm tree that's farthest upwind, whose alarm will be heard by the most others.
+fn World.tickle_a_tree(edit self) {
+  wind = @savanna.weather.wind()
+  calm = @savanna.woodland.trees.filter(tree => tree.alarm == 0)
+  tree = calm.min_by(tree => wind.along(Spot { x: 0, y: 0 }, tree.place)) else return
+  @savanna.tickle(tree.place)
+}
+
+fn World.plant_a_grove(edit self) {
+  for _ in 0..20 {
+    if @savanna.plant_grove(@savanna.somewhere()) > 0 { return }
   }
 }
 

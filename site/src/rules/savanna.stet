@@ -87,7 +87,7 @@ pub fn Savanna.plant_grove(edit self, center: Spot) -> Int {
   var planted = 0, place = center
   for _ in 0..24 {
     if planted < trees_in_a_grove and @woodland.plant(place, edit @rng) { planted += 1 }
-    place = Spot { x: center.x + @rng.between(-650, 650), y: center.y + @rng.between(-650, 650) }
+    place = Spot { x: center.x + @rng.between(-800, 800), y: center.y + @rng.between(-800, 800) }
   }
 
   planted

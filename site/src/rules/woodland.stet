@@ -7,7 +7,7 @@ import ./tree { Tree }
 import ./wind { Wind }
 
 pub const most_trees = 30
-pub const least_gap = 520
+pub const least_gap = 620
 const ticks_between_puffs = 3
 
 pub type Woodland {

@@ -1,0 +1,63 @@
+// Keeps the world running. The page's controls leave wishes here, and read what the world reports.
+import browser
+import gpu
+import graphics
+import ./painter { Painter }
+import ./touch { Wish }
+import ./world { World }
+
+// A hidden tab gets no frames, and the world waits for it.
+const longest_frame_ms = 250.0
+
+pub var has_gpu: Bool? = none
+
+// The way that the wind blows, in degrees counterclockwise from the east.
+pub var wind_degrees = 0
+
+var screen: HTMLCanvasElement? = none
+var painter: Painter? = none
+var wishes: List<Wish> = []
+
+pub fn show_on(canvas: HTMLCanvasElement) { @screen = canvas }
+
+pub fn ask(wish: Wish) {
+  if @painter is not none { @wishes.push(wish) }
+}
+
+// A browser may take its GPU away, as after a long sleep, and then have none for a while.
+task find_gpu {
+  loop {
+    @has_gpu = await gpu.start()
+    if @has_gpu == true {
+      @painter = Painter()
+      await gpu.lost()
+      @painter = none
+    }
+
+    await sleep(2s)
+  }
+}
+
+task run_world {
+  run while @screen is some(canvas)
+
+  var world = World.new(1)
+  var last_frame = await Window.next_frame()
+  loop {
+    now = await Window.next_frame()
+    seconds = F32(min(now - last_frame, longest_frame_ms) / 1000.0)
+    last_frame = now
+    if @painter is some(painter) {
+      graphics.resize_to_display(canvas)
+      world.camera.resize(F32(canvas.width) / F32(max(canvas.height, 1)))
+      for wish in replace(edit @wishes, []) { world.grant(wish) }
+      world.step(seconds)
+      painter.draw(world, canvas)
+      report(world)
+    }
+  }
+}
+
+fn report(world: World) {
+  @wind_degrees = world.savanna.weather.angle.to_degrees().round().to_int_clamped()
+}

@@ -1,0 +1,40 @@
+// What the viewer can ask for, and what's under their finger.
+import shading { Vec2 }
+import ./picture/stage { Cutout, ground_of, horizon, meters }
+import ./rules/plain { Spot }
+import ./rules/tree { Tree }
+
+// Places in the window run from (0, 0) to (1, 1), and angles are counterclockwise.
+pub type Wish =
+  | tap(at: Vec2)
+  | drag(from: Vec2, to: Vec2)
+  | turn_wind(angle: F64)
+  | tickle_a_tree
+  | plant_a_grove
+
+pub type Target = tree(Spot) | grass(Spot) | sky
+
+// The nearest thing that's drawn at a place in the picture.
+pub fn target_at(at: Vec2, trees: [Tree]) -> Target {
+  if trees.filter(tree => is_on_tree(at, tree)).min_by(tree => tree.place.y) is some(tree) {
+    return :tree(tree.place)
+  }
+
+  if at.y < horizon { :sky } else { :grass(stage.spot_of(stage.ground_under(at))) }
+}
+
+// The gaps between boughs count as part of the tree.
+fn is_on_tree(at: Vec2, tree: Tree) -> Bool {
+  own = Cutout.at(ground_of(tree.place)).from_picture(at)
+  is_on_trunk = own.x.abs() < 0.6 and 0 < own.y < meters(tree.crown.height)
+  is_on_trunk
+    or tree.crown.twigs.any(
+      twig => (meters(twig.offset()) - own.x).hypot(meters(twig.height) - own.y) < 0.7
+    )
+}
+
+// The angle and the strength of the wind that blows along a stroke in the picture. The ground is
+// seen at a slant, so a stroke up the picture goes farther than it looks.
+pub fn wind_along(stroke: Vec2, view_height: F32) -> (F64, F64) {
+  (F64((stroke.y * -2).atan2(stroke.x)), F64(stroke.length() / view_height * 2))
+}
