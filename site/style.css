@@ -32,6 +32,17 @@ main > footer { position: fixed; inset: auto 0.8rem 0.8rem; display: flex; gap: 
 .vane p { grid-column: 1 / -1; font-size: 0.75rem; white-space: nowrap; }
 
 .tools { display: flex; padding: 0.3rem; }
+.tools [aria-pressed=true] { background: var(--amber); }
+
+.thoughts { position: fixed; top: 0.8rem; right: 0.8rem; width: 18rem; padding: 0.5rem 0.9rem 0.7rem; }
+.thoughts h2 { margin: 0; font-size: 1.3rem; font-style: italic; }
+.thoughts button { position: absolute; top: 0.4rem; right: 0.4rem; }
+.thoughts > svg { display: block; width: 100%; margin: 0.4rem 0 0.2rem; border-bottom: 1px solid #43291c50; }
+.thoughts rect { fill: #5d9c4b; }
+.thoughts rect.poor { fill: #9c3a68; }
+.thoughts line { stroke: var(--ink); stroke-dasharray: 4 3; }
+.facts { font-size: 0.75rem; line-height: 1.3; color: #75573f; }
+.verdict { margin-top: 0.3rem; font-size: 0.875rem; font-style: italic; }
 
 @media (max-height: 32rem) {
   main > header { width: auto; padding: 0.2rem 0.7rem; }

@@ -2,6 +2,7 @@
 import icons { Icon }
 import widgets/shortcuts { Command }
 import widgets/tooltips
+import ./card { Card }
 import ./plain_view { Plain }
 import ./play
 import ./touch { Wish }
@@ -12,6 +13,9 @@ live commands = [
   Command { id: Wish.turn_wind(-eighth_turn), label: "Turn the wind right", keys: "right" },
   Command { id: Wish.tickle_a_tree, label: "Tickle a tree", keys: "t" },
   Command { id: Wish.plant_a_grove, label: "Plant a grove", keys: "p" },
+  Command { id: Wish.follow_the_next, label: "Follow a giraffe", keys: "g" },
+  Command { id: Wish.step_back, label: "See the whole plain", keys: "escape" },
+  Command { id: Wish.change_pace, label: "Hurry time along", keys: "h" },
 ]
 
 view Page() {
@@ -24,8 +28,13 @@ view Page() {
     <Plain/>
     <header class="leaf">
       <h1>"Browsing Into the Wind"</h1>
-      <p>"Drag to turn the wind. Tap a tree to tickle it, or the grass to plant a grove."</p>
+      <p>
+        "Drag to turn the wind. Tap a tree to tickle it, the grass to plant a grove, or a giraffe to follow it."
+      </p>
     </header>
+    if play.thoughts is some(thoughts) {
+      <Card thoughts={thoughts} on.close={play.ask(:step_back)}/>
+    }
     if play.has_gpu == false {
       <p class="notice leaf" role="alert">"This page needs WebGPU."</p>
     } else {
@@ -51,6 +60,26 @@ view Tools() {
       shortcut="P"
       icon={icons.sprout}
       on.click={play.ask(:plant_a_grove)}
+    />
+    <Tool
+      label="Follow a giraffe"
+      shortcut="G"
+      icon={icons.binoculars}
+      on.click={play.ask(:follow_the_next)}
+    />
+    <Tool
+      label="See the whole plain"
+      shortcut="Esc"
+      icon={icons.expand}
+      disabled={not play.is_close_up}
+      on.click={play.ask(:step_back)}
+    />
+    <Tool
+      label="Hurry time along"
+      shortcut="H"
+      icon={icons.fast_forward}
+      aria-pressed={play.is_hurrying}
+      on.click={play.ask(:change_pace)}
     />
   </section>
 }

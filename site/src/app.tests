@@ -173,3 +173,23 @@ test "the buttons and the keys turn the wind" {
   wait(2s)
   expect tab.is_visible("Wind from the north")
 }
+
+test "a tapped giraffe is followed close up, and its card shows its meal" {
+  set_time_limit(3m)
+  tab = open_savanna()
+  tap(tab, twin_after(500ms).figures[0].pose(0).to_picture(vec2(0, 0.52)))
+  pass_time(tab, 3s)
+  mosi = twin_after(3.5s).savanna.herd[0]
+  expect tab.texts(css("aside h2")) == ["Mosi"]
+  expect tab.is_visible("5.8 m tall, {mosi.swallowed} leaves eaten")
+  expect tab.count(css("aside rect")) == mosi.appetite.mouthfuls.size > 0
+  expect List.filled_by(9, k => color_at(tab, 312.0 + F64(k) * 3.0, 215.0)).count(is_giraffe_orange) >= 6
+
+  tab.set_gpu_drawing(false)
+  tab.click("Follow a giraffe")
+  wait(200ms)
+  expect tab.texts(css("aside h2")) == ["Zuri"] and tab.is_enabled("See the whole plain")
+  tab.press("escape")
+  wait(200ms)
+  expect tab.count(css("aside")) == 0 and tab.is_disabled("See the whole plain")
+}

@@ -1,19 +1,54 @@
 // Which part of the picture the window shows.
-import shading { Camera2d, Vec2, clamp, vec2 }
+import shading { Camera2d, Vec2, clamp, exp, mix, vec2 }
 
-// `aspect` is the window's width over its height.
-pub type Camera { aspect: F32 = 1.6 }
+const plain_width: F32 = 51
+const closest: F32 = 5
+
+// `aspect` is the window's width over its height. The camera `is_steered` once the viewer has
+// zoomed or panned it, and it then stays where they put it.
+pub type Camera {
+  aspect: F32 = 1.6,
+  center: Vec2 = Vec2.zero(),
+  zoom: F32 = 1,
+  pub readonly is_steered: Bool = false,
+}
 
 pub fn Camera.new() -> Camera { Camera {} }
 
-pub fn Camera.resize(edit self, aspect: F32) { @aspect = aspect }
+pub fn Camera.resize(edit self, aspect: F32) { @aspect = max(aspect, 0.1) }
 
-// A wide window shows the whole plain. A narrow one would make everything tiny, so it shows a part.
-pub fn Camera.view(self) -> Camera2d {
-  height = clamp(51 / @aspect, 31.5, 42)
-  size = vec2(height * @aspect, height)
+// All that may ever show. A narrow window would make it tiny, so that shows a part at a time.
+fn Camera.bounds(self) -> Camera2d {
+  height = clamp(plain_width / @aspect, 31.5, 42)
+  size = vec2(max(height * @aspect, plain_width), height)
   Camera2d { top_left: vec2(size.x / -2, -1.5 - height * 0.85), size }
+}
+
+pub fn Camera.view(self) -> Camera2d {
+  bounds = @bounds()
+  size = vec2(@aspect, 1) * (bounds.size.y / @zoom)
+  top_left = (@center - size / 2).min(bounds.top_left + bounds.size - size).max(bounds.top_left)
+  Camera2d { top_left, size }
 }
 
 // The place in the picture for a place in the window, which runs from (0, 0) to (1, 1).
 pub fn Camera.to_picture(self, at: Vec2) -> Vec2 { @view().top_left + at * @view().size }
+
+// Zooms and pans, so that what was under the fingers stays under them.
+pub fn Camera.steer(edit self, at: Vec2, moved: Vec2, scale: F32) {
+  held = @to_picture(at - moved)
+  @zoom = clamp(@zoom * scale, 1, closest)
+  @center = held + (vec2(0.5, 0.5) - at) * @view().size
+  @is_steered = @zoom > 1 or moved != Vec2.zero()
+}
+
+pub fn Camera.let_go(edit self) { @is_steered = false }
+
+// Glides toward a subject, until the view is about this tall or as tall as it can be.
+pub fn Camera.glide(edit self, subject: Vec2, height: F32, seconds: F32) {
+  if @is_steered { return }
+  progress = 1 - exp(seconds * -2)
+  @center = @to_picture(vec2(0.5, 0.5)).mix(subject, progress)
+  wanted_zoom = @bounds().size.y / height * min(@aspect * 1.2, 1)
+  @zoom = mix(@zoom, clamp(wanted_zoom, 1, closest), progress)
+}

@@ -4,21 +4,34 @@ import shading { Vec2, vec2 }
 import extra/gestures
 import ./play
 
-fn in_window(event: PointerEvent) -> Vec2 {
-  vec2(F32(event.x / max(event.width, 1.0)), F32(event.y / max(event.height, 1.0)))
+// Converts from the screen's pixels to shares of the canvas that the event happened on.
+fn in_window(x: F64, y: F64, event: PointerEvent) -> Vec2 {
+  vec2(F32(x / max(event.width, 1.0)), F32(y / max(event.height, 1.0)))
+}
+
+fn steer(motion: gestures.Motion, event: PointerEvent) {
+  (at, moved) = (in_window(motion.x, motion.y, event), in_window(motion.dx, motion.dy, event))
+  play.ask(:steer(at, moved, F32(motion.scale)))
 }
 
 pub view Plain() {
   var pointers = gestures.Pointers.new()
-  var pressed_at = Vec2.zero()
+  var pressed_at: Vec2? = none
 
   fn press(event: PointerEvent) {
     @pointers.press(event)
-    @pressed_at = in_window(event)
+    @pressed_at = in_window(event.x, event.y, event)
   }
 
   fn move(event: PointerEvent) {
-    if @pointers.move(event) is not none { play.ask(:drag(@pressed_at, in_window(event))) }
+    motion = @pointers.move(event) else return
+    if motion.pointer_count > 1 {
+      // The finger that's left when a pinch ends shouldn't turn the wind.
+      @pressed_at = none
+      steer(motion, event)
+    } else if @pressed_at is some(from) {
+      play.ask(:drag(from, in_window(event.x, event.y, event)))
+    }
   }
 
   <canvas
@@ -27,7 +40,8 @@ pub view Plain() {
     on.mount={play.show_on(element)}
     on.pointerdown={press(event)}
     on.pointermove={move(event)}
-    on.pointerup={if @pointers.lift(event) { play.ask(:tap(in_window(event))) }}
+    on.pointerup={if @pointers.lift(event) { play.ask(:tap(in_window(event.x, event.y, event))) }}
+    on.wheel.prevent={steer(gestures.wheel(event, always_zooms: true), event)}
     on.pointercancel={@pointers.cancel(event)}
   ></canvas>
 }

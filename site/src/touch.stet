@@ -1,6 +1,8 @@
 // What the viewer can ask for, and what's under their finger.
 import shading { Vec2 }
+import ./picture/figure { Figure }
 import ./picture/stage { Cutout, ground_of, horizon, meters }
+import ./rules/kin { Kin }
 import ./rules/plain { Spot }
 import ./rules/tree { Tree }
 
@@ -11,11 +13,17 @@ pub type Wish =
   | turn_wind(angle: F64)
   | tickle_a_tree
   | plant_a_grove
+  | steer(at: Vec2, moved: Vec2, scale: F32)
+  | follow_the_next
+  | step_back
+  | change_pace
 
-pub type Target = tree(Spot) | grass(Spot) | sky
+pub type Target = giraffe(Kin) | tree(Spot) | grass(Spot) | sky
 
-// The nearest thing that's drawn at a place in the picture.
-pub fn target_at(at: Vec2, trees: [Tree]) -> Target {
+// What's drawn at a place in the picture. A giraffe comes first, even if it's seen through a tree.
+pub fn target_at(at: Vec2, figures: [Figure], trees: [Tree]) -> Target {
+  touched = figures.filter(figure => figure.pose(0).is_at(at))
+  if touched.min_by(figure => figure.ground.y) is some(figure) { return :giraffe(figure.kin) }
   if trees.filter(tree => is_on_tree(at, tree)).min_by(tree => tree.place.y) is some(tree) {
     return :tree(tree.place)
   }

@@ -6,12 +6,14 @@ import ./picture/figure { Figure }
 import ./picture/marks { Mark }
 import ./picture/scene { Scene }
 import ./picture/stage { meters }
+import ./rules/kin { Kin }
 import ./rules/plain { Spot, ticks_per_second }
 import ./rules/savanna { Savanna }
 import ./touch { Wish }
 
 // The page opens on a herd that's already at work.
 const opening_ticks = 45 * ticks_per_second
+const steps_in_a_hurry = 6
 
 // `between` is how far the picture has come from the tick before last to the last, from 0.0 to 1.0.
 pub type World {
@@ -19,6 +21,8 @@ pub type World {
   pub readonly figures: List<Figure>,
   pub readonly between: F32 = 0,
   pub readonly mark: Mark? = none,
+  pub readonly followed: Kin? = none,
+  pub readonly is_hurrying: Bool = false,
   pub camera: Camera = Camera(),
   seconds: F64 = 0.0,
   blown: Vec2 = Vec2.zero(),
@@ -32,6 +36,11 @@ pub fn World.new(seed: u32) -> World {
 }
 
 pub fn World.step(edit self, seconds: F32) {
+  for _ in 0..(if @is_hurrying { steps_in_a_hurry } else { 1 }) { @step_savanna(seconds) }
+  @step_view(seconds)
+}
+
+fn World.step_savanna(edit self, seconds: F32) {
   @seconds += seconds
   @blown += @wind() * seconds
   @between += seconds * F32(ticks_per_second)
@@ -43,8 +52,24 @@ pub fn World.step(edit self, seconds: F32) {
   for k, giraffe in @savanna.herd {
     @figures[k].follow(giraffe, @savanna.woodland, @between, seconds)
   }
+}
 
+// The camera and the marks keep the viewer's time, however fast the savanna is going.
+fn World.step_view(edit self, seconds: F32) {
   if edit @mark is some(mark) { mark.fade = min(mark.fade + seconds * 1.3, 1) }
+  if @followed is some(kin) {
+    pose = @figures[Int(kin)].pose(0)
+    @camera.glide(
+      pose.cutout.to_picture(vec2(0, pose.height * 0.6)),
+      (pose.height + 7) * pose.cutout.scale,
+      seconds,
+    )
+  } else {
+    // This only matters in a window that's too narrow for the whole plain.
+    middle =
+      @figures.map(figure => stage.project(figure.ground)).sorted_by(at => at.x)[@figures.size / 2]
+    @camera.glide(middle, 99, seconds)
+  }
 }
 
 pub fn World.grant(edit self, wish: Wish) {
@@ -57,12 +82,22 @@ pub fn World.grant(edit self, wish: Wish) {
     }
     :tickle_a_tree => @tickle_a_tree()
     :plant_a_grove => @plant_a_grove()
+    :steer(at, moved, scale) => @camera.steer(at, moved, scale)
+    :follow_the_next => @follow(Kin.all[(@followed.map(kin => Int(kin) + 1) else 0) % Kin.all.size])
+    :step_back => @follow(none)
+    :change_pace => @is_hurrying = not @is_hurrying
   }
+}
+
+fn World.follow(edit self, kin: Kin?) {
+  @followed = kin
+  @camera.let_go()
 }
 
 fn World.tap(edit self, at: Vec2) {
   @mark = Mark { from: at, to: at }
-  match touch.target_at(at, @savanna.woodland.trees) {
+  match touch.target_at(at, @figures, @savanna.woodland.trees) {
+    :giraffe(kin) => @follow(if @followed == kin { none } else { kin })
     :tree(place) => @savanna.tickle(place)
     :grass(place) => _ = @savanna.plant_grove(place)
     :sky => {}

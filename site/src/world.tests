@@ -19,3 +19,22 @@ test "each giraffe's lips are at the twig when it bites" {
 
   expect bites > 200
 }
+
+test "in a hurry, a second holds six seconds of browsing" {
+  var world = World.new(1)
+  world.grant(:change_pace)
+  for _ in 0..8 { world.step(0.125) }
+  expect world.savanna.ticks == opening_ticks + 60
+}
+
+test "a narrow window keeps the herd in view" {
+  var world = World.new(1)
+  world.camera.resize(0.5)
+  for _ in 0..12 {
+    for _ in 0..100 { world.step(0.1) }
+    view = world.camera.view()
+    expect world.figures.any(
+      figure => 0 < stage.project(figure.ground).x - view.top_left.x < view.size.x
+    )
+  }
+}

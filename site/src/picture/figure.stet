@@ -3,6 +3,7 @@
 import math { tau }
 import shading { Vec2, clamp, direction, exp, mix, sin, smoothstep, vec2 }
 import ../rules/giraffe { Giraffe }
+import ../rules/kin { Kin }
 import ../rules/plain { ticks_per_second }
 import ../rules/woodland { Woodland }
 import ./pose { Pose, neck_root }
@@ -15,9 +16,9 @@ const longest_stretch: F32 = 0.53
 // `facing` goes from -1.0 for west to 1.0 for east, and passes through 0.0 as the cutout flips.
 // `stride` is the angle that the legs have reached in their cycle.
 pub type Figure {
+  pub readonly kin: Kin,
   pub readonly ground: Vec2,
   pub readonly height: F32,
-  seed: i32,
   facing: F32 = -1,
   wanted_facing: F32 = -1,
   stride: F32 = 0,
@@ -30,9 +31,9 @@ pub type Figure {
 
 pub fn Figure.new(giraffe: Giraffe, woodland: Woodland) -> Figure {
   var figure = Figure {
+    kin: giraffe.kin,
     ground: ground_of(giraffe.was),
     height: meters(giraffe.kin.height),
-    seed: i32(Int(giraffe.kin)),
   }
 
   // A long first step settles it into its pose.
@@ -104,7 +105,7 @@ fn Figure.twig_of(self, giraffe: Giraffe, woodland: Woodland) -> Vec2? {
 fn ease(from: F32, to: F32, amount: F32) -> F32 { mix(to, from, exp(-amount)) }
 
 pub fn Figure.pose(self, time: F32) -> Pose {
-  own_time = time + F32(@seed) * 7.3
+  own_time = time + F32(Int(@kin)) * 7.3
   shake = sin(own_time * 16) * @disgust * 0.16
   youth = smoothstep(5.6, 2.6, @height)
   gaze = direction(clamp((@mouth.y - 0.91) * 4.5 - 0.1, -0.75, 0.6) + shake)
@@ -113,7 +114,7 @@ pub fn Figure.pose(self, time: F32) -> Pose {
     cutout: Cutout.at(@ground),
     height: @height,
     facing: @facing.sign() * max(sin(@facing.abs() * 1.57), 0.12),
-    seed: @seed,
+    seed: i32(Int(@kin)),
     youth,
     poll: @mouth - gaze * (0.1 * head_size),
     gaze,

@@ -150,3 +150,8 @@ pub fn Pose.to_picture(self, at: Vec2) -> Vec2 {
 }
 
 pub fn Pose.lips(self) -> Vec2 { @to_picture(@poll + @gaze * (0.1 * @head_size)) }
+
+// Whether a place in the picture is on the giraffe, or within a fingertip of it.
+pub fn Pose.is_at(self, at: Vec2) -> Bool {
+  @hide(@cutout.from_picture(at) / vec2(@facing * @height, @height)) * @height < 0.3
+}

@@ -9,9 +9,11 @@ pub const meals_remembered = 5
 pub data Meal { tree: Spot, food: Size, ticks: Size }
 
 // `food` and `ticks` are the meal so far, and `mouthfuls` are what each of its bites was worth.
+// `last_standard` is what they were measured against.
 pub type Appetite {
   pub readonly meals: List<Meal>,
   pub readonly mouthfuls: List<Size> = [],
+  pub readonly last_standard: Int = 0,
   pub readonly food: Size = 0,
   pub readonly ticks: Size = 0,
 }
@@ -87,4 +89,7 @@ pub fn Appetite.swallow(edit self, tree: Spot, mouthful: Size) -> Bool {
   false
 }
 
-pub fn Appetite.begin_meal(edit self) { @mouthfuls.clear() }
+pub fn Appetite.begin_meal(edit self, tree: Spot) {
+  @mouthfuls.clear()
+  @last_standard = @standard(tree)
+}

@@ -68,7 +68,7 @@ fn Giraffe.walk(edit self, berth: Berth) {
   doorstep = @kin.doorstep(berth)
   @place = @place.toward(doorstep, @kin.stride())
   if @place == doorstep {
-    @appetite.begin_meal()
+    @appetite.begin_meal(berth.tree)
     @activity = :browsing(berth, none, 0)
   }
 }
