@@ -23,6 +23,13 @@ main > header { position: fixed; top: 0.8rem; left: 0.8rem; width: min(20rem, 10
 h1 { margin: 0; font-size: 1.45rem; font-style: italic; font-weight: 600; letter-spacing: 0; color: inherit; }
 main > header p { font-size: 0.85rem; line-height: 1.3; }
 
+.legend { display: flex; gap: 0.9rem; margin: 0.25rem 0 0; padding: 0; list-style: none; font-size: 0.8rem; font-style: italic; }
+.legend li { margin: 0; }
+.legend li::before { content: ""; display: inline-block; width: 0.8em; height: 0.8em; margin-right: 0.35em; border-radius: 80% 0; background: var(--swatch); }
+.sweet { --swatch: #5d9c4b; }
+.warned { --swatch: var(--amber); }
+.bitter { --swatch: #9c3a68; }
+
 main > footer { position: fixed; inset: auto 0.8rem 0.8rem; display: flex; gap: 0.6rem; align-items: end; justify-content: space-between; pointer-events: none; }
 
 .vane { display: grid; grid-template-columns: repeat(3, auto); place-items: center; justify-content: center; width: 10.5rem; padding: 0.4rem 0 0.3rem; }
@@ -30,6 +37,10 @@ main > footer { position: fixed; inset: auto 0.8rem 0.8rem; display: flex; gap: 
 .vane > svg circle { fill: #dcebea; stroke: var(--ink); stroke-width: 1; }
 .vane > svg path { fill: var(--amber); stroke: var(--ink); stroke-linejoin: round; }
 .vane p { grid-column: 1 / -1; font-size: 0.75rem; white-space: nowrap; }
+
+.story { padding: 0.5rem 1.2rem; font-size: 1.1rem; line-height: 1.3; font-style: italic; text-align: center; text-wrap: balance; pointer-events: none; }
+@media (prefers-reduced-motion: no-preference) { .story { animation: turn-page 0.5s; } }
+@keyframes turn-page { from { color: transparent; } }
 
 .tools { display: flex; padding: 0.3rem; }
 .tools [aria-pressed=true] { background: var(--amber); }
@@ -44,8 +55,17 @@ main > footer { position: fixed; inset: auto 0.8rem 0.8rem; display: flex; gap: 
 .facts { font-size: 0.75rem; line-height: 1.3; color: #75573f; }
 .verdict { margin-top: 0.3rem; font-size: 0.875rem; font-style: italic; }
 
+@media (max-width: 44rem) {
+  main > footer { flex-wrap: wrap; gap: 0.4rem; inset: auto 0.4rem 0.4rem; }
+  .story { order: -1; width: 100%; font-size: 0.95rem; }
+  .vane { width: 9rem; }
+  main:has(.thoughts) > header { display: none; }
+}
+
 @media (max-height: 32rem) {
   main > header { width: auto; padding: 0.2rem 0.7rem; }
   h1 { font-size: 1rem; }
-  main > header p { display: none; }
+  main > header p, .legend { display: none; }
+  main > footer { flex-wrap: nowrap; }
+  .story { order: 0; width: auto; padding: 0.3rem 0.6rem; font-size: 0.75rem; }
 }

@@ -31,6 +31,11 @@ view Page() {
       <p>
         "Drag to turn the wind. Tap a tree to tickle it, the grass to plant a grove, or a giraffe to follow it."
       </p>
+      <ul class="legend" aria-label="The colors of the leaves">
+        <li class="sweet">"sweet"</li>
+        <li class="warned">"warned"</li>
+        <li class="bitter">"bitter"</li>
+      </ul>
     </header>
     if play.thoughts is some(thoughts) {
       <Card thoughts={thoughts} on.close={play.ask(:step_back)}/>
@@ -40,6 +45,9 @@ view Page() {
     } else {
       <footer>
         <Vane/>
+        if not play.story_line.is_empty() {
+          <p class="story leaf" key={play.story_line}>{play.story_line}</p>
+        }
         <Tools/>
       </footer>
     }

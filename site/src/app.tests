@@ -2,6 +2,7 @@ import shading { Vec2, vec2 }
 import test_tabs { BrowserTab, TestColor, css, open_blank_tab, open_tab, wait }
 import ./picture/figure { Figure }
 import ./picture/stage { Cutout, meters }
+import ./rules/kin { Kin }
 import ./rules/tree { Tree }
 import ./world { World }
 
@@ -57,6 +58,11 @@ fn on_tree(tree: Tree, x: F32, y: F32) -> Vec2 {
   Cutout.at(stage.ground_of(tree.place)).to_picture(vec2(x, y))
 }
 
+fn colors_of_umbrella(tab: BrowserTab, tree: Tree) -> List<TestColor> {
+  level = meters(tree.crown.height) - 0.4
+  List.filled_by(9, k => color_in_picture(tab, on_tree(tree, F32(k) * 0.5 - 2, level)))
+}
+
 fn is_leaf_green(color: TestColor) -> Bool { color.g > color.r + 20 and color.b < 110 }
 
 fn is_plum(color: TestColor) -> Bool { color.r > color.g + 10 and color.b > color.g - 10 }
@@ -82,8 +88,10 @@ test "each tree has a trunk and a shadow, and its leaves are green or plum as th
   trees = world.savanna.woodland.trees
   sweet = trees.first_where(tree => tree.bitterness == 0) else panic("no tree is sweet")
   bitter = trees.max_by(tree => tree.bitterness - tree.wariness) else panic("there are no trees")
-  expect colors_near(tab, on_tree(sweet, 0, meters(sweet.crown.height) - 0.4)).all(is_leaf_green)
-  expect colors_near(tab, on_tree(bitter, 0, meters(bitter.crown.height) - 0.4)).all(is_plum)
+  expect colors_of_umbrella(tab, sweet).all(is_leaf_green)
+
+  // Leaves turn a twig at a time, and a few of this tree's haven't yet.
+  expect colors_of_umbrella(tab, bitter).count(is_plum) >= 7
 
   trunk = color_in_picture(tab, on_tree(sweet, 0, 0.4))
   expect trunk.r > trunk.g > trunk.b and trunk.r < 130
@@ -158,6 +166,7 @@ test "a tap on the grass plants a tree there" {
   expect color_in_picture(tab, trunk).g > 150
   tap(tab, stage.project(vec2(-7, 0.5)))
   pass_time(tab, 6s)
+  expect tab.has_text(css(".story"), "springs up")
   expect color_in_picture(tab, trunk).g < 110
 }
 
@@ -183,7 +192,8 @@ test "a tapped giraffe is followed close up, and its card shows its meal" {
   expect tab.texts(css("aside h2")) == ["Mosi"]
   expect tab.is_visible("5.8 m tall, {mosi.swallowed} leaves eaten")
   expect tab.count(css("aside rect")) == mosi.appetite.mouthfuls.size > 0
-  expect List.filled_by(9, k => color_at(tab, 312.0 + F64(k) * 3.0, 215.0)).count(is_giraffe_orange) >= 6
+  expect List.filled_by(9, k => color_at(tab, 312.0 + F64(k) * 3.0, 215.0)).count(is_giraffe_orange)
+    >= 6
 
   tab.set_gpu_drawing(false)
   tab.click("Follow a giraffe")
@@ -192,4 +202,35 @@ test "a tapped giraffe is followed close up, and its card shows its meal" {
   tab.press("escape")
   wait(200ms)
   expect tab.count(css("aside")) == 0 and tab.is_disabled("See the whole plain")
+}
+
+test "the story opens with the idea, and goes on to what the giraffes decide" {
+  set_time_limit(3m)
+  tab = open_savanna()
+  tab.set_gpu_drawing(false)
+  expect tab.has_text(css(".story"), "so the giraffes walk into the wind")
+  wait(25s)
+  line = twin_after(25.5s).story.line
+  expect tab.texts(css(".story")) == [line] and Kin.all.any(kin => line.contains(kin.title))
+
+  tab.click("Tickle a tree")
+  wait(200ms)
+  expect tab.has_text(css(".story"), "The tree giggles")
+  for _ in 0..20 { tab.click("Plant a grove") }
+  wait(200ms)
+  expect tab.is_visible("There's no room for another tree there.")
+}
+
+test "on a phone, the controls fit and don't cover each other" {
+  set_time_limit(3m)
+  tab = open_savanna()
+  tab.set_gpu_drawing(false)
+  tab.resize(360, 700)
+  tab.press("g")
+  wait(300ms)
+  boxes = [".thoughts", ".story", ".vane", ".tools"].map(name => tab.bounding_box(css(name)))
+  for k, box in boxes {
+    expect 0.0 <= box.x and box.x + box.width <= 360.0 and box.y + box.height <= 700.0
+    expect not boxes[..k].any(other => other.overlaps(box))
+  }
 }

@@ -44,9 +44,7 @@ pub fn Painter.draw(self, world: World, canvas: HTMLCanvasElement) {
   var frame = Frame.new(canvas)
   scene = world.scene(frame.height)
   actors = actors_from_far_to_near(world, scene)
-  wisps = world.savanna.woodland.air.puffs
-    .map(puff => Wisp.of(puff, world.between))
-    .sorted_by(wisp => wisp.cutout.foot.y)
+  wisps = amber.wisps_from_far_to_near(world.savanna.woodland.air, world.between)
   blocked = frame.render_to_texture(
     frame.width,
     frame.height,

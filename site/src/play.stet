@@ -15,6 +15,7 @@ pub var has_gpu: Bool? = none
 // The way that the wind blows, in degrees counterclockwise from the east.
 pub var wind_degrees = 0
 pub var thoughts: Thoughts? = none
+pub var story_line = ""
 pub var is_close_up = false
 pub var is_hurrying = false
 
@@ -65,6 +66,7 @@ task run_world {
 fn report(world: World) {
   @wind_degrees = world.savanna.weather.angle.to_degrees().round().to_int_clamped()
   @thoughts = world.followed.map(kin => Thoughts.of(world.savanna.herd[Int(kin)]))
+  @story_line = world.story.line
   @is_close_up = world.followed is not none or world.camera.is_steered
   @is_hurrying = world.is_hurrying
 }

@@ -9,6 +9,7 @@ import ./picture/stage { meters }
 import ./rules/kin { Kin }
 import ./rules/plain { Spot, ticks_per_second }
 import ./rules/savanna { Savanna }
+import ./story { Story }
 import ./touch { Wish }
 
 // The page opens on a herd that's already at work.
@@ -23,6 +24,7 @@ pub type World {
   pub readonly mark: Mark? = none,
   pub readonly followed: Kin? = none,
   pub readonly is_hurrying: Bool = false,
+  pub readonly story: Story = Story(),
   pub camera: Camera = Camera(),
   seconds: F64 = 0.0,
   blown: Vec2 = Vec2.zero(),
@@ -47,6 +49,7 @@ fn World.step_savanna(edit self, seconds: F32) {
   while @between >= 1 {
     @between -= 1
     @savanna.tick()
+    @narrate()
   }
 
   for k, giraffe in @savanna.herd {
@@ -54,8 +57,18 @@ fn World.step_savanna(edit self, seconds: F32) {
   }
 }
 
-// The camera and the marks keep the viewer's time, however fast the savanna is going.
+// While a giraffe is being followed, the story is about it alone.
+fn World.narrate(edit self) {
+  for made in @savanna.choices {
+    if @followed == made.kin or (@followed is none and @story.has_been_read()) {
+      @story.tell(story.of_choice(made, @savanna.herd[Int(made.kin)].appetite.mouthfuls))
+    }
+  }
+}
+
+// The camera, the story and the marks keep the viewer's time, however fast the savanna is going.
 fn World.step_view(edit self, seconds: F32) {
+  @story.step(seconds)
   if edit @mark is some(mark) { mark.fade = min(mark.fade + seconds * 1.3, 1) }
   if @followed is some(kin) {
     pose = @figures[Int(kin)].pose(0)
@@ -78,7 +91,7 @@ pub fn World.grant(edit self, wish: Wish) {
     :drag(from, to) => @drag(@camera.to_picture(from), @camera.to_picture(to))
     :turn_wind(angle) => {
       weather = @savanna.weather
-      @savanna.turn_wind(weather.wanted_angle + angle, weather.strength)
+      @turn_wind(weather.wanted_angle + angle, weather.strength)
     }
     :tickle_a_tree => @tickle_a_tree()
     :plant_a_grove => @plant_a_grove()
@@ -91,6 +104,7 @@ pub fn World.grant(edit self, wish: Wish) {
 
 fn World.follow(edit self, kin: Kin?) {
   @followed = kin
+  if kin is some(chosen) { @story.tell(story.introduction(chosen)) }
   @camera.let_go()
 }
 
@@ -98,8 +112,8 @@ fn World.tap(edit self, at: Vec2) {
   @mark = Mark { from: at, to: at }
   match touch.target_at(at, @figures, @savanna.woodland.trees) {
     :giraffe(kin) => @follow(if @followed == kin { none } else { kin })
-    :tree(place) => @savanna.tickle(place)
-    :grass(place) => _ = @savanna.plant_grove(place)
+    :tree(place) => @tickle(place)
+    :grass(place) => @story.tell(story.planted(@savanna.plant_grove(place)))
     :sky => {}
   }
 }
@@ -107,7 +121,17 @@ fn World.tap(edit self, at: Vec2) {
 fn World.drag(edit self, from: Vec2, to: Vec2) {
   @mark = Mark { from, to }
   (angle, strength) = touch.wind_along(to - from, @camera.view().size.y)
+  @turn_wind(angle, strength)
+}
+
+fn World.turn_wind(edit self, angle: F64, strength: F64) {
   @savanna.turn_wind(angle, strength)
+  @story.tell(story.wind_turned)
+}
+
+fn World.tickle(edit self, tree: Spot) {
+  @savanna.tickle(tree)
+  @story.tell(story.tickled)
 }
 
 // It picks the calm tree that's farthest upwind, whose alarm will be heard by the most others.
@@ -115,13 +139,16 @@ fn World.tickle_a_tree(edit self) {
   wind = @savanna.weather.wind()
   calm = @savanna.woodland.trees.filter(tree => tree.alarm == 0)
   tree = calm.min_by(tree => wind.along(Spot { x: 0, y: 0 }, tree.place)) else return
-  @savanna.tickle(tree.place)
+  @tickle(tree.place)
 }
 
 fn World.plant_a_grove(edit self) {
+  var planted = 0
   for _ in 0..20 {
-    if @savanna.plant_grove(@savanna.somewhere()) > 0 { return }
+    if planted == 0 { planted = @savanna.plant_grove(@savanna.somewhere()) }
   }
+
+  @story.tell(story.planted(planted))
 }
 
 // It's in meters a second.

@@ -88,7 +88,7 @@ fn Acacia.on_limb(self, limb: F32, height: F32) -> Vec2 {
 pub fn Acacia.limbs(self) -> List<Stick> {
   fork = @on_limb(0, fork_height)
   var sticks = [
-    Stick { from: vec2(0, 0.1), to: @on_limb(0, 0.5), from_radius: 0.3, to_radius: 0.21 },
+    Stick { from: vec2(0, -0.5), to: @on_limb(0, 0.5), from_radius: 0.42, to_radius: 0.21 },
     Stick { from: @on_limb(0, 0.5), to: fork, from_radius: 0.21, to_radius: 0.18 },
   ].list()
   for limb in -outer_limb..=outer_limb {

@@ -4,21 +4,32 @@ import gpu
 import graphics { RenderPass }
 import math { tau }
 import shading { Quad, Rgba, Vec2, direction, noise, sin, smoothstep, srgb, vec2 }
-import ../rules/air { Puff, lifetime }
+import ../rules/air { Air, Puff, lifetime }
 import ./scene { Scene }
-import ./stage { Cutout, chance, ground_of, meters }
+import ./stage { Cutout, chance, ground_of, horizon, meters }
 
 const honey = srgb(0xffac14)
 const ember = srgb(0xe8780a)
 const spark = srgb(0xfff0b0)
 const drifting_height: F32 = 4.3
+
+// A puff that has blown farther south than this is out of sight, and perspective would make it
+// vast.
+const behind_the_viewer = -1500
 const sparks_in_a_wisp = 4
 
 // `age` runs from 0.0 to 1.0 over its life.
 pub data Wisp { cutout: Cutout, radius: F32, age: F32, seed: i32 }
 
 // `between` is how far the picture has come through the last tick.
-pub fn Wisp.of(puff: Puff, between: F32) -> Wisp {
+pub fn wisps_from_far_to_near(air: Air, between: F32) -> List<Wisp> {
+  air.puffs
+    .filter(puff => puff.place.y > behind_the_viewer)
+    .map(puff => Wisp.of(puff, between))
+    .sorted_by(wisp => wisp.cutout.foot.y)
+}
+
+fn Wisp.of(puff: Puff, between: F32) -> Wisp {
   Wisp {
     cutout: Cutout.at(ground_of(puff.was).mix(ground_of(puff.place), between)),
     radius: meters(puff.radius()),
@@ -27,7 +38,11 @@ pub fn Wisp.of(puff: Puff, between: F32) -> Wisp {
   }
 }
 
-fn Wisp.strength(self) -> F32 { smoothstep(0, 0.06, @age) * smoothstep(1, 0.45, @age) }
+// It also fades as it blows over the hills.
+fn Wisp.strength(self) -> F32 {
+  smoothstep(0, 0.06, @age) * smoothstep(1, 0.45, @age)
+    * smoothstep(horizon, horizon + 2, @cutout.foot.y)
+}
 
 fn Wisp.center(self) -> Vec2 { @cutout.to_picture(vec2(0, drifting_height)) }
 

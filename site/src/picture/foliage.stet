@@ -64,8 +64,9 @@ fn stick_color(at: Vec2, tree: Acacia, stick: Stick, scene: Scene) -> Rgba {
   (from, to) = (tree.bent(stick.from), tree.bent(stick.to))
   edge = taper(own, from, to, stick.from_radius * tree.size(), stick.to_radius * tree.size())
   color = bark * mix(1.15, 0.55, smoothstep(0, 5, own.y))
-  scene.lit(color.mix(dead, tree.withering * 0.6), tree.cutout.foot.y)
-    .with_alpha(scene.cover(max(edge, -own.y) * tree.cutout.scale) * tree.opacity())
+  scene.lit(color.mix(dead, tree.withering * 0.6), tree.cutout.foot.y).with_alpha(
+    scene.cover(max(edge, own.x * own.x * 0.8 - 0.08 - own.y) * tree.cutout.scale) * tree.opacity()
+  )
 }
 
 // The shade behind a twig's leaves, which gives a full crown its body.

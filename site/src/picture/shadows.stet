@@ -12,7 +12,7 @@ import ./stage { Cutout }
 // Where the shadow of a place on a cutout falls. The sun is behind, so that's toward the viewer.
 pub fn cast(cutout: Cutout, own: Vec2, scene: Scene) -> Vec2 {
   cutout.foot
-    + vec2(own.x - own.y * scene.lamp.x * 0.022, own.y * 0.2 * cutout.scale) * cutout.scale
+    + vec2(own.x - own.y * scene.lamp.x * 0.022, max(own.y, 0) * 0.2 * cutout.scale) * cutout.scale
 }
 
 pub fn draw_tree(edit pass: RenderPass, tree: Acacia, sprigs: gpu.Buffer<Sprig>, scene: Scene) {

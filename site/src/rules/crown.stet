@@ -35,7 +35,7 @@ pub fn Crown.new(height: Int, radius: Int, edit rng: Rng) -> Crown {
   for side in [-1, 1] {
     var level = lowest_twig + rng.between(0, 30)
     while level < height - 135 {
-      length = radius * (rng.between(42, 62) + level * 35 / height) / 100
+      length = radius * (rng.between(54, 72) + level * 25 / height) / 100
       add_row(edit twigs, level, side * 45, side * length, edit rng)
       add_row(edit twigs, level + row_gap, side * length / 3, side * (length - 35), edit rng)
       level += rng.between(82, 100)

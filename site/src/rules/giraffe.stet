@@ -91,15 +91,14 @@ fn Giraffe.browse(edit self, edit woodland: Woodland, berth: Berth, wanted: Int?
   }
 }
 
-// The fullest mouthful, and of those the one that takes the least moving of head and feet.
+// The fullest mouthful. Of those, it works in from the tips, and would sooner stretch than stoop.
 fn Giraffe.pick_twig(self, tree: Tree, berth: Berth) -> Int? {
   if not tree.is_grown() { return none }
   var best: Int? = none, least_cost = Int.max_value()
   for index, candidate in tree.crown.twigs {
     if not @kin.can_browse(candidate, berth.side) { continue }
-    shuffle = (@kin.stance(berth, candidate.offset(), candidate.height).x - @place.x).abs()
     missing = max(twig.leaves_per_bite - candidate.leaves(), 0)
-    cost = missing * 1000 + shuffle + (@kin.height - candidate.height) / 2
+    cost = missing * 1000 - candidate.offset().abs() + (@kin.height - candidate.height) * 3 / 2
     if cost < least_cost { (best, least_cost) = (index, cost) }
   }
 

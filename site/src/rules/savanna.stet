@@ -85,7 +85,7 @@ pub fn Savanna.tickle(edit self, tree: Spot) {
 // Plants a tree at the place and a couple more around it, as far as there's room. Returns how many.
 pub fn Savanna.plant_grove(edit self, center: Spot) -> Int {
   var planted = 0, place = center
-  for _ in 0..24 {
+  for _ in 0..80 {
     if planted < trees_in_a_grove and @woodland.plant(place, edit @rng) { planted += 1 }
     place = Spot { x: center.x + @rng.between(-800, 800), y: center.y + @rng.between(-800, 800) }
   }

@@ -1,7 +1,7 @@
 // A twig, and the leaves that are eaten from it.
 
 pub const full_twig = 6
-pub const most_nips = 6
+pub const most_nips = 4
 pub const leaves_per_bite = 3
 
 pub type Nips = Int where 0 <= it <= most_nips
@@ -27,10 +27,10 @@ pub fn Twig.new(height: Int, wild_offset: i16) -> Twig {
 pub fn Twig.leaves(self) -> Int { @sprouted - @eaten }
 
 // Each bite nips the twig back toward the trunk, which is what carves a crown.
-pub fn Twig.offset(self) -> Int { Int(@wild_offset) * (9 - @nips) / 9 }
+pub fn Twig.offset(self) -> Int { Int(@wild_offset) * (5 - @nips) / 5 }
 
 // A shorter twig has room for fewer leaves.
-pub fn Twig.room(self) -> Int { full_twig - @nips / 2 }
+pub fn Twig.room(self) -> Int { full_twig - @nips * 3 / most_nips }
 
 // Grows one leaf if there's room for it, and returns how many grew.
 pub fn Twig.sprout(edit self) -> Size {

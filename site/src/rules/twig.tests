@@ -7,7 +7,7 @@ fn leafy_twig() -> Twig {
 test "a full twig gives two mouthfuls, and then nothing" {
   var twig = leafy_twig()
   expect [twig.bite(), twig.bite(), twig.bite()] == [3, 3, 0]
-  expect twig.offset() == -186
+  expect twig.offset() == -144
 }
 
 test "a twig that's browsed again and again ends up short, but still feeds a giraffe" {
@@ -17,7 +17,7 @@ test "a twig that's browsed again and again ends up short, but still feeds a gir
     for _ in 0..10 { _ = twig.sprout() }
   }
 
-  expect twig.offset() == -80 and twig.leaves() == leaves_per_bite
+  expect twig.offset() == -48 and twig.leaves() == leaves_per_bite
 }
 
 test "no leaf's number is eaten twice, or before it has sprouted" (bites: List<Bool>) {

@@ -62,7 +62,7 @@ pub fn Weather.tick(edit self) {
   @ticks_since_turned += 1
   if @ticks_since_turned > steady_ticks {
     // It swings round, rests, and swings on.
-    @wanted_angle += max((F64(@ticks_since_turned - steady_ticks) / 300.0).sin(), 0.0) * 0.0045
+    @wanted_angle += max((F64(@ticks_since_turned - steady_ticks) / 300.0).sin(), 0.0) * 0.003
     @wanted_strength += (0.4 - @wanted_strength) * 0.005
   }
 

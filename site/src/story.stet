@@ -1,0 +1,66 @@
+// The storyteller, who puts what's happening into a line at the foot of the page.
+import ./rules/choice { Choice }
+import ./rules/kin { Kin }
+
+// A line stays up for this many seconds, unless the viewer does something.
+const reading_time: F32 = 7
+
+pub type Story {
+  pub readonly line: Text =
+    "A nibbled tree warns its neighbors, so the giraffes walk into the wind, ahead of the news.",
+  seconds_shown: F32 = -3,
+}
+
+pub fn Story.new() -> Story { Story {} }
+
+pub fn Story.step(edit self, seconds: F32) { @seconds_shown += seconds }
+
+pub fn Story.has_been_read(self) -> Bool { @seconds_shown >= reading_time }
+
+pub fn Story.tell(edit self, line: Str) { (@line, @seconds_shown) = (line, 0) }
+
+pub const tickled = "The tree giggles, and cries “Giraffe!” Its neighbors downwind will believe it."
+
+pub const wind_turned =
+  "The wind swings round. The warnings go with it, and the herd will think again."
+
+pub table planted(trees: Int) -> Str {
+  0    => "There's no room for another tree there."
+  1    => "One tree springs up, which is all that there's room for."
+  else => "A grove springs up, sweet and unsuspecting."
+}
+
+pub table introduction(kin: Kin) -> Str {
+  :mosi  => "Old Mosi eats where nobody else can reach, and waits for no one."
+  :zuri  => "Zuri is Pip's mother. She'll pass up a fine tree to stay near someone smaller."
+  :amani => "Amani likes company, as long as it doesn't cost her too much of her dinner."
+  :jabu  => "Jabu is nearly grown, and has begun to wander off by himself."
+  :nia   => "Nia is taller than exactly one giraffe, and keeps an eye on him."
+  :pip   => "Pip trims the lowest boughs, as near to his mother as he can."
+}
+
+// `mouthfuls` are those of the meal that has just ended.
+pub fn of_choice(made: Choice, mouthfuls: [Size]) -> Text {
+  "{why_it_left(made.kin.title, mouthfuls)} {where_it_goes(made)}"
+}
+
+fn why_it_left(name: Str, mouthfuls: [Size]) -> Text {
+  match mouthfuls {
+    [] => "{name} is hungry."
+    [.., 0] => "{name} can reach no more leaves."
+    [_] => "One poor taste is enough for {name}."
+    else => "After {mouthfuls.size} mouthfuls, {name} remembers better."
+  }
+}
+
+fn where_it_goes(made: Choice) -> Text {
+  (subject, friend) = (if made.kin.is_female { "She" } else { "He" }, made.companion.title)
+  match (made.course, made.is_together) {
+    (:upwind, true) => "{subject} walks into the wind, and keeps near {friend}."
+    (:upwind, false) => "{subject} walks into the wind, and lets {friend} be."
+    (:downwind, true) => "{subject} turns from the wind to stay near {friend}."
+    (:downwind, false) => "{subject} takes a chance on a crown downwind."
+    (:circling_back, true) => "{subject} circles back with {friend}, to start again."
+    (:circling_back, false) => "{subject} finds nothing good upwind, and circles back."
+  }
+}

@@ -1,0 +1,16 @@
+import ./rules/kin { Berth }
+import ./rules/plain { Spot }
+
+const mothering = Choice {
+  kin: :zuri,
+  berth: Berth { tree: Spot { x: 0, y: 0 }, side: :west },
+  course: :downwind,
+  companion: :pip,
+  is_together: true,
+}
+
+expect of_choice(mothering, [300, 200, 90])
+  == "After 3 mouthfuls, Zuri remembers better. She turns from the wind to stay near Pip."
+
+expect of_choice(Choice { ..mothering, kin: :mosi, course: :upwind, is_together: false }, [300, 0])
+  == "Mosi can reach no more leaves. He walks into the wind, and lets Pip be."
