@@ -1,6 +1,8 @@
 import shading { Vec2, vec2 }
 import test_tabs { BrowserTab, TestColor, css, open_blank_tab, open_tab, wait }
+import ./picture/acacia { Acacia }
 import ./picture/figure { Figure }
+import ./picture/flourishes
 import ./picture/stage { Cutout, meters }
 import ./rules/kin { Kin }
 import ./rules/tree { Tree }
@@ -233,4 +235,26 @@ test "on a phone, the controls fit and don't cover each other" {
     expect 0.0 <= box.x and box.x + box.width <= 360.0 and box.y + box.height <= 700.0
     expect not boxes[..k].any(other => other.overlaps(box))
   }
+}
+
+test "starlings burst from a tickled tree, and a heart rises from a giraffe that keeps company" {
+  set_time_limit(3m)
+  tab = open_savanna()
+  pass_time(tab, 7s)
+  var world = twin_after(7.5s)
+  tab.press("t")
+  world.grant(:tickle_a_tree)
+  for _ in 0..10 { world.step(0.1) }
+  pass_time(tab, 1s)
+
+  birds = world.savanna.woodland.trees.flat_map(
+    tree => flourishes.birds_of(Acacia.of(tree, world.scene(height), world.between))
+  )
+  expect birds.map(bird => color_in_picture(tab, bird.at)).count(color => color.b > color.r + 40)
+    >= 4
+
+  poses = world.figures.map(figure => figure.pose(0))
+  fond = poses.first_where(pose => pose.since_fond < 1) else panic("nobody is keeping company")
+  heart = color_in_picture(tab, flourishes.heart_quad(fond).center)
+  expect heart.r > 210 and heart.g < 110
 }

@@ -21,7 +21,7 @@ pub fn Camera.resize(edit self, aspect: F32) { @aspect = max(aspect, 0.1) }
 fn Camera.bounds(self) -> Camera2d {
   height = clamp(plain_width / @aspect, 31.5, 42)
   size = vec2(max(height * @aspect, plain_width), height)
-  Camera2d { top_left: vec2(size.x / -2, -1.5 - height * 0.85), size }
+  Camera2d { top_left: vec2(size.x / -2, -14.1 - height * 0.45), size }
 }
 
 pub fn Camera.view(self) -> Camera2d {

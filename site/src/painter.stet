@@ -5,7 +5,9 @@ import graphics { Frame, RenderPass }
 import shading { black, transparent }
 import ./picture/acacia { Acacia, Sprig }
 import ./picture/amber { Wisp }
+import ./picture/breeze
 import ./picture/coat
+import ./picture/flourishes
 import ./picture/foliage
 import ./picture/ground { Tussock }
 import ./picture/marks
@@ -13,6 +15,7 @@ import ./picture/paper
 import ./picture/pose { Pose }
 import ./picture/scene { Scene }
 import ./picture/shadows
+import ./picture/stage { Cutout }
 import ./world { World }
 
 // This holds all that's kept on the GPU, so the world goes on as it was if the GPU is lost.
@@ -33,7 +36,9 @@ fn Actor.foot_y(self) -> F32 {
 fn actors_from_far_to_near(world: World, scene: Scene) -> List<Actor> {
   var actors = world.figures.map(figure => Actor.giraffe(figure.pose(scene.time)))
   for tree in world.savanna.woodland.trees {
-    actors.push(:tree(Acacia.of(tree, scene, world.between), gpu.Buffer.of(acacia.sprigs(tree))))
+    var shape = Acacia.of(tree, scene, world.between)
+    if world.followed is some(kin) { shape.unveil(Cutout.at(world.figures[Int(kin)].ground)) }
+    actors.push(:tree(shape, gpu.Buffer.of(acacia.sprigs(tree))))
   }
 
   actors.sort_by(actor => actor.foot_y())
@@ -59,6 +64,8 @@ pub fn Painter.draw(self, world: World, canvas: HTMLCanvasElement) {
     shadows.lay_on_ground(edit pass, blocked, scene)
     amber.draw_glow(edit pass, wisps, scene)
     draw_actors(edit pass, actors, wisps, scene)
+    breeze.draw(edit pass, scene)
+    draw_flourishes(edit pass, actors, scene)
     if world.mark is some(mark) { marks.draw(edit pass, mark, scene) }
     paper.draw(edit pass)
   })
@@ -89,4 +96,13 @@ fn draw_actors(edit pass: RenderPass, actors: [Actor], wisps: [Wisp], scene: Sce
   }
 
   amber.draw(edit pass, wisps[drawn..], scene)
+}
+
+fn draw_flourishes(edit pass: RenderPass, actors: [Actor], scene: Scene) {
+  for actor in actors {
+    match actor {
+      :tree(tree, _) => flourishes.draw_birds(edit pass, tree, scene)
+      :giraffe(giraffe) => flourishes.draw_heart(edit pass, giraffe, scene)
+    }
+  }
 }

@@ -49,7 +49,7 @@ fn why_it_left(name: Str, mouthfuls: [Size]) -> Text {
     [] => "{name} is hungry."
     [.., 0] => "{name} can reach no more leaves."
     [_] => "One poor taste is enough for {name}."
-    else => "After {mouthfuls.size} mouthfuls, {name} remembers better."
+    else => "After {mouthfuls.size} mouthfuls, {name} finds the pickings poor."
   }
 }
 
@@ -57,7 +57,7 @@ fn where_it_goes(made: Choice) -> Text {
   (subject, friend) = (if made.kin.is_female { "She" } else { "He" }, made.companion.title)
   match (made.course, made.is_together) {
     (:upwind, true) => "{subject} walks into the wind, and keeps near {friend}."
-    (:upwind, false) => "{subject} walks into the wind, and lets {friend} be."
+    (:upwind, false) => "{subject} walks into the wind without {friend}."
     (:downwind, true) => "{subject} turns from the wind to stay near {friend}."
     (:downwind, false) => "{subject} takes a chance on a crown downwind."
     (:circling_back, true) => "{subject} circles back with {friend}, to start again."

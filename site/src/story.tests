@@ -10,7 +10,7 @@ const mothering = Choice {
 }
 
 expect of_choice(mothering, [300, 200, 90])
-  == "After 3 mouthfuls, Zuri remembers better. She turns from the wind to stay near Pip."
+  == "After 3 mouthfuls, Zuri finds the pickings poor. She turns from the wind to stay near Pip."
 
 expect of_choice(Choice { ..mothering, kin: :mosi, course: :upwind, is_together: false }, [300, 0])
-  == "Mosi can reach no more leaves. He walks into the wind, and lets Pip be."
+  == "Mosi can reach no more leaves. He walks into the wind without Pip."

@@ -60,6 +60,7 @@ fn World.step_savanna(edit self, seconds: F32) {
 // While a giraffe is being followed, the story is about it alone.
 fn World.narrate(edit self) {
   for made in @savanna.choices {
+    if made.is_together { @figures[Int(made.kin)].show_fondness() }
     if @followed == made.kin or (@followed is none and @story.has_been_read()) {
       @story.tell(story.of_choice(made, @savanna.herd[Int(made.kin)].appetite.mouthfuls))
     }

@@ -1,6 +1,9 @@
 // A tree's shape in the picture. Each of the rules' twigs and leaves is drawn where they say it is.
 import shading { Vec2, clamp, mix, round, saturate, sin, smoothstep, vec2 }
-import ../rules/tree { Tree, growing_ticks, most_bitter, most_wary, withering_ticks }
+import ../rules/tree {
+  Tree, alarm_after_bite, alarm_after_tickle, growing_ticks, most_bitter, most_wary,
+  withering_ticks,
+}
 import ./scene { Scene }
 import ./stage { Cutout, chance, meters }
 
@@ -22,7 +25,8 @@ pub data Acacia {
   withering: F32,
   bitterness: F32,
   wariness: F32,
-  alarm: F32,
+  since_tickled: F32,
+  veil: F32 = 0,
 }
 
 // A twig's leaves are numbered on from `first_leaf`.
@@ -46,7 +50,9 @@ pub fn Acacia.of(tree: Tree, scene: Scene, between: F32) -> Acacia {
     withering: saturate((age - F32(tree.lifespan)) / F32(withering_ticks)),
     bitterness: F32(tree.bitterness) / F32(most_bitter),
     wariness: F32(tree.wariness) / F32(most_wary),
-    alarm: smoothstep(18, 45, F32(tree.alarm)),
+    since_tickled: saturate(
+      (F32(alarm_after_tickle - tree.alarm) + between) / F32(alarm_after_tickle - alarm_after_bite)
+    ),
   }
 }
 
@@ -68,12 +74,21 @@ pub fn Acacia.size(self) -> F32 {
   1 + left * left * (2.2 * left + 1.2) * 0.98
 }
 
+pub fn Acacia.giggle(self) -> F32 { smoothstep(1, 0.2, @since_tickled) }
+
 // A dead tree fades away once its leaves are down.
-pub fn Acacia.opacity(self) -> F32 { smoothstep(1, 0.75, @withering) }
+pub fn Acacia.opacity(self) -> F32 { smoothstep(1, 0.75, @withering) * (1 - @veil * 0.88) }
+
+// Makes the tree faint, if it stands between the viewer and a giraffe that they're following.
+pub fn Acacia.unveil(edit self, giraffe: Cutout) {
+  own = @cutout.from_picture(giraffe.foot)
+  @veil = smoothstep(@radius + 1.5, @radius, own.x.abs()) * smoothstep(0, 0.8, own.y)
+    * smoothstep(@height - 0.5, @height - 1.5, own.y)
+}
 
 // Where a place on the tree is now, as it leans with the wind or wriggles from a tickle.
 pub fn Acacia.bent(self, own: Vec2) -> Vec2 {
-  wriggle = sin(@time * 13 - own.y * 0.9) * @alarm * 0.035 * own.y
+  wriggle = sin(@time * 13 - own.y * 0.9) * @giggle() * 0.035 * own.y
   (own + vec2(@lean * (own.y / 7).powi(2) + wriggle, 0)) * @size()
 }
 

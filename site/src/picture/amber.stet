@@ -15,7 +15,7 @@ const drifting_height: F32 = 4.3
 
 // A puff that has blown farther south than this is out of sight, and perspective would make it
 // vast.
-const behind_the_viewer = -1500
+const behind_the_viewer = -2000
 const sparks_in_a_wisp = 4
 
 // `age` runs from 0.0 to 1.0 over its life.

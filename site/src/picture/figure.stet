@@ -27,6 +27,7 @@ pub type Figure {
   wanted_mouth: Vec2 = resting_mouth,
   tongue: F32 = 0,
   disgust: F32 = 0,
+  since_fond: F32 = 1,
 }
 
 pub fn Figure.new(giraffe: Giraffe, woodland: Woodland) -> Figure {
@@ -48,7 +49,10 @@ pub fn Figure.follow(edit self, giraffe: Giraffe, woodland: Woodland, between: F
   @turn(giraffe, velocity, seconds)
   @move_legs(velocity, seconds)
   @move_head(giraffe, woodland, seconds)
+  @since_fond = min(@since_fond + seconds / 3.5, 1)
 }
+
+pub fn Figure.show_fondness(edit self) { @since_fond = 0 }
 
 fn Figure.turn(edit self, giraffe: Giraffe, velocity: Vec2, seconds: F32) {
   if giraffe.activity is :browsing(berth, _, _) {
@@ -123,6 +127,7 @@ pub fn Figure.pose(self, time: F32) -> Pose {
     pace: @pace,
     tongue: @tongue,
     disgust: @disgust,
+    since_fond: @since_fond,
     time: own_time,
   }
 }

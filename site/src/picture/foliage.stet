@@ -77,7 +77,7 @@ pub fn tuft_radius(tree: Acacia, sprig: Sprig) -> F32 {
 fn tuft_color(uv: Vec2, tree: Acacia, sprig: Sprig, scene: Scene) -> Rgba {
   edge = ((uv - 0.5).length() * 2 - 0.9) * tuft_radius(tree, sprig) * tree.cutout.scale
   color = sweet_shade.mix(bitter_shade, smoothstep(0.1, 0.55, tree.bitterness)) * 0.8
-  scene.lit(color, tree.cutout.foot.y).with_alpha(scene.cover(edge))
+  scene.lit(color, tree.cutout.foot.y).with_alpha(scene.cover(edge) * (1 - tree.veil))
 }
 
 // A leaf's place on its twig comes from its number, so the others stay put when one is eaten.
@@ -86,7 +86,7 @@ fn leaf_quad(tree: Acacia, sprig: Sprig, rank: i32) -> Quad {
   seed = sprig.seed +% number *% 1013
   flutter =
     sin(tree.time * (3 + chance(seed, 1) * 3) + F32(seed % 100)) * (0.1 + tree.lean.abs() * 0.5)
-  shiver = sin(tree.time * 17 + F32(seed % 100)) * (tree.wariness * 0.12 + tree.alarm * 0.3)
+  shiver = sin(tree.time * 17 + F32(seed % 100)) * (tree.wariness * 0.12 + tree.giggle() * 0.3)
   outward = direction(
     F32(number % 6) * 2.1 + F32(number % 6 / 3) + chance(seed, 2) * 0.9 + flutter + shiver
   )

@@ -12,6 +12,7 @@ const sage = srgb(0xc3cc9a)
 const straw = srgb(0xe6dcaa)
 const clover = srgb(0x9dbd94)
 const dust = srgb(0xead3b0)
+const pollen = srgb(0xf4d35e)
 const petals: [Rgb; 3] = [srgb(0xfffaf0), srgb(0xe8809a), srgb(0x8f8fe0)]
 
 fn turf(ground: Vec2) -> Rgb {
@@ -40,7 +41,7 @@ pub fn tussocks() -> gpu.Buffer<Tussock> {
   count = 6000
   gpu.Buffer.of(List.filled_by(count, k => {
     seed = i32(k)
-    at = vec2(chance(seed, 0) * 96 - 48, mix(horizon + 0.2, 9, (F32(k) / F32(count)).pow(1.25)))
+    at = vec2(chance(seed, 0) * 96 - 48, mix(horizon + 0.2, 10, (F32(k) / F32(count)).pow(1.25)))
     ground = stage.ground_under(at)
     lushness = smoothstep(0.3, 0.7, blotch(ground * 0.2))
     has_flower = chance(seed, 3) < 0.13 * lushness
@@ -86,8 +87,13 @@ fn Tussock.color_at(self, at: Vec2, scene: Scene) -> Rgba? {
     nearest = min(nearest, (own.x - middle).abs() - 0.05 * (1 - own.y / tip) + max(own.y - tip, 0))
   }
 
-  flower = scene.cover(((own - vec2(lean, 1)).length() - 0.11) * size) * @petal.a
+  bloom = own - vec2(lean * 0.7, 0.85)
+  petal_edge = 0.12 + sin(bloom.y.atan2(bloom.x) * 5) * 0.035
+  flower = scene.cover((bloom.length() - petal_edge) * size) * @petal.a
   cover = max(scene.cover(nearest * size) * smoothstep(-0.05, 0.25, own.y), flower)
   if cover == 0 { return none }
-  scene.lit(@color.mix(@petal.rgb(), flower), cutout.foot.y).with_alpha(cover)
+  scene.lit(
+    @color.mix(pollen.mix(@petal.rgb(), smoothstep(0.035, 0.05, bloom.length())), flower),
+    cutout.foot.y,
+  ).with_alpha(cover)
 }

@@ -12,6 +12,7 @@ const low_corner = vec2(-0.36, -0.02)
 const high_corner = vec2(0.7, 1.14)
 
 // `poll` is the top of the neck, and `gaze` is the way that the head points from there.
+// `since_fond` runs from 0.0 to 1.0 after it has chosen to stay near its companion.
 pub data Pose {
   cutout: Cutout,
   height: F32,
@@ -25,6 +26,7 @@ pub data Pose {
   pace: F32,
   tongue: F32,
   disgust: F32,
+  since_fond: F32,
   time: F32,
 }
 

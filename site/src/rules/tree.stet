@@ -9,8 +9,8 @@ pub const most_bitter = 900
 pub const most_wary = 1000
 pub const growing_ticks = 5 * ticks_per_second
 pub const withering_ticks = 12 * ticks_per_second
-const alarm_after_bite = 2 * ticks_per_second
-const alarm_after_tickle = 5 * ticks_per_second
+pub const alarm_after_bite = 2 * ticks_per_second
+pub const alarm_after_tickle = 5 * ticks_per_second
 const ticks_to_regrow_a_leaf = 70 * ticks_per_second
 
 pub type Bitterness = Int where 0 <= it <= most_bitter
