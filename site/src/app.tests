@@ -1,73 +1,17 @@
-import shading { Vec2, vec2 }
-import test_tabs { BrowserTab, TestColor, css, open_blank_tab, open_tab, wait }
+import shading { vec2 }
+import test_tabs { css, open_tab, wait }
+import ./looking {
+  amber_beside, color_at, color_in_picture, colors_of_umbrella, height, is_amber,
+  is_clear_of_leaves, is_giraffe_orange, is_leaf_green, is_plum, on_tree, open_savanna, pass_time,
+  shows_giraffe, tap, twin_after,
+}
 import ./picture/acacia { Acacia }
-import ./picture/figure { Figure }
+import ./picture/breeze
 import ./picture/flourishes
-import ./picture/stage { Cutout, meters }
+import ./picture/stage { meters }
 import ./rules/kin { Kin }
-import ./rules/tree { Tree }
-import ./world { World }
 
 with test_tabs
-
-const width = 640
-const height = 400
-
-// The GPU is slow here, so it only draws when a test is about to look.
-fn open_savanna() -> BrowserTab {
-  tab = open_blank_tab()
-  tab.add_gpu()
-  tab.resize(width, height)
-  tab.set_frame_rate(10)
-  tab.visit("/")
-  pass_time(tab, 500ms)
-  tab
-}
-
-fn pass_time(tab: BrowserTab, time: Duration) {
-  tab.set_gpu_drawing(false)
-  wait(time - 200ms)
-  tab.set_gpu_drawing(true)
-  wait(200ms)
-}
-
-fn color_at(tab: BrowserTab, x: F64, y: F64) -> TestColor { tab.color_at(css("canvas"), x, y) }
-
-// The page's world is the same each time, so a twin of it tells a test where to look.
-fn twin_after(time: Duration) -> World {
-  var world = World.new(1)
-  for _ in 1..time.ms() / 100 { world.step(0.1) }
-  world
-}
-
-// The pixel that shows a place in the picture, while the camera hasn't been moved.
-fn pixel_of(at: Vec2) -> (F64, F64) {
-  view = World.new(1).camera.view()
-  uv = (at - view.top_left) / view.size
-  (F64(uv.x) * F64(width), F64(uv.y) * F64(height))
-}
-
-fn color_in_picture(tab: BrowserTab, at: Vec2) -> TestColor {
-  (x, y) = pixel_of(at)
-  color_at(tab, x, y)
-}
-
-fn colors_near(tab: BrowserTab, at: Vec2) -> List<TestColor> {
-  List.filled_by(5, k => color_in_picture(tab, at + vec2(F32(k) * 0.1 - 0.2, 0)))
-}
-
-fn on_tree(tree: Tree, x: F32, y: F32) -> Vec2 {
-  Cutout.at(stage.ground_of(tree.place)).to_picture(vec2(x, y))
-}
-
-fn colors_of_umbrella(tab: BrowserTab, tree: Tree) -> List<TestColor> {
-  level = meters(tree.crown.height) - 0.4
-  List.filled_by(9, k => color_in_picture(tab, on_tree(tree, F32(k) * 0.5 - 2, level)))
-}
-
-fn is_leaf_green(color: TestColor) -> Bool { color.g > color.r + 20 and color.b < 110 }
-
-fn is_plum(color: TestColor) -> Bool { color.r > color.g + 10 and color.b > color.g - 10 }
 
 test "there's a blue sky over a green plain, even after the GPU has been lost" {
   set_time_limit(3m)
@@ -101,13 +45,6 @@ test "each tree has a trunk and a shadow, and its leaves are green or plum as th
   expect shade.r + 20 < color_in_picture(tab, on_tree(sweet, -2, -2.2)).r
 }
 
-fn is_giraffe_orange(color: TestColor) -> Bool { color.r > color.g + 20 and color.g > color.b + 15 }
-
-// Whether most of what's seen along its back is a giraffe's coat.
-fn shows_giraffe(tab: BrowserTab, figure: Figure) -> Bool {
-  colors_near(tab, figure.pose(0).to_picture(vec2(-0.04, 0.52))).count(is_giraffe_orange) >= 3
-}
-
 test "the giraffes are drawn where they stand, and are gone from there once they've moved on" {
   set_time_limit(3m)
   (tab, first) = (open_savanna(), twin_after(500ms))
@@ -119,28 +56,12 @@ test "the giraffes are drawn where they stand, and are gone from there once they
   expect first.figures.count(figure => shows_giraffe(tab, figure)) <= 2
 }
 
-fn is_amber(color: TestColor) -> Bool { color.r > 215 and color.r > color.b + 95 }
-
-// How many of some places in the air are amber, from 5 to 11 meters east or west of a tree.
-fn amber_beside(tab: BrowserTab, tree: Tree, way: F32) -> Int {
-  List
-    .filled_by(21, k => on_tree(tree, way * (5 + F32(k / 3)), 3.3 + F32(k % 3)))
-    .count(at => is_amber(color_in_picture(tab, at)))
-}
-
 test "amber drifts downwind of a tree that's being browsed, and not upwind" {
   set_time_limit(3m)
   (tab, world) = (open_savanna(), twin_after(500ms))
   browsed = world.savanna.woodland.trees.filter(tree => tree.alarm > 0)
   foremost = browsed.min_by(tree => tree.place.x) else panic("no tree is being browsed")
   expect amber_beside(tab, foremost, 1) >= 3 and amber_beside(tab, foremost, -1) == 0
-}
-
-fn tap(tab: BrowserTab, at: Vec2) {
-  (x, y) = pixel_of(at)
-  tab.point_at(css("canvas"), x, y)
-  tab.pointer_down()
-  tab.pointer_up()
 }
 
 test "a tickled tree gives off amber, which goes the way that the viewer dragged the wind" {
@@ -257,4 +178,53 @@ test "starlings burst from a tickled tree, and a heart rises from a giraffe that
   fond = poses.first_where(pose => pose.since_fond < 1) else panic("nobody is keeping company")
   heart = color_in_picture(tab, flourishes.heart_quad(fond).center)
   expect heart.r > 210 and heart.g < 110
+}
+
+test "a bough that's been browsed is drawn shorter" {
+  set_time_limit(3m)
+  (tab, before, after) = (open_savanna(), twin_after(500ms), twin_after(14.5s))
+  (uneaten, carved) = (before.savanna.woodland.trees[3], after.savanna.woodland.trees[3])
+  tips = uneaten.crown.twigs
+    .filter(twig => twig.leaves() == 6)
+    .map(twig => vec2(meters(twig.offset()), meters(twig.height)))
+  lost =
+    tips.filter(tip => is_clear_of_leaves(carved, tip)).map(tip => on_tree(carved, tip.x, tip.y))
+  dark = lost.filter(at => color_in_picture(tab, at).g < 130)
+
+  pass_time(tab, 14s)
+  expect dark.count(at => color_in_picture(tab, at).g > 150) * 2 > dark.size
+}
+
+test "a warned tree's leaves are tipped with amber, and the wind leaves white streaks" {
+  set_time_limit(3m)
+  (tab, world) = (open_savanna(), twin_after(500ms))
+  warned =
+    world.savanna.woodland.trees.max_by(tree => tree.wariness) else panic("there are no trees")
+  top = List.filled_by(
+    24,
+    k => on_tree(warned, F32(k / 3) * 0.3 - 1, meters(warned.crown.height) - F32(k % 3) * 0.1),
+  )
+  expect top.count(at => is_amber(color_in_picture(tab, at))) >= 2
+
+  streak = breeze.streaks(world.scene(height)).min_by(streak => (streak.age - 0.5).abs())
+    else panic("it's calm")
+  across = List.filled_by(12, k => streak.from.mix(streak.to, 0.5) + vec2(0, F32(k) * 0.05 - 0.3))
+  expect across.any(at => color_in_picture(tab, at).b > 190)
+}
+
+test "the wheel zooms in, and night falls" {
+  set_time_limit(3m)
+  tab = open_savanna()
+  tab.point_at(css("canvas"), 320.0, 250.0)
+  tab.set_gpu_drawing(false)
+  for _ in 0..6 { tab.scroll_by(css("canvas"), 0.0, -120.0) }
+  pass_time(tab, 200ms)
+  expect color_at(tab, 400.0, 4.0).b < 190 and tab.is_enabled("See the whole plain")
+
+  tab.click("See the whole plain")
+  tab.click("Hurry time along")
+  tab.set_frame_rate(5)
+  pass_time(tab, 29s)
+  sky = color_at(tab, 500.0, 4.0)
+  expect sky.r < 60 and sky.b > sky.r + 25
 }

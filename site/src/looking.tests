@@ -1,0 +1,98 @@
+// Helpers that open the page on a GPU, and look for things in its picture.
+import shading { Vec2, vec2 }
+import test_tabs { BrowserTab, TestColor, css, open_blank_tab, wait }
+import ./picture/figure { Figure }
+import ./picture/stage { Cutout, meters }
+import ./rules/tree { Tree }
+import ./world { World }
+
+pub const width = 640
+pub const height = 400
+
+// The GPU is slow here, so it only draws when a test is about to look.
+pub fn open_savanna() -> BrowserTab {
+  tab = open_blank_tab()
+  tab.add_gpu()
+  tab.resize(width, height)
+  tab.set_frame_rate(10)
+  tab.visit("/")
+  pass_time(tab, 500ms)
+  tab
+}
+
+pub fn pass_time(tab: BrowserTab, time: Duration) {
+  tab.set_gpu_drawing(false)
+  wait(time - 200ms)
+  tab.set_gpu_drawing(true)
+  wait(200ms)
+}
+
+pub fn color_at(tab: BrowserTab, x: F64, y: F64) -> TestColor { tab.color_at(css("canvas"), x, y) }
+
+// The page's world is the same each time, so a twin of it tells a test where to look.
+pub fn twin_after(time: Duration) -> World {
+  var world = World.new(1)
+  for _ in 1..time.ms() / 100 { world.step(0.1) }
+  world
+}
+
+// The pixel that shows a place in the picture, while the camera hasn't been moved.
+pub fn pixel_of(at: Vec2) -> (F64, F64) {
+  view = World.new(1).camera.view()
+  uv = (at - view.top_left) / view.size
+  (F64(uv.x) * F64(width), F64(uv.y) * F64(height))
+}
+
+pub fn color_in_picture(tab: BrowserTab, at: Vec2) -> TestColor {
+  (x, y) = pixel_of(at)
+  color_at(tab, x, y)
+}
+
+pub fn colors_near(tab: BrowserTab, at: Vec2) -> List<TestColor> {
+  List.filled_by(5, k => color_in_picture(tab, at + vec2(F32(k) * 0.1 - 0.2, 0)))
+}
+
+pub fn on_tree(tree: Tree, x: F32, y: F32) -> Vec2 {
+  Cutout.at(stage.ground_of(tree.place)).to_picture(vec2(x, y))
+}
+
+pub fn colors_of_umbrella(tab: BrowserTab, tree: Tree) -> List<TestColor> {
+  level = meters(tree.crown.height) - 0.4
+  List.filled_by(9, k => color_in_picture(tab, on_tree(tree, F32(k) * 0.5 - 2, level)))
+}
+
+pub fn is_leaf_green(color: TestColor) -> Bool { color.g > color.r + 20 and color.b < 110 }
+
+pub fn is_plum(color: TestColor) -> Bool { color.r > color.g + 10 and color.b > color.g - 10 }
+
+pub fn is_giraffe_orange(color: TestColor) -> Bool {
+  color.r > color.g + 20 and color.g > color.b + 15
+}
+
+// Whether most of what's seen along its back is a giraffe's coat.
+pub fn shows_giraffe(tab: BrowserTab, figure: Figure) -> Bool {
+  colors_near(tab, figure.pose(0).to_picture(vec2(-0.04, 0.52))).count(is_giraffe_orange) >= 3
+}
+
+pub fn is_amber(color: TestColor) -> Bool { color.r > 215 and color.r > color.b + 95 }
+
+// How many of some places in the air are amber, from 5 to 11 meters east or west of a tree.
+pub fn amber_beside(tab: BrowserTab, tree: Tree, way: F32) -> Int {
+  List
+    .filled_by(21, k => on_tree(tree, way * (5 + F32(k / 3)), 3.3 + F32(k % 3)))
+    .count(at => is_amber(color_in_picture(tab, at)))
+}
+
+pub fn tap(tab: BrowserTab, at: Vec2) {
+  (x, y) = pixel_of(at)
+  tab.point_at(css("canvas"), x, y)
+  tab.pointer_down()
+  tab.pointer_up()
+}
+
+pub fn is_clear_of_leaves(tree: Tree, own: Vec2) -> Bool {
+  tree.crown.twigs.all(
+    twig => twig.leaves() == 0
+      or (vec2(meters(twig.offset()), meters(twig.height)) - own).length() > 0.45
+  )
+}
