@@ -25,7 +25,9 @@ pub type Crown {
   pub readonly radius: Int,
   pub readonly leaves: Int = 0,
 }
-  claim @leaves == @twigs.sum(twig => twig.leaves())
+  claim @leaves == leaves_on(@twigs)
+
+spec fn leaves_on(twigs: [Twig]) -> Int { twigs.sum(twig => twig.leaves()) }
 
 // A bare crown: flat boughs on either side of the trunk, one above another, and an umbrella on top.
 pub fn Crown.new(height: Int, radius: Int, edit rng: Rng) -> Crown {
@@ -33,8 +35,12 @@ pub fn Crown.new(height: Int, radius: Int, edit rng: Rng) -> Crown {
 
   var twigs = List<Twig>()
   for side in [-1, 1] {
+    invariant leaves_on(twigs) == 0
+
     var level = lowest_twig + rng.between(0, 30)
     while level < height - 135 {
+      invariant leaves_on(twigs) == 0
+
       length = radius * (rng.between(54, 72) + level * 25 / height) / 100
       add_row(edit twigs, level, side * 45, side * length, edit rng)
       add_row(edit twigs, level + row_gap, side * length / 3, side * (length - 35), edit rng)
@@ -43,6 +49,8 @@ pub fn Crown.new(height: Int, radius: Int, edit rng: Rng) -> Crown {
   }
 
   for row, percent in [100, 90, 68, 36] {
+    invariant leaves_on(twigs) == 0
+
     length = radius * percent / 100
     add_row(edit twigs, height - (3 - row) * row_gap, -length, length, edit rng)
   }
@@ -51,6 +59,8 @@ pub fn Crown.new(height: Int, radius: Int, edit rng: Rng) -> Crown {
 }
 
 fn add_row(edit twigs: List<Twig>, level: Int, from: Int, to: Int, edit rng: Rng) {
+  claim leaves_on(twigs) == leaves_on(old twigs)
+
   gaps = max((to - from).abs() / twig_gap, 1)
   for k in 0..=gaps {
     offset = from + (to - from) * k / gaps + rng.between(-10, 10)

@@ -55,6 +55,22 @@ pub fn Giraffe.set_out(edit self, berth: Berth) {
 pub fn Giraffe.tick(edit self, edit woodland: Woodland) {
   claim @swallowed - old @swallowed == woodland.eaten - old woodland.eaten
 
+  // It leaves its tree just when it has had a new mouthful, and that one was too poor.
+  claim if old @activity is :browsing(berth, _, _) {
+    spec count = (old @appetite).mouthfuls.size
+    spec has_had_enough = @appetite.mouthfuls.size > count
+      and (old @appetite).is_too_poor(berth.tree, @appetite.mouthfuls[count])
+    (@activity is :browsing(_, _, _)) == not has_had_enough
+  }
+
+  // Browsing changes nothing over its head, and tells no tree anything.
+  claim woodland.trees.size == (old woodland).trees.size
+  claim every k, before in (old woodland).trees {
+    woodland.trees[k].wariness == before.wariness and every j, twig in before.crown.twigs {
+      twig.height <= @kin.height or woodland.trees[k].crown.twigs[j] == twig
+    }
+  }
+
   @was = @place
   @appetite.tick()
   match @activity {
