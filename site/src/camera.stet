@@ -52,3 +52,8 @@ pub fn Camera.glide(edit self, subject: Vec2, height: F32, seconds: F32) {
   wanted_zoom = @bounds().size.y / height * min(@aspect * 1.2, 1)
   @zoom = mix(@zoom, clamp(wanted_zoom, 1, closest), progress)
 }
+
+pub fn Camera.shows(self, at: Vec2) -> Bool {
+  uv = (at - @view().top_left) / @view().size
+  0 < uv.x < 1 and 0 < uv.y < 1
+}

@@ -135,18 +135,27 @@ fn World.tickle(edit self, tree: Spot) {
   @story.tell(story.tickled)
 }
 
-// It picks the calm tree that's farthest upwind, whose alarm will be heard by the most others.
+fn World.is_in_view(self, place: Spot) -> Bool {
+  @camera.shows(stage.project(stage.ground_of(place), height: 3))
+}
+
+// Of the calm trees in view it picks the farthest upwind, whose alarm will reach the most others.
 fn World.tickle_a_tree(edit self) {
   wind = @savanna.weather.wind()
   calm = @savanna.woodland.trees.filter(tree => tree.alarm == 0)
-  tree = calm.min_by(tree => wind.along(Spot { x: 0, y: 0 }, tree.place)) else return
+  tree = calm.min_by(
+    tree => (not @is_in_view(tree.place), wind.along(Spot { x: 0, y: 0 }, tree.place))
+  ) else return
   @tickle(tree.place)
 }
 
+// It looks for room in view first, and then anywhere.
 fn World.plant_a_grove(edit self) {
   var planted = 0
-  for _ in 0..20 {
-    if planted == 0 { planted = @savanna.plant_grove(@savanna.somewhere()) }
+  for attempt in 0..120 {
+    place = @savanna.somewhere()
+    if attempt >= 100 or @is_in_view(place) { planted = @savanna.plant_grove(place) }
+    if planted > 0 { break }
   }
 
   @story.tell(story.planted(planted))

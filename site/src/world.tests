@@ -38,3 +38,15 @@ test "a narrow window keeps the herd in view" {
     )
   }
 }
+
+test "the buttons tickle and plant where a viewer who has zoomed in can see it" {
+  var world = World.new(1)
+  world.grant(:steer(vec2(1, 0.3), Vec2.zero(), 3))
+  before = copy world.savanna.woodland.trees
+  world.grant(:tickle_a_tree)
+  world.grant(:plant_a_grove)
+  after = world.savanna.woodland.trees
+  tickled = after.filter(tree => tree.alarm > 20)
+  expect tickled.size == 1 and world.is_in_view(tickled[0].place)
+  expect after.size > before.size and after[before.size].place.x > 0
+}
