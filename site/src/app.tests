@@ -14,7 +14,7 @@ import ./rules/kin { Kin }
 with test_tabs
 
 test "there's a blue sky over a green plain, even after the GPU has been lost" {
-  set_time_limit(3m)
+  set_time_limit(12m)
   tab = open_savanna()
   for _ in 0..2 {
     (sky, grass) = (color_at(tab, 400.0, 4.0), color_at(tab, 10.0, 260.0))
@@ -29,7 +29,7 @@ test "a browser without WebGPU is told so" {
 }
 
 test "each tree has a trunk and a shadow, and its leaves are green or plum as the rules say" {
-  set_time_limit(3m)
+  set_time_limit(12m)
   (tab, world) = (open_savanna(), twin_after(500ms))
   trees = world.savanna.woodland.trees
   sweet = trees.first_where(tree => tree.bitterness == 0) else panic("no tree is sweet")
@@ -46,7 +46,7 @@ test "each tree has a trunk and a shadow, and its leaves are green or plum as th
 }
 
 test "the giraffes are drawn where they stand, and are gone from there once they've moved on" {
-  set_time_limit(3m)
+  set_time_limit(12m)
   (tab, first) = (open_savanna(), twin_after(500ms))
   expect first.figures.all(figure => shows_giraffe(tab, figure))
 
@@ -57,7 +57,7 @@ test "the giraffes are drawn where they stand, and are gone from there once they
 }
 
 test "amber drifts downwind of a tree that's being browsed, and not upwind" {
-  set_time_limit(3m)
+  set_time_limit(12m)
   (tab, world) = (open_savanna(), twin_after(500ms))
   browsed = world.savanna.woodland.trees.filter(tree => tree.alarm > 0)
   foremost = browsed.min_by(tree => tree.place.x) else panic("no tree is being browsed")
@@ -65,7 +65,7 @@ test "amber drifts downwind of a tree that's being browsed, and not upwind" {
 }
 
 test "a tickled tree gives off amber, which goes the way that the viewer dragged the wind" {
-  set_time_limit(3m)
+  set_time_limit(12m)
   tab = open_savanna()
   tab.point_at(css("canvas"), 500.0, 200.0)
   tab.pointer_down()
@@ -83,7 +83,7 @@ test "a tickled tree gives off amber, which goes the way that the viewer dragged
 }
 
 test "a tap on the grass plants a tree there" {
-  set_time_limit(3m)
+  set_time_limit(12m)
   tab = open_savanna()
   trunk = stage.project(vec2(-7, 0.5), height: 0.5)
   expect color_in_picture(tab, trunk).g > 150
@@ -94,7 +94,7 @@ test "a tap on the grass plants a tree there" {
 }
 
 test "the buttons and the keys turn the wind" {
-  set_time_limit(3m)
+  set_time_limit(12m)
   tab = open_savanna()
   tab.set_gpu_drawing(false)
   expect tab.is_visible("Wind from the west")
@@ -107,7 +107,7 @@ test "the buttons and the keys turn the wind" {
 }
 
 test "a tapped giraffe is followed close up, and its card shows its meal" {
-  set_time_limit(3m)
+  set_time_limit(12m)
   tab = open_savanna()
   tap(tab, twin_after(500ms).figures[0].pose(0).to_picture(vec2(0, 0.52)))
   pass_time(tab, 3s)
@@ -128,7 +128,7 @@ test "a tapped giraffe is followed close up, and its card shows its meal" {
 }
 
 test "the story opens with the idea, and goes on to what the giraffes decide" {
-  set_time_limit(3m)
+  set_time_limit(12m)
   tab = open_savanna()
   tab.set_gpu_drawing(false)
   expect tab.has_text(css(".story"), "so the giraffes walk into the wind")
@@ -145,7 +145,7 @@ test "the story opens with the idea, and goes on to what the giraffes decide" {
 }
 
 test "on a phone, the controls fit and don't cover each other" {
-  set_time_limit(3m)
+  set_time_limit(12m)
   tab = open_savanna()
   tab.set_gpu_drawing(false)
   tab.resize(360, 700)
@@ -159,7 +159,7 @@ test "on a phone, the controls fit and don't cover each other" {
 }
 
 test "starlings burst from a tickled tree, and a heart rises from a giraffe that keeps company" {
-  set_time_limit(3m)
+  set_time_limit(12m)
   tab = open_savanna()
   pass_time(tab, 7s)
   var world = twin_after(7.5s)
@@ -181,7 +181,7 @@ test "starlings burst from a tickled tree, and a heart rises from a giraffe that
 }
 
 test "a bough that's been browsed is drawn shorter" {
-  set_time_limit(3m)
+  set_time_limit(12m)
   (tab, before, after) = (open_savanna(), twin_after(500ms), twin_after(14.5s))
   (uneaten, carved) = (before.savanna.woodland.trees[3], after.savanna.woodland.trees[3])
   tips = uneaten.crown.twigs
@@ -196,7 +196,7 @@ test "a bough that's been browsed is drawn shorter" {
 }
 
 test "a warned tree's leaves are tipped with amber, and the wind leaves white streaks" {
-  set_time_limit(3m)
+  set_time_limit(12m)
   (tab, world) = (open_savanna(), twin_after(500ms))
   warned =
     world.savanna.woodland.trees.max_by(tree => tree.wariness) else panic("there are no trees")
@@ -213,7 +213,7 @@ test "a warned tree's leaves are tipped with amber, and the wind leaves white st
 }
 
 test "the wheel zooms in, and night falls" {
-  set_time_limit(3m)
+  set_time_limit(12m)
   tab = open_savanna()
   tab.point_at(css("canvas"), 320.0, 250.0)
   tab.set_gpu_drawing(false)

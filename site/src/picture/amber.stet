@@ -94,7 +94,10 @@ fn haze(uv: Vec2, at: Vec2, wisp: Wisp, scene: Scene) -> Rgba {
   flow = at - vec2(scene.blown.x, scene.blown.y * -0.5) * 0.8
   ripples = noise(vec2(flow.x * 0.22, flow.y * 1.9 + sin(flow.x * 0.8 + scene.time * 0.6) * 0.6))
   body = smoothstep(0.5, 0.12, (uv - 0.5).length()) * (0.45 + smoothstep(0.42, 0.58, ripples) * 0.7)
-  honey.with_alpha(body * wisp.strength() * (0.22 - scene.night * 0.08))
+
+  // A trail that's seen end on has many more wisps in line, and would hide the giraffes.
+  thinning = 1 - scene.wind.normalize_or_zero().y.powi(2) * 0.55
+  honey.with_alpha(body * thinning * wisp.strength() * (0.22 - scene.night * 0.08))
 }
 
 // One wisp in three has a curl, which tumbles slowly.

@@ -67,7 +67,7 @@ fn color_at(at: Vec2, giraffe: Pose, scene: Scene) -> Rgba? {
 
   // The giraffes are kept a little brighter than the night around them.
   color = brush.paint.rgb() / alpha
-  scene.lit(color, giraffe.cutout.foot.y).mix(color, 0.1).opaque() * alpha
+  scene.lit(color, giraffe.cutout.foot.y).mix(color, 0.24).opaque() * alpha
 }
 
 fn fur_at(at: Vec2, giraffe: Pose, brush: Brush) -> Rgb {

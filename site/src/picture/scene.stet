@@ -61,11 +61,18 @@ pub fn Scene.new(view: Camera2d, pixel: F32, seconds: F64, wind: Vec2, blown: Ve
     time: F32(seconds.floor_mod(day_seconds * 30.0)),
     wind,
     blown,
-    light: dusk + (noon - dusk) * day + (midnight - dusk) * night,
+    light: light_between(day, night),
     night,
     lamp: vec2(cos(arc) * 21, horizon + 1.2 - sin(arc).abs().sqrt() * 7.4),
     is_moon: if is_moon { 1 } else { 0 },
   }
+}
+
+// Orange and blue would mix to gray, so the way from dusk to night goes through violet.
+fn light_between(day: F32, night: F32) -> Light {
+  var light = dusk + (noon - dusk) * day + (midnight - dusk) * night
+  light.tint += rgb(-0.3, -0.45, 0.3) * (night * (1 - night))
+  light
 }
 
 // How a color looks in this light, on something whose foot is this far down the picture.

@@ -130,6 +130,7 @@ fn Giraffe.bite(edit self, edit woodland: Woodland, berth: Berth, index: Int, tw
   claim if @swallowed > old @swallowed { bitten.crown.twigs[twig].height <= @kin.height }
   claim if @swallowed > old @swallowed {
     (bitten.place.x + bitten.crown.twigs[twig].offset() - @place.x).abs() < @kin.height
+      and (bitten.place.y - @place.y).abs() <= 100
   }
 
   leaves = woodland.bite(index, twig, @kin.reach(@place))

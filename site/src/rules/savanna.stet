@@ -53,10 +53,16 @@ pub fn Savanna.tick(edit self) {
   @send_on()
 }
 
+// A wild seedling takes the most open of a few places.
 fn Savanna.sow(edit self) {
-  if @ticks % (3 * ticks_per_second) == 0 and @woodland.trees.size < wild_trees {
-    _ = @woodland.plant(@somewhere(), edit @rng)
+  if @ticks % (3 * ticks_per_second) != 0 or @woodland.trees.size >= wild_trees { return }
+  var clearing = @somewhere()
+  for _ in 0..8 {
+    other = @somewhere()
+    if @woodland.elbow_room(other) > @woodland.elbow_room(clearing) { clearing = other }
   }
+
+  _ = @woodland.plant(clearing, edit @rng)
 }
 
 // They choose one at a time, so that no two pick the same berth.

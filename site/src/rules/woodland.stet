@@ -6,7 +6,7 @@ import ./plain { Spot }
 import ./tree { Tree }
 import ./wind { Wind }
 
-pub const most_trees = 30
+pub const most_trees = 26
 pub const least_gap = 620
 const ticks_between_puffs = 3
 
@@ -32,6 +32,13 @@ pub fn Woodland.has_room_at(self, place: Spot) -> Bool {
   @trees.size < most_trees
     and place.is_on_plain()
     and not @trees.any(tree => tree.place.is_within(least_gap, place))
+}
+
+// How far a place is from the nearest tree. North and south count for less, since trees that are in
+// line that way hide each other from the viewer.
+pub fn Woodland.elbow_room(self, place: Spot) -> Int {
+  @trees.map(tree => (tree.place.x - place.x).abs() + (tree.place.y - place.y).abs() / 2).min()
+    else 0
 }
 
 // Returns false if there's no room.
