@@ -2,8 +2,8 @@ import shading { vec2 }
 import test_tabs { css, open_tab, wait }
 import ./looking {
   amber_beside, color_at, color_in_picture, colors_of_umbrella, height, is_amber,
-  is_clear_of_leaves, is_giraffe_orange, is_leaf_green, is_plum, on_tree, open_savanna, pass_time,
-  shows_giraffe, tap, twin_after,
+  is_clear_of_leaves, is_giraffe_orange, is_giraffe_orange, is_leaf_green, is_plum, on_tree,
+  open_savanna, pass_time, shows_giraffe, tap, twin_after,
 }
 import ./picture/acacia { Acacia }
 import ./picture/breeze
@@ -49,6 +49,11 @@ test "the giraffes are drawn where they stand, and are gone from there once they
   set_time_limit(12m)
   (tab, first) = (open_savanna(), twin_after(500ms))
   expect first.figures.all(figure => shows_giraffe(tab, figure))
+
+  // A giraffe that faced the wrong way would have its back in much the same place, but not its
+  // head.
+  cheeks = first.figures.map(figure => figure.pose(0)).map(pose => pose.to_picture(pose.poll))
+  expect cheeks.map(at => color_in_picture(tab, at)).count(is_giraffe_orange) >= 5
 
   pass_time(tab, 20s)
   later = twin_after(20.5s)
@@ -101,6 +106,7 @@ test "the buttons and the keys turn the wind" {
   tab.click("Turn the wind left")
   wait(2s)
   expect tab.is_visible("Wind from the southwest")
+  expect tab.attribute(css(".vane > svg path"), "transform") == "rotate(-48)"
   for _ in 0..3 { tab.press("right") }
   wait(2s)
   expect tab.is_visible("Wind from the north")

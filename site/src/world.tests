@@ -1,4 +1,5 @@
 import ./picture/stage { Cutout, ground_of }
+import ./rules/wind { Wind }
 
 test "each giraffe's lips are at the twig when it bites" {
   var world = World.new(1), bites = 0
@@ -49,4 +50,12 @@ test "the buttons tickle and plant where a viewer who has zoomed in can see it" 
   tickled = after.filter(tree => tree.alarm > 20)
   expect tickled.size == 1 and world.is_in_view(tickled[0].place)
   expect after.size > before.size and after[before.size].place.x > 0
+}
+
+test "a drag up the picture blows away from the viewer, and a longer one blows harder" {
+  var world = World.new(1)
+  (to, north) = each((vec2(0.5, 0.8), 18), (vec2(0.5, 0.2), 45))
+  world.grant(:drag(vec2(0.5, 0.85), to))
+  for _ in 0..30 { world.step(0.1) }
+  expect world.savanna.weather.wind() == Wind { east: 0, north }
 }
