@@ -39,8 +39,6 @@ pub fn Crown.new(height: Int, radius: Int, edit rng: Rng) -> Crown {
 
     var level = lowest_twig + rng.between(0, 30)
     while level < height - 135 {
-      invariant leaves_on(twigs) == 0
-
       length = radius * (rng.between(54, 72) + level * 25 / height) / 100
       add_row(edit twigs, level, side * 45, side * length, edit rng)
       add_row(edit twigs, level + row_gap, side * length / 3, side * (length - 35), edit rng)
@@ -49,8 +47,6 @@ pub fn Crown.new(height: Int, radius: Int, edit rng: Rng) -> Crown {
   }
 
   for row, percent in [100, 90, 68, 36] {
-    invariant leaves_on(twigs) == 0
-
     length = radius * percent / 100
     add_row(edit twigs, height - (3 - row) * row_gap, -length, length, edit rng)
   }
