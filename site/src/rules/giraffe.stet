@@ -94,7 +94,7 @@ fn Giraffe.browse(edit self, edit woodland: Woodland, berth: Berth, wanted: Int?
 
   // A tree that has died, or has nothing left within reach, gives an empty mouthful.
   index = woodland.find(berth.tree) else return @taste(berth, 0)
-  twig = wanted else @pick_twig(woodland.trees[index], berth) else return @taste(berth, 0)
+  twig = @pick_twig(woodland.trees[index], berth, wanted) else return @taste(berth, 0)
 
   target = woodland.trees[index].crown.twigs[twig]
   stance = @kin.stance(berth, target.offset(), target.height)
@@ -107,9 +107,11 @@ fn Giraffe.browse(edit self, edit woodland: Woodland, berth: Berth, wanted: Int?
   }
 }
 
-// The fullest mouthful. Of those, it works in from the tips, and would sooner stretch than stoop.
-fn Giraffe.pick_twig(self, tree: Tree, berth: Berth) -> Int? {
+// It keeps to the twig that it wanted while there's something to eat there. Otherwise it picks the
+// fullest mouthful. Of those, it works in from the tips, and would sooner stretch than stoop.
+fn Giraffe.pick_twig(self, tree: Tree, berth: Berth, wanted: Int?) -> Int? {
   if not tree.is_grown() { return none }
+  if wanted is some(kept) and @kin.can_browse(tree.crown.twigs[kept], berth.side) { return kept }
   var best: Int? = none, least_cost = Int.max_value()
   for index, candidate in tree.crown.twigs {
     if not @kin.can_browse(candidate, berth.side) { continue }

@@ -41,7 +41,9 @@ test "each giraffe carves its own side of the crown, at its own height" {
   giraffe = after_a_meal(edit woodland, kin, :west)
   nipped = woodland.trees[0].crown.twigs.filter(twig => twig.nips > 0)
   expect nipped.size >= 2 and giraffe.swallowed == nipped.sum(twig => twig.eaten)
-  expect nipped.all(twig => kin.height * 7 / 10 <= twig.height <= kin.height and twig.offset() <= 0)
+  expect nipped.all(
+    twig => kin.height * 72 / 100 <= twig.height <= kin.height and twig.offset() <= 0
+  )
 }
 
 test "a tree that was warned gives less than half the meal" {
@@ -58,4 +60,16 @@ test "a tree that was warned gives less than half the meal" {
 test "a giraffe that finds its tree gone moves on" {
   var woodland = Woodland()
   expect after_a_meal(edit woodland, :pip, :west).appetite.mouthfuls == [0]
+}
+
+test "a giraffe gets nothing from a tree that dies while it's reaching for a twig" {
+  var woodland = two_trees(), giraffe = Giraffe.new(:zuri, trunk)
+  while giraffe.activity is not :browsing(_, some(_), _) {
+    giraffe.tick(edit woodland)
+    giraffe.set_out(Berth { tree: trunk, side: :west })
+  }
+
+  while woodland.trees[0].is_grown() { woodland.tick(breeze, 0) }
+  while giraffe.activity is :browsing(_, _, _) { giraffe.tick(edit woodland) }
+  expect giraffe.appetite.mouthfuls == [0] and woodland.eaten == 0
 }
