@@ -1,3 +1,5 @@
+import ./watcher { expect_lawful_tick }
+
 // Runs for some minutes, and returns the choices that were made.
 fn run_for(edit savanna: Savanna, minutes: Int) -> List<Choice> {
   var choices = List<Choice>()
@@ -51,41 +53,38 @@ fn meddle(edit savanna: Savanna, meddling: Meddling) {
   }
 }
 
-// The rules of the brief, as someone would check them by watching one tick.
-fn expect_lawful_tick(before: Savanna, after: Savanna) {
-  for k, giraffe in after.herd {
-    was = before.herd[k]
-    expect giraffe.place.distance_to(was.place) <= 20
-    expect giraffe.berth() is none
-      or after.herd.count(other => other.berth() == giraffe.berth()) == 1
-    :browsing(berth, _, _) = was.activity else continue
-    if giraffe.appetite.mouthfuls.size > was.appetite.mouthfuls.size {
-      mouthful = giraffe.appetite.mouthfuls[giraffe.appetite.mouthfuls.size - 1]
-      is_poor = mouthful < max(was.appetite.standard(berth.tree), 1)
-      expect (giraffe.berth() is none) == is_poor
-    } else {
-      expect giraffe.berth() == berth
-    }
-  }
-
-  for k, tree in before.woodland.trees {
-    if after.woodland.trees[k].wariness > tree.wariness {
-      expect after.woodland.air.puffs.any(
-        puff => puff.source != tree.place and puff.place.distance_to(tree.place) <= 445
-      )
-    }
+fn watch(edit savanna: Savanna, seconds: Int) {
+  for _ in 0..seconds * ticks_per_second {
+    before = copy savanna
+    savanna.tick()
+    expect_lawful_tick(before, savanna)
+    berths = savanna.herd.filter_map(giraffe => giraffe.berth())
+    expect Set.of(berths).size == berths.size
   }
 }
 
-test "the rules hold however the viewer meddles" (meddlings: [Meddling; 4]) {
+test "the rules hold however the viewer meddles" (seed: u32, meddlings: [Meddling; 4]) {
   set_time_limit(120s)
-  var savanna = Savanna.new(1)
+  var savanna = Savanna.new(seed)
   for meddling in meddlings {
     meddle(edit savanna, meddling)
-    for _ in 0..60 {
-      before = copy savanna
-      savanna.tick()
-      expect_lawful_tick(before, savanna)
-    }
+    watch(edit savanna, 6)
   }
+}
+
+test "the rules hold while the first trees die, and wild seedlings come up and are browsed" {
+  set_time_limit(5m)
+  seed: u32 = each(1, 2, 3)
+  var savanna = Savanna.new(seed), rng = random.new(seed), planted = 0
+  for turn in 0..64 {
+    // The viewer plants only at first, and then leaves room for the wild seedlings.
+    if turn < 4 { planted += savanna.plant_grove(savanna.somewhere()) }
+    meddle(edit savanna, :tickle(u8(rng.below(256))))
+    if turn % 8 == 0 { meddle(edit savanna, :turn(i8(rng.between(-60, 60)))) }
+    watch(edit savanna, 33)
+  }
+
+  trees = savanna.woodland.trees
+  expect planted > 0 and trees.all(tree => tree.age < 20 * 60 * ticks_per_second)
+  expect trees.count(tree => tree.crown.twigs.any(twig => twig.nips > 0)) >= 10
 }
