@@ -1,5 +1,6 @@
 // A tree's crown of twigs, and the part of it that a giraffe can reach.
 import random { Rng }
+import ./laws
 import ./plain { Spot }
 import ./twig { Twig }
 
@@ -26,6 +27,7 @@ pub type Crown {
   pub readonly leaves: Int = 0,
 }
   claim @leaves == leaves_on(@twigs)
+  claim every method { laws.crown_lasts(old self, self) }
 
 spec fn leaves_on(twigs: [Twig]) -> Int { twigs.sum(twig => twig.leaves()) }
 

@@ -1,6 +1,7 @@
 // A giraffe, which walks to a tree, and browses it until a mouthful is too poor.
 import ./appetite { Appetite, ticks_per_mouthful }
 import ./kin { Berth, Kin }
+import ./laws
 import ./plain { Spot }
 import ./tree { Tree }
 import ./woodland { Woodland }
@@ -70,6 +71,8 @@ pub fn Giraffe.tick(edit self, edit woodland: Woodland) {
       twig.height <= @kin.height or woodland.trees[k].crown.twigs[j] == twig
     }
   }
+
+  claim every k, was in (old woodland).trees { laws.tree_lasts(was, woodland.trees[k]) }
 
   @was = @place
   @appetite.tick()

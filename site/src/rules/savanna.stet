@@ -4,6 +4,7 @@ import random { Rng }
 import ./choice { Choice }
 import ./giraffe { Giraffe }
 import ./kin { Kin }
+import ./laws
 import ./plain { Spot, ticks_per_second }
 import ./wind { Weather }
 import ./woodland { Woodland }
@@ -31,6 +32,9 @@ pub type Savanna {
 }
   // Each leaf that was eaten went into exactly one giraffe.
   claim @herd.sum(giraffe => giraffe.swallowed) == @woodland.eaten
+
+  // The page changes a savanna only by these methods.
+  claim every pub method { laws.shapes_last(old @woodland.trees, @woodland.trees) }
 
 // The wind starts in the west, and the herd in the east.
 pub fn Savanna.new(seed: u32) -> Savanna {

@@ -2,6 +2,7 @@
 import random { Rng }
 import ./air { Air }
 import ./crown { Crown, Reach }
+import ./laws
 import ./plain { Spot, ticks_per_second }
 
 // Bitterness and wariness are in thousandths. Even the bitterest leaf is worth something.
@@ -27,6 +28,7 @@ pub type Tree {
   pub readonly bitterness: Bitterness = 0,
   pub readonly wariness: Wariness = 0,
 }
+  claim every method { laws.tree_lasts(old self, self) }
 
 // A seedling, which has no leaves yet.
 pub fn Tree.new(place: Spot, edit rng: Rng) -> Tree {

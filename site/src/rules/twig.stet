@@ -1,4 +1,5 @@
 // A twig, and the leaves that are eaten from it.
+import ./laws
 
 pub const full_twig = 6
 pub const most_nips = 4
@@ -17,6 +18,7 @@ pub type Twig {
   pub readonly nips: Nips = 0,
 }
   claim @eaten <= @sprouted <= @eaten + full_twig
+  claim every method { laws.twig_lasts(old self, self) }
 
 pub fn Twig.new(height: Int, wild_offset: i16) -> Twig {
   claim result.leaves() == 0

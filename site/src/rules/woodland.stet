@@ -2,6 +2,7 @@
 import random { Rng }
 import ./air { Air }
 import ./crown { Reach }
+import ./laws
 import ./plain { Spot }
 import ./tree { Tree }
 import ./wind { Wind }
@@ -19,6 +20,16 @@ pub type Woodland {
 }
   // Each leaf that ever sprouted is on a tree, was eaten, or fell with its tree.
   claim @sprouted == @trees.sum(tree => tree.crown.leaves) + @eaten + @fallen
+
+  // The trees stand apart, so a place names just one of them.
+  claim every k, tree in @trees {
+    every j, other in @trees { j == k or laws.are_apart(tree.place, other.place) }
+  }
+
+  claim every method except [plant, clear_dead_wood] {
+    @trees.size == old @trees.size
+      and every k, was in old @trees { laws.tree_lasts(was, @trees[k]) }
+  }
 
 pub fn Woodland.new() -> Woodland {
   claim result.eaten == 0
@@ -108,6 +119,9 @@ fn give_off_scent(trees: [Tree], edit air: Air) {
 // Takes away a tree that has died of old age, if there is one.
 pub fn Woodland.clear_dead_wood(edit self) {
   claim @eaten == old @eaten
+  claim every was in old @trees {
+    was.is_gone() or any now in @trees { identical(now, was) }
+  }
 
   index = @trees.find_where(tree => tree.is_gone()) else return
   @fallen += @trees.remove(index).crown.leaves
