@@ -54,6 +54,7 @@ pub fn Giraffe.set_out(edit self, berth: Berth) {
 }
 
 pub fn Giraffe.tick(edit self, edit woodland: Woodland) {
+  spec trees = (old woodland).trees
   claim @swallowed - old @swallowed == woodland.eaten - old woodland.eaten
 
   // It leaves its tree just when it has had a new mouthful, and that one was too poor.
@@ -64,15 +65,19 @@ pub fn Giraffe.tick(edit self, edit woodland: Woodland) {
     (@activity is :browsing(_, _, _)) == not has_had_enough
   }
 
-  // Browsing changes nothing over its head, and tells no tree anything.
-  claim woodland.trees.size == (old woodland).trees.size
-  claim every k, before in (old woodland).trees {
-    woodland.trees[k].wariness == before.wariness and every j, twig in before.crown.twigs {
-      twig.height <= @kin.height or woodland.trees[k].crown.twigs[j] == twig
+  // Browsing changes nothing that's out of its reach, and tells no other tree anything.
+  claim @kin == old @kin and woodland.trees.size == trees.size
+  claim identical(woodland.air, old woodland.air)
+  claim every k, was in trees { laws.is_only_browsed(was, woodland.trees[k]) }
+  claim every k, was in trees {
+    every j, twig in was.crown.twigs {
+      spec now = woodland.trees[k].crown.twigs[j]
+      now == twig
+        or (laws.could_have_bitten(old self, self, was.place, twig)
+          and now.sprouted == twig.sprouted
+          and now.eaten - twig.eaten == @swallowed - old @swallowed)
     }
   }
-
-  claim every k, was in (old woodland).trees { laws.tree_lasts(was, woodland.trees[k]) }
 
   @was = @place
   @appetite.tick()

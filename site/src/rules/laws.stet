@@ -1,6 +1,7 @@
 // The brief's rules, as the claims in the other files state them. Most compare what `was` with what
 // is `now`. Nothing here runs, so don't share it with the code: one slip would then change both.
 import ./crown { Crown }
+import ./giraffe { Giraffe }
 import ./plain { Spot }
 import ./tree { Tree, withering_ticks }
 import ./twig { Twig }
@@ -10,6 +11,33 @@ spec fn squared_distance(from: Spot, to: Spot) -> Int {
 }
 
 pub spec fn are_apart(tree: Spot, other: Spot) -> Bool { squared_distance(tree, other) > 600 * 600 }
+
+// Across a tick, that is. A seedling may come up just where a tree has fallen.
+pub spec fn is_same_tree(was: Tree, now: Tree) -> Bool { now.place == was.place and now.age > 0 }
+
+// A new tree has no leaves, and knows nothing.
+pub spec fn is_seedling(tree: Tree) -> Bool {
+  tree.age == 0
+    and tree.crown.leaves == 0
+    and tree.alarm == 0
+    and tree.wariness == 0
+    and tree.bitterness == 0
+}
+
+pub spec fn only_adds_seedlings(before: [Tree], after: [Tree]) -> Bool {
+  after.size >= before.size
+    and every k, was in before { identical(after[k], was) }
+    and every k in before.size..after.size { is_seedling(after[k]) }
+}
+
+pub spec fn only_sets_out(was: Giraffe, now: Giraffe) -> Bool {
+  now.kin == was.kin
+    and now.place == was.place
+    and now.swallowed == was.swallowed
+    and identical(now.appetite, was.appetite)
+    and (now.activity == was.activity
+      or (was.activity is :deciding(_, _) and now.activity is :walking(_)))
+}
 
 // Shapes last, and each leaf is eaten once.
 
@@ -40,4 +68,52 @@ pub spec fn shapes_last(before: [Tree], after: [Tree]) -> Bool {
   every was in before {
     was.age + 1 >= was.lifespan + withering_ticks or any now in after { tree_lasts(was, now) }
   }
+}
+
+// A giraffe eats only leaves within reach.
+
+spec fn is_at_its_height(giraffe: Giraffe, twig: Twig) -> Bool {
+  giraffe.kin.height * 72 / 100 <= twig.height <= giraffe.kin.height
+}
+
+pub spec fn reaches(giraffe: Giraffe, trunk: Spot, twig: Twig) -> Bool {
+  is_at_its_height(giraffe, twig)
+    and (trunk.x + twig.offset() - giraffe.place.x).abs() <= giraffe.kin.height * 60 / 100
+    and (trunk.y - giraffe.place.y).abs() <= 100
+}
+
+// The giraffe was browsing this tree, has swallowed something, and can reach this twig.
+pub spec fn could_have_bitten(was: Giraffe, now: Giraffe, trunk: Spot, twig: Twig) -> Bool {
+  was.activity is :browsing(berth, _, _)
+    and berth.tree == trunk
+    and now.swallowed > was.swallowed
+    and reaches(now, trunk, twig)
+}
+
+pub spec fn is_unbitten(was: Twig, now: Twig) -> Bool {
+  now.eaten == was.eaten and now.nips == was.nips
+}
+
+// A twig loses leaves or length only to a giraffe that can reach it.
+pub spec fn bites_are_in_reach(
+  was: Tree,
+  now: Tree,
+  herd_before: [Giraffe],
+  herd: [Giraffe],
+) -> Bool {
+  now.crown.twigs.size == was.crown.twigs.size
+    and herd.size == herd_before.size
+    and every j, twig in was.crown.twigs {
+      is_unbitten(twig, now.crown.twigs[j])
+        or any k, giraffe in herd { could_have_bitten(herd_before[k], giraffe, was.place, twig) }
+    }
+}
+
+// Browsing takes leaves and no time. It leaves the tree's taste and wariness to the tree.
+pub spec fn is_only_browsed(was: Tree, now: Tree) -> Bool {
+  tree_lasts(was, now)
+    and now.age == was.age
+    and now.wariness == was.wariness
+    and now.bitterness == was.bitterness
+    and every j, twig in was.crown.twigs { now.crown.twigs[j].sprouted == twig.sprouted }
 }

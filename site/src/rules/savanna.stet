@@ -48,17 +48,46 @@ pub fn Savanna.new(seed: u32) -> Savanna {
 }
 
 pub fn Savanna.tick(edit self) {
+  claim every was in old @woodland.trees {
+    every now in @woodland.trees {
+      if laws.is_same_tree(was, now) { laws.bites_are_in_reach(was, now, old @herd, @herd) }
+    }
+  }
+
   @ticks += 1
   @weather.tick()
   @woodland.tick(@weather.wind(), @ticks)
   @woodland.clear_dead_wood()
   @sow()
-  for edit giraffe in @herd { giraffe.tick(edit @woodland) }
+  @browse()
   @send_on()
+}
+
+fn Savanna.browse(edit self) {
+  spec trees = (old self).woodland.trees
+  spec herd = (old self).herd
+  claim identical(self, Savanna { ..old self, woodland: @woodland, herd: @herd })
+  claim identical(@woodland.air, old @woodland.air)
+  claim @woodland.trees.size == trees.size and @herd.size == herd.size
+  claim every t, was in trees { laws.is_only_browsed(was, @woodland.trees[t]) }
+  claim every t, was in trees {
+    laws.bites_are_in_reach(was, @woodland.trees[t], herd, @herd)
+  }
+
+  for k in 0..@herd.size {
+    invariant @herd.size == herd.size
+      and every later in k..herd.size { identical(@herd[later], herd[later]) }
+
+    @herd[k].tick(edit @woodland)
+  }
 }
 
 // A wild seedling takes the most open of a few places.
 fn Savanna.sow(edit self) {
+  claim identical(self, Savanna { ..old self, woodland: @woodland, rng: @rng })
+  claim identical(@woodland.air, old @woodland.air)
+  claim laws.only_adds_seedlings(old @woodland.trees, @woodland.trees)
+
   if @ticks % (3 * ticks_per_second) != 0 or @woodland.trees.size >= wild_trees { return }
   var clearing = @somewhere()
   for _ in 0..8 {
@@ -71,6 +100,10 @@ fn Savanna.sow(edit self) {
 
 // They choose one at a time, so that no two pick the same berth.
 fn Savanna.send_on(edit self) {
+  claim identical(self, Savanna { ..old self, herd: @herd, choices: @choices })
+  claim @herd.size == old @herd.size
+  claim every k, was in old @herd { laws.only_sets_out(was, @herd[k]) }
+
   @choices.clear()
   for k in 0..@herd.size {
     if not @herd[k].is_ready_to_go() { continue }

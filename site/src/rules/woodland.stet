@@ -55,6 +55,7 @@ pub fn Woodland.elbow_room(self, place: Spot) -> Int {
 // Returns false if there's no room.
 pub fn Woodland.plant(edit self, place: Spot, edit rng: Rng) -> Bool {
   claim @eaten == old @eaten and identical(@air, old @air)
+  claim laws.only_adds_seedlings(old @trees, @trees)
 
   if not @has_room_at(place) { return false }
   @trees.push(Tree.new(place, edit rng))
@@ -118,7 +119,11 @@ fn give_off_scent(trees: [Tree], edit air: Air) {
 
 // Takes away a tree that has died of old age, if there is one.
 pub fn Woodland.clear_dead_wood(edit self) {
-  claim @eaten == old @eaten
+  claim @eaten == old @eaten and identical(@air, old @air)
+  claim every now in @trees {
+    any was in old @trees { identical(now, was) }
+  }
+
   claim every was in old @trees {
     was.is_gone() or any now in @trees { identical(now, was) }
   }
