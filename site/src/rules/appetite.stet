@@ -1,5 +1,6 @@
 // When to leave a tree. This is the marginal value theorem: stay while the mouthfuls here are as
 // good as the recent past, counting the walks between trees, and not a mouthful longer.
+import ./laws
 import ./plain { Spot }
 
 pub const ticks_per_mouthful = 10
@@ -43,13 +44,7 @@ pub fn Appetite.standard(self, tree: Spot) -> Int {
 }
 
 pub fn Appetite.is_too_poor(self, tree: Spot, mouthful: Size) -> Bool {
-  spec others = @meals.filter(meal => meal.tree != tree)
-  spec food = others.sum(meal => meal.food)
-  spec ticks = others.sum(meal => meal.ticks)
-
-  // This is mouthful / ticks_per_mouthful < food / ticks, without the rounding.
-  claim if mouthful > 0 and ticks > 0 { result == (mouthful * ticks < food * ticks_per_mouthful) }
-  claim if mouthful > 0 and ticks == 0 { not result }
+  claim result == laws.is_too_poor(@meals, tree, mouthful)
 
   // However lean the past has been, no giraffe starves at a bare tree.
   claim if mouthful == 0 { result }
@@ -66,7 +61,8 @@ pub fn Appetite.tick(edit self) {
 // Returns true if the mouthful was good enough to stay for another. Otherwise the meal is over, and
 // it takes the place of the oldest in memory.
 pub fn Appetite.swallow(edit self, tree: Spot, mouthful: Size) -> Bool {
-  claim result == not (old self).is_too_poor(tree, mouthful)
+  claim result == not laws.is_too_poor(old @meals, tree, mouthful)
+  claim @mouthfuls == old @mouthfuls + [mouthful]
   claim if result {
     @meals == old @meals and @food == old @food + mouthful and @ticks == old @ticks
   }
@@ -76,7 +72,9 @@ pub fn Appetite.swallow(edit self, tree: Spot, mouthful: Size) -> Bool {
     latest.tree == tree and latest.food == old @food + mouthful and latest.ticks == old @ticks
   }
 
-  claim if not result { @food == 0 and @ticks == 0 }
+  claim if not result {
+    @food == 0 and @ticks == 0 and laws.keeps_the_latest(old @meals, @meals)
+  }
 
   is_poor = @is_too_poor(tree, mouthful)
   @mouthfuls.push(mouthful)

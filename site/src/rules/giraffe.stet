@@ -57,13 +57,7 @@ pub fn Giraffe.tick(edit self, edit woodland: Woodland) {
   spec trees = (old woodland).trees
   claim @swallowed - old @swallowed == woodland.eaten - old woodland.eaten
 
-  // It leaves its tree just when it has had a new mouthful, and that one was too poor.
-  claim if old @activity is :browsing(berth, _, _) {
-    spec count = (old @appetite).mouthfuls.size
-    spec has_had_enough = @appetite.mouthfuls.size > count
-      and (old @appetite).is_too_poor(berth.tree, @appetite.mouthfuls[count])
-    (@activity is :browsing(_, _, _)) == not has_had_enough
-  }
+  claim laws.leaves_when_poor(old self, self)
 
   // Browsing changes nothing that's out of its reach, and tells no other tree anything.
   claim @kin == old @kin and woodland.trees.size == trees.size
@@ -150,7 +144,8 @@ fn Giraffe.bite(edit self, edit woodland: Woodland, berth: Berth, index: Int, tw
 
 // This is the only way out of a meal.
 fn Giraffe.taste(edit self, berth: Berth, mouthful: Size) {
-  claim (@activity is :browsing(_, _, _)) == not (old @appetite).is_too_poor(berth.tree, mouthful)
+  claim (@activity is :browsing(_, _, _))
+    == not laws.is_too_poor(old @appetite.meals, berth.tree, mouthful)
   claim @swallowed == old @swallowed and @kin == old @kin and @place == old @place
 
   is_staying = @appetite.swallow(berth.tree, mouthful)

@@ -1,9 +1,10 @@
 // The brief's rules, as the claims in the other files state them. Most compare what `was` with what
 // is `now`. Nothing here runs, so don't share it with the code: one slip would then change both.
+import ./appetite { Appetite, Meal, meals_remembered, ticks_per_mouthful }
 import ./crown { Crown }
 import ./giraffe { Giraffe }
 import ./plain { Spot }
-import ./tree { Tree, withering_ticks }
+import ./tree { Tree, growing_ticks, withering_ticks }
 import ./twig { Twig }
 
 spec fn squared_distance(from: Spot, to: Spot) -> Int {
@@ -36,7 +37,7 @@ pub spec fn only_sets_out(was: Giraffe, now: Giraffe) -> Bool {
     and now.swallowed == was.swallowed
     and identical(now.appetite, was.appetite)
     and (now.activity == was.activity
-      or (was.activity is :deciding(_, _) and now.activity is :walking(_)))
+      or (was.activity is :deciding(_, ticks) and ticks > 0 and now.activity is :walking(_)))
 }
 
 // Shapes last, and each leaf is eaten once.
@@ -116,4 +117,51 @@ pub spec fn is_only_browsed(was: Tree, now: Tree) -> Bool {
     and now.wariness == was.wariness
     and now.bitterness == was.bitterness
     and every j, twig in was.crown.twigs { now.crown.twigs[j].sprouted == twig.sprouted }
+}
+
+// A giraffe leaves a tree when its intake falls below what it has lately averaged elsewhere.
+
+// This is mouthful / ticks_per_mouthful < food / ticks, without the rounding.
+pub spec fn is_too_poor(meals: [Meal], tree: Spot, mouthful: Int) -> Bool {
+  others = meals.filter(meal => meal.tree != tree)
+  food = others.sum(meal => meal.food)
+  ticks = others.sum(meal => meal.ticks)
+  mouthful == 0 or (ticks > 0 and mouthful * ticks < food * ticks_per_mouthful)
+}
+
+// There's one new meal at the end. If that's one too many, it's the oldest that's forgotten.
+pub spec fn keeps_the_latest(before: [Meal], after: [Meal]) -> Bool {
+  forgotten = if before.size < meals_remembered { 0 } else { 1 }
+  after.size > 0 and after[..after.size - 1] == before[forgotten..]
+}
+
+// What a browsing giraffe tasted in this tick, if anything.
+pub spec fn new_mouthful(was: Appetite, now: Appetite) -> Size? {
+  now.mouthfuls.get(was.mouthfuls.size)
+}
+
+spec fn meal_goes_on(was: Appetite, now: Appetite, food: Int) -> Bool {
+  now.meals == was.meals and now.food == was.food + food and now.ticks == was.ticks + 1
+}
+
+spec fn meal_ends(was: Appetite, now: Appetite, tree: Spot, food: Int) -> Bool {
+  keeps_the_latest(was.meals, now.meals)
+    and now.meals.last() is some(latest)
+    and latest.tree == tree
+    and latest.food == was.food + food
+    and latest.ticks == was.ticks + 1
+    and now.food == 0
+    and now.ticks == 0
+}
+
+pub spec fn leaves_when_poor(was: Giraffe, now: Giraffe) -> Bool {
+  :browsing(berth, _, _) = was.activity else return meal_goes_on(was.appetite, now.appetite, 0)
+  stays = now.activity is :browsing(kept, _, _) and kept == berth
+  match new_mouthful(was.appetite, now.appetite) {
+    none => stays and meal_goes_on(was.appetite, now.appetite, 0)
+    some(worth) if is_too_poor(was.appetite.meals, berth.tree, worth) => now.activity
+        == :deciding(berth, 0)
+      and meal_ends(was.appetite, now.appetite, berth.tree, worth)
+    some(worth) => stays and meal_goes_on(was.appetite, now.appetite, worth)
+  }
 }

@@ -48,6 +48,11 @@ pub fn Savanna.new(seed: u32) -> Savanna {
 }
 
 pub fn Savanna.tick(edit self) {
+  claim @herd.size == old @herd.size
+  claim every k, was in old @herd {
+    @herd[k].kin == was.kin and laws.leaves_when_poor(was, @herd[k])
+  }
+
   claim every was in old @woodland.trees {
     every now in @woodland.trees {
       if laws.is_same_tree(was, now) { laws.bites_are_in_reach(was, now, old @herd, @herd) }
@@ -69,6 +74,10 @@ fn Savanna.browse(edit self) {
   claim identical(self, Savanna { ..old self, woodland: @woodland, herd: @herd })
   claim identical(@woodland.air, old @woodland.air)
   claim @woodland.trees.size == trees.size and @herd.size == herd.size
+  claim every k, was in herd {
+    @herd[k].kin == was.kin and laws.leaves_when_poor(was, @herd[k])
+  }
+
   claim every t, was in trees { laws.is_only_browsed(was, @woodland.trees[t]) }
   claim every t, was in trees {
     laws.bites_are_in_reach(was, @woodland.trees[t], herd, @herd)
