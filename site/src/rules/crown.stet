@@ -27,12 +27,18 @@ pub type Crown {
   pub readonly leaves: Int = 0,
 }
   claim @leaves == leaves_on(@twigs)
+  claim are_aloft(@twigs)
   claim every method { laws.crown_lasts(old self, self) }
 
 spec fn leaves_on(twigs: [Twig]) -> Int { twigs.sum(twig => twig.leaves()) }
 
+spec fn are_aloft(twigs: [Twig]) -> Bool {
+  every twig in twigs { twig.height >= lowest_twig }
+}
+
 // A bare crown: flat boughs on either side of the trunk, one above another, and an umbrella on top.
 pub fn Crown.new(height: Int, radius: Int, edit rng: Rng) -> Crown {
+  require height >= lowest_twig + 3 * row_gap
   claim result.leaves == 0
 
   var twigs = List<Twig>()
@@ -58,6 +64,7 @@ pub fn Crown.new(height: Int, radius: Int, edit rng: Rng) -> Crown {
 
 fn add_row(edit twigs: List<Twig>, level: Int, from: Int, to: Int, edit rng: Rng) {
   claim leaves_on(twigs) == leaves_on(old twigs)
+  claim if level >= lowest_twig and are_aloft(old twigs) { are_aloft(twigs) }
 
   gaps = max((to - from).abs() / twig_gap, 1)
   for k in 0..=gaps {

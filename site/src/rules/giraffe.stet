@@ -1,11 +1,12 @@
 // A giraffe, which walks to a tree, and browses it until a mouthful is too poor.
 import ./appetite { Appetite, ticks_per_mouthful }
+import ./crown
 import ./kin { Berth, Kin }
 import ./laws
 import ./plain { Spot }
 import ./tree { Tree }
 import ./woodland { Woodland }
-import ./twig
+import ./twig { Twig }
 
 // How far from the best stance a giraffe may be before it moves its feet.
 const lazy_lean = 25
@@ -58,6 +59,7 @@ pub fn Giraffe.tick(edit self, edit woodland: Woodland) {
   claim @swallowed - old @swallowed == woodland.eaten - old woodland.eaten
 
   claim laws.leaves_when_poor(old self, self)
+  claim laws.tastes_truly(old self, self, woodland.trees)
 
   // Browsing changes nothing that's out of its reach, and tells no other tree anything.
   claim @kin == old @kin and woodland.trees.size == trees.size
@@ -103,19 +105,40 @@ fn Giraffe.browse(edit self, edit woodland: Woodland, berth: Berth, wanted: Int?
   is_in_place = @place.is_within(lazy_lean, stance)
   if not is_in_place { @place = @place.toward(stance, @kin.stride() * 2 / 3) }
   if is_in_place and ticks + 1 >= ticks_per_mouthful {
+    proof stance_reaches(@kin, @place, berth, target)
     @bite(edit woodland, berth, index, twig)
   } else {
     @activity = :browsing(berth, twig, ticks + 1)
   }
 }
 
+// A giraffe that stands near enough to its stance never bites at the air. Nia's neck has just a
+// centimeter to spare.
+proof fn stance_reaches(kin: Kin, feet: Spot, berth: Berth, target: Twig) {
+  require laws.is_food(target, kin, berth.side) and target.height >= crown.lowest_twig
+  require feet.is_within(lazy_lean, kin.stance(berth, target.offset(), target.height))
+  claim laws.reaches(kin, feet, berth.tree, target)
+
+  cases kin
+}
+
 // It keeps to the twig that it wanted while there's something to eat there. Otherwise it picks the
 // fullest mouthful. Of those, it works in from the tips, and would sooner stretch than stoop.
 fn Giraffe.pick_twig(self, tree: Tree, berth: Berth, wanted: Int?) -> Int? {
+  claim (result is not none) == laws.has_food(tree, @kin, berth.side)
+  claim if result is some(picked) {
+    0 <= picked < tree.crown.twigs.size and laws.is_food(tree.crown.twigs[picked], @kin, berth.side)
+  }
+
   if not tree.is_grown() { return none }
   if wanted is some(kept) and @kin.can_browse(tree.crown.twigs[kept], berth.side) { return kept }
   var best: Int? = none, least_cost = Int.max_value()
   for index, candidate in tree.crown.twigs {
+    invariant if best is none {
+      least_cost == Int.max_value()
+        and every passed in tree.crown.twigs[..index] { not laws.is_food(passed, @kin, berth.side) }
+    }
+
     if not @kin.can_browse(candidate, berth.side) { continue }
     missing = max(twig.leaves_per_bite - candidate.leaves(), 0)
     cost = missing * 1000 - candidate.offset().abs() + (@kin.height - candidate.height) * 3 / 2
@@ -128,12 +151,18 @@ fn Giraffe.pick_twig(self, tree: Tree, berth: Berth, wanted: Int?) -> Int? {
 fn Giraffe.bite(edit self, edit woodland: Woodland, berth: Berth, index: Int, twig: Int) {
   require 0 <= index < woodland.trees.size and 0 <= twig < woodland.trees[index].crown.twigs.size
   spec bitten = old woodland.trees[index]
+  spec target = bitten.crown.twigs[twig]
+  spec is_in_reach = laws.reaches(old @kin, old @place, bitten.place, target)
   claim @swallowed - old @swallowed == woodland.eaten - old woodland.eaten
+  claim @swallowed - old @swallowed == (if is_in_reach { min(target.leaves(), 3) } else { 0 })
+
+  claim @appetite.mouthfuls
+    == old @appetite.mouthfuls + [(@swallowed - old @swallowed) * ((1000 - bitten.bitterness) / 10)]
 
   // No giraffe eats over its own head, or farther away than its neck is long.
-  claim if @swallowed > old @swallowed { bitten.crown.twigs[twig].height <= @kin.height }
+  claim if @swallowed > old @swallowed { target.height <= @kin.height }
   claim if @swallowed > old @swallowed {
-    (bitten.place.x + bitten.crown.twigs[twig].offset() - @place.x).abs() < @kin.height
+    (bitten.place.x + target.offset() - @place.x).abs() < @kin.height
       and (bitten.place.y - @place.y).abs() <= 100
   }
 

@@ -3,6 +3,7 @@
 import ./appetite { Appetite, Meal, meals_remembered, ticks_per_mouthful }
 import ./crown { Crown }
 import ./giraffe { Giraffe }
+import ./kin { Kin, Side }
 import ./plain { Spot }
 import ./tree { Tree, growing_ticks, withering_ticks }
 import ./twig { Twig }
@@ -73,14 +74,14 @@ pub spec fn shapes_last(before: [Tree], after: [Tree]) -> Bool {
 
 // A giraffe eats only leaves within reach.
 
-spec fn is_at_its_height(giraffe: Giraffe, twig: Twig) -> Bool {
-  giraffe.kin.height * 72 / 100 <= twig.height <= giraffe.kin.height
+spec fn is_at_its_height(kin: Kin, twig: Twig) -> Bool {
+  kin.height * 72 / 100 <= twig.height <= kin.height
 }
 
-pub spec fn reaches(giraffe: Giraffe, trunk: Spot, twig: Twig) -> Bool {
-  is_at_its_height(giraffe, twig)
-    and (trunk.x + twig.offset() - giraffe.place.x).abs() <= giraffe.kin.height * 60 / 100
-    and (trunk.y - giraffe.place.y).abs() <= 100
+pub spec fn reaches(kin: Kin, feet: Spot, trunk: Spot, twig: Twig) -> Bool {
+  is_at_its_height(kin, twig)
+    and (trunk.x + twig.offset() - feet.x).abs() <= kin.height * 60 / 100
+    and (trunk.y - feet.y).abs() <= 100
 }
 
 // The giraffe was browsing this tree, has swallowed something, and can reach this twig.
@@ -88,7 +89,7 @@ pub spec fn could_have_bitten(was: Giraffe, now: Giraffe, trunk: Spot, twig: Twi
   was.activity is :browsing(berth, _, _)
     and berth.tree == trunk
     and now.swallowed > was.swallowed
-    and reaches(now, trunk, twig)
+    and reaches(now.kin, now.place, trunk, twig)
 }
 
 pub spec fn is_unbitten(was: Twig, now: Twig) -> Bool {
@@ -163,5 +164,36 @@ pub spec fn leaves_when_poor(was: Giraffe, now: Giraffe) -> Bool {
         == :deciding(berth, 0)
       and meal_ends(was.appetite, now.appetite, berth.tree, worth)
     some(worth) => stays and meal_goes_on(was.appetite, now.appetite, worth)
+  }
+}
+
+// The twig has leaves, at the giraffe's height and on its side of the trunk.
+pub spec fn is_food(twig: Twig, kin: Kin, side: Side) -> Bool {
+  twig.sprouted > twig.eaten
+    and is_at_its_height(kin, twig)
+    and (if side == :west { twig.wild_offset <= 0 } else { twig.wild_offset >= 0 })
+}
+
+pub spec fn has_food(tree: Tree, kin: Kin, side: Side) -> Bool {
+  growing_ticks <= tree.age < tree.lifespan
+    and any twig in tree.crown.twigs { is_food(twig, kin, side) }
+}
+
+// A mouthful is worth the leaves that were swallowed, times the sweetness of their tree. It's empty
+// only if that tree has no food for this giraffe.
+pub spec fn tastes_truly(was: Giraffe, now: Giraffe, trees: [Tree]) -> Bool {
+  leaves = now.swallowed - was.swallowed
+  :browsing(berth, _, _) = was.activity else return leaves == 0
+  worth = new_mouthful(was.appetite, now.appetite) else return leaves == 0
+  if leaves == 0 {
+    worth == 0 and every tree in trees {
+      tree.place != berth.tree or not has_food(tree, was.kin, berth.side)
+    }
+  } else {
+    1 <= leaves <= 3 and worth > 0 and any tree in trees {
+      tree.place == berth.tree
+        and growing_ticks <= tree.age < tree.lifespan
+        and worth == leaves * ((1000 - tree.bitterness) / 10)
+    }
   }
 }

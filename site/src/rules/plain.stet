@@ -12,6 +12,10 @@ pub fn half_width(y: Int) -> Int { 2100 + y * 2 / 5 }
 pub fn Spot.is_on_plain(self) -> Bool { 0 <= @y <= depth and @x.abs() <= half_width(@y) }
 
 pub fn Spot.is_within(self, radius: Int, other: Spot) -> Bool {
+  claim if result and radius >= 0 {
+    (other.x - @x).abs() <= radius and (other.y - @y).abs() <= radius
+  }
+
   (east, north) = (other.x - @x, other.y - @y)
   east * east + north * north <= radius * radius
 }

@@ -53,6 +53,7 @@ pub fn Savanna.tick(edit self) {
     @herd[k].kin == was.kin and laws.leaves_when_poor(was, @herd[k])
   }
 
+  claim every k, was in old @herd { laws.tastes_truly(was, @herd[k], @woodland.trees) }
   claim every was in old @woodland.trees {
     every now in @woodland.trees {
       if laws.is_same_tree(was, now) { laws.bites_are_in_reach(was, now, old @herd, @herd) }
@@ -78,6 +79,7 @@ fn Savanna.browse(edit self) {
     @herd[k].kin == was.kin and laws.leaves_when_poor(was, @herd[k])
   }
 
+  claim every k, was in herd { laws.tastes_truly(was, @herd[k], @woodland.trees) }
   claim every t, was in trees { laws.is_only_browsed(was, @woodland.trees[t]) }
   claim every t, was in trees {
     laws.bites_are_in_reach(was, @woodland.trees[t], herd, @herd)

@@ -4,7 +4,7 @@ import ./air { Air }
 import ./crown { Reach }
 import ./laws
 import ./plain { Spot }
-import ./tree { Tree }
+import ./tree { Tree, withering_ticks }
 import ./wind { Wind }
 
 pub const most_trees = 26
@@ -37,7 +37,11 @@ pub fn Woodland.new() -> Woodland {
   Woodland {}
 }
 
-pub fn Woodland.find(self, place: Spot) -> Int? { @trees.find_where(tree => tree.place == place) }
+pub fn Woodland.find(self, place: Spot) -> Int? {
+  claim every k, tree in @trees { (tree.place == place) == (result == k) }
+
+  @trees.find_where(tree => tree.place == place)
+}
 
 pub fn Woodland.has_room_at(self, place: Spot) -> Bool {
   @trees.size < most_trees
@@ -68,6 +72,8 @@ pub fn Woodland.bite(edit self, index: Int, twig: Int, reach: Reach) -> Size {
   spec bitten = old @trees[index]
   claim @eaten == old @eaten + result
   claim if result > 0 { reach.covers(bitten.place, bitten.crown.twigs[twig]) }
+
+  claim laws.is_only_browsed(bitten, @trees[index])
 
   // No other tree hears of it, until the scent arrives.
   claim every k, before in old @trees { k == index or identical(@trees[k], before) }
@@ -125,7 +131,7 @@ pub fn Woodland.clear_dead_wood(edit self) {
   }
 
   claim every was in old @trees {
-    was.is_gone() or any now in @trees { identical(now, was) }
+    was.age >= was.lifespan + withering_ticks or any now in @trees { identical(now, was) }
   }
 
   index = @trees.find_where(tree => tree.is_gone()) else return
