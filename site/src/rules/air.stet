@@ -1,4 +1,5 @@
 // The air, which carries the trees' warnings as puffs of scent.
+import ./laws
 import ./plain { Spot }
 import ./wind { Wind }
 
@@ -18,7 +19,11 @@ pub type Puff {
   claim (@place.y - @source.y).abs() <= @age * longest_drift
 
 // A puff spreads and thins as it goes.
-pub fn Puff.radius(self) -> Int { 170 + @age * 5 / 2 }
+pub fn Puff.radius(self) -> Int {
+  claim if @age <= lifetime { 0 < result < 450 }
+
+  170 + @age * 5 / 2
+}
 
 pub fn Puff.strength(self) -> Size { max(lifetime - @age, 0) }
 
@@ -33,8 +38,7 @@ pub fn Puff.warns(self, tree: Spot) -> Bool {
 }
 
 fn Puff.drifted(self, blowing: Wind, tick: Int) -> Puff {
-  claim blowing.along(@place, result.place) > 0
-  claim result.source == @source and result.age == @age + 1
+  claim laws.is_carried(self, result, blowing)
 
   (east, north) = wind.eddy_at(@place, tick)
   place = Spot { x: @place.x + blowing.east + east, y: @place.y + blowing.north + north }
@@ -54,12 +58,7 @@ pub fn Air.release(edit self, tree: Spot) {
 }
 
 pub fn Air.drift(edit self, blowing: Wind, tick: Int) {
-  // Scent comes from nowhere but upwind.
-  claim every puff in @puffs {
-    any before in old @puffs {
-      puff.source == before.source and blowing.along(before.place, puff.place) > 0
-    }
-  }
+  claim laws.are_carried(old @puffs, @puffs, blowing)
 
   @puffs = @puffs.filter(puff => puff.age < lifetime).map(puff => puff.drifted(blowing, tick))
 }

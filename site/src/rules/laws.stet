@@ -1,12 +1,15 @@
 // The brief's rules, as the claims in the other files state them. Most compare what `was` with what
 // is `now`. Nothing here runs, so don't share it with the code: one slip would then change both.
+import ./air { Puff, lifetime }
 import ./appetite { Appetite, Meal, meals_remembered, ticks_per_mouthful }
 import ./crown { Crown }
 import ./giraffe { Giraffe }
 import ./kin { Kin, Side }
 import ./plain { Spot }
-import ./tree { Tree, growing_ticks, withering_ticks }
+import ./tree { Tree, growing_ticks, most_bitter, most_wary, withering_ticks }
 import ./twig { Twig }
+import ./wind { Wind, strongest_eddy }
+import ./woodland { ticks_between_puffs }
 
 spec fn squared_distance(from: Spot, to: Spot) -> Int {
   (to.x - from.x) * (to.x - from.x) + (to.y - from.y) * (to.y - from.y)
@@ -92,8 +95,13 @@ pub spec fn could_have_bitten(was: Giraffe, now: Giraffe, trunk: Spot, twig: Twi
     and reaches(now.kin, now.place, trunk, twig)
 }
 
-pub spec fn is_unbitten(was: Twig, now: Twig) -> Bool {
+spec fn is_unbitten(was: Twig, now: Twig) -> Bool {
   now.eaten == was.eaten and now.nips == was.nips
+}
+
+pub spec fn only_grows(was: Crown, now: Crown) -> Bool {
+  now.twigs.size == was.twigs.size
+    and every j, twig in was.twigs { is_unbitten(twig, now.twigs[j]) }
 }
 
 // A twig loses leaves or length only to a giraffe that can reach it.
@@ -111,12 +119,19 @@ pub spec fn bites_are_in_reach(
     }
 }
 
-// Browsing takes leaves and no time. It leaves the tree's taste and wariness to the tree.
+spec fn is_bitten(was: Tree, now: Tree) -> Bool {
+  now.crown.twigs.size == was.crown.twigs.size
+    and any j, twig in was.crown.twigs { now.crown.twigs[j].eaten > twig.eaten }
+}
+
+// Browsing takes leaves, and alarms the tree that loses them. It does nothing else to a tree.
 pub spec fn is_only_browsed(was: Tree, now: Tree) -> Bool {
   tree_lasts(was, now)
     and now.age == was.age
     and now.wariness == was.wariness
     and now.bitterness == was.bitterness
+    and (is_seedling(now) or not is_seedling(was))
+    and (if is_bitten(was, now) { now.alarm > 0 } else { now.alarm == was.alarm })
     and every j, twig in was.crown.twigs { now.crown.twigs[j].sprouted == twig.sprouted }
 }
 
@@ -196,4 +211,70 @@ pub spec fn tastes_truly(was: Giraffe, now: Giraffe, trees: [Tree]) -> Bool {
         and worth == leaves * ((1000 - tree.bitterness) / 10)
     }
   }
+}
+
+// Warnings reach trees only by traveling through the air.
+
+// A puff goes with the wind, give or take an eddy, and always downwind.
+pub spec fn is_carried(was: Puff, now: Puff, blowing: Wind) -> Bool {
+  east = now.place.x - was.place.x
+  north = now.place.y - was.place.y
+  now.number == was.number
+    and now.source == was.source
+    and now.age == was.age + 1
+    and (east - blowing.east).abs() <= strongest_eddy
+    and (north - blowing.north).abs() <= strongest_eddy
+    and east * blowing.east + north * blowing.north > 0
+}
+
+// Each puff that hasn't faded is carried on, just once.
+pub spec fn are_carried(before: [Puff], after: [Puff], blowing: Wind) -> Bool {
+  lasting = before.filter(puff => puff.age < lifetime)
+  after.size == lasting.size and every k, was in lasting { is_carried(was, after[k], blowing) }
+}
+
+// There's one new puff at each alarmed tree, and none anywhere else.
+pub spec fn are_given_off(fresh: [Puff], trees: [Tree]) -> Bool {
+  alarmed = trees.filter(tree => tree.alarm > 0)
+  fresh.size == alarmed.size and every k, puff in fresh {
+    puff.age == 0 and puff.source == alarmed[k].place and puff.place == puff.source
+  }
+}
+
+pub spec fn air_moves(
+  before: [Puff],
+  after: [Puff],
+  blowing: Wind,
+  trees: [Tree],
+  tick: Int,
+) -> Bool {
+  carried = before.filter(puff => puff.age < lifetime).size
+  carried <= after.size
+    and are_carried(before, after[..carried], blowing)
+    and (if tick % ticks_between_puffs == 0 {
+      are_given_off(after[carried..], trees)
+    } else {
+      after.size == carried
+    })
+}
+
+// Another tree's puff covers this place, and has been carried there.
+spec fn is_scented(place: Spot, puffs: [Puff]) -> Bool {
+  any puff in puffs {
+    puff.source != place
+      and 0 < puff.age < lifetime
+      and squared_distance(puff.place, place) <= puff.radius() * puff.radius()
+  }
+}
+
+// A tree grows warier just when it's scented, and more bitter only if it's alarmed or wary.
+pub spec fn heeds_the_air(was: Tree, now: Tree, puffs: [Puff]) -> Bool {
+  (now.wariness > was.wariness) == (is_scented(was.place, puffs) and was.wariness < most_wary)
+    and (now.bitterness <= was.bitterness or was.alarm > 0 or now.wariness > 0)
+    and (now.bitterness > was.bitterness or was.alarm == 0 or was.bitterness == most_bitter)
+}
+
+// Only a bite of its own leaves alarms a tree in a tick. Otherwise its alarm runs down.
+pub spec fn is_alarmed_by_bites(was: Tree, now: Tree) -> Bool {
+  if is_bitten(was, now) { now.alarm > 0 } else { now.alarm == max(was.alarm - 1, 0) }
 }

@@ -60,6 +60,27 @@ pub fn Savanna.tick(edit self) {
     }
   }
 
+  claim laws.air_moves(
+    old @woodland.air.puffs,
+    @woodland.air.puffs,
+    @weather.wind(),
+    old @woodland.trees,
+    @ticks,
+  )
+  claim every was in old @woodland.trees {
+    every now in @woodland.trees {
+      if laws.is_same_tree(was, now) {
+        laws.heeds_the_air(was, now, @woodland.air.puffs) and laws.is_alarmed_by_bites(was, now)
+      }
+    }
+  }
+
+  claim every now in @woodland.trees {
+    laws.is_seedling(now) or any was in old @woodland.trees {
+      laws.is_same_tree(was, now) and laws.tree_lasts(was, now)
+    }
+  }
+
   @ticks += 1
   @weather.tick()
   @woodland.tick(@weather.wind(), @ticks)

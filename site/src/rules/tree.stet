@@ -56,7 +56,8 @@ pub fn Tree.breathe(edit self, air: Air) {
   claim if air.scent_at(@place) > 0 and old @wariness < most_wary { @wariness > old @wariness }
   claim if @bitterness > old @bitterness { old @alarm > 0 or @wariness > 0 }
   claim if old @alarm > 0 and old @bitterness < most_bitter { @bitterness > old @bitterness }
-  claim @alarm <= old @alarm and @place == old @place and identical(@crown, old @crown)
+  claim @alarm == max(old @alarm - 1, 0)
+  claim @place == old @place and identical(@crown, old @crown)
 
   scent = air.scent_at(@place)
   @wariness = if scent > 0 {
@@ -77,7 +78,8 @@ pub fn Tree.breathe(edit self, air: Air) {
 // Grows a tick older, and returns how many leaves sprouted.
 pub fn Tree.grow(edit self) -> Size {
   claim @crown.leaves == old @crown.leaves + result
-  claim identical(self, Tree { ..old self, crown: @crown, age: @age })
+  claim identical(self, Tree { ..old self, crown: @crown, age: @age }) and @age == old @age + 1
+  claim laws.only_grows(old @crown, @crown)
 
   // The twigs take turns, and a seedling's turns come quickly.
   period = if @age < growing_ticks { 7 } else { ticks_to_regrow_a_leaf }

@@ -9,7 +9,7 @@ import ./wind { Wind }
 
 pub const most_trees = 26
 pub const least_gap = 620
-const ticks_between_puffs = 3
+pub const ticks_between_puffs = 3
 
 pub type Woodland {
   pub readonly trees: List<Tree> = [],
@@ -95,11 +95,16 @@ pub fn Woodland.tickle(edit self, index: Int) {
 
 pub fn Woodland.tick(edit self, blowing: Wind, tick: Int) {
   claim @eaten == old @eaten
-
-  // A tree only grows warier while another's scent is on it.
+  claim laws.air_moves(old @air.puffs, @air.puffs, blowing, old @trees, tick)
   claim @trees.size == old @trees.size
-  claim every k, before in old @trees {
-    @trees[k].wariness <= before.wariness or @air.scent_at(before.place) > 0
+  claim every k, was in old @trees { laws.heeds_the_air(was, @trees[k], @air.puffs) }
+
+  // No tree alarms another, or loses a leaf.
+  claim every k, was in old @trees {
+    spec now = @trees[k]
+    now.alarm == max(was.alarm - 1, 0)
+      and now.age == was.age + 1
+      and laws.only_grows(was.crown, now.crown)
   }
 
   @air.drift(blowing, tick)
@@ -111,12 +116,9 @@ pub fn Woodland.tick(edit self, blowing: Wind, tick: Int) {
 }
 
 fn give_off_scent(trees: [Tree], edit air: Air) {
-  // New scent starts at a tree that's been bitten or tickled, and nowhere else.
-  claim every puff in air.puffs[old air.puffs.size..] {
-    any tree in trees {
-      tree.alarm > 0 and puff.place == tree.place and puff.source == tree.place
-    }
-  }
+  spec earlier = (old air).puffs
+  claim air.puffs.size >= earlier.size and air.puffs[..earlier.size] == earlier
+  claim laws.are_given_off(air.puffs[earlier.size..], trees)
 
   for tree in trees {
     if tree.alarm > 0 { air.release(tree.place) }
