@@ -64,6 +64,7 @@ pub fn Giraffe.tick(edit self, edit woodland: Woodland) {
   // Browsing changes nothing that's out of its reach, and tells no other tree anything.
   claim @kin == old @kin and woodland.trees.size == trees.size
   claim identical(woodland.air, old woodland.air)
+  claim woodland.sprouted == old woodland.sprouted and woodland.fallen == old woodland.fallen
   claim every k, was in trees { laws.is_only_browsed(was, woodland.trees[k]) }
   claim every k, was in trees {
     every j, twig in was.crown.twigs {

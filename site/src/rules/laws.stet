@@ -278,3 +278,13 @@ pub spec fn heeds_the_air(was: Tree, now: Tree, puffs: [Puff]) -> Bool {
 pub spec fn is_alarmed_by_bites(was: Tree, now: Tree) -> Bool {
   if is_bitten(was, now) { now.alarm > 0 } else { now.alarm == max(was.alarm - 1, 0) }
 }
+
+// A false alarm costs no leaves. It's the next ticks that sour the tree and let its scent go.
+pub spec fn is_only_alarmed(was: Tree, now: Tree) -> Bool {
+  now.alarm > 0
+    and tree_lasts(was, now)
+    and now.age == was.age
+    and identical(now.crown, was.crown)
+    and now.wariness == was.wariness
+    and now.bitterness == was.bitterness
+}

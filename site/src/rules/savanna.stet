@@ -36,8 +36,20 @@ pub type Savanna {
   // The page changes a savanna only by these methods.
   claim every pub method { laws.shapes_last(old @woodland.trees, @woodland.trees) }
 
+  // Between ticks, nothing touches a giraffe or a puff, and only a tickle touches a standing tree.
+  claim every pub method except [tick] {
+    identical(@herd, old @herd) and identical(@woodland.air, old @woodland.air)
+  }
+
+  claim every pub method except [tick, tickle] {
+    laws.only_adds_seedlings(old @woodland.trees, @woodland.trees)
+  }
+
 // The wind starts in the west, and the herd in the east.
 pub fn Savanna.new(seed: u32) -> Savanna {
+  claim result.woodland.air.puffs.is_empty()
+  claim every tree in result.woodland.trees { laws.is_seedling(tree) }
+
   var woodland = Woodland(), rng = random.new(seed), herd = List<Giraffe>()
   for (x, y) in first_trees { _ = woodland.plant(Spot { x, y }, edit rng) }
   for k, kin in Kin.all {
@@ -48,36 +60,37 @@ pub fn Savanna.new(seed: u32) -> Savanna {
 }
 
 pub fn Savanna.tick(edit self) {
-  claim @herd.size == old @herd.size
-  claim every k, was in old @herd {
+  spec trees = (old self).woodland.trees
+  spec herd = (old self).herd
+  claim @ticks == old @ticks + 1 and @herd.size == herd.size
+
+  // A giraffe leaves at the first mouthful that's too poor.
+  claim every k, was in herd {
     @herd[k].kin == was.kin and laws.leaves_when_poor(was, @herd[k])
   }
 
-  claim every k, was in old @herd { laws.tastes_truly(was, @herd[k], @woodland.trees) }
-  claim every was in old @woodland.trees {
+  claim every k, was in herd { laws.tastes_truly(was, @herd[k], @woodland.trees) }
+
+  // Each tree is new, or is one that the claims below cover.
+  claim every now in @woodland.trees {
+    laws.is_seedling(now)
+      or any was in trees { laws.is_same_tree(was, now) and laws.tree_lasts(was, now) }
+  }
+
+  // Only leaves within reach are eaten.
+  claim every was in trees {
     every now in @woodland.trees {
-      if laws.is_same_tree(was, now) { laws.bites_are_in_reach(was, now, old @herd, @herd) }
+      if laws.is_same_tree(was, now) { laws.bites_are_in_reach(was, now, herd, @herd) }
     }
   }
 
-  claim laws.air_moves(
-    old @woodland.air.puffs,
-    @woodland.air.puffs,
-    @weather.wind(),
-    old @woodland.trees,
-    @ticks,
-  )
-  claim every was in old @woodland.trees {
+  // Warnings travel only by air.
+  claim laws.air_moves(old @woodland.air.puffs, @woodland.air.puffs, @weather.wind(), trees, @ticks)
+  claim every was in trees {
     every now in @woodland.trees {
       if laws.is_same_tree(was, now) {
         laws.heeds_the_air(was, now, @woodland.air.puffs) and laws.is_alarmed_by_bites(was, now)
       }
-    }
-  }
-
-  claim every now in @woodland.trees {
-    laws.is_seedling(now) or any was in old @woodland.trees {
-      laws.is_same_tree(was, now) and laws.tree_lasts(was, now)
     }
   }
 
@@ -154,11 +167,19 @@ pub fn Savanna.somewhere(edit self) -> Spot {
 pub fn Savanna.turn_wind(edit self, angle: F64, strength: F64) { @weather.turn(angle, strength) }
 
 pub fn Savanna.tickle(edit self, tree: Spot) {
+  claim @woodland.trees.size == old @woodland.trees.size
+  claim every k, was in old @woodland.trees {
+    spec now = @woodland.trees[k]
+    if was.place == tree { laws.is_only_alarmed(was, now) } else { identical(now, was) }
+  }
+
   if @woodland.find(tree) is some(index) { @woodland.tickle(index) }
 }
 
 // Plants a tree at the place and a couple more around it, as far as there's room. Returns how many.
 pub fn Savanna.plant_grove(edit self, center: Spot) -> Int {
+  claim result == @woodland.trees.size - old @woodland.trees.size and result <= trees_in_a_grove
+
   var planted = 0, place = center
   for _ in 0..80 {
     if planted < trees_in_a_grove and @woodland.plant(place, edit @rng) { planted += 1 }

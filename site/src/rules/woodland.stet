@@ -22,6 +22,7 @@ pub type Woodland {
   claim @sprouted == @trees.sum(tree => tree.crown.leaves) + @eaten + @fallen
 
   // The trees stand apart, so a place names just one of them.
+  claim @trees.size <= most_trees
   claim every k, tree in @trees {
     every j, other in @trees { j == k or laws.are_apart(tree.place, other.place) }
   }
