@@ -1,9 +1,9 @@
 import shading { vec2 }
 import test_tabs { css, open_tab, wait }
 import ./looking {
-  amber_beside, color_at, color_in_picture, colors_of_umbrella, height, is_amber,
-  is_clear_of_leaves, is_giraffe_orange, is_giraffe_orange, is_leaf_green, is_plum, on_tree,
-  open_savanna, pass_time, shows_giraffe, tap, twin_after,
+  amber_beside, color_after_spread, color_at, color_in_picture, colors_of_umbrella, height,
+  is_amber, is_bark, is_clear_of_leaves, is_giraffe_orange, is_leaf_green, is_plum, on_tree,
+  open_savanna, pass_time, shows_giraffe, spread_fingers, tap, twin_after,
 }
 import ./picture/acacia { Acacia }
 import ./picture/breeze
@@ -233,4 +233,50 @@ test "the wheel zooms in, and night falls" {
   pass_time(tab, 29s)
   sky = color_at(tab, 500.0, 4.0)
   expect sky.r < 60 and sky.b > sky.r + 25
+}
+
+test "a pinch zooms around the fingers, and neither taps nor turns the wind" {
+  set_time_limit(12m)
+  (tab, world) = (open_savanna(), twin_after(500ms))
+  trunks = [6, 7].map(k => on_tree(world.savanna.woodland.trees[k], 0, 0.4))
+  expect not trunks.any(at => is_bark(color_after_spread(tab, 350.0, 250.0, at)))
+
+  // One finger lifts first, and the other slides on.
+  tab.set_gpu_drawing(false)
+  spread_fingers(tab, 350.0, 250.0)
+  tab.finger_up()
+  tab.finger_move(css("canvas"), 300.0, 250.0, finger: 2)
+  tab.finger_up(finger: 2)
+  pass_time(tab, 1s)
+  expect trunks.all(at => is_bark(color_after_spread(tab, 350.0, 250.0, at)))
+  expect tab.is_enabled("See the whole plain")
+
+  // Fingers that meet zoom all the way out, and no farther.
+  tab.set_gpu_drawing(false)
+  spread_fingers(tab, 350.0, 250.0)
+  for finger in 1..=2 { tab.finger_move(css("canvas"), 350.0, 250.0, finger: finger) }
+  for finger in 1..=2 { tab.finger_up(finger: finger) }
+  pass_time(tab, 1s)
+  expect trunks.all(at => is_bark(color_in_picture(tab, at)))
+  expect tab.texts(css(".story")) == [world.story.line] and tab.is_visible("Wind from the west")
+}
+
+test "a second finger that only brushes the screen doesn't blow the wind from where it touched" {
+  set_time_limit(12m)
+  tab = open_savanna()
+  tab.set_gpu_drawing(false)
+  tab.finger_down(css("canvas"), 200.0, 250.0)
+  tab.finger_down(css("canvas"), 500.0, 250.0, finger: 2)
+  tab.finger_up(finger: 2)
+  tab.finger_move(css("canvas"), 300.0, 250.0)
+  tab.finger_up()
+  wait(2s)
+  expect tab.is_visible("Wind from the west")
+
+  // The next stroke counts as usual.
+  tab.finger_down(css("canvas"), 300.0, 250.0)
+  tab.finger_move(css("canvas"), 200.0, 250.0)
+  tab.finger_up()
+  wait(2s)
+  expect tab.is_visible("Wind from the east")
 }

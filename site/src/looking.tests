@@ -96,3 +96,19 @@ pub fn is_clear_of_leaves(tree: Tree, own: Vec2) -> Bool {
       or (vec2(meters(twig.offset()), meters(twig.height)) - own).length() > 0.45
   )
 }
+
+// Spreads two fingers to three times as far apart, around a pixel, and leaves them down.
+pub fn spread_fingers(tab: BrowserTab, x: F64, y: F64) {
+  tab.finger_down(css("canvas"), x - 30.0, y)
+  tab.finger_down(css("canvas"), x + 30.0, y, finger: 2)
+  tab.finger_move(css("canvas"), x - 90.0, y)
+  tab.finger_move(css("canvas"), x + 90.0, y, finger: 2)
+}
+
+// The color of a place in the picture, once `spread_fingers` has zoomed in around that pixel.
+pub fn color_after_spread(tab: BrowserTab, x: F64, y: F64, at: Vec2) -> TestColor {
+  (was_x, was_y) = pixel_of(at)
+  color_at(tab, x + (was_x - x) * 3.0, y + (was_y - y) * 3.0)
+}
+
+pub fn is_bark(color: TestColor) -> Bool { color.r > color.g > color.b and color.g < 130 }

@@ -20,14 +20,14 @@ pub view Plain() {
 
   fn press(event: PointerEvent) {
     @pointers.press(event)
-    @pressed_at = in_window(event.x, event.y, event)
+
+    // A second finger ends the drag, so the one that's left after a pinch doesn't turn the wind.
+    @pressed_at = if @pointers.count() == 1 { in_window(event.x, event.y, event) } else { none }
   }
 
   fn move(event: PointerEvent) {
     motion = @pointers.move(event) else return
     if motion.pointer_count > 1 {
-      // The finger that's left when a pinch ends shouldn't turn the wind.
-      @pressed_at = none
       steer(motion, event)
     } else if @pressed_at is some(from) {
       play.ask(:drag(from, in_window(event.x, event.y, event)))
