@@ -1,9 +1,9 @@
 import shading { vec2 }
 import test_tabs { css, open_tab, wait }
 import ./looking {
-  amber_beside, color_after_spread, color_at, color_in_picture, colors_of_umbrella, height,
-  is_amber, is_bark, is_clear_of_leaves, is_giraffe_orange, is_leaf_green, is_plum, on_tree,
-  open_savanna, pass_time, shows_giraffe, spread_fingers, tap, twin_after,
+  amber_beside, color_after_spread, color_at, color_in_picture, color_seen_by, colors_of_umbrella,
+  height, is_amber, is_bark, is_clear_of_leaves, is_giraffe_orange, is_leaf_green, is_plum,
+  is_straw, on_tree, open_savanna, pass_time, shows_giraffe, spread_fingers, tap, twin_after,
 }
 import ./picture/acacia { Acacia }
 import ./picture/breeze
@@ -279,4 +279,66 @@ test "a second finger that only brushes the screen doesn't blow the wind from wh
   tab.finger_up()
   wait(2s)
   expect tab.is_visible("Wind from the east")
+}
+
+test "a tree fades while it's in front of the followed giraffe, and the others don't" {
+  set_time_limit(12m)
+  tab = open_savanna()
+  var world = twin_after(500ms)
+  tab.set_gpu_drawing(false)
+  for _ in 0..2 {
+    tab.press("g")
+    world.grant(:follow_the_next)
+  }
+
+  pass_time(tab, 14.5s)
+  for _ in 0..145 { world.step(0.1) }
+  trees = world.savanna.woodland.trees
+  (in_front, aside) = (on_tree(trees[7], 0, 0.9), on_tree(trees[9], 0, 0.9))
+  zuri = world.figures[1].pose(0)
+  flank = List.filled_by(9, k => zuri.to_picture(vec2(F32(k) * 0.02 - 0.12, 0.5)))
+
+  // The faint leaves still tint a patch or two of her coat.
+  expect flank.count(at => is_giraffe_orange(color_seen_by(world, tab, at))) >= 7
+  expect color_seen_by(world, tab, in_front).g > 170 and is_bark(color_seen_by(world, tab, aside))
+
+  tab.press("escape")
+  world.grant(:step_back)
+  pass_time(tab, 200ms)
+  for _ in 0..2 { world.step(0.1) }
+  expect flank.count(at => is_giraffe_orange(color_seen_by(world, tab, at))) <= 3
+  expect is_bark(color_seen_by(world, tab, in_front))
+}
+
+test "a dead tree turns to straw, drops its leaves and fades away" {
+  set_time_limit(12m)
+  tab = open_savanna()
+  tab.set_gpu_drawing(false)
+  spread_fingers(tab, 220.0, 90.0)
+  for finger in 1..=2 { tab.finger_up(finger: finger) }
+
+  // This is the first tree to die by daylight.
+  old_tree = twin_after(500ms).savanna.woodland.trees[13]
+  expect old_tree.lifespan == 10_000
+  tab.press("h")
+  tab.set_frame_rate(5)
+  wait(158.8s)
+  tab.press("h")
+  level = meters(old_tree.crown.height) - 0.3
+  crown = List.filled_by(7, k => on_tree(old_tree, F32(k) * 0.5 - 1.5, level))
+  ground = List.filled_by(7, k => on_tree(old_tree, F32(k) * 0.2 + 0.7, 0))
+  var stages = List<(Bool, Bool, Bool)>()
+  for time in [1s, 2.6s, 6.6s, 3.2s] {
+    pass_time(tab, time)
+    straws = [crown, ground].map(
+      places => places.count(at => is_straw(color_after_spread(tab, 220.0, 90.0, at)))
+    )
+    trunk = color_after_spread(tab, 220.0, 90.0, on_tree(old_tree, 0, 0.9))
+    stages.push((straws[0] >= 4, straws[1] >= 4, trunk.r > trunk.g))
+  }
+
+  // Each says whether there's straw in the crown, straw on the ground, and a trunk. The last is
+  // just before the rules take the tree away.
+  expect stages
+    == [(false, false, true), (true, false, true), (false, true, true), (false, false, false)]
 }

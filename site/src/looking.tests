@@ -32,7 +32,7 @@ pub fn color_at(tab: BrowserTab, x: F64, y: F64) -> TestColor { tab.color_at(css
 // The page's world is the same each time, so a twin of it tells a test where to look.
 pub fn twin_after(time: Duration) -> World {
   var world = World.new(1)
-  for _ in 1..time.ms() / 100 { world.step(0.1) }
+  for _ in 0..time.ms() / 100 { world.step(0.1) }
   world
 }
 
@@ -112,3 +112,13 @@ pub fn color_after_spread(tab: BrowserTab, x: F64, y: F64, at: Vec2) -> TestColo
 }
 
 pub fn is_bark(color: TestColor) -> Bool { color.r > color.g > color.b and color.g < 130 }
+
+// The color of a place in the picture, wherever the twin's camera has got to.
+pub fn color_seen_by(twin: World, tab: BrowserTab, at: Vec2) -> TestColor {
+  uv = (at - twin.camera.view().top_left) / twin.camera.view().size
+  color_at(tab, F64(uv.x) * F64(width), F64(uv.y) * F64(height))
+}
+
+pub fn is_straw(color: TestColor) -> Bool {
+  color.r > color.g + 18 and color.g > color.b + 25 and color.b > 105
+}

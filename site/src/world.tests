@@ -1,3 +1,4 @@
+import ./picture/acacia { Acacia }
 import ./picture/stage { Cutout, ground_of }
 import ./rules/wind { Wind }
 
@@ -58,4 +59,18 @@ test "a drag up the picture blows away from the viewer, and a longer one blows h
   world.grant(:drag(vec2(0.5, 0.85), to))
   for _ in 0..30 { world.step(0.1) }
   expect world.savanna.weather.wind() == Wind { east: 0, north }
+}
+
+test "the tree that a followed giraffe is browsing doesn't fade" {
+  var world = World.new(1)
+  for _ in 0..600 {
+    world.step(0.1)
+    for k, giraffe in world.savanna.herd {
+      :browsing(berth, _, _) = giraffe.activity else continue
+      index = world.savanna.woodland.find(berth.tree) else panic("its tree has gone")
+      var shape = Acacia.of(world.savanna.woodland.trees[index], world.scene(400), world.between)
+      shape.unveil(Cutout.at(world.figures[k].ground))
+      expect shape.opacity() == 1
+    }
+  }
 }
