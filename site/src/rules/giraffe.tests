@@ -73,3 +73,34 @@ test "a giraffe gets nothing from a tree that dies while it's reaching for a twi
   while giraffe.activity is :browsing(_, _, _) { giraffe.tick(edit woodland) }
   expect giraffe.appetite.mouthfuls == [0] and woodland.eaten == 0
 }
+
+// The leaving rule weighs a mouthful against a second's food elsewhere.
+test "a giraffe takes a mouthful a second, or a little longer if it has to move its feet" {
+  var woodland = two_trees(), giraffe = Giraffe.new(Kin.all[each(0..6)], trunk), times = List<Int>()
+  for tick in 0..300 {
+    swallowed = giraffe.swallowed
+    giraffe.tick(edit woodland)
+    if giraffe.swallowed > swallowed { times.push(tick) }
+    giraffe.set_out(Berth { tree: trunk, side: :west })
+  }
+
+  gaps = List.filled_by(times.size - 1, k => times[k + 1] - times[k])
+  expect gaps.min() == 10 and gaps.all(gap => gap < 30)
+}
+
+// Otherwise it would leave a good tree over one thin twig.
+test "a giraffe passes over a twig with one leaf, while there are fuller ones" {
+  (giraffe, berth) = (Giraffe.new(:zuri, trunk), Berth { tree: trunk, side: :west })
+  var browsed = copy two_trees().trees[0]
+  anywhere = crown.Reach { feet: trunk, lowest: 0, highest: 900, span: 900 }
+
+  // Only the twigs by the trunk stay full, and the rest grow back one leaf.
+  for index in 0..browsed.crown.twigs.size {
+    if browsed.crown.twigs[index].offset().abs() < 60 { continue }
+    for _ in 0..2 { _ = browsed.bite(index, anywhere) }
+  }
+
+  for _ in 0..700 { _ = browsed.grow() }
+  picked = giraffe.pick_twig(browsed, berth, none) else panic("it found nothing")
+  expect browsed.crown.twigs[picked].leaves() == 6
+}
