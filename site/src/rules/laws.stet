@@ -17,7 +17,7 @@ spec fn squared_distance(from: Spot, to: Spot) -> Int {
 
 pub spec fn are_apart(tree: Spot, other: Spot) -> Bool { squared_distance(tree, other) > 600 * 600 }
 
-// Across a tick, that is. A seedling may come up just where a tree has fallen.
+// Whether `now` is `was` a tick later, and not a seedling that has come up just where it fell.
 pub spec fn is_same_tree(was: Tree, now: Tree) -> Bool { now.place == was.place and now.age > 0 }
 
 // A new tree has no leaves, and knows nothing.
@@ -35,6 +35,7 @@ pub spec fn only_adds_seedlings(before: [Tree], after: [Tree]) -> Bool {
     and every k in before.size..after.size { is_seedling(after[k]) }
 }
 
+// A giraffe that has only just left a tree doesn't set out in the same tick.
 pub spec fn only_sets_out(was: Giraffe, now: Giraffe) -> Bool {
   now.kin == was.kin
     and now.place == was.place
@@ -152,7 +153,7 @@ pub spec fn keeps_the_latest(before: [Meal], after: [Meal]) -> Bool {
 }
 
 // What a browsing giraffe tasted in this tick, if anything.
-pub spec fn new_mouthful(was: Appetite, now: Appetite) -> Size? {
+spec fn new_mouthful(was: Appetite, now: Appetite) -> Size? {
   now.mouthfuls.get(was.mouthfuls.size)
 }
 
@@ -173,12 +174,12 @@ spec fn meal_ends(was: Appetite, now: Appetite, tree: Spot, food: Int) -> Bool {
 pub spec fn leaves_when_poor(was: Giraffe, now: Giraffe) -> Bool {
   :browsing(berth, _, _) = was.activity else return meal_goes_on(was.appetite, now.appetite, 0)
   stays = now.activity is :browsing(kept, _, _) and kept == berth
-  match new_mouthful(was.appetite, now.appetite) {
-    none => stays and meal_goes_on(was.appetite, now.appetite, 0)
-    some(worth) if is_too_poor(was.appetite.meals, berth.tree, worth) => now.activity
-        == :deciding(berth, 0)
-      and meal_ends(was.appetite, now.appetite, berth.tree, worth)
-    some(worth) => stays and meal_goes_on(was.appetite, now.appetite, worth)
+  worth = new_mouthful(was.appetite, now.appetite)
+    else return stays and meal_goes_on(was.appetite, now.appetite, 0)
+  if is_too_poor(was.appetite.meals, berth.tree, worth) {
+    now.activity == :deciding(berth, 0) and meal_ends(was.appetite, now.appetite, berth.tree, worth)
+  } else {
+    stays and meal_goes_on(was.appetite, now.appetite, worth)
   }
 }
 

@@ -103,6 +103,7 @@ pub fn Savanna.tick(edit self) {
   @send_on()
 }
 
+// The giraffes take turns, so each one finds what the last has left.
 fn Savanna.browse(edit self) {
   spec trees = (old self).woodland.trees
   spec herd = (old self).herd

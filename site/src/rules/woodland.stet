@@ -21,8 +21,9 @@ pub type Woodland {
   // Each leaf that ever sprouted is on a tree, was eaten, or fell with its tree.
   claim @sprouted == @trees.sum(tree => tree.crown.leaves) + @eaten + @fallen
 
-  // The trees stand apart, so a place names just one of them.
   claim @trees.size <= most_trees
+
+  // The trees stand apart, so a place names just one of them.
   claim every k, tree in @trees {
     every j, other in @trees { j == k or laws.are_apart(tree.place, other.place) }
   }
