@@ -106,6 +106,7 @@ fn Giraffe.browse(edit self, edit woodland: Woodland, berth: Berth, wanted: Int?
   is_in_place = @place.is_within(lazy_lean, stance)
   if not is_in_place { @place = @place.toward(stance, @kin.stride() * 2 / 3) }
   if is_in_place and ticks + 1 >= ticks_per_mouthful {
+    // This is why the mouthful is never empty here.
     proof stance_reaches(@kin, @place, berth, target)
     @bite(edit woodland, berth, index, twig)
   } else {
