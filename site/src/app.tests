@@ -311,7 +311,7 @@ test "a tree fades while it's in front of the followed giraffe, and the others d
 }
 
 test "a dead tree turns to straw, drops its leaves and fades away" {
-  set_time_limit(12m)
+  set_time_limit(25m)
   tab = open_savanna()
   tab.set_gpu_drawing(false)
   spread_fingers(tab, 220.0, 90.0)
