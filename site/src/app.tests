@@ -3,7 +3,8 @@ import test_tabs { css, open_tab, wait }
 import ./looking {
   amber_beside, color_after_spread, color_at, color_in_picture, color_seen_by, colors_of_umbrella,
   height, is_amber, is_bark, is_clear_of_leaves, is_giraffe_orange, is_leaf_green, is_plum,
-  is_straw, on_tree, open_savanna, pass_time, shows_giraffe, spread_fingers, tap, twin_after,
+  is_straw, on_tree, open_savanna, open_without_drawing, pass_time, shows_giraffe, spread_fingers,
+  tap, twin_after,
 }
 import ./picture/acacia { Acacia }
 import ./picture/breeze
@@ -96,6 +97,20 @@ test "a tap on the grass plants a tree there" {
   pass_time(tab, 6s)
   expect tab.has_text(css(".story"), "springs up")
   expect color_in_picture(tab, trunk).g < 110
+}
+
+test "a right click is left to the browser, and plants nothing" {
+  set_time_limit(12m)
+  tab = open_without_drawing()
+  tab.point_at(css("canvas"), 230.0, 330.0)
+  tab.right_click(css("canvas"))
+  wait(300ms)
+  expect tab.has_text(css(".story"), "so the giraffes walk into the wind")
+
+  tab.pointer_down()
+  tab.pointer_up()
+  wait(300ms)
+  expect tab.has_text(css(".story"), "springs up")
 }
 
 test "the buttons and the keys turn the wind" {

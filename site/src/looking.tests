@@ -11,12 +11,25 @@ pub const height = 400
 
 // The GPU is slow here, so it only draws when a test is about to look.
 pub fn open_savanna() -> BrowserTab {
+  tab = open_at_start()
+  pass_time(tab, 500ms)
+  tab
+}
+
+// This is much quicker, for a test that never looks at the picture.
+pub fn open_without_drawing() -> BrowserTab {
+  tab = open_at_start()
+  tab.set_gpu_drawing(false)
+  wait(500ms)
+  tab
+}
+
+fn open_at_start() -> BrowserTab {
   tab = open_blank_tab()
   tab.add_gpu()
   tab.resize(width, height)
   tab.set_frame_rate(10)
   tab.visit("/")
-  pass_time(tab, 500ms)
   tab
 }
 
