@@ -19,6 +19,8 @@ pub view Plain() {
   var pressed_at: Vec2? = none
 
   fn press(event: PointerEvent) {
+    // The other buttons are the browser's. A finger or a pen counts as the main one.
+    if event.button != 0 { return }
     @pointers.press(event)
 
     // A second finger ends the drag, so the one that's left after a pinch doesn't turn the wind.
