@@ -41,6 +41,15 @@ test "a narrow window keeps the herd in view" {
   }
 }
 
+test "scrolling all the way out from a followed giraffe doesn't zoom back in" {
+  var world = World.new(1)
+  world.grant(:follow_the_next)
+  for _ in 0..30 { world.step(0.1) }
+  for _ in 0..10 { world.grant(:steer(vec2(0.5, 0.5), Vec2.zero(), 0.8)) }
+  for _ in 0..30 { world.step(0.1) }
+  expect world.camera.view().size.x.is_near(51, 0.001)
+}
+
 test "the buttons tickle and plant where a viewer who has zoomed in can see it" {
   var world = World.new(1)
   world.grant(:steer(vec2(1, 0.3), Vec2.zero(), 3))
