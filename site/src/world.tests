@@ -50,6 +50,29 @@ test "scrolling all the way out from a followed giraffe doesn't zoom back in" {
   expect world.camera.view().size.x.is_near(51, 0.001)
 }
 
+type Gesture = wheel(scale: u8) | pinch(east: i8, south: i8, scale: u8)
+
+fn steering(gesture: Gesture) -> Wish {
+  match gesture {
+    :wheel(scale) => :steer(vec2(0.3, 0.6), Vec2.zero(), F32(scale) / 50)
+    :pinch(east, south, scale) =>
+      :steer(vec2(0.3, 0.6), vec2(F32(east), F32(south)) / 200, F32(scale) / 50)
+  }
+}
+
+test "the camera stays where the viewer puts it" (gestures: [Gesture; 3], is_following: Bool) {
+  set_time_limit(120s)
+  var world = World.new(1)
+  if is_following { world.grant(:follow_the_next) }
+  for gesture in gestures {
+    world.grant(steering(gesture))
+    put = world.camera.view()
+    for _ in 0..3 { world.step(0.1) }
+    now = world.camera.view()
+    expect (now.top_left - put.top_left).length() + (now.size - put.size).length() < 0.001
+  }
+}
+
 test "the buttons tickle and plant where a viewer who has zoomed in can see it" {
   var world = World.new(1)
   world.grant(:steer(vec2(1, 0.3), Vec2.zero(), 3))
