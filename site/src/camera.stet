@@ -39,8 +39,10 @@ pub fn Camera.steer(edit self, at: Vec2, moved: Vec2, scale: F32) {
   held = @to_picture(at - moved)
   @zoom = clamp(@zoom * scale, 1, closest)
   @center = held + (vec2(0.5, 0.5) - at) * @view().size
-  @is_steered = @zoom > 1 or moved != Vec2.zero()
+  @is_steered = true
 }
+
+pub fn Camera.is_zoomed_in(self) -> Bool { @zoom > 1 }
 
 pub fn Camera.let_go(edit self) { @is_steered = false }
 

@@ -96,11 +96,17 @@ pub fn World.grant(edit self, wish: Wish) {
     }
     :tickle_a_tree => @tickle_a_tree()
     :plant_a_grove => @plant_a_grove()
-    :steer(at, moved, scale) => @camera.steer(at, moved, scale)
+    :steer(at, moved, scale) => @steer(at, moved, scale)
     :follow_the_next => @follow(Kin.all[(@followed.map(kin => Int(kin) + 1) else 0) % Kin.all.size])
     :step_back => @follow(none)
     :change_pace => @is_hurrying = not @is_hurrying
   }
+}
+
+// Scrolling all the way out hands the camera back, unless it would then dive at a followed giraffe.
+fn World.steer(edit self, at: Vec2, moved: Vec2, scale: F32) {
+  @camera.steer(at, moved, scale)
+  if moved == Vec2.zero() and not @camera.is_zoomed_in() and @followed is none { @camera.let_go() }
 }
 
 fn World.follow(edit self, kin: Kin?) {

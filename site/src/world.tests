@@ -50,6 +50,14 @@ test "scrolling all the way out from a followed giraffe doesn't zoom back in" {
   expect world.camera.view().size.x.is_near(51, 0.001)
 }
 
+test "with nobody followed, scrolling all the way out hands the camera back" {
+  var world = World.new(1)
+  world.grant(:steer(vec2(0.5, 0.5), Vec2.zero(), 2))
+  expect world.camera.is_steered
+  world.grant(:steer(vec2(0.5, 0.5), Vec2.zero(), 0.4))
+  expect not world.camera.is_steered
+}
+
 type Gesture = wheel(scale: u8) | pinch(east: i8, south: i8, scale: u8)
 
 fn steering(gesture: Gesture) -> Wish {
