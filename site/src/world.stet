@@ -10,7 +10,7 @@ import ./rules/kin { Kin }
 import ./rules/plain { Spot, ticks_per_second }
 import ./rules/savanna { Savanna }
 import ./story { Story }
-import ./touch { Wish }
+import ./touch { Target, Wish }
 
 // The page opens on a herd that's already at work.
 const opening_ticks = 45 * ticks_per_second
@@ -117,12 +117,16 @@ fn World.follow(edit self, kin: Kin?) {
 
 fn World.tap(edit self, at: Vec2) {
   @mark = Mark { from: at, to: at }
-  match touch.target_at(at, @figures, @savanna.woodland.trees) {
+  match @target_at(at) {
     :giraffe(kin) => @follow(if @followed == kin { none } else { kin })
     :tree(place) => @tickle(place)
     :grass(place) => @story.tell(story.planted(@savanna.plant_grove(place)))
     :sky => {}
   }
+}
+
+fn World.target_at(self, at: Vec2) -> Target {
+  touch.target_at(at, @figures, @savanna.woodland.trees)
 }
 
 fn World.drag(edit self, from: Vec2, to: Vec2) {

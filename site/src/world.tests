@@ -1,5 +1,6 @@
 import ./picture/acacia { Acacia }
 import ./picture/stage { Cutout, ground_of }
+import ./rules/tree { Tree }
 import ./rules/wind { Wind }
 
 test "each giraffe's lips are at the twig when it bites" {
@@ -113,4 +114,30 @@ test "the tree that a followed giraffe is browsing doesn't fade" {
       expect shape.opacity() == 1
     }
   }
+}
+
+fn after_seconds(seconds: Int) -> World {
+  var world = World.new(1)
+  for _ in 0..seconds * 4 { world.step(0.25) }
+  world
+}
+
+fn shape_of(world: World, tree: Tree) -> Acacia { Acacia.of(tree, world.scene(400), world.between) }
+
+test "a tap on a limb that the herd has browsed bare tickles its tree" {
+  var world = after_seconds(14 * 60)
+  before = copy world.savanna.woodland.trees
+  shape = shape_of(world, before[4])
+  at = shape.cutout.to_picture(shape.bent(shape.limbs()[25].to))
+  world.grant(:tap((at - world.camera.view().top_left) / world.camera.view().size))
+  expect world.savanna.woodland.trees.size == before.size
+  expect world.savanna.woodland.trees[4].alarm == 50
+}
+
+test "a seedling isn't under a tap where its crown will be" {
+  var world = World.new(1)
+  expect world.savanna.plant_grove(Spot { x: -2900, y: 3900 }) > 0
+  seedling = world.savanna.woodland.trees[15]
+  crown = stage.project(ground_of(seedling.place), height: meters(seedling.crown.height))
+  expect world.target_at(crown) == :sky
 }
