@@ -1,4 +1,4 @@
-import ./picture/acacia { Acacia }
+import ./picture/acacia { Acacia, sprigs }
 import ./picture/stage { Cutout, ground_of }
 import ./rules/tree { Tree }
 import ./rules/wind { Wind }
@@ -140,4 +140,40 @@ test "a seedling isn't under a tap where its crown will be" {
   seedling = world.savanna.woodland.trees[15]
   crown = stage.project(ground_of(seedling.place), height: meters(seedling.crown.height))
   expect world.target_at(crown) == :sky
+}
+
+// The ends of a tree's limbs and twigs, where the picture has them now.
+fn drawn_tips(world: World, tree: Tree) -> List<Vec2> {
+  shape = shape_of(world, tree)
+  tips = shape.limbs().map(stick => stick.to) + sprigs(tree).map(sprig => sprig.tip)
+  tips.map(tip => shape.cutout.to_picture(shape.bent(tip)))
+}
+
+fn expect_touched_as_drawn(world: World, tree: Tree) {
+  (opacity, tips) = (shape_of(world, tree).opacity(), drawn_tips(world, tree))
+  if opacity > 0.5 {
+    expect tips.all(tip => world.target_at(tip) is :tree(_) | :giraffe(_))
+  }
+
+  for k in 0..100 {
+    at = Cutout.at(ground_of(tree.place)).to_picture(vec2(F32(k % 10) - 4.5, F32(k / 10) - 1))
+    if world.target_at(at) != :tree(tree.place) { continue }
+    expect opacity > 0.05 and tips.any(tip => (tip - at).length() < 1.3)
+  }
+}
+
+test "a tree is under a tap just where it's drawn, as it grows, leans, is carved and fades" {
+  set_time_limit(120s)
+  var world = World.new(1), ages = Set<Int>()
+  for second in 0..20 * 60 {
+    if second % 60 == 0 { world.savanna.turn_wind(F64(second / 60) * 3.0, 1.0) }
+    for _ in 0..4 { world.step(0.25) }
+    for tree in world.savanna.woodland.trees {
+      if tree.is_grown() and second % 240 != 0 { continue }
+      expect_touched_as_drawn(world, tree)
+      ages.add(if tree.is_grown() { 1 } else if tree.age < tree.lifespan { 0 } else { 2 })
+    }
+  }
+
+  expect ages.size == 3
 }
