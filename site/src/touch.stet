@@ -1,7 +1,9 @@
 // What the viewer can ask for, and what's under their finger.
 import shading { Vec2 }
+import ./picture/acacia { Acacia }
 import ./picture/figure { Figure }
-import ./picture/stage { Cutout, ground_of, horizon, meters }
+import ./picture/scene { Scene }
+import ./picture/stage { horizon }
 import ./rules/kin { Kin }
 import ./rules/plain { Spot }
 import ./rules/tree { Tree }
@@ -21,24 +23,12 @@ pub type Wish =
 pub type Target = giraffe(Kin) | tree(Spot) | grass(Spot) | sky
 
 // What's drawn at a place in the picture. A giraffe comes first, even if it's seen through a tree.
-pub fn target_at(at: Vec2, figures: [Figure], trees: [Tree]) -> Target {
+pub fn target_at(at: Vec2, figures: [Figure], trees: [Tree], scene: Scene, between: F32) -> Target {
   touched = figures.filter(figure => figure.pose(0).is_at(at))
   if touched.min_by(figure => figure.ground.y) is some(figure) { return :giraffe(figure.kin) }
-  if trees.filter(tree => is_on_tree(at, tree)).min_by(tree => tree.place.y) is some(tree) {
-    return :tree(tree.place)
-  }
-
+  in_line = trees.filter(tree => Acacia.of(tree, scene, between).is_at(at, acacia.sprigs(tree)))
+  if in_line.min_by(tree => tree.place.y) is some(tree) { return :tree(tree.place) }
   if at.y < horizon { :sky } else { :grass(stage.spot_of(stage.ground_under(at))) }
-}
-
-// The gaps between boughs count as part of the tree.
-fn is_on_tree(at: Vec2, tree: Tree) -> Bool {
-  own = Cutout.at(ground_of(tree.place)).from_picture(at)
-  is_on_trunk = own.x.abs() < 0.6 and 0 < own.y < meters(tree.crown.height)
-  is_on_trunk
-    or tree.crown.twigs.any(
-      twig => (meters(twig.offset()) - own.x).hypot(meters(twig.height) - own.y) < 0.7
-    )
 }
 
 // The angle and the strength of the wind that blows along a stroke in the picture. The ground is

@@ -126,7 +126,8 @@ fn World.tap(edit self, at: Vec2) {
 }
 
 fn World.target_at(self, at: Vec2) -> Target {
-  touch.target_at(at, @figures, @savanna.woodland.trees)
+  // The size of a pixel makes no difference to where things are.
+  touch.target_at(at, @figures, @savanna.woodland.trees, @scene(1), @between)
 }
 
 fn World.drag(edit self, from: Vec2, to: Vec2) {

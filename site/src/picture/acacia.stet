@@ -5,10 +5,12 @@ import ../rules/tree {
   withering_ticks,
 }
 import ./scene { Scene }
+import ./shapes { taper }
 import ./stage { Cutout, chance, meters }
 
 const fork_height: F32 = 1.3
 const limb_joints = 5
+const fingertip: F32 = 0.4
 
 // The limbs are numbered from west to east, with 0 in the middle.
 const outer_limb = 2
@@ -127,4 +129,20 @@ pub fn Acacia.wood_of(self, sprig: Sprig) -> Stick {
   gap = (sprig.tip.x - @on_limb(limb, sprig.tip.y).x).abs()
   base = @on_limb(limb, sprig.tip.y - 0.2 - gap * (0.14 + chance(sprig.seed, 0) * 0.08))
   Stick { from: base, to: sprig.tip, from_radius: 0.03, to_radius: 0.012 }
+}
+
+// Whether a place in the picture is on the tree's wood or leaves, or within a fingertip of them.
+pub fn Acacia.is_at(self, at: Vec2, twigs: [Sprig]) -> Bool {
+  own = @cutout.from_picture(at)
+
+  // The trunk's first stick begins under the ground, where it isn't drawn.
+  if own.y < -fingertip or @opacity() < 0.2 { return false }
+  @limbs().any(limb => @distance_to(limb, own) < fingertip)
+    or twigs.any(twig => (@bent(twig.tip) - own).length() < 0.3 * @size() + fingertip)
+}
+
+// How far a place on the cutout is from the edge of one of its sticks.
+pub fn Acacia.distance_to(self, stick: Stick, own: Vec2) -> F32 {
+  (from, to) = (@bent(stick.from), @bent(stick.to))
+  taper(own, from, to, stick.from_radius * @size(), stick.to_radius * @size())
 }

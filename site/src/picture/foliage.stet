@@ -6,7 +6,6 @@ import shading { Quad, Rgb, Rgba, Vec2, direction, mix, saturate, sin, smoothste
 import ../rules/twig { full_twig }
 import ./acacia { Acacia, Sprig, Stick }
 import ./scene { Scene }
-import ./shapes { taper }
 import ./stage { chance }
 
 const bark = srgb(0x6b4a3c)
@@ -61,8 +60,7 @@ fn stick_quad(tree: Acacia, stick: Stick) -> Quad {
 
 fn stick_color(at: Vec2, tree: Acacia, stick: Stick, scene: Scene) -> Rgba {
   own = tree.cutout.from_picture(at)
-  (from, to) = (tree.bent(stick.from), tree.bent(stick.to))
-  edge = taper(own, from, to, stick.from_radius * tree.size(), stick.to_radius * tree.size())
+  edge = tree.distance_to(stick, own)
   color = bark * mix(1.15, 0.55, smoothstep(0, 5, own.y))
   scene.lit(color.mix(dead, tree.withering * 0.6), tree.cutout.foot.y).with_alpha(
     scene.cover(max(edge, own.x * own.x * 0.8 - 0.08 - own.y) * tree.cutout.scale) * tree.opacity()
