@@ -177,3 +177,26 @@ test "a tree is under a tap just where it's drawn, as it grows, leans, is carved
 
   expect ages.size == 3
 }
+
+// Presses the button in a copy of the world, and returns the tree that it tickles.
+fn tree_tickled_by_button(world: World) -> Tree {
+  var after = copy world
+  after.grant(:tickle_a_tree)
+  tickled = after.savanna.woodland.trees.filter(tree => tree.alarm == 50)
+  [tree] = tickled else panic("it tickled {tickled.size} trees")
+  tree
+}
+
+test "the button tickles a tree in view, even if all of those are being browsed" {
+  var world = World.new(1)
+  world.grant(:steer(vec2(0.6, 0.6), Vec2.zero(), 5))
+  in_view = world.savanna.woodland.trees.filter(tree => world.is_in_view(tree.place))
+  expect in_view.size > 0 and in_view.all(tree => tree.alarm > 0)
+  expect world.is_in_view(tree_tickled_by_button(world).place)
+}
+
+test "the button passes over a dead tree that has all but faded away" {
+  world = after_seconds(891)
+  expect world.savanna.woodland.trees.any(tree => tree.age >= tree.lifespan + 110)
+  expect tree_tickled_by_button(world).is_grown()
+}
