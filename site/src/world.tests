@@ -200,3 +200,23 @@ test "the button passes over a dead tree that has all but faded away" {
   expect world.savanna.woodland.trees.any(tree => tree.age >= tree.lifespan + 110)
   expect tree_tickled_by_button(world).is_grown()
 }
+
+test "the button always tickles a living tree, and one in view if there is one" {
+  set_time_limit(120s)
+  var world = World.new(1)
+  world.camera.resize(each(0.5, 1.6))
+  for second in 0..20 * 60 {
+    match second % 60 {
+      0 | 15 => world.grant(:follow_the_next)
+      30 => world.grant(:steer(vec2(F32(second % 7) / 6, F32(second % 11) / 10), Vec2.zero(), 2))
+      45 => world.grant(:step_back)
+      else => {}
+    }
+
+    for _ in 0..4 { world.step(0.25) }
+    living = world.savanna.woodland.trees.filter(tree => tree.is_grown())
+    tickled = tree_tickled_by_button(world)
+    expect tickled.is_grown()
+    expect world.is_in_view(tickled.place) == living.any(tree => world.is_in_view(tree.place))
+  }
+}
