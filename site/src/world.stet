@@ -150,12 +150,16 @@ fn World.is_in_view(self, place: Spot) -> Bool {
   @camera.shows(stage.project(stage.ground_of(place), height: 3))
 }
 
-// Of the calm trees in view it picks the farthest upwind, whose alarm will reach the most others.
+// Of the trees in view it picks a calm one, far upwind, so that its alarm reaches many others.
 fn World.tickle_a_tree(edit self) {
   wind = @savanna.weather.wind()
-  calm = @savanna.woodland.trees.filter(tree => tree.alarm == 0)
-  tree = calm.min_by(
-    tree => (not @is_in_view(tree.place), wind.along(Spot { x: 0, y: 0 }, tree.place))
+  living = @savanna.woodland.trees.filter(tree => tree.is_grown())
+  tree = living.min_by(
+    tree => (
+      not @is_in_view(tree.place),
+      tree.alarm > 0,
+      wind.along(Spot { x: 0, y: 0 }, tree.place),
+    )
   ) else return
   @tickle(tree.place)
 }
