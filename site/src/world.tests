@@ -220,3 +220,10 @@ test "the button always tickles a living tree, and one in view if there is one" 
     expect world.is_in_view(tickled.place) == living.any(tree => world.is_in_view(tree.place))
   }
 }
+
+test "a tap on open grass beyond the plain isn't told that there's no room" {
+  var world = World.new(1)
+  world.camera.resize(2.1)
+  world.grant(:tap(vec2(0.03, 0.5)))
+  expect world.story.line == "Acacias won't grow this far out. Try nearer the middle of the plain."
+}
