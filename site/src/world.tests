@@ -227,3 +227,32 @@ test "a tap on open grass beyond the plain isn't told that there's no room" {
   world.grant(:tap(vec2(0.03, 0.5)))
   expect world.story.line == "Acacias won't grow this far out. Try nearer the middle of the plain."
 }
+
+test "a tap on the grass plants trees near it, or is told the true reason why not" (
+  x: u8,
+  y: u8,
+  earlier_groves: u8,
+) {
+  set_time_limit(120s)
+  var world = World.new(1)
+  world.camera.resize(each(0.5, 2.1))
+  for _ in 0..earlier_groves % 6 { world.grant(:plant_a_grove) }
+  at = vec2(F32(x) / 255, 0.3 + F32(y) / 365)
+  :grass(place) = world.target_at(world.camera.to_picture(at)) else return
+  before = world.savanna.woodland.trees.map(tree => tree.place)
+  world.grant(:tap(at))
+  planted = world.savanna.woodland.trees[before.size..]
+  expect planted.all(tree => tree.place.distance_to(place) < 1200)
+  expect world.story.line.contains(
+    if planted.size > 0 {
+      "springs up"
+    } else if before.size == 26 {
+      "all the trees that it can hold"
+    } else if before.any(tree => tree.distance_to(place) <= 620) and place.is_on_plain() {
+      "no room"
+    } else {
+      expect not place.is_on_plain()
+      "this far out"
+    }
+  )
+}
