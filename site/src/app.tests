@@ -162,7 +162,7 @@ test "the story opens with the idea, and goes on to what the giraffes decide" {
   expect tab.has_text(css(".story"), "The tree giggles")
   for _ in 0..20 { tab.click("Plant a grove") }
   wait(200ms)
-  expect tab.is_visible("There's no room for another tree there.")
+  expect tab.is_visible("The plain has all the trees that it can hold.")
 }
 
 test "on a phone, the controls fit and don't cover each other" {

@@ -1,6 +1,7 @@
 // The storyteller, who puts what's happening into a line at the foot of the page.
 import ./rules/choice { Choice }
 import ./rules/kin { Kin }
+import ./rules/woodland { Obstacle }
 
 // A line stays up for this many seconds, unless the viewer does something.
 const reading_time: F32 = 7
@@ -25,9 +26,14 @@ pub const wind_turned =
   "The wind swings round. The warnings go with it, and the herd will think again."
 
 pub table planted(trees: Int) -> Str {
-  0    => "There's no room for another tree there."
   1    => "One tree springs up, which is all that there's room for."
   else => "A grove springs up, sweet and unsuspecting."
+}
+
+pub table not_planted(obstacle: Obstacle) -> Str {
+  :plain_is_full    => "The plain has all the trees that it can hold."
+  :beyond_the_plain => "Acacias won't grow this far out. Try nearer the middle of the plain."
+  :too_near_a_tree  => "There's no room for another tree there."
 }
 
 pub table introduction(kin: Kin) -> Str {

@@ -120,7 +120,7 @@ fn World.tap(edit self, at: Vec2) {
   match @target_at(at) {
     :giraffe(kin) => @follow(if @followed == kin { none } else { kin })
     :tree(place) => @tickle(place)
-    :grass(place) => @story.tell(story.planted(@savanna.plant_grove(place)))
+    :grass(place) => _ = @plant(place)
     :sky => {}
   }
 }
@@ -146,6 +146,18 @@ fn World.tickle(edit self, tree: Spot) {
   @story.tell(story.tickled)
 }
 
+// Returns whether any tree came up.
+fn World.plant(edit self, place: Spot) -> Bool {
+  obstacle = @savanna.woodland.obstacle_at(place)
+  planted = @savanna.plant_grove(place)
+  @story.tell(match obstacle {
+    some(reason) if planted == 0 => story.not_planted(reason)
+    else => story.planted(planted)
+  })
+
+  planted > 0
+}
+
 fn World.is_in_view(self, place: Spot) -> Bool {
   @camera.shows(stage.project(stage.ground_of(place), height: 3))
 }
@@ -166,14 +178,10 @@ fn World.tickle_a_tree(edit self) {
 
 // It looks for room in view first, and then anywhere.
 fn World.plant_a_grove(edit self) {
-  var planted = 0
   for attempt in 0..120 {
     place = @savanna.somewhere()
-    if attempt >= 100 or @is_in_view(place) { planted = @savanna.plant_grove(place) }
-    if planted > 0 { break }
+    if (attempt >= 100 or @is_in_view(place)) and @plant(place) { return }
   }
-
-  @story.tell(story.planted(planted))
 }
 
 // It's in meters a second.

@@ -45,10 +45,14 @@ pub fn Woodland.find(self, place: Spot) -> Int? {
   @trees.find_where(tree => tree.place == place)
 }
 
-pub fn Woodland.has_room_at(self, place: Spot) -> Bool {
-  @trees.size < most_trees
-    and place.is_on_plain()
-    and not @trees.any(tree => tree.place.is_within(least_gap, place))
+pub type Obstacle = plain_is_full | beyond_the_plain | too_near_a_tree
+
+// What stops a tree from being planted at a place, if anything does.
+pub fn Woodland.obstacle_at(self, place: Spot) -> Obstacle? {
+  if @trees.size >= most_trees { return :plain_is_full }
+  if not place.is_on_plain() { return :beyond_the_plain }
+  if @trees.any(tree => tree.place.is_within(least_gap, place)) { return :too_near_a_tree }
+  none
 }
 
 // How far a place is from the nearest tree. North and south count for less, since trees that are in
@@ -63,7 +67,7 @@ pub fn Woodland.plant(edit self, place: Spot, edit rng: Rng) -> Bool {
   claim @eaten == old @eaten and identical(@air, old @air)
   claim laws.only_adds_seedlings(old @trees, @trees)
 
-  if not @has_room_at(place) { return false }
+  if @obstacle_at(place) is not none { return false }
   @trees.push(Tree.new(place, edit rng))
   true
 }
