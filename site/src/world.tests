@@ -1,3 +1,4 @@
+import math { pi }
 import ./picture/acacia { Acacia, sprigs }
 import ./picture/stage { Cutout, ground_of }
 import ./rules/tree { Tree }
@@ -100,6 +101,15 @@ test "a drag up the picture blows away from the viewer, and a longer one blows h
   world.grant(:drag(vec2(0.5, 0.85), to))
   for _ in 0..30 { world.step(0.1) }
   expect world.savanna.weather.wind() == Wind { east: 0, north }
+}
+
+test "turning the vane just after a hard drag leaves the wind blowing hard" {
+  var world = World.new(1)
+  world.grant(:drag(vec2(0.1, 0.5), vec2(0.9, 0.5)))
+  world.step(0.2)
+  world.grant(:turn_wind(pi))
+  for _ in 0..50 { world.step(0.1) }
+  expect world.savanna.weather.wind() == Wind { east: -45, north: 0 }
 }
 
 test "the tree that a followed giraffe is browsing doesn't fade" {
