@@ -112,6 +112,26 @@ test "turning the vane just after a hard drag leaves the wind blowing hard" {
   expect world.savanna.weather.wind() == Wind { east: -45, north: 0 }
 }
 
+test "the wind settles the same, however quickly it's asked for" (moves: [(i8, i8, Bool); 3]) {
+  set_time_limit(120s)
+  var hasty = World.new(1), patient = World.new(1)
+  for (x, y, is_drag) in moves {
+    wish: Wish = if is_drag {
+      :drag(vec2(0.5, 0.5), vec2(F32(x), F32(y)) / 256 + 0.5)
+    } else {
+      :turn_wind(F64(x) / 10.0)
+    }
+
+    hasty.grant(wish)
+    patient.grant(wish)
+    for _ in 0..20 { patient.step(0.25) }
+  }
+
+  for _ in 0..20 { hasty.step(0.25) }
+  (quick, slow) = (hasty.savanna.weather, patient.savanna.weather)
+  expect quick.strength.is_near(slow.strength, 0.001) and (quick.angle - slow.angle).cos() > 0.9999
+}
+
 test "the tree that a followed giraffe is browsing doesn't fade" {
   var world = World.new(1)
   for _ in 0..600 {
