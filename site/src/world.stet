@@ -92,7 +92,7 @@ pub fn World.grant(edit self, wish: Wish) {
     :drag(from, to) => @drag(@camera.to_picture(from), @camera.to_picture(to))
     :turn_wind(angle) => {
       weather = @savanna.weather
-      @turn_wind(weather.wanted_angle + angle, weather.strength)
+      @turn_wind(weather.wanted_angle + angle, weather.wanted_strength)
     }
     :tickle_a_tree => @tickle_a_tree()
     :plant_a_grove => @plant_a_grove()

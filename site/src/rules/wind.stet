@@ -45,7 +45,7 @@ pub type Weather {
   pub readonly angle: F64,
   pub readonly strength: F64 = 0.4,
   pub readonly wanted_angle: F64,
-  wanted_strength: F64 = 0.4,
+  pub readonly wanted_strength: F64 = 0.4,
   ticks_since_turned: Int = 0,
 }
 
