@@ -127,6 +127,26 @@ test "the buttons and the keys turn the wind" {
   expect tab.is_visible("Wind from the north")
 }
 
+test "the keys change how hard the wind blows, and look closer" {
+  set_time_limit(12m)
+  tab = open_without_drawing()
+  tab.press("up")
+  wait(200ms)
+  expect tab.has_text(css(".story"), "The wind freshens")
+  tab.press("down")
+  wait(200ms)
+  expect tab.has_text(css(".story"), "The wind drops")
+
+  for key in ["+", "=", "shift+left"] {
+    expect tab.is_disabled("See the whole plain")
+    tab.press(key)
+    wait(200ms)
+    expect tab.is_enabled("See the whole plain") and tab.is_visible("Wind from the west")
+    tab.press("-")
+    wait(200ms)
+  }
+}
+
 test "a tapped giraffe is followed close up, and its card shows its meal" {
   set_time_limit(12m)
   tab = open_savanna()
