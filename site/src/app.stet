@@ -1,29 +1,19 @@
 // The page: the picture, and the words and controls that lie on it.
 import icons { Icon }
-import widgets/shortcuts { Command }
+import widgets/shortcuts
 import widgets/tooltips
 import ./card { Card }
+import ./keys
 import ./plain_view { Plain }
 import ./play
-import ./touch { Wish }
-import ./vane { Vane, eighth_turn }
-
-live commands = [
-  Command { id: Wish.turn_wind(eighth_turn), label: "Turn the wind left", keys: "left" },
-  Command { id: Wish.turn_wind(-eighth_turn), label: "Turn the wind right", keys: "right" },
-  Command { id: Wish.tickle_a_tree, label: "Tickle a tree", keys: "t" },
-  Command { id: Wish.plant_a_grove, label: "Plant a grove", keys: "p" },
-  Command { id: Wish.follow_the_next, label: "Follow a giraffe", keys: "g" },
-  Command { id: Wish.step_back, label: "See the whole plain", keys: "escape" },
-  Command { id: Wish.change_pace, label: "Hurry time along", keys: "h" },
-]
+import ./vane { Vane }
 
 view Page() {
   var listener = shortcuts.Listener()
 
   <main
     class="light"
-    on.keydown={if @listener.press(event, @commands) is some(wish) { play.ask(wish) }}
+    on.keydown={if @listener.press(event, keys.commands) is some(wish) { play.ask(wish) }}
   >
     <Plain/>
     <header class="leaf">

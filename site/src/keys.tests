@@ -1,0 +1,59 @@
+import shading { vec2 }
+import ./picture/stage { ground_of }
+import ./rules/plain { Spot }
+import ./rules/wind { Wind }
+import ./world { World }
+
+fn press(edit world: World, keys: Str, times: Int = 1) {
+  command = commands.first_where(command => command.keys == keys) else panic("{keys} does nothing")
+  for _ in 0..times { world.grant(command.id) }
+}
+
+// Zooms in, and moves the view until a place is as near to its middle as it will go.
+fn aim_at(edit world: World, place: Spot, height: F32) {
+  press(edit world, "plus", times: 10)
+  for _ in 0..60 {
+    off = stage.project(ground_of(place), height) - world.camera.to_picture(vec2(0.5, 0.5))
+    step = world.camera.view().size * 0.05
+    if off.x.abs() > step.x {
+      press(edit world, if off.x < 0 { "shift+left" } else { "shift+right" })
+    }
+
+    if off.y.abs() > step.y {
+      press(edit world, if off.y < 0 { "shift+up" } else { "shift+down" })
+    }
+  }
+}
+
+test "the keys alone can tickle any tree" {
+  var world = World.new(1)
+  world.camera.resize(each(0.5, 1.6, 2.4))
+  for _ in 0..4 { press(edit world, "p") }
+  for _ in 0..60 { world.step(0.1) }
+  for k, tree in copy world.savanna.woodland.trees {
+    aim_at(edit world, tree.place, 3)
+    expect world.savanna.woodland.trees[k].alarm < 50
+    press(edit world, "t")
+    expect world.savanna.woodland.trees[k].alarm == 50
+  }
+}
+
+test "the keys alone can plant wherever there's room" (x: i8, y: u8) {
+  set_time_limit(120s)
+  var world = World.new(1)
+  place = Spot { x: Int(x) * 14, y: 200 + Int(y) * 14 }
+  if world.savanna.woodland.trees.any(tree => tree.place.is_within(760, place)) { return }
+  aim_at(edit world, place, 0)
+  press(edit world, "p")
+  expect world.savanna.woodland.trees[15].place.is_within(150, place)
+}
+
+test "the keys alone can blow the faintest wind and the stiffest" {
+  var world = World.new(1)
+  for (keys, east) in [("up", 45), ("down", 15), ("up", 45)] {
+    press(edit world, keys, times: 10)
+    for _ in 0..30 { world.step(0.1) }
+    expect world.savanna.weather.wind() is Wind { north: 1..=3, .. }
+    expect world.savanna.weather.wind().east == east
+  }
+}
