@@ -22,6 +22,8 @@ canvas { position: fixed; inset: 0; width: 100%; height: 100%; touch-action: non
 main > header { position: fixed; top: 0.8rem; left: 0.8rem; width: min(20rem, 100vw - 1.6rem); padding: 0.5rem 0.9rem 0.6rem; }
 h1 { margin: 0; font-size: 1.45rem; font-style: italic; font-weight: 600; letter-spacing: 0; color: inherit; }
 main > header p { font-size: 0.85rem; line-height: 1.3; }
+.keys { display: none; max-width: 18.2rem; margin-top: 0.25rem; }
+main:has(:focus-visible) .keys { display: block; }
 
 .legend { display: flex; gap: 0.9rem; margin: 0.25rem 0 0; padding: 0; list-style: none; font-size: 0.8rem; font-style: italic; }
 .legend li { margin: 0; }

@@ -21,6 +21,9 @@ view Page() {
       <p>
         "Drag to turn the wind. Tap a tree to tickle it, the grass to plant a grove, or a giraffe to follow it."
       </p>
+      <p class="keys">
+        "The arrow keys work the wind, or with Shift they move the view. + and − zoom. Then T tickles the tree in the middle, and P plants there."
+      </p>
       <ul class="legend" aria-label="The colors of the leaves">
         <li class="sweet">"sweet"</li>
         <li class="warned">"warned"</li>

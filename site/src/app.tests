@@ -130,6 +130,9 @@ test "the buttons and the keys turn the wind" {
 test "the keys change how hard the wind blows, and look closer" {
   set_time_limit(12m)
   tab = open_without_drawing()
+  expect not tab.is_visible(css(".keys"))
+  tab.press("tab")
+  expect tab.is_visible(css(".keys"))
   tab.press("up")
   wait(200ms)
   expect tab.has_text(css(".story"), "The wind freshens")

@@ -3,6 +3,7 @@ import shading { Camera2d, Vec2, clamp, exp, mix, vec2 }
 
 const plain_width: F32 = 51
 const closest: F32 = 5
+pub const window_middle = vec2(0.5, 0.5)
 
 // `aspect` is the window's width over its height. The camera `is_steered` once the viewer has
 // zoomed or panned it, and it then stays where they put it.
@@ -34,11 +35,13 @@ pub fn Camera.view(self) -> Camera2d {
 // The place in the picture for a place in the window, which runs from (0, 0) to (1, 1).
 pub fn Camera.to_picture(self, at: Vec2) -> Vec2 { @view().top_left + at * @view().size }
 
+pub fn Camera.middle(self) -> Vec2 { @to_picture(window_middle) }
+
 // Zooms and pans, so that what was under the fingers stays under them.
 pub fn Camera.steer(edit self, at: Vec2, moved: Vec2, scale: F32) {
   held = @to_picture(at - moved)
   @zoom = clamp(@zoom * scale, 1, closest)
-  @center = held + (vec2(0.5, 0.5) - at) * @view().size
+  @center = held + (window_middle - at) * @view().size
   @is_steered = true
 }
 
@@ -50,7 +53,7 @@ pub fn Camera.let_go(edit self) { @is_steered = false }
 pub fn Camera.glide(edit self, subject: Vec2, height: F32, seconds: F32) {
   if @is_steered { return }
   progress = 1 - exp(seconds * -2)
-  @center = @to_picture(vec2(0.5, 0.5)).mix(subject, progress)
+  @center = @middle().mix(subject, progress)
   wanted_zoom = @bounds().size.y / height * min(@aspect * 1.2, 1)
   @zoom = mix(@zoom, clamp(wanted_zoom, 1, closest), progress)
 }

@@ -12,7 +12,7 @@ fn press(edit world: World, keys: Str, times: Int = 1) {
 // Zooms in, and moves the view until a place is as near to its middle as it will go.
 fn aim_at(edit world: World, place: Spot, height: F32) {
   press(edit world, "plus", times: 10)
-  for _ in 0..60 {
+  for _ in 0..120 {
     off = stage.project(ground_of(place), height) - world.camera.to_picture(vec2(0.5, 0.5))
     step = world.camera.view().size * 0.05
     if off.x.abs() > step.x {

@@ -25,6 +25,13 @@ pub const tickled = "The tree giggles, and cries “Giraffe!” Its neighbors do
 pub const wind_turned =
   "The wind swings round. The warnings go with it, and the herd will think again."
 
+// A strength runs from 0.0 to 1.0.
+pub fn of_wind(was: F64, now: F64) -> Str {
+  if now > 0.99 { return "The wind blows as hard as it can." }
+  if now < 0.01 { return "The wind is the faintest breath." }
+  if now > was { "The wind freshens, and hurries the warnings on." } else { "The wind drops." }
+}
+
 pub table planted(trees: Int) -> Str {
   1    => "One tree springs up, which is all that there's room for."
   else => "A grove springs up, sweet and unsuspecting."

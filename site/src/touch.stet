@@ -13,6 +13,7 @@ pub type Wish =
   | tap(at: Vec2)
   | drag(from: Vec2, to: Vec2)
   | turn_wind(angle: F64)
+  | blow_harder(amount: F64)
   | tickle_a_tree
   | plant_a_grove
   | steer(at: Vec2, moved: Vec2, scale: F32)

@@ -94,6 +94,7 @@ pub fn World.grant(edit self, wish: Wish) {
       weather = @savanna.weather
       @turn_wind(weather.wanted_angle + angle, weather.wanted_strength)
     }
+    :blow_harder(amount) => @blow_harder(amount)
     :tickle_a_tree => @tickle_a_tree()
     :plant_a_grove => @plant_a_grove()
     :steer(at, moved, scale) => @steer(at, moved, scale)
@@ -141,6 +142,12 @@ fn World.turn_wind(edit self, angle: F64, strength: F64) {
   @story.tell(story.wind_turned)
 }
 
+fn World.blow_harder(edit self, amount: F64) {
+  was = @savanna.weather.wanted_strength
+  @savanna.turn_wind(@savanna.weather.wanted_angle, was + amount)
+  @story.tell(story.of_wind(was, @savanna.weather.wanted_strength))
+}
+
 fn World.tickle(edit self, tree: Spot) {
   @savanna.tickle(tree)
   @story.tell(story.tickled)
@@ -158,26 +165,30 @@ fn World.plant(edit self, place: Spot) -> Bool {
   planted > 0
 }
 
-fn World.is_in_view(self, place: Spot) -> Bool {
-  @camera.shows(stage.project(stage.ground_of(place), height: 3))
-}
+// Where the middle of a tree is in the picture.
+fn middle_of_tree(place: Spot) -> Vec2 { stage.project(stage.ground_of(place), height: 3) }
 
-// Of the trees in view it picks a calm one, far upwind, so that its alarm reaches many others.
+fn World.is_in_view(self, place: Spot) -> Bool { @camera.shows(middle_of_tree(place)) }
+
+// It picks a tree in view. A viewer who has steered the camera gets the one in the middle.
+// Otherwise it's a calm one, far upwind, so that its alarm reaches many others.
 fn World.tickle_a_tree(edit self) {
-  wind = @savanna.weather.wind()
   living = @savanna.woodland.trees.filter(tree => tree.is_grown())
-  tree = living.min_by(
-    tree => (
-      not @is_in_view(tree.place),
-      tree.alarm > 0,
-      wind.along(Spot { x: 0, y: 0 }, tree.place),
-    )
-  ) else return
-  @tickle(tree.place)
+  in_view = living.filter(tree => @is_in_view(tree.place))
+  candidates = if in_view.is_empty() { living } else { in_view }
+  wind = @savanna.weather.wind()
+  chosen = if @camera.is_steered {
+    candidates.min_by(tree => (middle_of_tree(tree.place) - @camera.middle()).length())
+  } else {
+    candidates.min_by(tree => (tree.alarm > 0, wind.along(Spot { x: 0, y: 0 }, tree.place)))
+  }
+
+  if chosen is some(tree) { @tickle(tree.place) }
 }
 
-// It looks for room in view first, and then anywhere.
+// It looks for room in the middle of a steered view first, then in view, and then anywhere.
 fn World.plant_a_grove(edit self) {
+  if @camera.is_steered and @plant(stage.spot_of(stage.ground_under(@camera.middle()))) { return }
   for attempt in 0..120 {
     place = @savanna.somewhere()
     if (attempt >= 100 or @is_in_view(place)) and @plant(place) { return }
