@@ -2,9 +2,9 @@ import shading { vec2 }
 import test_tabs { css, open_tab, wait }
 import ./looking {
   amber_beside, color_after_spread, color_at, color_in_picture, color_seen_by, colors_of_umbrella,
-  height, is_amber, is_bark, is_clear_of_leaves, is_giraffe_orange, is_leaf_green, is_plum,
-  is_straw, on_tree, open_savanna, open_without_drawing, pass_time, shows_giraffe, spread_fingers,
-  tap, twin_after,
+  follow_in_both, height, is_amber, is_bark, is_clear_of_leaves, is_giraffe_orange, is_leaf_green,
+  is_plum, is_straw, is_under, on_tree, open_savanna, open_without_drawing, pass_time, resize_both,
+  shows_giraffe, spread_fingers, tap, twin_after,
 }
 import ./picture/acacia { Acacia }
 import ./picture/breeze
@@ -199,6 +199,28 @@ test "on a phone, the controls fit and don't cover each other" {
   for k, box in boxes {
     expect 0.0 <= box.x and box.x + box.width <= 360.0 and box.y + box.height <= 700.0
     expect not boxes[..k].any(other => other.overlaps(box))
+  }
+}
+
+test "the wind's longest name fits its box in a small window" {
+  set_time_limit(12m)
+  tab = open_without_drawing()
+  for _ in 0..3 { tab.press("left") }
+  wait(2s)
+  expect tab.is_visible("Wind from the southeast")
+  (name, box) = (tab.bounding_box(css(".vane p")), tab.bounding_box(css(".vane")))
+  expect box.x + 4.0 <= name.x and name.x + name.width <= box.x + box.width - 4.0
+}
+
+test "on a small phone, the card doesn't hide the followed giraffe's head" {
+  set_time_limit(12m)
+  tab = open_without_drawing()
+  var world = twin_after(500ms)
+  resize_both(tab, edit world, 568, 320)
+  for figure in 0..Kin.all.size {
+    follow_in_both(tab, edit world)
+    pose = world.figures[figure].pose(0)
+    expect not is_under(tab, ".thoughts", world, pose.to_picture(pose.poll))
   }
 }
 

@@ -135,3 +135,24 @@ pub fn color_seen_by(twin: World, tab: BrowserTab, at: Vec2) -> TestColor {
 pub fn is_straw(color: TestColor) -> Bool {
   color.r > color.g + 18 and color.g > color.b + 25 and color.b > 105
 }
+
+pub fn resize_both(tab: BrowserTab, edit twin: World, wide: Int, high: Int) {
+  tab.resize(wide, high)
+  twin.camera.resize(F32(wide) / F32(high))
+}
+
+// Follows the next giraffe, and waits for the camera to get there.
+pub fn follow_in_both(tab: BrowserTab, edit twin: World) {
+  tab.press("g")
+  twin.grant(:follow_the_next)
+  wait(2s)
+  for _ in 0..20 { twin.step(0.1) }
+}
+
+// Whether an element hides a place in the picture, wherever the twin's camera has got to.
+pub fn is_under(tab: BrowserTab, selector: Str, twin: World, at: Vec2) -> Bool {
+  (window, box) = (tab.bounding_box(css("canvas")), tab.bounding_box(css(selector)))
+  uv = (at - twin.camera.view().top_left) / twin.camera.view().size
+  box.x < F64(uv.x) * window.width < box.x + box.width
+    and box.y < F64(uv.y) * window.height < box.y + box.height
+}
