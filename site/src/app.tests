@@ -11,6 +11,7 @@ import ./picture/breeze
 import ./picture/flourishes
 import ./picture/stage { meters }
 import ./rules/kin { Kin }
+import ./vane { eighth_turn }
 
 with test_tabs
 
@@ -221,6 +222,38 @@ test "on a small phone, the card doesn't hide the followed giraffe's head" {
     follow_in_both(tab, edit world)
     pose = world.figures[figure].pose(0)
     expect not is_under(tab, ".thoughts", world, pose.to_picture(pose.poll))
+  }
+}
+
+// What a browser leaves to the page on phones, upright and sideways, and on small laptops.
+const windows: [(Int, Int); _] = [
+  (320, 568), (375, 553), (390, 664), (568, 320), (640, 400), (667, 331), (844, 390), (800, 600),
+  (1280, 620),
+]
+
+test "in any window, the controls fit, hold their words and leave a followed giraffe in sight" {
+  set_time_limit(20m)
+  tab = open_without_drawing()
+  var world = twin_after(500ms)
+  for (wide, high) in windows {
+    resize_both(tab, edit world, wide, high)
+    for figure in 0..Kin.all.size {
+      // The wind goes round the compass meanwhile.
+      tab.press("left")
+      world.grant(:turn_wind(eighth_turn))
+      follow_in_both(tab, edit world)
+      boxes = [".thoughts", ".story", ".vane", ".tools"].map(name => tab.bounding_box(css(name)))
+      for k, box in boxes {
+        expect 0.0 <= box.x <= F64(wide) - box.width and 0.0 <= box.y <= F64(high) - box.height
+        expect not boxes[..k].any(other => other.overlaps(box))
+      }
+
+      expect tab.bounding_box(css(".vane p")).width + 8.0 <= boxes[2].width
+      pose = world.figures[figure].pose(0)
+      for at in [pose.lips(), pose.to_picture(pose.poll)] {
+        expect world.camera.shows(at) and not is_under(tab, ".thoughts", world, at)
+      }
+    }
   }
 }
 
