@@ -34,7 +34,7 @@ main:has(:focus-visible) .keys { display: block; }
 
 main > footer { position: fixed; inset: auto 0.8rem 0.8rem; display: flex; gap: 0.6rem; align-items: end; justify-content: space-between; pointer-events: none; }
 
-.vane { display: grid; grid-template-columns: repeat(3, auto); place-items: center; justify-content: center; width: 10.5rem; padding: 0.4rem 0 0.3rem; }
+.vane { display: grid; grid-template-columns: repeat(3, auto); place-items: center; justify-content: center; flex: none; min-width: 10.5rem; padding: 0.4rem 0.4rem 0.3rem; }
 .vane > svg { width: 2.7rem; }
 .vane > svg circle { fill: #dcebea; stroke: var(--ink); stroke-width: 1; }
 .vane > svg path { fill: var(--amber); stroke: var(--ink); stroke-linejoin: round; }
@@ -60,7 +60,7 @@ main > footer { position: fixed; inset: auto 0.8rem 0.8rem; display: flex; gap: 
 @media (max-width: 44rem) {
   main > footer { flex-wrap: wrap; gap: 0.4rem; inset: auto 0.4rem 0.4rem; }
   .story { order: -1; width: 100%; font-size: 0.95rem; }
-  .vane { width: 9rem; }
+  .vane { min-width: 9rem; }
   main:has(.thoughts) > header { display: none; }
 }
 
@@ -70,4 +70,15 @@ main > footer { position: fixed; inset: auto 0.8rem 0.8rem; display: flex; gap: 
   main > header p, .legend { display: none; }
   main > footer { flex-wrap: nowrap; }
   .story { order: 0; width: auto; padding: 0.3rem 0.6rem; font-size: 0.75rem; }
+}
+
+/* A followed giraffe is in the middle of the window, so in a small one its card keeps above or beside it. */
+@media (max-height: 40rem) and (orientation: portrait) {
+  .thoughts { top: 0.4rem; }
+  .thoughts h2 { font-size: 1.1rem; }
+  .thoughts > svg { height: 2rem; }
+}
+
+@media (max-height: 32rem) and (orientation: landscape) {
+  .thoughts { top: 0.4rem; right: 0.4rem; width: clamp(11rem, 50vw - 8rem, 18rem); }
 }

@@ -44,7 +44,12 @@ pub view Card(thoughts: Thoughts, on.close) {
     <p class="facts">
       "{(F64(thoughts.kin.height) / 100.0).to_fixed(1)} m tall, {thoughts.swallowed.with_commas()} leaves eaten"
     </p>
-    <svg viewBox="0 0 220 64" role="img" aria-label="The worth of each mouthful at this tree">
+    <svg
+      viewBox="0 0 220 64"
+      preserveAspectRatio="none"
+      role="img"
+      aria-label="The worth of each mouthful at this tree"
+    >
       for k, worth in thoughts.mouthfuls key k {
         height = max(bar_height(worth), 1.5)
         <rect
