@@ -178,12 +178,12 @@ fn World.tickle_a_tree(edit self) {
   candidates = if in_view.is_empty() { living } else { in_view }
   wind = @savanna.weather.wind()
   chosen = if @camera.is_steered {
-    candidates.min_by(tree => (middle_of_tree(tree.place) - @camera.middle()).length())
+    candidates.min_by(tree => (middle_of_tree(tree.place) - @camera.middle()).length())?.place
   } else {
-    candidates.min_by(tree => (tree.alarm > 0, wind.along(Spot { x: 0, y: 0 }, tree.place)))
+    candidates.min_by(tree => (tree.alarm > 0, wind.along(Spot { x: 0, y: 0 }, tree.place)))?.place
   }
 
-  if chosen is some(tree) { @tickle(tree.place) }
+  if chosen is some(place) { @tickle(place) }
 }
 
 // It looks for room in the middle of a steered view first, then in view, and then anywhere.
