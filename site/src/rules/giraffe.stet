@@ -60,6 +60,8 @@ pub fn Giraffe.tick(edit self, edit woodland: Woodland) {
 
   claim laws.leaves_when_poor(old self, self)
   claim laws.tastes_truly(old self, self, woodland.trees)
+  claim laws.keeps_going(old self, self)
+  claim every tree in trees { laws.closes_on_its_twig(old self, self, tree) }
 
   // Browsing changes nothing that's out of its reach, and tells no other tree anything.
   claim @kin == old @kin and woodland.trees.size == trees.size
@@ -130,6 +132,10 @@ fn Giraffe.pick_twig(self, tree: Tree, berth: Berth, wanted: Int?) -> Int? {
   claim (result is not none) == laws.has_food(tree, @kin, berth.side)
   claim if result is some(picked) {
     0 <= picked < tree.crown.twigs.size and laws.is_food(tree.crown.twigs[picked], @kin, berth.side)
+  }
+
+  claim if result is not none and wanted is some(kept) {
+    result == kept or not laws.is_food(tree.crown.twigs[kept], @kin, berth.side)
   }
 
   if not tree.is_grown() { return none }

@@ -214,6 +214,66 @@ pub spec fn tastes_truly(was: Giraffe, now: Giraffe, trees: [Tree]) -> Bool {
   }
 }
 
+// A giraffe never stalls. Otherwise one that stood still for ever would keep all the rules above.
+
+spec fn blocks_between(from: Spot, to: Spot) -> Int {
+  (to.x - from.x).abs() + (to.y - from.y).abs()
+}
+
+// One stride at most, which gets it nearer unless it's already there.
+pub spec fn steps_toward(from: Spot, to: Spot, goal: Spot, stride: Int) -> Bool {
+  (to.x - from.x).abs() <= stride
+    and (to.y - from.y).abs() <= stride
+    and (to == goal or blocks_between(to, goal) < blocks_between(from, goal))
+}
+
+// It counts the ticks while it decides, closes in while it walks, and while it browses it takes a
+// mouthful each second, or as soon after that as its feet have stopped moving.
+pub spec fn keeps_going(was: Giraffe, now: Giraffe) -> Bool {
+  match was.activity {
+    :deciding(left, ticks) => now.place == was.place
+      and (now.activity is :walking(_)
+        or (now.activity is :deciding(still_left, counted)
+          and still_left == left
+          and counted == ticks + 1))
+    :walking(berth) => {
+      doorstep = was.kin.doorstep(berth)
+      steps_toward(was.place, now.place, doorstep, 19)
+        and now.activity
+          == (if now.place == doorstep { :browsing(berth, none, 0) } else { was.activity })
+    }
+    :browsing(berth, _, ticks) => match new_mouthful(was.appetite, now.appetite) {
+      some(worth) => now.place == was.place
+        and (worth == 0 or ticks + 1 >= 10)
+        and (now.activity == :browsing(berth, none, 0) or now.activity == :deciding(berth, 0))
+      none => now.activity is :browsing(_, some(_), counted)
+        and counted == ticks + 1
+        and (counted < 10 or now.place != was.place)
+        and blocks_between(was.place, now.place) <= 24
+    }
+  }
+}
+
+// Between mouthfuls it keeps to one twig while that has food, and only moves to stand nearer to it.
+pub spec fn closes_on_its_twig(was: Giraffe, now: Giraffe, tree: Tree) -> Bool {
+  :browsing(berth, wanted, _) = was.activity else return true
+  :browsing(_, some(picked), _) = now.activity else return true
+  twigs = tree.crown.twigs
+  berth.tree != tree.place
+    or (twigs.get(picked) is some(twig)
+      and is_food(twig, was.kin, berth.side)
+      and (if wanted is some(kept) and twigs.get(kept) is some(old_twig) {
+        picked == kept or not is_food(old_twig, was.kin, berth.side)
+      })
+      and (now.place == was.place
+        or steps_toward(
+          was.place,
+          now.place,
+          was.kin.stance(berth, twig.offset(), twig.height),
+          12,
+        )))
+}
+
 // Warnings reach trees only by traveling through the air.
 
 // A puff goes with the wind, give or take an eddy, and always downwind.

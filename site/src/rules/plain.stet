@@ -1,4 +1,5 @@
 // The ground that everything stands on. The rules measure in whole centimeters and whole ticks.
+import ./laws
 
 pub const ticks_per_second = 10
 pub const depth = 4000
@@ -20,12 +21,20 @@ pub fn Spot.is_within(self, radius: Int, other: Spot) -> Bool {
   east * east + north * north <= radius * radius
 }
 
+// It's rounded to the nearest centimeter.
 pub fn Spot.distance_to(self, other: Spot) -> Int {
-  F64(other.x - @x).hypot(F64(other.y - @y)).round().to_int_clamped(0, 1_000_000)
+  spec across = (other.x - @x).abs()
+  spec along = (other.y - @y).abs()
+  claim max(across, along) <= result <= across + along
+
+  (east, north) = (other.x - @x, other.y - @y)
+  ((4 * (east * east + north * north)).isqrt() + 1) / 2
 }
 
 // Where one stride toward the goal ends. It never overshoots.
 pub fn Spot.toward(self, goal: Spot, stride: Int) -> Spot {
+  claim if stride >= 2 { laws.steps_toward(self, result, goal, stride) }
+
   distance = @distance_to(goal)
   if distance <= stride { return goal }
   Spot { x: @x + (goal.x - @x) * stride / distance, y: @y + (goal.y - @y) * stride / distance }

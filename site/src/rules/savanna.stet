@@ -70,6 +70,7 @@ pub fn Savanna.tick(edit self) {
   }
 
   claim every k, was in herd { laws.tastes_truly(was, @herd[k], @woodland.trees) }
+  claim every k, was in herd { laws.keeps_going(was, @herd[k]) }
 
   // Each tree is new, or is one that the claims below cover.
   claim every now in @woodland.trees {
@@ -115,6 +116,7 @@ fn Savanna.browse(edit self) {
   }
 
   claim every k, was in herd { laws.tastes_truly(was, @herd[k], @woodland.trees) }
+  claim every k, was in herd { laws.keeps_going(was, @herd[k]) }
   claim every t, was in trees { laws.is_only_browsed(was, @woodland.trees[t]) }
   claim every t, was in trees {
     laws.bites_are_in_reach(was, @woodland.trees[t], herd, @herd)
