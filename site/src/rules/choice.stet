@@ -2,6 +2,7 @@
 import ./appetite { ticks_per_mouthful }
 import ./giraffe { Giraffe }
 import ./kin { Berth, Kin, Side }
+import ./laws
 import ./plain { Spot }
 import ./tree { Tree }
 import ./twig { leaves_per_bite }
@@ -34,6 +35,14 @@ fn Prospect.promise(self, is_circling: Bool) -> Int {
 
 // It's none if no free tree has anything that the giraffe can reach.
 pub fn choose(chooser: Giraffe, herd: [Giraffe], trees: [Tree], blowing: Wind) -> Choice? {
+  claim if result is some(made) {
+    not laws.is_taken(herd, made.berth.tree, made.berth.side) and any tree in trees {
+      tree.place == made.berth.tree and laws.is_worth_trying(chooser, tree, made.berth.side)
+    }
+  } else {
+    laws.has_nowhere_to_go(chooser, herd, trees)
+  }
+
   options = prospects(chooser, herd, trees, blowing)
   is_circling = not options.any(option => option.upwind > 0 and option.meal >= worthwhile_meal)
   best = try options.max_by(option => option.promise(is_circling))
@@ -75,6 +84,14 @@ fn last_tree(chooser: Giraffe) -> Spot? {
 }
 
 fn prospects(chooser: Giraffe, herd: [Giraffe], trees: [Tree], blowing: Wind) -> List<Prospect> {
+  claim every option in result {
+    not laws.is_taken(herd, option.berth.tree, option.berth.side) and any tree in trees {
+      tree.place == option.berth.tree and laws.is_worth_trying(chooser, tree, option.berth.side)
+    }
+  }
+
+  claim if result.is_empty() { laws.has_nowhere_to_go(chooser, herd, trees) }
+
   var found = List<Prospect>()
   for tree in trees {
     if not tree.is_grown() or last_tree(chooser) == tree.place { continue }
@@ -94,6 +111,8 @@ fn prospects(chooser: Giraffe, herd: [Giraffe], trees: [Tree], blowing: Wind) ->
 // A giraffe can see how many leaves are at its height, and how dark they've turned. A bitter tree
 // is bad twice over, since its mouthfuls are poorer and there will be fewer of them.
 fn meal_hoped_for(kin: Kin, tree: Tree, side: Side) -> Int {
+  claim (result != 0) == any twig in tree.crown.twigs { laws.is_food(twig, kin, side) }
+
   leaves = tree.crown.twigs.sum(twig => if kin.can_browse(twig, side) { twig.leaves() } else { 0 })
   min(leaves, longest_meal * leaves_per_bite) * tree.sweetness() * tree.sweetness()
 }

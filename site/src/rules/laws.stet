@@ -274,6 +274,39 @@ pub spec fn closes_on_its_twig(was: Giraffe, now: Giraffe, tree: Tree) -> Bool {
         )))
 }
 
+// A side of a tree that has food for a giraffe, and isn't the tree that it has just left.
+pub spec fn is_worth_trying(giraffe: Giraffe, tree: Tree, side: Side) -> Bool {
+  has_food(tree, giraffe.kin, side)
+    and not (giraffe.activity is :deciding(some(left), _) and left.tree == tree.place)
+}
+
+pub spec fn is_taken(herd: [Giraffe], tree: Spot, side: Side) -> Bool {
+  any other in herd {
+    other.activity is :walking(berth) | :browsing(berth, _, _)
+      and berth.tree == tree
+      and berth.side == side
+  }
+}
+
+pub spec fn has_nowhere_to_go(giraffe: Giraffe, herd: [Giraffe], trees: [Tree]) -> Bool {
+  every tree in trees {
+    every side: Side {
+      not is_worth_trying(giraffe, tree, side) or is_taken(herd, tree.place, side)
+    }
+  }
+}
+
+// It sets out for food at another tree, and only waits past 14 ticks if all of that is taken.
+pub spec fn moves_on(was: Giraffe, now: Giraffe, herd: [Giraffe], trees: [Tree]) -> Bool {
+  match (was.activity, now.activity) {
+    (:deciding(_, _), :walking(berth)) => any tree in trees {
+      tree.place == berth.tree and is_worth_trying(was, tree, berth.side)
+    }
+    (_, :deciding(_, ticks)) => ticks < 14 or has_nowhere_to_go(now, herd, trees)
+    else => true
+  }
+}
+
 // Warnings reach trees only by traveling through the air.
 
 // A puff goes with the wind, give or take an eddy, and always downwind.

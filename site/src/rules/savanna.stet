@@ -70,7 +70,10 @@ pub fn Savanna.tick(edit self) {
   }
 
   claim every k, was in herd { laws.tastes_truly(was, @herd[k], @woodland.trees) }
+
+  // It never stalls, and when it leaves a tree it goes to another.
   claim every k, was in herd { laws.keeps_going(was, @herd[k]) }
+  claim every k, was in herd { laws.moves_on(was, @herd[k], @herd, @woodland.trees) }
 
   // Each tree is new, or is one that the claims below cover.
   claim every now in @woodland.trees {
@@ -117,6 +120,10 @@ fn Savanna.browse(edit self) {
 
   claim every k, was in herd { laws.tastes_truly(was, @herd[k], @woodland.trees) }
   claim every k, was in herd { laws.keeps_going(was, @herd[k]) }
+  claim every k, was in herd {
+    was.activity is not :deciding(_, _) or @herd[k].activity is :deciding(_, _)
+  }
+
   claim every t, was in trees { laws.is_only_browsed(was, @woodland.trees[t]) }
   claim every t, was in trees {
     laws.bites_are_in_reach(was, @woodland.trees[t], herd, @herd)
@@ -151,6 +158,7 @@ fn Savanna.send_on(edit self) {
   claim identical(self, Savanna { ..old self, herd: @herd, choices: @choices })
   claim @herd.size == old @herd.size
   claim every k, was in old @herd { laws.only_sets_out(was, @herd[k]) }
+  claim every k, was in old @herd { laws.moves_on(was, @herd[k], @herd, @woodland.trees) }
 
   @choices.clear()
   for k in 0..@herd.size {
