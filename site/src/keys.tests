@@ -42,10 +42,17 @@ test "the keys alone can plant wherever there's room" (x: i8, y: u8) {
   set_time_limit(120s)
   var world = World.new(1)
   place = Spot { x: Int(x) * 14, y: 200 + Int(y) * 14 }
-  if world.savanna.woodland.trees.any(tree => tree.place.is_within(760, place)) { return }
   aim_at(edit world, place, 0)
+
+  // A press moves the view by a tenth of the window, so the aim is good to half of that.
+  middle = world.camera.to_picture(vec2(0.5, 0.5))
+  off = (stage.project(ground_of(place)) - middle) / world.camera.view().size
+  expect max(off.x.abs(), off.y.abs()) < 0.0501
+
+  aimed = stage.spot_of(stage.ground_under(middle))
+  if world.savanna.woodland.trees.any(tree => tree.place.is_within(620, aimed)) { return }
   press(edit world, "p")
-  expect world.savanna.woodland.trees[15].place.is_within(150, place)
+  expect world.savanna.woodland.trees[15].place == aimed
 }
 
 test "the keys alone can blow the faintest wind and the stiffest" {
