@@ -103,6 +103,12 @@ pub fn tap(tab: BrowserTab, at: Vec2) {
   tab.pointer_up()
 }
 
+pub fn hold(tab: BrowserTab, key: Str, repeats: Int) {
+  tab.key_down(key)
+  for _ in 0..repeats { tab.key_repeat(key) }
+  tab.key_up(key)
+}
+
 pub fn is_clear_of_leaves(tree: Tree, own: Vec2) -> Bool {
   tree.crown.twigs.all(
     twig => twig.leaves() == 0
