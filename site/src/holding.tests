@@ -1,6 +1,9 @@
 // What the page does while a key is held down.
 import test_tabs { BrowserTab, css, wait }
-import ./looking { hold, open_without_drawing }
+import ./keys
+import ./looking { hold, open_without_drawing, twin_after }
+import ./touch { Wish }
+import ./world { World }
 
 with test_tabs
 
@@ -12,17 +15,18 @@ fn story(tab: BrowserTab) -> Text {
 test "holding P plants one grove, and the next press plants another" {
   set_time_limit(12m)
   tab = open_without_drawing()
+  var twin = twin_after(500ms)
   hold(tab, "p", 10)
-  expect story(tab).contains("springs up")
+  twin.grant(:plant_a_grove)
+  expect_in_step(tab, edit twin)
+  expect 15 < twin.savanna.woodland.trees.size <= 18
 
-  // There's room for eleven trees, so it takes four groves to fill the plain.
-  for _ in 0..3 {
+  // The page doesn't count its trees, but it has to fill up at the same press as its twin.
+  while not twin.story.line.contains("all the trees that it can hold") {
     tab.press("p")
-    expect story(tab).contains("springs up")
+    twin.grant(:plant_a_grove)
+    expect_in_step(tab, edit twin)
   }
-
-  tab.press("p")
-  expect story(tab) == "The plain has all the trees that it can hold."
 }
 
 test "holding H hurries time from the press on, without a break" {
@@ -74,4 +78,48 @@ test "holding an arrow goes on turning the wind" {
   hold(tab, "left", 1)
   wait(2s)
   expect tab.is_visible("Wind from the south")
+}
+
+// Any other key acts once for a press. Esc repeats too, since it's one way to zoom out.
+const repeating_keys: [Str; _] = ["left", "right", "up", "down", "plus", "=", "-", "escape"]
+
+const buttons: [(Str, Wish); _] = [
+  ("Tickle a tree", :tickle_a_tree),
+  ("Follow a giraffe", :follow_the_next),
+  ("See the whole plain", :step_back),
+]
+
+// Lets a frame go by, and compares all that the page says with its twin.
+fn expect_in_step(tab: BrowserTab, edit twin: World) {
+  twin.step(0.1)
+  expect story(tab) == twin.story.line
+  expect tab.texts(css("aside h2")).first() == twin.followed.map(kin => copy kin.title)
+  expect tab.attribute("Hurry time along", "aria-pressed") == "{twin.is_hurrying}"
+  expect tab.is_enabled("See the whole plain")
+    == (twin.followed is not none or twin.camera.is_steered)
+}
+
+test "each key acts once for a press, and only those for the wind and the view act again while held" {
+  set_time_limit(12m)
+  tab = open_without_drawing()
+  var twin = twin_after(500ms)
+  for command in keys.commands {
+    chord = command.keys.split('+').list().map(key => key.replace("plus", "+"))
+    for key in chord { tab.key_down(key) }
+    twin.grant(command.id)
+    expect_in_step(tab, edit twin)
+
+    // A repeat may only show once something else has changed the story or the view. A real click
+    // would bring up the button's tooltip, which takes the next Esc for itself.
+    for (label, wish) in buttons {
+      if tab.is_disabled(label) { continue }
+      tab.fire_event(label, "click")
+      twin.grant(wish)
+      tab.key_repeat(chord[chord.size - 1])
+      if repeating_keys.any(name => command.keys.ends_with(name)) { twin.grant(command.id) }
+      expect_in_step(tab, edit twin)
+    }
+
+    for key in chord { tab.key_up(key) }
+  }
 }
