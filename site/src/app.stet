@@ -11,10 +11,12 @@ import ./vane { Vane }
 view Page() {
   var listener = shortcuts.Listener()
 
-  <main
-    class="light"
-    on.keydown={if @listener.press(event, keys.commands) is some(wish) { play.ask(wish) }}
-  >
+  fn press(event: KeyEvent) {
+    wish = @listener.press(event, keys.commands) else return
+    if not event.repeat or keys.repeats(wish) { play.ask(wish) }
+  }
+
+  <main class="light" on.keydown={press(event)}>
     <Plain/>
     <header class="leaf">
       <h1>"Browsing Into the Wind"</h1>

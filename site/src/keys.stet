@@ -25,6 +25,12 @@ pub const commands: List<Command<Wish>> = [
   Command { id: Wish.change_pace, label: "Hurry time along", keys: "h" },
 ]
 
+// Whether a key that's held down asks for its wish again and again.
+pub table repeats(wish: Wish) -> Bool {
+  :turn_wind(_) or :blow_harder(_) or :steer(_, _, _) or :step_back => true
+  else => false
+}
+
 fn zoom(scale: F32) -> Wish { :steer(window_middle, Vec2.zero(), scale) }
 
 // The view moves by a tenth of the window, so the picture goes the other way.
