@@ -1,5 +1,5 @@
 // Whether a newcomer can find out what to do.
-import test_tabs { BrowserTab, css, wait }
+import test_tabs { BoundingBox, BrowserTab, css, wait }
 import ./looking { open_without_drawing }
 
 with test_tabs
@@ -33,4 +33,84 @@ test "in a short window, one tap shows the instructions and the legend, and touc
   wait(2s)
   expect tab.is_visible("Wind from the southwest") and tab.has_text(css(".story"), "springs up")
   expect shown(tab) == 4
+}
+
+type Hand = finger | mouse | keyboard
+
+fn press_button(tab: BrowserTab, hand: Hand) {
+  match hand {
+    :finger => tab.tap("How to play")
+    :mouse => tab.click("How to play")
+    :keyboard => tab.press_in("How to play", "enter")
+  }
+}
+
+// A button shrinks a little while it's pressed, but its middle stays put.
+fn middle_of_button(tab: BrowserTab) -> (F64, F64) {
+  box = tab.bounding_box("How to play")
+  ((box.x + box.width / 2.0).round(), (box.y + box.height / 2.0).round())
+}
+
+fn is_inside(box: BoundingBox, outer: BoundingBox) -> Bool {
+  outer.x <= box.x <= outer.x + outer.width - box.width
+    and outer.y <= box.y <= outer.y + outer.height - box.height
+}
+
+fn expect_readable(tab: BrowserTab) {
+  expect shown(tab) == 4 and not tab.overflows_horizontally(css("header"))
+  window = tab.bounding_box(css("canvas"))
+  leaves = tab.bounding_boxes(css(".leaf"))
+  for k, leaf in leaves {
+    expect is_inside(leaf, window) and not leaves[..k].any(other => other.overlaps(leaf))
+  }
+
+  header = tab.bounding_box(css("header"))
+  parts = tab.bounding_boxes(css("header :is(h1, button, p, li)"))
+  for k, part in parts {
+    expect is_inside(part, header) and not parts[..k].any(other => other.overlaps(part))
+  }
+}
+
+// The sizes are the smallest, some large ones, and those on each side of a change in the styles.
+// A touch screen has larger buttons, and the keyboard brings up more instructions.
+test "in any window and by any hand, the instructions can be read, fit, and cover nothing" {
+  set_time_limit(20m)
+  hand = each(Hand.finger, Hand.mouse, Hand.keyboard)
+  tab = open_without_drawing(has_touch_screen: hand != :mouse)
+  if hand == :keyboard { tab.press("tab") }
+  for wide in [320, 568, 704, 705, 1280] {
+    for high in [320, 390, 512, 513, 568, 900] {
+      if wide < 568 and high < 568 { continue }
+      tab.resize(wide, high)
+      if not tab.is_visible("How to play") {
+        expect_readable(tab)
+        continue
+      }
+
+      middle = middle_of_button(tab)
+      expect shown(tab) == 0 and tab.attribute("How to play", "aria-expanded") == "false"
+      press_button(tab, hand)
+      expect_readable(tab)
+      expect middle_of_button(tab) == middle
+      expect tab.attribute("How to play", "aria-expanded") == "true"
+      press_button(tab, hand)
+    }
+  }
+
+  wait(1s)
+  expect tab.is_visible("Wind from the west")
+  expect tab.has_text(css(".story"), "so the giraffes walk into the wind")
+}
+
+test "a short window puts the instructions away while a giraffe is followed" {
+  set_time_limit(12m)
+  tab = open_without_drawing()
+  tab.resize(844, 390)
+  tab.press_in("How to play", "space")
+  tab.press("g")
+  wait(100ms)
+  expect shown(tab) == 0 and not tab.is_visible("How to play")
+  tab.press("escape")
+  wait(100ms)
+  expect shown(tab) == 4 and tab.is_visible("How to play")
 }

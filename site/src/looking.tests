@@ -17,15 +17,16 @@ pub fn open_savanna() -> BrowserTab {
 }
 
 // This is much quicker, for a test that never looks at the picture.
-pub fn open_without_drawing() -> BrowserTab {
-  tab = open_at_start()
+pub fn open_without_drawing(has_touch_screen: Bool = false) -> BrowserTab {
+  tab = open_at_start(has_touch_screen: has_touch_screen)
   tab.set_gpu_drawing(false)
   wait(500ms)
   tab
 }
 
-fn open_at_start() -> BrowserTab {
+fn open_at_start(has_touch_screen: Bool = false) -> BrowserTab {
   tab = open_blank_tab()
+  if has_touch_screen { tab.add_touch_screen() }
   tab.add_gpu()
   tab.resize(width, height)
   tab.set_frame_rate(10)
