@@ -22,6 +22,7 @@ canvas { position: fixed; inset: 0; width: 100%; height: 100%; touch-action: non
 main > header { position: fixed; top: 0.8rem; left: 0.8rem; width: min(20rem, 100vw - 1.6rem); padding: 0.5rem 0.9rem 0.6rem; }
 h1 { margin: 0; font-size: 1.45rem; font-style: italic; font-weight: 600; letter-spacing: 0; color: inherit; }
 main > header p { font-size: 0.85rem; line-height: 1.3; }
+main > header button { display: none; }
 .keys { display: none; max-width: 18.2rem; margin-top: 0.25rem; }
 main:has(:focus-visible) .keys { display: block; }
 
@@ -68,6 +69,16 @@ main > footer { position: fixed; inset: auto 0.8rem 0.8rem; display: flex; gap: 
   main > header { width: auto; padding: 0.2rem 0.7rem; }
   h1 { font-size: 1rem; }
   main > header p, .legend { display: none; }
+
+  /* A button brings those back. They'd crowd a followed giraffe and its card, so then it goes too. */
+  main:not(:has(.thoughts)) > header {
+    h1 { display: inline-block; vertical-align: middle; }
+    button { display: inline-flex; margin: 0 -0.4rem 0 0.4rem; vertical-align: middle; }
+    p { width: 0; min-width: 100%; }
+    &.open p:not(.keys) { display: block; }
+    &.open .legend { display: flex; margin-bottom: 0.3rem; }
+  }
+
   main > footer { flex-wrap: nowrap; }
   .story { order: 0; width: auto; padding: 0.3rem 0.6rem; font-size: 0.75rem; }
 }

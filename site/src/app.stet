@@ -18,20 +18,7 @@ view Page() {
 
   <main class="light" on.keydown={press(event)}>
     <Plain/>
-    <header class="leaf">
-      <h1>"Browsing Into the Wind"</h1>
-      <p>
-        "Drag to turn the wind. Tap a tree to tickle it, the grass to plant a grove, or a giraffe to follow it."
-      </p>
-      <p class="keys">
-        "The arrow keys work the wind, or with Shift they move the view. + and − zoom. Then T tickles the tree in the middle, and P plants there."
-      </p>
-      <ul class="legend" aria-label="The colors of the leaves">
-        <li class="sweet">"sweet"</li>
-        <li class="warned">"warned"</li>
-        <li class="bitter">"bitter"</li>
-      </ul>
-    </header>
+    <Heading/>
     if play.thoughts is some(thoughts) {
       <Card thoughts={thoughts} on.close={play.ask(:step_back)}/>
     }
@@ -48,6 +35,30 @@ view Page() {
     }
     <tooltips.Tooltips/>
   </main>
+}
+
+// The styles only show the button in a short window. Any other has room for the instructions.
+view Heading() {
+  var is_open = false
+
+  <header class="leaf" class.open={@is_open}>
+    <h1>"Browsing Into the Wind"</h1>
+    <button class="ghost small" aria-expanded={@is_open} on.click={@is_open = not @is_open}>
+      "How to play"
+      <Icon name={if @is_open { icons.chevron_up } else { icons.chevron_down }}/>
+    </button>
+    <p>
+      "Drag to turn the wind. Tap a tree to tickle it, the grass to plant a grove, or a giraffe to follow it."
+    </p>
+    <p class="keys">
+      "The arrow keys work the wind, or with Shift they move the view. + and − zoom. Then T tickles the tree in the middle, and P plants there."
+    </p>
+    <ul class="legend" aria-label="The colors of the leaves">
+      <li class="sweet">"sweet"</li>
+      <li class="warned">"warned"</li>
+      <li class="bitter">"bitter"</li>
+    </ul>
+  </header>
 }
 
 view Tools() {
