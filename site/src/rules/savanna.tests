@@ -88,3 +88,15 @@ test "the rules hold while the first trees die, and wild seedlings come up and a
   expect planted > 0 and trees.all(tree => tree.age < 20 * 60 * ticks_per_second)
   expect trees.count(tree => tree.crown.twigs.any(twig => twig.nips > 0)) >= 10
 }
+
+// These figures were read off the program, to catch a change that isn't meant to alter them.
+test "left alone, the savanna goes on as it always has" {
+  set_time_limit(120s)
+  var savanna = Savanna.new(1)
+  choices = run_for(edit savanna, 35)
+  woodland = savanna.woodland
+  expect (choices.size, woodland.sprouted, woodland.fallen, woodland.air.puffs.last()?.number)
+    == (412, 40003, 10268, 16612)
+  expect savanna.herd.map(giraffe => giraffe.swallowed) == [3330, 3135, 3091, 3030, 2742, 2677]
+  expect woodland.trees.sum(tree => tree.bitterness + tree.wariness) == 10629
+}
