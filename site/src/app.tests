@@ -435,3 +435,19 @@ test "a dead tree turns to straw, drops its leaves and fades away" {
   expect stages
     == [(false, false, true), (true, false, true), (false, true, true), (false, false, false)]
 }
+
+test "a tap on a dead tree is told that it has nothing more to say" {
+  set_time_limit(12m)
+  tab = open_without_drawing()
+  old_tree = twin_after(500ms).savanna.woodland.trees[11]
+  expect old_tree.lifespan == 9250
+
+  // In a hurry, this comes to 14 minutes and 44 seconds.
+  tab.press("h")
+  tab.set_frame_rate(5)
+  wait(147.2s)
+  tab.press("h")
+  tap(tab, on_tree(old_tree, 0, 0.5))
+  wait(400ms)
+  expect tab.texts(css(".story")) == ["That old tree has died, and has nothing more to say."]
+}

@@ -1,5 +1,6 @@
 import math { pi }
 import ./picture/acacia { Acacia, sprigs }
+import ./picture/flourishes
 import ./picture/stage { Cutout, ground_of }
 import ./rules/tree { Tree }
 import ./rules/wind { Wind }
@@ -285,4 +286,68 @@ test "a tap on the grass plants trees near it, or is told the true reason why no
       "this far out"
     }
   )
+}
+
+// The first tree to die, which it does 14 minutes and 40 seconds after the page opens.
+const old_tree = Spot { x: 2700, y: 2900 }
+const death_second = 14 * 60 + 40
+const epitaph = "That old tree has died, and has nothing more to say."
+
+fn tree_at(world: World, place: Spot) -> Tree {
+  world.savanna.woodland.trees.first_where(tree => tree.place == place) else panic("it has gone")
+}
+
+fn tap_trunk(edit world: World, place: Spot) {
+  shape = shape_of(world, tree_at(world, place))
+  at = shape.cutout.to_picture(shape.bent(vec2(0, 0.5)))
+  world.grant(:tap((at - world.camera.view().top_left) / world.camera.view().size))
+}
+
+fn pass_seconds(edit world: World, seconds: Int) {
+  for _ in 0..seconds * 4 { world.step(0.25) }
+}
+
+test "a tap on a withering tree is told that it has died, and changes nothing" {
+  var world = after_seconds(death_second + 4)
+  var untapped = copy world
+  tap_trunk(edit world, old_tree)
+  expect world.story.line == epitaph
+  expect flourishes.birds_of(shape_of(world, tree_at(world, old_tree))).is_empty()
+  pass_seconds(edit world, 10)
+  pass_seconds(edit untapped, 10)
+  expect world.savanna.woodland == untapped.savanna.woodland
+  expect world.savanna.herd == untapped.savanna.herd
+}
+
+test "a tap on a dead tree that's faint, but can still be seen, plants nothing" {
+  var world = after_seconds(death_second + 11)
+  world.step(0.25)
+  expect 0.1 < shape_of(world, tree_at(world, old_tree)).opacity() < 0.2
+  trees = world.savanna.woodland.trees.size
+  tap_trunk(edit world, old_tree)
+  expect world.savanna.woodland.trees.size == trees and world.story.line == epitaph
+}
+
+test "an alarm that a tree raised while it lived runs its course, and no longer" {
+  var world = after_seconds(death_second - 1), alarms = List<Int>()
+  for second in 0..=5 {
+    if second is 0 | 2 { tap_trunk(edit world, old_tree) }
+    alarms.push(tree_at(world, old_tree).alarm)
+    pass_seconds(edit world, 1)
+  }
+
+  expect alarms == [50, 40, 30, 20, 10, 0]
+}
+
+test "a seedling that's tickled gives off scent" {
+  var world = World.new(1)
+  world.grant(:plant_a_grove)
+
+  // The grove's first tree is hidden behind a grown one.
+  seedling = world.savanna.woodland.trees[16].place
+  pass_seconds(edit world, 2)
+  tap_trunk(edit world, seedling)
+  pass_seconds(edit world, 1)
+  expect not tree_at(world, seedling).is_grown() and world.story.line == story.tickled
+  expect world.savanna.woodland.air.puffs.any(puff => puff.source == seedling)
 }

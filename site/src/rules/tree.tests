@@ -55,3 +55,10 @@ test "leaves grow back, but the browsed shape stays" {
   expect tree.crown.leaves == grown_tree().crown.leaves
   expect tree.crown.twigs.map(twig => twig.offset()) == browsed
 }
+
+test "a dead tree gives a bite no leaves, and isn't alarmed by it" {
+  var tree = grown_tree()
+  while tree.age < tree.lifespan { _ = tree.grow() }
+  expect tree.bite(20, Reach { feet: place, lowest: 0, highest: 900, span: 500 }) == 0
+  expect tree.alarm == 0
+}
