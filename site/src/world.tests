@@ -351,3 +351,26 @@ test "a seedling that's tickled gives off scent" {
   expect not tree_at(world, seedling).is_grown() and world.story.line == story.tickled
   expect world.savanna.woodland.air.puffs.any(puff => puff.source == seedling)
 }
+
+test "from the tick that a tree dies, and for as long as it shows, no tap on it changes anything" {
+  set_time_limit(120s)
+  var world = World.new(1), taps = 0
+  while world.savanna.ticks < 22 * 60 * ticks_per_second {
+    world.step(0.1)
+    for tree in world.savanna.woodland.trees {
+      if tree.age < tree.lifespan or shape_of(world, tree).opacity() <= 0.05 { continue }
+      tips = drawn_tips(world, tree)
+      at = tips[tree.age * 7 % tips.size]
+
+      // A giraffe or a nearer tree may be in the way.
+      if world.target_at(at) is :giraffe(_) { continue }
+      if world.target_at(at) is :tree(nearer) and nearer.y < tree.place.y { continue }
+      var tapped = copy world
+      tapped.tap(at)
+      expect tapped.story.line == epitaph and tapped.savanna.woodland == world.savanna.woodland
+      taps += 1
+    }
+  }
+
+  expect taps > 300
+}

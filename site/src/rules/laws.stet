@@ -20,6 +20,9 @@ pub spec fn are_apart(tree: Spot, other: Spot) -> Bool { squared_distance(tree, 
 // Whether `now` is `was` a tick later, and not a seedling that has come up just where it fell.
 pub spec fn is_same_tree(was: Tree, now: Tree) -> Bool { now.place == was.place and now.age > 0 }
 
+// A seedling is alive, and a tree that's withering isn't.
+pub spec fn is_alive(tree: Tree) -> Bool { tree.age < tree.lifespan }
+
 // A new tree has no leaves, and knows nothing.
 pub spec fn is_seedling(tree: Tree) -> Bool {
   tree.age == 0
@@ -132,7 +135,7 @@ pub spec fn is_only_browsed(was: Tree, now: Tree) -> Bool {
     and now.wariness == was.wariness
     and now.bitterness == was.bitterness
     and (is_seedling(now) or not is_seedling(was))
-    and (if is_bitten(was, now) { now.alarm > 0 } else { now.alarm == was.alarm })
+    and (if is_bitten(was, now) { is_alive(now) and now.alarm > 0 } else { now.alarm == was.alarm })
     and every j, twig in was.crown.twigs { now.crown.twigs[j].sprouted == twig.sprouted }
 }
 
@@ -368,9 +371,13 @@ pub spec fn heeds_the_air(was: Tree, now: Tree, puffs: [Puff]) -> Bool {
     and (now.bitterness > was.bitterness or was.alarm == 0 or was.bitterness == most_bitter)
 }
 
-// Only a bite of its own leaves alarms a tree in a tick. Otherwise its alarm runs down.
+// Only a bite of a living tree's own leaves alarms it in a tick. Otherwise its alarm runs down.
 pub spec fn is_alarmed_by_bites(was: Tree, now: Tree) -> Bool {
-  if is_bitten(was, now) { now.alarm > 0 } else { now.alarm == max(was.alarm - 1, 0) }
+  if is_bitten(was, now) {
+    is_alive(now) and now.alarm > 0
+  } else {
+    now.alarm == max(was.alarm - 1, 0)
+  }
 }
 
 // A false alarm costs no leaves. It's the next ticks that sour the tree and let its scent go.

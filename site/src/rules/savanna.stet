@@ -181,7 +181,11 @@ pub fn Savanna.tickle(edit self, tree: Spot) {
   claim @woodland.trees.size == old @woodland.trees.size
   claim every k, was in old @woodland.trees {
     spec now = @woodland.trees[k]
-    if was.place == tree { laws.is_only_alarmed(was, now) } else { identical(now, was) }
+    if was.place == tree and laws.is_alive(was) {
+      laws.is_only_alarmed(was, now)
+    } else {
+      identical(now, was)
+    }
   }
 
   if @woodland.find(tree) is some(index) { @woodland.tickle(index) }

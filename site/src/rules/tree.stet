@@ -30,6 +30,9 @@ pub type Tree {
 }
   claim every method { laws.tree_lasts(old self, self) }
 
+  // Nothing starts or prolongs an alarm in a dead tree.
+  claim every method { laws.is_alive(old self) or @alarm <= old @alarm }
+
 // A seedling, which has no leaves yet.
 pub fn Tree.new(place: Spot, edit rng: Rng) -> Tree {
   claim result.place == place and result.crown.leaves == 0
@@ -106,7 +109,8 @@ pub fn Tree.bite(edit self, index: Int, reach: Reach) -> Size {
 
 // The tree can't tell a tickle from a bite.
 pub fn Tree.tickle(edit self) {
-  claim identical(self, Tree { ..old self, alarm: @alarm }) and @alarm > 0
+  claim identical(self, Tree { ..old self, alarm: @alarm })
+  claim @alarm == (if laws.is_alive(old self) { alarm_after_tickle } else { old @alarm })
 
   @alarm = alarm_after_tickle
 }

@@ -72,6 +72,7 @@ fn watch_twigs(was: Tree, now: Tree, edit bites: List<Bite>) {
     }
   }
 
+  expect now.age < now.lifespan or bites.size == earlier_bites
   expect now.alarm == max(was.alarm - 1, if bites.size > earlier_bites { 20 } else { 0 })
 }
 
