@@ -22,6 +22,8 @@ pub fn Story.tell(edit self, line: Str) { (@line, @seconds_shown) = (line, 0) }
 
 pub const tickled = "The tree giggles, and cries “Giraffe!” Its neighbors downwind will believe it."
 
+pub const tickled_too_late = "That old tree has died, and has nothing more to say."
+
 pub const wind_turned =
   "The wind swings round. The warnings go with it, and the herd will think again."
 

@@ -148,9 +148,10 @@ fn World.blow_harder(edit self, amount: F64) {
   @story.tell(story.of_wind(was, @savanna.weather.wanted_strength))
 }
 
-fn World.tickle(edit self, tree: Spot) {
-  @savanna.tickle(tree)
-  @story.tell(story.tickled)
+fn World.tickle(edit self, place: Spot) {
+  is_dead = @savanna.woodland.trees.any(tree => tree.place == place and tree.is_dead())
+  @savanna.tickle(place)
+  @story.tell(if is_dead { story.tickled_too_late } else { story.tickled })
 }
 
 // Returns whether any tree came up.

@@ -12,6 +12,9 @@ const fork_height: F32 = 1.3
 const limb_joints = 5
 const fingertip: F32 = 0.4
 
+// A tree that has faded to this can't be seen, so a tap goes to what's behind it.
+const unseen_opacity: F32 = 0.05
+
 // The limbs are numbered from west to east, with 0 in the middle.
 const outer_limb = 2
 
@@ -136,7 +139,7 @@ pub fn Acacia.is_at(self, at: Vec2, twigs: [Sprig]) -> Bool {
   own = @cutout.from_picture(at)
 
   // The trunk's first stick begins under the ground, where it isn't drawn.
-  if own.y < -fingertip or @opacity() < 0.2 { return false }
+  if own.y < -fingertip or @opacity() <= unseen_opacity { return false }
   @limbs().any(limb => @distance_to(limb, own) < fingertip)
     or twigs.any(twig => (@bent(twig.tip) - own).length() < 0.3 * @size() + fingertip)
 }

@@ -163,7 +163,8 @@ fn Giraffe.bite(edit self, edit woodland: Woodland, berth: Berth, index: Int, tw
   spec target = bitten.crown.twigs[twig]
   spec is_in_reach = laws.reaches(old @kin, old @place, bitten.place, target)
   claim @swallowed - old @swallowed == woodland.eaten - old woodland.eaten
-  claim @swallowed - old @swallowed == (if is_in_reach { min(target.leaves(), 3) } else { 0 })
+  claim @swallowed - old @swallowed
+    == (if is_in_reach and laws.is_alive(bitten) { min(target.leaves(), 3) } else { 0 })
 
   claim @appetite.mouthfuls
     == old @appetite.mouthfuls + [(@swallowed - old @swallowed) * ((1000 - bitten.bitterness) / 10)]

@@ -48,6 +48,8 @@ pub fn Tree.new(place: Spot, edit rng: Rng) -> Tree {
 
 pub fn Tree.is_grown(self) -> Bool { growing_ticks <= @age < @lifespan }
 
+pub fn Tree.is_dead(self) -> Bool { @age >= @lifespan }
+
 pub fn Tree.is_gone(self) -> Bool { @age >= @lifespan + withering_ticks }
 
 // What one leaf is worth to a giraffe, from 10 to 100.
@@ -102,6 +104,7 @@ pub fn Tree.bite(edit self, index: Int, reach: Reach) -> Size {
   claim if result > 0 { reach.covers(@place, old @crown.twigs[index]) and @alarm > 0 }
   claim identical(self, Tree { ..old self, crown: @crown, alarm: @alarm })
 
+  if @is_dead() { return 0 }
   taken = @crown.bite(@place, index, reach)
   if taken > 0 { @alarm = max(@alarm, alarm_after_bite) }
   taken
@@ -112,5 +115,5 @@ pub fn Tree.tickle(edit self) {
   claim identical(self, Tree { ..old self, alarm: @alarm })
   claim @alarm == (if laws.is_alive(old self) { alarm_after_tickle } else { old @alarm })
 
-  @alarm = alarm_after_tickle
+  if not @is_dead() { @alarm = alarm_after_tickle }
 }
