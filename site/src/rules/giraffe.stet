@@ -176,7 +176,7 @@ fn Giraffe.bite(edit self, edit woodland: Woodland, berth: Berth, index: Int, tw
       and (bitten.place.y - @place.y).abs() <= 100
   }
 
-  leaves = woodland.bite(index, twig, @kin.reach(@place))
+  leaves = woodland.bite(index, twig, @kin, @kin.reach(@place))
   @swallowed += leaves
   @taste(berth, leaves * woodland.trees[index].sweetness())
 }

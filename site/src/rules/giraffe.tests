@@ -97,7 +97,7 @@ test "a giraffe passes over a twig with one leaf, while there are fuller ones" {
   // Only the twigs by the trunk stay full, and the rest grow back one leaf.
   for index in 0..browsed.crown.twigs.size {
     if browsed.crown.twigs[index].offset().abs() < 60 { continue }
-    for _ in 0..2 { _ = browsed.bite(index, anywhere) }
+    for _ in 0..2 { _ = browsed.bite(index, :zuri, anywhere) }
   }
 
   for _ in 0..700 { _ = browsed.grow() }

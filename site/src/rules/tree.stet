@@ -2,6 +2,8 @@
 import random { Rng }
 import ./air { Air }
 import ./crown { Crown, Reach }
+import ./diary { Cut, Diary }
+import ./kin { Kin }
 import ./laws
 import ./plain { Spot, ticks_per_second }
 
@@ -27,6 +29,7 @@ pub type Tree {
   pub readonly alarm: Size = 0,
   pub readonly bitterness: Bitterness = 0,
   pub readonly wariness: Wariness = 0,
+  pub readonly diary: Diary = Diary(),
 }
   claim every method { laws.tree_lasts(old self, self) }
 
@@ -98,15 +101,19 @@ pub fn Tree.grow(edit self) -> Size {
 }
 
 // Returns how many leaves came away.
-pub fn Tree.bite(edit self, index: Int, reach: Reach) -> Size {
+pub fn Tree.bite(edit self, index: Int, kin: Kin, reach: Reach) -> Size {
   require 0 <= index < @crown.twigs.size
   claim @crown.leaves == old @crown.leaves - result
   claim if result > 0 { reach.covers(@place, old @crown.twigs[index]) and @alarm > 0 }
-  claim identical(self, Tree { ..old self, crown: @crown, alarm: @alarm })
+  claim identical(self, Tree { ..old self, crown: @crown, alarm: @alarm, diary: @diary })
 
   if @is_dead() { return 0 }
+  nips = @crown.twigs[index].nips
   taken = @crown.bite(@place, index, reach)
-  if taken > 0 { @alarm = max(@alarm, alarm_after_bite) }
+  if taken == 0 { return 0 }
+  @alarm = max(@alarm, alarm_after_bite)
+  @diary.enter_bite(kin, taken)
+  if @crown.twigs[index].nips > nips { @diary.enter_cut(Cut { kin, twig: index, nip: nips + 1 }) }
   taken
 }
 

@@ -20,7 +20,7 @@ fn breathe_for(edit tree: Tree, air: Air, seconds: Int) {
 }
 
 fn nibble(edit tree: Tree) {
-  expect tree.bite(20, Reach { feet: place, lowest: 0, highest: 900, span: 500 }) == 3
+  expect tree.bite(20, :pip, Reach { feet: place, lowest: 0, highest: 900, span: 500 }) == 3
 }
 
 test "a seedling is in full leaf by the time that it's grown" {
@@ -59,6 +59,6 @@ test "leaves grow back, but the browsed shape stays" {
 test "a dead tree gives a bite no leaves, and isn't alarmed by it" {
   var tree = grown_tree()
   while tree.age < tree.lifespan { _ = tree.grow() }
-  expect tree.bite(20, Reach { feet: place, lowest: 0, highest: 900, span: 500 }) == 0
+  expect tree.bite(20, :pip, Reach { feet: place, lowest: 0, highest: 900, span: 500 }) == 0
   expect tree.alarm == 0
 }

@@ -2,6 +2,8 @@
 import random { Rng }
 import ./air { Air }
 import ./crown { Reach }
+import ./diary { Tally }
+import ./kin { Kin }
 import ./laws
 import ./plain { Spot }
 import ./tree { Tree, withering_ticks }
@@ -11,12 +13,14 @@ pub const most_trees = 26
 pub const least_gap = 620
 pub const ticks_between_puffs = 3
 
+// `gone` is what each giraffe ate from the trees that have gone.
 pub type Woodland {
   pub readonly trees: List<Tree> = [],
   pub readonly air: Air = Air(),
   pub readonly sprouted: Int = 0,
   pub readonly eaten: Int = 0,
   pub readonly fallen: Int = 0,
+  pub readonly gone: Tally = Tally(),
 }
   // Each leaf that ever sprouted is on a tree, was eaten, or fell with its tree.
   claim @sprouted == @trees.sum(tree => tree.crown.leaves) + @eaten + @fallen
@@ -73,7 +77,7 @@ pub fn Woodland.plant(edit self, place: Spot, edit rng: Rng) -> Bool {
 }
 
 // Returns how many leaves came away.
-pub fn Woodland.bite(edit self, index: Int, twig: Int, reach: Reach) -> Size {
+pub fn Woodland.bite(edit self, index: Int, twig: Int, kin: Kin, reach: Reach) -> Size {
   require 0 <= index < @trees.size and 0 <= twig < @trees[index].crown.twigs.size
   spec bitten = old @trees[index]
   claim @eaten == old @eaten + result
@@ -85,7 +89,7 @@ pub fn Woodland.bite(edit self, index: Int, twig: Int, reach: Reach) -> Size {
   claim every k, before in old @trees { k == index or identical(@trees[k], before) }
   claim @trees[index].wariness == bitten.wariness and identical(@air, old @air)
 
-  taken = @trees[index].bite(twig, reach)
+  taken = @trees[index].bite(twig, kin, reach)
   @eaten += taken
   taken
 }
@@ -143,5 +147,7 @@ pub fn Woodland.clear_dead_wood(edit self) {
   }
 
   index = @trees.find_where(tree => tree.is_gone()) else return
-  @fallen += @trees.remove(index).crown.leaves
+  dead = @trees.remove(index)
+  @fallen += dead.crown.leaves
+  @gone.add_all(dead.diary.leaves)
 }
