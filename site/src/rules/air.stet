@@ -1,4 +1,5 @@
 // The air, which carries the trees' warnings as puffs of scent.
+import ./kin { Kin }
 import ./laws
 import ./plain { Spot }
 import ./wind { Wind }
@@ -6,9 +7,12 @@ import ./wind { Wind }
 pub const lifetime = 110
 pub const longest_drift = wind.fastest + wind.strongest_eddy
 
-// `was` is where it was a tick ago. `number` tells it from the other puffs.
+// `was` is where it was a tick ago. `number` tells it from the other puffs, and `sender` is the
+// number of its tree. `biter` is who had just bitten that tree, and is none for a false alarm.
 pub type Puff {
   pub readonly number: Int,
+  pub readonly sender: Int,
+  pub readonly biter: Kin?,
   pub readonly source: Spot,
   pub readonly place: Spot,
   pub readonly was: Spot,
@@ -49,11 +53,11 @@ pub type Air { pub readonly puffs: List<Puff> = [], released: Int = 0 }
 
 pub fn Air.new() -> Air { Air {} }
 
-pub fn Air.release(edit self, tree: Spot) {
+pub fn Air.release(edit self, tree: Spot, sender: Int, biter: Kin?) {
   claim @puffs.size == old @puffs.size + 1 and @puffs[..@puffs.size - 1] == old @puffs
   claim @puffs[@puffs.size - 1].place == tree and @puffs[@puffs.size - 1].source == tree
 
-  @puffs.push(Puff { number: @released, source: tree, place: tree, was: tree })
+  @puffs.push(Puff { number: @released, sender, biter, source: tree, place: tree, was: tree })
   @released += 1
 }
 

@@ -3,7 +3,7 @@ const source = Spot { x: 0, y: 2000 }
 // The ticks at which a tree smells one puff from the source.
 fn ticks_smelled(tree: Spot, blowing: Wind) -> List<Int> {
   var air = Air(), ticks = List<Int>()
-  air.release(source)
+  air.release(source, 0, none)
   for tick in 0..=lifetime {
     if air.scent_at(tree) > 0 { ticks.push(tick) }
     air.drift(blowing, tick)

@@ -10,7 +10,7 @@ const eastward = Wind { east: 25, north: 0 }
 fn grown(places: [Spot]) -> List<Tree> {
   places.map(place => {
     var rng = random.new(4)
-    var planted = Tree.new(place, edit rng)
+    var planted = Tree.new(0, place, edit rng)
     for _ in 0..tree.growing_ticks { _ = planted.grow() }
     planted
   })

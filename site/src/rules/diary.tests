@@ -1,8 +1,10 @@
 import random
+import ./air { Air }
 import ./crown { Reach }
-import ./plain { Spot }
 import ./savanna { Savanna }
 import ./tree { Tree }
+import ./wind { Wind }
+import ./woodland { Woodland }
 
 // The page opens 45 seconds into the savanna's life, and these times are counted from then.
 fn opening() -> Savanna {
@@ -58,7 +60,7 @@ const anywhere = Reach { feet: Spot { x: 0, y: 0 }, lowest: 0, highest: 900, spa
 
 test "a twig can be cut by several giraffes, and a fifth bite adds leaves but no cut" {
   var rng = random.new(1)
-  var tree = Tree.new(Spot { x: 0, y: 0 }, edit rng)
+  var tree = Tree.new(0, Spot { x: 0, y: 0 }, edit rng)
   for kin in [Kin.nia, :pip, :pip, :jabu, :mosi] {
     while tree.crown.twigs[20].leaves() < 3 { _ = tree.grow() }
     expect tree.bite(20, kin, anywhere) == 3
@@ -69,4 +71,87 @@ test "a twig can be cut by several giraffes, and a fifth bite adds leaves but no
   expect meals(tree.diary) == "Mosi 3/0, Jabu 3/1, Nia 3/1, Pip 6/2"
   expect tree.diary.cuts.map(cut => (cut.kin, cut.twig, cut.nip))
     == [(:nia, 20, 1), (:pip, 20, 2), (:pip, 20, 3), (:jabu, 20, 4)]
+}
+
+// Each warning's cause and sender, newest first.
+fn news(diary: Diary) -> List<Text> {
+  diary.warnings.reversed()
+    .map(warning => "{warning.biter?.title else "False"} {warning.source.x},{warning.source.y}")
+}
+
+test "at the opening, one tree has been warned by another that Mosi bit" {
+  savanna = opening()
+  expect news(diary_at(savanna, 2150, 1150)) == ["Mosi 650,1350"]
+  expect 60 <= savanna.ticks - diary_at(savanna, 2150, 1150).warnings[0].age < 70
+  expect news(diary_at(savanna, 650, 1350)) == [] and news(diary_at(savanna, 2700, 2900)) == []
+}
+
+test "a false alarm is entered downwind, once it has had time to get there" {
+  var savanna = opening()
+  savanna.tickle(Spot { x: -1750, y: 250 })
+  run_until(edit savanna, 5)
+  expect news(diary_at(savanna, 250, 150)) == []
+  run_until(edit savanna, 15)
+  expect news(diary_at(savanna, 250, 150)) == ["False -1750,250"]
+  expect news(diary_at(savanna, 1500, 450)) == ["False -1750,250", "Nia 250,150"]
+}
+
+test "a tickle of a tree that's being eaten fools nobody" {
+  var savanna = opening()
+  savanna.tickle(Spot { x: 650, y: 1350 })
+  run_until(edit savanna, 15)
+  expect savanna.woodland.trees.all(tree => tree.diary.warnings.all(made => made.biter is not none))
+  expect news(diary_at(savanna, 2150, 1150)) == ["Mosi 650,1350"]
+}
+
+test "ten minutes in, a tree has had eight warnings" {
+  var savanna = opening()
+  run_until(edit savanna, 600)
+  warnings = diary_at(savanna, -450, 2000).warnings
+  expect warnings.size == 8
+  expect warnings[5..].map(warning => warning.biter) == [some(:amani), some(:nia), some(:jabu)]
+}
+
+test "scent is true for just two seconds after a bite, and names the shorter biter in a tie" {
+  var woodland = Woodland(), rng = random.new(1)
+  expect woodland.plant(Spot { x: 0, y: 0 }, edit rng)
+  for _ in 0..50 { woodland.tick(Wind { east: 25, north: 0 }, 0) }
+  for twig, kin in each([Kin.nia, :zuri], [Kin.zuri, :nia]) {
+    expect woodland.bite(0, twig, kin, anywhere) == 3
+  }
+
+  // There's a puff in every tick, since each is called the first. A later bite outranks a shorter.
+  woodland.tickle(0)
+  for tick in 1..=23 {
+    woodland.tick(Wind { east: 25, north: 0 }, 0)
+    if tick == 22 { expect woodland.bite(0, 2, :mosi, anywhere) == 3 }
+  }
+
+  expect woodland.air.puffs.map(puff => puff.biter)
+    == List.filled(20, some(Kin.nia)) + [none, none, some(Kin.mosi)]
+}
+
+// Lets one puff lie on a tree for a tick, after some ticks of clean air.
+fn smell_after(edit tree: Tree, ticks: Int, sender: Int, biter: Kin?) -> Int {
+  var air = Air()
+  air.release(Spot { x: 50, y: 0 }, sender, biter)
+  for _ in 0..ticks { _ = tree.grow() }
+  tree.note_warnings(air)
+  tree.diary.warnings.size
+}
+
+test "scent is news unless that kind from that sender was here within ten seconds" {
+  var rng = random.new(1)
+  var tree = Tree.new(0, Spot { x: 0, y: 0 }, edit rng)
+  expect smell_after(edit tree, 1, 1, :pip) == 1
+
+  // The ten seconds run from when it was last here, and not from when it was entered.
+  for _ in 0..2 { expect smell_after(edit tree, 100, 1, :nia) == 1 }
+  expect smell_after(edit tree, 101, 1, :nia) == 2
+  expect smell_after(edit tree, 1, 1, none) == 3
+
+  // This is a new tree in the same place.
+  expect smell_after(edit tree, 1, 2, none) == 4
+  expect smell_after(edit tree, tree.lifespan - tree.age - 1, 3, none) == 5
+  expect smell_after(edit tree, 1, 4, none) == 5
 }

@@ -19,9 +19,10 @@ const ticks_to_regrow_a_leaf = 70 * ticks_per_second
 pub type Bitterness = Int where 0 <= it <= most_bitter
 pub type Wariness = Int where 0 <= it <= most_wary
 
-// No two trees stand in one place, so its place is also a tree's name. `alarm` is the number of
-// ticks for which it will go on giving off scent.
+// No two trees stand in one place, so its place is also a tree's name. `number` tells it from any
+// that stood there before. `alarm` is the number of ticks for which it will go on giving off scent.
 pub type Tree {
+  pub readonly number: Int,
   pub readonly place: Spot,
   pub readonly crown: Crown,
   pub readonly lifespan: Int,
@@ -37,12 +38,13 @@ pub type Tree {
   claim every method { laws.is_alive(old self) or @alarm <= old @alarm }
 
 // A seedling, which has no leaves yet.
-pub fn Tree.new(place: Spot, edit rng: Rng) -> Tree {
+pub fn Tree.new(number: Int, place: Spot, edit rng: Rng) -> Tree {
   claim result.place == place and result.crown.leaves == 0
   claim result.alarm == 0 and result.wariness == 0 and result.bitterness == 0
 
   height = rng.between(600, 800)
   Tree {
+    number,
     place,
     crown: Crown.new(height, height * rng.between(48, 58) / 100, edit rng),
     lifespan: rng.between(15 * 60, 30 * 60) * ticks_per_second,
@@ -100,6 +102,14 @@ pub fn Tree.grow(edit self) -> Size {
   grown
 }
 
+// Enters the scent that's here now in the diary.
+pub fn Tree.note_warnings(edit self, air: Air) {
+  if @is_dead() { return }
+  for puff in air.puffs {
+    if puff.warns(@place) and puff.strength() > 0 { @diary.smell(puff, @age) }
+  }
+}
+
 // Returns how many leaves came away.
 pub fn Tree.bite(edit self, index: Int, kin: Kin, reach: Reach) -> Size {
   require 0 <= index < @crown.twigs.size
@@ -112,7 +122,7 @@ pub fn Tree.bite(edit self, index: Int, kin: Kin, reach: Reach) -> Size {
   taken = @crown.bite(@place, index, reach)
   if taken == 0 { return 0 }
   @alarm = max(@alarm, alarm_after_bite)
-  @diary.enter_bite(kin, taken)
+  @diary.enter_bite(kin, taken, @age)
   if @crown.twigs[index].nips > nips { @diary.enter_cut(Cut { kin, twig: index, nip: nips + 1 }) }
   taken
 }

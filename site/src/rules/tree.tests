@@ -4,14 +4,14 @@ const place = Spot { x: 0, y: 1000 }
 
 fn grown_tree() -> Tree {
   var rng = random.new(1)
-  var tree = Tree.new(place, edit rng)
+  var tree = Tree.new(0, place, edit rng)
   for _ in 0..growing_ticks { _ = tree.grow() }
   tree
 }
 
 fn scented_air() -> Air {
   var air = Air()
-  for _ in 0..4 { air.release(Spot { x: 50, y: 1000 }) }
+  for _ in 0..4 { air.release(Spot { x: 50, y: 1000 }, 1, none) }
   air
 }
 

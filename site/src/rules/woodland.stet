@@ -21,6 +21,7 @@ pub type Woodland {
   pub readonly eaten: Int = 0,
   pub readonly fallen: Int = 0,
   pub readonly gone: Tally = Tally(),
+  planted: Int = 0,
 }
   // Each leaf that ever sprouted is on a tree, was eaten, or fell with its tree.
   claim @sprouted == @trees.sum(tree => tree.crown.leaves) + @eaten + @fallen
@@ -72,7 +73,8 @@ pub fn Woodland.plant(edit self, place: Spot, edit rng: Rng) -> Bool {
   claim laws.only_adds_seedlings(old @trees, @trees)
 
   if @obstacle_at(place) is not none { return false }
-  @trees.push(Tree.new(place, edit rng))
+  @trees.push(Tree.new(@planted, place, edit rng))
+  @planted += 1
   true
 }
 
@@ -122,6 +124,7 @@ pub fn Woodland.tick(edit self, blowing: Wind, tick: Int) {
   for edit tree in @trees {
     tree.breathe(@air)
     @sprouted += tree.grow()
+    tree.note_warnings(@air)
   }
 }
 
@@ -130,8 +133,11 @@ fn give_off_scent(trees: [Tree], edit air: Air) {
   claim air.puffs.size >= earlier.size and air.puffs[..earlier.size] == earlier
   claim laws.are_given_off(air.puffs[earlier.size..], trees)
 
+  // The trees have yet to grow older by this tick.
   for tree in trees {
-    if tree.alarm > 0 { air.release(tree.place) }
+    if tree.alarm > 0 {
+      air.release(tree.place, tree.number, tree.diary.biter(tree.age + 1))
+    }
   }
 }
 
