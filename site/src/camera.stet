@@ -6,11 +6,14 @@ const closest: F32 = 5
 pub const window_middle = vec2(0.5, 0.5)
 
 // `aspect` is the window's width over its height. The camera `is_steered` once the viewer has
-// zoomed or panned it, and it then stays where they put it.
+// zoomed or panned it, and it then stays where they put it. `aim` is the place in the window that
+// counts as the view's middle. `overhang` is the share of the view that may lie out of bounds.
 pub type Camera {
   aspect: F32 = 1.6,
   center: Vec2 = Vec2.zero(),
   zoom: F32 = 1,
+  overhang: F32 = 0,
+  pub readonly aim: Vec2 = window_middle,
   pub readonly is_steered: Bool = false,
 }
 
@@ -28,14 +31,16 @@ fn Camera.bounds(self) -> Camera2d {
 pub fn Camera.view(self) -> Camera2d {
   bounds = @bounds()
   size = vec2(@aspect, 1) * (bounds.size.y / @zoom)
-  top_left = (@center - size / 2).min(bounds.top_left + bounds.size - size).max(bounds.top_left)
+  slack = size * @overhang
+  top_left = (@center - size / 2).min(bounds.top_left + bounds.size - size + slack)
+    .max(bounds.top_left - slack)
   Camera2d { top_left, size }
 }
 
 // The place in the picture for a place in the window, which runs from (0, 0) to (1, 1).
 pub fn Camera.to_picture(self, at: Vec2) -> Vec2 { @view().top_left + at * @view().size }
 
-pub fn Camera.middle(self) -> Vec2 { @to_picture(window_middle) }
+pub fn Camera.middle(self) -> Vec2 { @to_picture(@aim) }
 
 // Zooms and pans, so that what was under the fingers stays under them.
 pub fn Camera.steer(edit self, at: Vec2, moved: Vec2, scale: F32) {
@@ -47,7 +52,7 @@ pub fn Camera.steer(edit self, at: Vec2, moved: Vec2, scale: F32) {
 
 pub fn Camera.is_zoomed_in(self) -> Bool { @zoom > 1 }
 
-pub fn Camera.let_go(edit self) { @is_steered = false }
+pub fn Camera.let_go(edit self) { (@is_steered, @aim) = (false, window_middle) }
 
 // Glides toward a subject, until the view is about this tall or as tall as it can be.
 pub fn Camera.glide(edit self, subject: Vec2, height: F32, seconds: F32) {
@@ -56,6 +61,22 @@ pub fn Camera.glide(edit self, subject: Vec2, height: F32, seconds: F32) {
   @center = @middle().mix(subject, progress)
   wanted_zoom = @bounds().size.y / height * min(@aspect * 1.2, 1)
   @zoom = mix(@zoom, clamp(wanted_zoom, 1, closest), progress)
+  @overhang = mix(@overhang, 0, progress)
+}
+
+// Glides until a part of the picture fits in a part of the window. To get a tree at the picture's
+// edge there, the view has to hang over that edge.
+pub fn Camera.frame(edit self, subject: Camera2d, clearing: Camera2d, seconds: F32) {
+  @aim = clearing.top_left + clearing.size / 2
+  if @is_steered { return }
+  needed = subject.size / clearing.size
+  wanted_zoom = clamp(@bounds().size.y / max(needed.x / @aspect, needed.y), 1, closest)
+  wanted_size = vec2(@aspect, 1) * (@bounds().size.y / wanted_zoom)
+  wanted_center = subject.top_left + subject.size / 2 + (window_middle - @aim) * wanted_size
+  progress = 1 - exp(seconds * -4)
+  @center = @to_picture(window_middle).mix(wanted_center, progress)
+  @zoom = mix(@zoom, wanted_zoom, progress)
+  @overhang = 0.6
 }
 
 pub fn Camera.shows(self, at: Vec2) -> Bool {

@@ -1,5 +1,5 @@
 // The keys, which can do all that a pointer can.
-import shading { Vec2, vec2 }
+import shading { vec2 }
 import widgets/shortcuts { Command }
 import ./camera { window_middle }
 import ./touch { Wish }
@@ -10,10 +10,10 @@ pub const commands: List<Command<Wish>> = [
   Command { id: Wish.turn_wind(-eighth_turn), label: "Turn the wind right", keys: "right" },
   Command { id: Wish.blow_harder(0.2), label: "Blow harder", keys: "up" },
   Command { id: Wish.blow_harder(-0.2), label: "Blow softer", keys: "down" },
-  Command { id: zoom(1.25), label: "Zoom in", keys: "plus" },
-  Command { id: zoom(1.25), label: "Zoom in", keys: "shift+plus" },
-  Command { id: zoom(1.25), label: "Zoom in", keys: "=" },
-  Command { id: zoom(0.8), label: "Zoom out", keys: "-" },
+  Command { id: Wish.zoom(1.25), label: "Zoom in", keys: "plus" },
+  Command { id: Wish.zoom(1.25), label: "Zoom in", keys: "shift+plus" },
+  Command { id: Wish.zoom(1.25), label: "Zoom in", keys: "=" },
+  Command { id: Wish.zoom(0.8), label: "Zoom out", keys: "-" },
   Command { id: look(-1, 0), label: "Look left", keys: "shift+left" },
   Command { id: look(1, 0), label: "Look right", keys: "shift+right" },
   Command { id: look(0, -1), label: "Look up", keys: "shift+up" },
@@ -27,11 +27,9 @@ pub const commands: List<Command<Wish>> = [
 
 // Whether a key that's held down asks for its wish again and again.
 pub table repeats(wish: Wish) -> Bool {
-  :turn_wind(_) or :blow_harder(_) or :steer(_, _, _) or :step_back => true
+  :turn_wind(_) or :blow_harder(_) or :steer(_, _, _) or :zoom(_) or :step_back => true
   else => false
 }
-
-fn zoom(scale: F32) -> Wish { :steer(window_middle, Vec2.zero(), scale) }
 
 // The view moves by a tenth of the window, so the picture goes the other way.
 fn look(right: F32, down: F32) -> Wish { :steer(window_middle, vec2(right, down) * -0.1, 1) }

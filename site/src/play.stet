@@ -67,6 +67,6 @@ fn report(world: World) {
   @wind_degrees = world.savanna.weather.angle.to_degrees().round().to_int_clamped()
   @thoughts = world.followed.map(kin => Thoughts.of(world.savanna.herd[Int(kin)]))
   @story_line = world.story.line
-  @is_close_up = world.followed is not none or world.camera.is_steered
+  @is_close_up = world.has_subject() or world.camera.is_steered
   @is_hurrying = world.is_hurrying
 }

@@ -24,6 +24,12 @@ pub const tickled = "The tree giggles, and cries “Giraffe!” Its neighbors do
 
 pub const tickled_too_late = "That old tree has died, and has nothing more to say."
 
+pub const diary_opened = "The tree opens its diary. Each ghost is a length that a giraffe nipped off."
+
+pub const sender_has_gone = "The tree that sent that warning has gone."
+
+pub const diary_has_gone = "The old tree has withered away, and its diary has gone with it."
+
 pub const wind_turned =
   "The wind swings round. The warnings go with it, and the herd will think again."
 

@@ -17,7 +17,10 @@ pub type Wish =
   | tickle_a_tree
   | plant_a_grove
   | steer(at: Vec2, moved: Vec2, scale: F32)
+  | zoom(scale: F32)
   | follow_the_next
+  | read_the_next
+  | read(tree: Int)
   | step_back
   | change_pace
 

@@ -1,7 +1,8 @@
 // The savanna as the viewer meets it. The rules tick ten times a second, and this moves the picture
 // smoothly in between.
-import shading { Vec2, vec2 }
+import shading { Camera2d, Vec2, vec2 }
 import ./camera { Camera }
+import ./picture/acacia
 import ./picture/figure { Figure }
 import ./picture/marks { Mark }
 import ./picture/scene { Scene }
@@ -9,6 +10,7 @@ import ./picture/stage { meters }
 import ./rules/kin { Kin }
 import ./rules/plain { Spot, ticks_per_second }
 import ./rules/savanna { Savanna }
+import ./rules/tree { Tree }
 import ./story { Story }
 import ./touch { Target, Wish }
 
@@ -17,15 +19,19 @@ const opening_ticks = 45 * ticks_per_second
 const steps_in_a_hurry = 6
 
 // `between` is how far the picture has come from the tick before last to the last, from 0.0 to 1.0.
+// `reading` is the number of the tree whose diary is open, and `clearing` is the part of the window
+// that the page keeps clear for that tree.
 pub type World {
   pub readonly savanna: Savanna,
   pub readonly figures: List<Figure>,
   pub readonly between: F32 = 0,
   pub readonly mark: Mark? = none,
   pub readonly followed: Kin? = none,
+  pub readonly reading: Int? = none,
   pub readonly is_hurrying: Bool = false,
   pub readonly story: Story = Story(),
   pub camera: Camera = Camera(),
+  pub clearing: Camera2d = Camera2d { top_left: Vec2.zero(), size: vec2(1, 1) },
   seconds: F64 = 0.0,
   blown: Vec2 = Vec2.zero(),
 }
@@ -52,6 +58,11 @@ fn World.step_savanna(edit self, seconds: F32) {
     @narrate()
   }
 
+  if @reading is not none and @tree_being_read() is none {
+    @follow(none)
+    @story.tell(story.diary_has_gone)
+  }
+
   for k, giraffe in @savanna.herd {
     @figures[k].follow(giraffe, @savanna.woodland, @between, seconds)
   }
@@ -71,7 +82,9 @@ fn World.narrate(edit self) {
 fn World.step_view(edit self, seconds: F32) {
   @story.step(seconds)
   if edit @mark is some(mark) { mark.fade = min(mark.fade + seconds * 1.3, 1) }
-  if @followed is some(kin) {
+  if @tree_being_read() is some(tree) {
+    @camera.frame(acacia.extent(tree), @clearing, seconds)
+  } else if @followed is some(kin) {
     pose = @figures[Int(kin)].pose(0)
     @camera.glide(
       pose.cutout.to_picture(vec2(0, pose.height * 0.6)),
@@ -98,22 +111,59 @@ pub fn World.grant(edit self, wish: Wish) {
     :tickle_a_tree => @tickle_a_tree()
     :plant_a_grove => @plant_a_grove()
     :steer(at, moved, scale) => @steer(at, moved, scale)
+    :zoom(scale) => @steer(@camera.aim, Vec2.zero(), scale)
     :follow_the_next => @follow(Kin.all[(@followed.map(kin => Int(kin) + 1) else 0) % Kin.all.size])
+    :read_the_next => @read_the_next()
+    :read(tree) => @read(tree)
     :step_back => @follow(none)
     :change_pace => @is_hurrying = not @is_hurrying
   }
 }
 
-// Scrolling all the way out hands the camera back, unless it would then dive at a followed giraffe.
+// Scrolling all the way out hands the camera back, unless it would then dive at a giraffe or a
+// tree.
 fn World.steer(edit self, at: Vec2, moved: Vec2, scale: F32) {
   @camera.steer(at, moved, scale)
-  if moved == Vec2.zero() and not @camera.is_zoomed_in() and @followed is none { @camera.let_go() }
+  if moved == Vec2.zero() and not @camera.is_zoomed_in() and not @has_subject() { @camera.let_go() }
 }
 
+pub fn World.has_subject(self) -> Bool { @followed is not none or @reading is not none }
+
 fn World.follow(edit self, kin: Kin?) {
-  @followed = kin
+  (@followed, @reading) = (kin, none)
   if kin is some(chosen) { @story.tell(story.introduction(chosen)) }
   @camera.let_go()
+}
+
+pub fn World.tree_being_read(self) -> read Tree? {
+  @savanna.woodland.trees.first_where(tree => tree.number == @reading)
+}
+
+fn World.read(edit self, number: Int) {
+  if not @savanna.woodland.trees.any(tree => tree.number == number) {
+    return @story.tell(story.sender_has_gone)
+  }
+
+  (@followed, @reading) = (none, number)
+  @story.tell(story.diary_opened)
+  @camera.let_go()
+}
+
+fn west_to_east(tree: Tree) -> (Int, Int) { (tree.place.x, tree.place.y) }
+
+fn World.read_the_next(edit self) {
+  trees = @savanna.woodland.trees
+  chosen = if @tree_being_read() is some(open) {
+    trees.min_by(tree => (west_to_east(tree) <= west_to_east(open), west_to_east(tree)))?.number
+  } else if @camera.is_steered {
+    trees.min_by(
+      tree => (not @is_in_view(tree.place), @distance_from_middle(tree.place), west_to_east(tree))
+    )?.number
+  } else {
+    trees.min_by(tree => (-tree.diary.leaves.total(), west_to_east(tree)))?.number
+  }
+
+  if chosen is some(number) { @read(number) }
 }
 
 fn World.tap(edit self, at: Vec2) {
@@ -171,6 +221,10 @@ fn middle_of_tree(place: Spot) -> Vec2 { stage.project(stage.ground_of(place), h
 
 fn World.is_in_view(self, place: Spot) -> Bool { @camera.shows(middle_of_tree(place)) }
 
+fn World.distance_from_middle(self, place: Spot) -> F32 {
+  (middle_of_tree(place) - @camera.middle()).length()
+}
+
 // It picks a tree in view. A viewer who has steered the camera gets the one in the middle.
 // Otherwise it's a calm one, far upwind, so that its alarm reaches many others.
 fn World.tickle_a_tree(edit self) {
@@ -179,7 +233,7 @@ fn World.tickle_a_tree(edit self) {
   candidates = if in_view.is_empty() { living } else { in_view }
   wind = @savanna.weather.wind()
   chosen = if @camera.is_steered {
-    candidates.min_by(tree => (middle_of_tree(tree.place) - @camera.middle()).length())?.place
+    candidates.min_by(tree => @distance_from_middle(tree.place))?.place
   } else {
     candidates.min_by(tree => (tree.alarm > 0, wind.along(Spot { x: 0, y: 0 }, tree.place)))?.place
   }

@@ -1,5 +1,5 @@
 // A tree's shape in the picture. Each of the rules' twigs and leaves is drawn where they say it is.
-import shading { Vec2, clamp, mix, round, saturate, sin, smoothstep, vec2 }
+import shading { Camera2d, Vec2, clamp, mix, round, saturate, sin, smoothstep, vec2 }
 import ../rules/tree {
   Tree, alarm_after_bite, alarm_after_tickle, growing_ticks, most_bitter, most_wary,
   withering_ticks,
@@ -58,6 +58,16 @@ pub fn Acacia.of(tree: Tree, scene: Scene, between: F32) -> Acacia {
     since_tickled: saturate(
       (F32(alarm_after_tickle - tree.alarm) + between) / F32(alarm_after_tickle - alarm_after_bite)
     ),
+  }
+}
+
+// The part of the picture that a tree fills once it's grown, with its leaves and some room to lean.
+pub fn extent(tree: Tree) -> Camera2d {
+  cutout = Cutout.at(stage.ground_of(tree.place))
+  (reach, top) = (meters(tree.crown.radius) + 0.7, meters(tree.crown.height) + 0.5)
+  Camera2d {
+    top_left: cutout.to_picture(vec2(-reach, top)),
+    size: vec2(reach * 2, top + 0.4) * cutout.scale,
   }
 }
 
