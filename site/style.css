@@ -49,8 +49,8 @@ main > footer { position: fixed; inset: auto 0.8rem 0.8rem; display: flex; gap: 
 .tools [aria-pressed=true] { background: var(--amber); }
 
 .thoughts { position: fixed; top: 0.8rem; right: 0.8rem; width: 18rem; padding: 0.5rem 0.9rem 0.7rem; }
-.thoughts h2 { margin: 0; font-size: 1.3rem; font-style: italic; }
-.thoughts button { position: absolute; top: 0.4rem; right: 0.4rem; }
+.thoughts h2, .diary h2 { margin: 0; font-size: 1.3rem; font-style: italic; }
+.thoughts button, .diary .close { position: absolute; top: 0.4rem; right: 0.4rem; }
 .thoughts > svg { display: block; width: 100%; margin: 0.4rem 0 0.2rem; border-bottom: 1px solid #43291c50; }
 .thoughts rect { fill: #5d9c4b; }
 .thoughts rect.poor { fill: #9c3a68; }
@@ -62,6 +62,7 @@ main > footer { position: fixed; inset: auto 0.8rem 0.8rem; display: flex; gap: 
   main > footer { flex-wrap: wrap; gap: 0.4rem; inset: auto 0.4rem 0.4rem; }
   .story { order: -1; width: 100%; font-size: 0.95rem; }
   .vane { min-width: 9rem; }
+  .tools button { min-width: 0; max-width: 2.3rem; }
   main:has(.thoughts) > header { display: none; }
 }
 
@@ -92,4 +93,52 @@ main > footer { position: fixed; inset: auto 0.8rem 0.8rem; display: flex; gap: 
 
 @media (max-height: 32rem) and (orientation: landscape) {
   .thoughts { top: 0.4rem; right: 0.4rem; width: clamp(11rem, 50vw - 8rem, 18rem); }
+}
+
+/* An open diary takes the room that the footer leaves, and scrolls. The camera fits its tree into the clearing. */
+main { --diary-width: clamp(12.5rem, 34vw, 18rem); --diary-top: max(40dvh, 100dvh - 35rem); }
+.clearing { position: fixed; inset: 4rem calc(var(--diary-width) + 1.4rem) 6.5rem 4.2rem; pointer-events: none; }
+
+main:has(.diary) {
+  position: fixed; inset: 0; display: flex; flex-direction: column; gap: 0.4rem; padding: 0.8rem;
+  > footer { position: relative; inset: auto; margin-top: auto; }
+  @media (max-width: 44rem) { padding: 0.4rem; }
+}
+
+/* The instructions would hide the crown, so they wait behind their button, as in a short window. */
+main:has(.diary) > header {
+  z-index: 1; width: auto; padding: 0.2rem 0.7rem;
+  h1 { display: inline-block; vertical-align: middle; font-size: 1rem; }
+  button { display: inline-flex; margin: 0 -0.4rem 0 0.4rem; vertical-align: middle; }
+  p { width: 0; min-width: 100%; font-size: 0.75rem; }
+  &:not(.open) :is(p, .legend) { display: none; }
+}
+
+.diary { position: relative; align-self: end; width: var(--diary-width); min-height: 0; padding: 0.5rem 0.7rem; overflow-y: auto; }
+/* A shade at its foot says that there's more. The paper that scrolls with it hides that at the end. */
+.diary { background: linear-gradient(var(--paper) 0 0) bottom / 100% 1.2rem no-repeat local, linear-gradient(transparent, #43291c50) bottom / 100% 1.2rem no-repeat, var(--paper); }
+.diary h3 { margin: 0.5rem 0 0.1rem; font-size: 0.95rem; font-style: italic; }
+.diary table { margin-top: 0.3rem; font-size: 0.85rem; }
+.diary :is(th, td) { height: auto; padding: 0.1rem 0; background: none; color: inherit; }
+.swatch { display: inline-block; width: 1.3em; height: 0.6em; margin-right: 0.45em; border: 1px solid var(--ink); }
+.diary ol { margin: 0; padding: 0; list-style: none; }
+.diary li { margin: 0.25rem 0 0; }
+.diary li button { display: block; width: 100%; padding: 0.2rem 0.5rem; border-left: 3px solid var(--amber); border-radius: 4px; background: #f09a1220; font-size: 0.85rem; line-height: 1.3; text-align: left; }
+.diary li button:hover { background: #f09a1240; }
+.diary li .facts { display: block; }
+
+@media (max-height: 32rem) {
+  .clearing { bottom: 3rem; }
+}
+
+@media (orientation: portrait) {
+  .clearing { right: 0.4rem; bottom: calc(100dvh - var(--diary-top)); }
+  main:has(.diary) { padding-top: var(--diary-top); }
+  .diary { align-self: center; width: min(100%, 26rem); }
+}
+
+/* With so little room, the card hides the foot of the trunk. */
+@media (max-height: 40rem) and (orientation: portrait) {
+  .clearing { margin-bottom: -1.8rem; }
+  main:has(.diary) .story { padding: 0.3rem 0.6rem; font-size: 0.75rem; }
 }

@@ -3,6 +3,7 @@ import icons { Icon }
 import widgets/shortcuts
 import widgets/tooltips
 import ./card { Card }
+import ./diary_card { DiaryCard }
 import ./keys
 import ./plain_view { Plain }
 import ./play
@@ -18,9 +19,13 @@ view Page() {
 
   <main class="light" on.keydown={press(event)}>
     <Plain/>
+    <div class="clearing"></div>
     <Heading/>
     if play.thoughts is some(thoughts) {
       <Card thoughts={thoughts} on.close={play.ask(:step_back)}/>
+    }
+    if play.pages is some(pages) {
+      <DiaryCard pages={pages} on.close={play.ask(:step_back)} on.choose={play.ask(:read(value))}/>
     }
     if play.has_gpu == false {
       <p class="notice leaf" role="alert">"This page needs WebGPU."</p>
@@ -37,7 +42,8 @@ view Page() {
   </main>
 }
 
-// The styles only show the button in a short window. Any other has room for the instructions.
+// The styles only show the button in a short window, or while a diary is open. Otherwise there's
+// room for the instructions.
 view Heading() {
   var is_open = false
 
@@ -80,6 +86,12 @@ view Tools() {
       shortcut="G"
       icon={icons.binoculars}
       on.click={play.ask(:follow_the_next)}
+    />
+    <Tool
+      label="Read a tree"
+      shortcut="R"
+      icon={icons.book_open}
+      on.click={play.ask(:read_the_next)}
     />
     <Tool
       label="See the whole plain"

@@ -1,7 +1,9 @@
 // What the page does while a key is held down.
 import test_tabs { BrowserTab, css, wait }
 import ./keys
-import ./looking { hold, open_without_drawing, twin_after }
+import ./looking { hold, open_without_drawing, share_clearing, twin_after }
+import ./rules/kin { Kin }
+import ./rules/tree { Tree }
 import ./touch { Wish }
 import ./world { World }
 
@@ -86,23 +88,31 @@ const repeating_keys: [Str; _] = ["left", "right", "up", "down", "plus", "=", "-
 const buttons: [(Str, Wish); _] = [
   ("Tickle a tree", :tickle_a_tree),
   ("Follow a giraffe", :follow_the_next),
+  ("Read a tree", :read_the_next),
   ("See the whole plain", :step_back),
 ]
+
+fn figures_of(tree: Tree) -> List<Text> {
+  Kin.all.flat_map(kin => ["{tree.diary.leaves.eaten_by(kin)}", "{tree.diary.cuts_by(kin)}"].list())
+}
 
 // Lets a frame go by, and compares all that the page says with its twin.
 fn expect_in_step(tab: BrowserTab, edit twin: World) {
   twin.step(0.1)
   expect story(tab) == twin.story.line
-  expect tab.texts(css("aside h2")).first() == twin.followed.map(kin => copy kin.title)
+  expect tab.texts(css(".thoughts h2")).first() == twin.followed.map(kin => copy kin.title)
+  expect tab.texts(css(".diary td + td"))
+    == (twin.tree_being_read().map(tree => figures_of(tree)) else [])
   expect tab.attribute("Hurry time along", "aria-pressed") == "{twin.is_hurrying}"
   expect tab.is_enabled("See the whole plain")
-    == (twin.followed is not none or twin.camera.is_steered)
+    == (twin.followed is not none or twin.reading is not none or twin.camera.is_steered)
 }
 
 test "each key acts once for a press, and only those for the wind and the view act again while held" {
   set_time_limit(12m)
   tab = open_without_drawing()
   var twin = twin_after(500ms)
+  share_clearing(tab, edit twin)
   for command in keys.commands {
     chord = command.keys.split('+').list().map(key => key.replace("plus", "+"))
     for key in chord { tab.key_down(key) }

@@ -21,6 +21,7 @@ pub const commands: List<Command<Wish>> = [
   Command { id: Wish.tickle_a_tree, label: "Tickle a tree", keys: "t" },
   Command { id: Wish.plant_a_grove, label: "Plant a grove", keys: "p" },
   Command { id: Wish.follow_the_next, label: "Follow a giraffe", keys: "g" },
+  Command { id: Wish.read_the_next, label: "Read a tree", keys: "r" },
   Command { id: Wish.step_back, label: "See the whole plain", keys: "escape" },
   Command { id: Wish.change_pace, label: "Hurry time along", keys: "h" },
 ]

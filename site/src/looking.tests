@@ -1,5 +1,5 @@
 // Helpers that open the page on a GPU, and look for things in its picture.
-import shading { Vec2, vec2 }
+import shading { Camera2d, Vec2, vec2 }
 import test_tabs { BrowserTab, TestColor, css, open_blank_tab, wait }
 import ./picture/figure { Figure }
 import ./picture/stage { Cutout, meters }
@@ -162,4 +162,31 @@ pub fn is_under(tab: BrowserTab, selector: Str, twin: World, at: Vec2) -> Bool {
   uv = (at - twin.camera.view().top_left) / twin.camera.view().size
   box.x < F64(uv.x) * window.width < box.x + box.width
     and box.y < F64(uv.y) * window.height < box.y + box.height
+}
+
+// Gives the twin the room that the page's styles leave for a tree that's being read.
+pub fn share_clearing(tab: BrowserTab, edit twin: World) {
+  (window, box) = (tab.bounding_box(css("canvas")), tab.bounding_box(css(".clearing")))
+  size = vec2(F32(window.width), F32(window.height))
+  twin.clearing = Camera2d {
+    top_left: vec2(F32(box.x), F32(box.y)) / size,
+    size: vec2(F32(box.width), F32(box.height)) / size,
+  }
+}
+
+// Reads the next tree, and waits for the camera to get there.
+pub fn read_in_both(tab: BrowserTab, edit twin: World) {
+  tab.press("r")
+  twin.grant(:read_the_next)
+  share_clearing(tab, edit twin)
+  wait(2s)
+  for _ in 0..20 { twin.step(0.1) }
+}
+
+// Each giraffe's leaves and cuts on the open card, if it has any.
+pub fn meals_shown(tab: BrowserTab) -> Text {
+  tab.texts(css(".diary td")).chunks(3)
+    .map(row => "{row[0]} {row[1]}/{row[2]}")
+    .filter(meal => not meal.ends_with(" 0/0"))
+    .join(", ")
 }

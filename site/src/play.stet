@@ -2,7 +2,10 @@
 import browser
 import gpu
 import graphics
+import page
+import shading { Camera2d, vec2 }
 import ./card { Thoughts }
+import ./diary_card { Pages }
 import ./painter { Painter }
 import ./touch { Wish }
 import ./world { World }
@@ -15,6 +18,7 @@ pub var has_gpu: Bool? = none
 // The way that the wind blows, in degrees counterclockwise from the east.
 pub var wind_degrees = 0
 pub var thoughts: Thoughts? = none
+pub var pages: Pages? = none
 pub var story_line = ""
 pub var is_close_up = false
 pub var is_hurrying = false
@@ -56,6 +60,7 @@ task run_world {
       graphics.resize_to_display(canvas)
       world.camera.resize(F32(canvas.width) / F32(max(canvas.height, 1)))
       for wish in replace(edit @wishes, []) { world.grant(wish) }
+      if world.reading is not none and clearing() is some(part) { world.clearing = part }
       world.step(seconds)
       painter.draw(world, canvas)
       report(world)
@@ -63,9 +68,21 @@ task run_world {
   }
 }
 
+// The styles lay out the page, so it's they that say where there's room for a tree.
+fn clearing() -> Camera2d? {
+  (window, box) = (try page.rect("canvas"), try page.rect(".clearing"))
+  size = vec2(F32(window.width), F32(window.height))
+  if box.width < 1.0 or box.height < 1.0 { return none }
+  Camera2d {
+    top_left: vec2(F32(box.x), F32(box.y)) / size,
+    size: vec2(F32(box.width), F32(box.height)) / size,
+  }
+}
+
 fn report(world: World) {
   @wind_degrees = world.savanna.weather.angle.to_degrees().round().to_int_clamped()
   @thoughts = world.followed.map(kin => Thoughts.of(world.savanna.herd[Int(kin)]))
+  @pages = world.tree_being_read().map(tree => Pages.of(tree))
   @story_line = world.story.line
   @is_close_up = world.has_subject() or world.camera.is_steered
   @is_hurrying = world.is_hurrying

@@ -24,7 +24,8 @@ pub const tickled = "The tree giggles, and cries “Giraffe!” Its neighbors do
 
 pub const tickled_too_late = "That old tree has died, and has nothing more to say."
 
-pub const diary_opened = "The tree opens its diary. Each ghost is a length that a giraffe nipped off."
+pub const diary_opened =
+  "The tree opens its diary. Each ghost is a length that a giraffe nipped off."
 
 pub const sender_has_gone = "The tree that sent that warning has gone."
 

@@ -1,0 +1,127 @@
+// The card that shows a tree's diary: its age, who has eaten it, and who has warned it.
+import browser
+import fields
+import icons { Icon }
+import extra/data_table
+import ./picture/ghosts
+import ./rules/diary { Warning }
+import ./rules/kin { Kin }
+import ./rules/plain { Spot, ticks_per_second }
+import ./rules/tree { Tree }
+
+const warnings_listed = 3
+
+pub data Meal { giraffe: Kin, leaves: Int, cuts: Int }
+pub Meal is fields.Fields
+
+// `number` is the warning's place in its diary.
+pub data Notice { key number: Int, sender: Int, cause: Text, detail: Text }
+
+pub data Pages { tree: Int, age: Text, meals: List<Meal>, notices: List<Notice> }
+
+pub fn Pages.of(tree: Tree) -> Pages {
+  (diary, count) = (tree.diary, tree.diary.warnings.size)
+  age = in_words(min(tree.age, tree.lifespan))
+  Pages {
+    tree: tree.number,
+    age: if tree.is_dead() { "This tree has died, {age} old." } else { "This tree is {age} old." },
+    meals: Kin.all.map(kin => Meal {
+      giraffe: kin,
+      leaves: diary.leaves.eaten_by(kin),
+      cuts: diary.cuts_by(kin),
+    }),
+    notices: List.filled_by(
+      min(count, warnings_listed),
+      k => Notice.of(count - 1 - k, diary.warnings[count - 1 - k], tree),
+    ),
+  }
+}
+
+fn Notice.of(number: Int, warning: Warning, tree: Tree) -> Notice {
+  Notice {
+    number,
+    sender: warning.sender,
+    cause: if warning.biter is some(kin) { "Bitten by {kin.title}" } else { "A false alarm" },
+    detail: "{in_words(tree.age - warning.age)} ago, from a tree {bearing(tree.place, warning.source)}",
+  }
+}
+
+fn in_words(ticks: Int) -> Text {
+  (minutes, seconds) = (ticks / ticks_per_second / 60, ticks / ticks_per_second % 60)
+  if minutes == 0 { return seconds.with_noun("second", "seconds") }
+  if seconds == 0 { return minutes.with_noun("minute", "minutes") }
+  "{minutes.with_noun("minute", "minutes")} {seconds.with_noun("second", "seconds")}"
+}
+
+const compass: [Str; 8] = [
+  "east", "northeast", "north", "northwest", "west", "southwest", "south", "southeast",
+]
+
+fn bearing(from: Spot, to: Spot) -> Text {
+  (east, north) = (F64(to.x - from.x), F64(to.y - from.y))
+  meters = ((east * east + north * north).sqrt() / 100.0).round().to_int_clamped()
+  eighths = (north.atan2(east).to_degrees() / 45.0).round().to_int_clamped()
+  "{meters} m to the {compass[eighths.floor_mod(8)]}"
+}
+
+pub view DiaryCard(pages: Pages, on.close, on.choose: Int) {
+  var card: HTMLElement? = none
+  live columns = [
+    data_table.column("giraffe", "Giraffe", sortable: false),
+    data_table.column("leaves", "Leaves", sortable: false),
+    data_table.column("cuts", "Cuts", sortable: false),
+  ]
+  live table = data_table.table(pages.meals, meal => meal.giraffe.name, @columns)
+
+  // Each diary opens at its top.
+  task rewind {
+    restart on pages.tree
+
+    Window.scroll("diary", 0, 0)
+  }
+
+  // The up and down arrows are the wind's, unless the focus is in a card that has to be scrolled.
+  fn keep_arrow(event: KeyEvent) {
+    if @card is some(box) and box.scroll_height > box.client_height { event.stop_propagation() }
+  }
+
+  <aside
+    id="diary"
+    class="diary leaf"
+    aria-label="The tree that you're reading"
+    tabindex="0"
+    on.mount={@card = element}
+    on.keydown.up={keep_arrow(event)}
+    on.keydown.down={keep_arrow(event)}
+  >
+    <h2>"A tree's diary"</h2>
+    <button class="close ghost icon small" aria-label="Close the diary" on.click={on.close()}>
+      <Icon name={icons.x}/>
+    </button>
+    <p class="facts">{pages.age}</p>
+    <data_table.Table table={@table} label="Who has eaten here" cards={false}>
+      view cell(meal, field) {
+        match field {
+          "giraffe" => {
+            (r, g, b) = ghosts.color_of(meal.giraffe)
+            <span class="swatch" style.background-color="rgb({r} {g} {b})"></span>
+            {meal.giraffe.title}
+          }
+          "leaves" => "{meal.leaves.with_commas()}"
+          else => "{meal.cuts.with_commas()}"
+        }
+      }
+    </data_table.Table>
+    <h3>"Warnings"</h3>
+    if pages.notices.is_empty() { <p class="facts">"No warnings have come."</p> }
+    <ol key={pages.tree}>
+      for notice in pages.notices {
+        <li>
+          <button class="plain" on.click={on.choose(notice.sender)}>
+            <strong>{notice.cause}</strong>" "<span class="facts">{notice.detail}</span>
+          </button>
+        </li>
+      }
+    </ol>
+  </aside>
+}

@@ -1,0 +1,178 @@
+import test_tabs { BoundingBox, BrowserTab, becomes_true, css, wait }
+import ./looking {
+  hold, is_under, meals_shown, on_tree, open_without_drawing, read_in_both, resize_both, twin_after,
+}
+import ./picture/stage { meters }
+import ./rules/savanna { Savanna }
+
+expect [9, 10, 599, 600, 610, 6459].map(ticks => in_words(ticks)) == [
+  "0 seconds",
+  "1 second",
+  "59 seconds",
+  "1 minute",
+  "1 minute 1 second",
+  "10 minutes 45 seconds",
+]
+
+test "a bearing is to the nearest meter and the nearest point" {
+  (x, y, words) = each(
+    (1250, 0, "13 m to the east"),
+    (1249, 30, "12 m to the east"),
+    (1000, 414, "11 m to the east"),
+    (1000, 415, "11 m to the northeast"),
+    (0, 700, "7 m to the north"),
+    (-700, 700, "10 m to the northwest"),
+    (-700, 1, "7 m to the west"),
+    (-700, -1, "7 m to the west"),
+    (-415, -1000, "11 m to the southwest"),
+    (-414, -1000, "11 m to the south"),
+    (700, -700, "10 m to the southeast"),
+  )
+  expect bearing(Spot { x: 100, y: 2000 }, Spot { x: 100 + x, y: 2000 + y }) == words
+}
+
+// The cause and the bearing of each warning that a card would list, some seconds after the opening.
+fn notices_at(edit savanna: Savanna, second: Int, x: Int, y: Int) -> List<Text> {
+  while savanna.ticks < (45 + second) * 10 { savanna.tick() }
+  index = savanna.woodland.find(Spot { x, y }) else panic("no tree stands there")
+  Pages.of(savanna.woodland.trees[index]).notices
+    .map(notice => "{notice.cause}, {notice.detail.cut_text("from a tree ").1 else ""}")
+}
+
+test "the card lists the last three warnings, newest first" {
+  var savanna = Savanna.new(1)
+  expect notices_at(edit savanna, 600, -450, 2000) == [
+    "Bitten by Jabu, 13 m to the northwest",
+    "Bitten by Nia, 16 m to the northeast",
+    "Bitten by Amani, 33 m to the east",
+  ]
+}
+
+test "the card tells a false alarm from a true one" {
+  var savanna = Savanna.new(1)
+  expect notices_at(edit savanna, 0, 250, 150) == []
+  savanna.tickle(Spot { x: -1750, y: 250 })
+  expect notices_at(edit savanna, 15, 250, 150) == ["A false alarm, 20 m to the west"]
+  expect notices_at(edit savanna, 15, 1500, 450)
+    == ["A false alarm, 33 m to the west", "Bitten by Nia, 13 m to the west"]
+}
+
+fn press(tab: BrowserTab, key: Str) {
+  tab.press(key)
+  wait(100ms)
+}
+
+test "R reads the most eaten tree, and its warning leads to the sender" with test_tabs {
+  set_time_limit(12m)
+  tab = open_without_drawing()
+  press(tab, "r")
+  expect tab.is_visible("This tree is 45 seconds old.")
+  expect tab.texts(css(".diary td:first-child")) == ["Mosi", "Zuri", "Amani", "Jabu", "Nia", "Pip"]
+  expect meals_shown(tab) == "Amani 51/17, Jabu 49/17"
+  expect tab.texts(css(".diary li"))
+    == ["Bitten by Mosi 6 seconds ago, from a tree 15 m to the west"]
+  expect not tab.is_visible("No warnings have come.")
+
+  tab.click(css(".diary li button"))
+  wait(100ms)
+  expect tab.is_visible("No warnings have come.") and tab.count(css(".diary li")) == 0
+
+  // This one is being eaten, and the card keeps up.
+  wait(5s)
+  diary = twin_after(5.7s).savanna.woodland.trees[6].diary
+  expect diary.leaves.eaten_by(:mosi) > 33 and tab.is_visible("This tree is 50 seconds old.")
+  expect meals_shown(tab).starts_with("Mosi {diary.leaves.eaten_by(:mosi)}/{diary.cuts_by(:mosi)},")
+}
+
+test "R held down reads one tree, and G, Esc or the card's button closes it" with test_tabs {
+  set_time_limit(12m)
+  tab = open_without_drawing()
+  hold(tab, "r", 3)
+  wait(100ms)
+  expect meals_shown(tab) == "Amani 51/17, Jabu 49/17"
+  press(tab, "r")
+  expect meals_shown(tab) == "" and tab.is_visible("No warnings have come.")
+  press(tab, "g")
+  expect tab.texts(css("aside h2")) == ["Mosi"]
+
+  press(tab, "r")
+  expect tab.texts(css("aside h2")) == ["A tree's diary"]
+  press(tab, "escape")
+  expect tab.count(css("aside")) == 0 and tab.is_disabled("See the whole plain")
+
+  tab.click("Read a tree")
+  wait(100ms)
+  tab.click("Close the diary")
+  wait(100ms)
+  expect tab.count(css("aside")) == 0
+}
+
+fn is_inside(box: BoundingBox, outer: BoundingBox) -> Bool {
+  outer.x <= box.x <= outer.x + outer.width - box.width
+    and outer.y <= box.y <= outer.y + outer.height - box.height
+}
+
+test "in a small window, the keys alone can scroll the card and work it" with test_tabs {
+  set_time_limit(12m)
+  tab = open_without_drawing()
+  tab.resize(320, 568)
+  press(tab, "r")
+  while not tab.is_focused(css(".diary")) { press(tab, "tab") }
+  expect not is_inside(tab.bounding_box(css(".diary li")), tab.bounding_box(css(".diary")))
+  for _ in 0..8 { press(tab, "down") }
+  expect becomes_true(
+    5s,
+    () => is_inside(tab.bounding_box(css(".diary li")), tab.bounding_box(css(".diary"))),
+  )
+  expect tab.has_text(css(".story"), "opens its diary")
+
+  while not tab.is_focused(css(".diary li button")) { press(tab, "tab") }
+  press(tab, "enter")
+  expect meals_shown(tab).starts_with("Mosi") and tab.is_focused(css(".diary"))
+  expect is_inside(tab.bounding_box(css(".diary h2")), tab.bounding_box(css(".diary")))
+
+  // A card that fits leaves the arrows to the wind.
+  tab.resize(900, 700)
+  press(tab, "up")
+  expect tab.has_text(css(".story"), "The wind freshens")
+  press(tab, "escape")
+  expect tab.count(css(".diary")) == 0
+}
+
+// The smallest, some large ones, and those on each side of a change in the styles.
+const windows: [(Int, Int); _] = [
+  (320, 568), (320, 641), (320, 1200), (390, 664), (568, 320), (568, 568), (569, 568), (667, 331),
+  (704, 512), (704, 513), (705, 513), (768, 1024), (844, 390), (1280, 620), (1920, 320),
+]
+
+test "in any window, the card can all be read, and covers no control and no crown" with test_tabs {
+  set_time_limit(20m)
+  tab = open_without_drawing(has_touch_screen: each(false, true))
+  var twin = twin_after(500ms)
+  for (wide, high) in windows {
+    resize_both(tab, edit twin, wide, high)
+    read_in_both(tab, edit twin)
+    (window, card) = (tab.bounding_box(css("canvas")), tab.bounding_box(css(".diary")))
+    leaves = tab.bounding_boxes(css(".leaf"))
+    for k, leaf in leaves {
+      expect is_inside(leaf, window) and not leaves[..k].any(other => other.overlaps(leaf))
+    }
+
+    tree = twin.tree_being_read() else panic("no diary is open")
+    for twig in tree.crown.twigs {
+      at = on_tree(tree, meters(Int(twig.wild_offset)) * 1.1, meters(twig.height) - 0.3)
+      expect twin.camera.shows(at)
+    }
+
+    (reach, top) = (meters(tree.crown.radius) + 0.5, meters(tree.crown.height) + 0.3)
+    for k in 0..9 {
+      at = on_tree(tree, F32(k % 3 - 1) * reach, [1.8, 4.0, top][k / 3])
+      expect not is_under(tab, ".diary", twin, at) and not is_under(tab, "header", twin, at)
+    }
+
+    expect card.height >= 120.0 and not tab.overflows_horizontally(css(".diary"))
+    expect is_inside(tab.bounding_box(css(".diary h2")), card)
+    tab.scroll_by(css(".diary"), 0.0, 900.0)
+    expect is_inside(tab.bounding_box(css(".diary ol")), card)
+  }
+}
