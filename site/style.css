@@ -13,7 +13,7 @@
 html, body { margin: 0; height: 100%; overflow: hidden; background: #c3cc9a; }
 main { color: var(--ink); }
 p { margin: 0; }
-canvas { position: fixed; inset: 0; width: 100%; height: 100%; touch-action: none; cursor: pointer; }
+canvas { position: fixed; inset: 0; width: 100%; height: 100%; touch-action: none; -webkit-user-select: none; user-select: none; cursor: pointer; }
 
 /* A leaf is a scrap of the book's paper that lies on the picture. */
 .leaf { background: var(--paper); border-radius: 14px; box-shadow: 0 1px 6px #43291c40; pointer-events: auto; }

@@ -54,10 +54,10 @@ view Heading() {
       <Icon name={if @is_open { icons.chevron_up } else { icons.chevron_down }}/>
     </button>
     <p>
-      "Drag to turn the wind. Tap a tree to tickle it, the grass to plant a grove, or a giraffe to follow it."
+      "Drag to turn the wind. Tap a tree to tickle it, the grass to plant a grove, or a giraffe to follow it. Hold a tree to read its diary."
     </p>
     <p class="keys">
-      "The arrow keys work the wind, or with Shift they move the view. + and − zoom. Then T tickles the tree in the middle, and P plants there."
+      "The arrow keys work the wind, or with Shift they move the view. + and − zoom. Then T tickles the tree in the middle, P plants there, and R reads."
     </p>
     <ul class="legend" aria-label="The colors of the leaves">
       <li class="sweet">"sweet"</li>

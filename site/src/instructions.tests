@@ -4,7 +4,7 @@ import ./looking { open_without_drawing }
 
 with test_tabs
 
-const instructions = "Drag to turn the wind. Tap a tree to tickle it, the grass to plant a grove, or a giraffe to follow it."
+const instructions = "Drag to turn the wind. Tap a tree to tickle it, the grass to plant a grove, or a giraffe to follow it. Hold a tree to read its diary."
 
 // How many of the instructions and the legend's three colors are on show.
 fn shown(tab: BrowserTab) -> Int {
@@ -113,4 +113,19 @@ test "a short window puts the instructions away while a giraffe is followed" {
   tab.press("escape")
   wait(100ms)
   expect shown(tab) == 4 and tab.is_visible("How to play")
+}
+
+test "while a diary is open, the instructions can still be read, and don't meet its card" {
+  set_time_limit(12m)
+  tab = open_without_drawing(has_touch_screen: true)
+  tab.press("r")
+  wait(100ms)
+  for (wide, high) in [(320, 568), (568, 320), (568, 568), (705, 513), (1280, 900)] {
+    tab.resize(wide, high)
+    expect shown(tab) == 0
+    press_button(tab, :keyboard)
+    expect_readable(tab)
+    expect tab.is_visible(css(".keys")) and tab.is_visible(css(".diary"))
+    press_button(tab, :keyboard)
+  }
 }

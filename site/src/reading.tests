@@ -155,3 +155,24 @@ test "reading every tree in turn for ten minutes changes nothing in the savanna"
   expect world.savanna.herd == unread.savanna.herd
   expect world.savanna.weather == unread.savanna.weather
 }
+
+test "a hold reads a tree without tickling it, and the rest of that press does nothing" {
+  var world = World.new(1)
+  at = in_window(world, stage.project(vec2(-17.5, 2.5), height: 0.8))
+  for wish in [Wish.press(at), :hold, :drag(at, at - 0.2), :tap(at)] { world.grant(wish) }
+  expect open_at(world) == (-1750, 250) and open_tree(world).alarm == 0
+  expect world.savanna.weather == World.new(1).savanna.weather
+
+  for wish in [Wish.press(at), :tap(at)] { world.grant(wish) }
+  expect open_at(world) == (-1750, 250) and open_tree(world).alarm == 50
+}
+
+test "a slow press on the grass or on a giraffe is still a tap" {
+  var world = World.new(1)
+  grass = in_window(world, stage.project(vec2(-7, 0.5)))
+  mosi = in_window(world, world.figures[0].pose(0).to_picture(vec2(0, 0.52)))
+  for wish in [Wish.press(grass), :hold, :tap(grass)] { world.grant(wish) }
+  expect world.savanna.woodland.trees.size > 15 and world.reading is none
+  for wish in [Wish.press(mosi), :hold, :tap(mosi)] { world.grant(wish) }
+  expect world.followed == Kin.mosi
+}

@@ -8,8 +8,11 @@ import ./rules/kin { Kin }
 import ./rules/plain { Spot }
 import ./rules/tree { Tree }
 
-// Places in the window run from (0, 0) to (1, 1), and angles are counterclockwise.
+// Places in the window run from (0, 0) to (1, 1), and angles are counterclockwise. A finger comes down
+// with a `press`, and a `hold` follows if it stays still.
 pub type Wish =
+  | press(at: Vec2)
+  | hold
   | tap(at: Vec2)
   | drag(from: Vec2, to: Vec2)
   | turn_wind(angle: F64)

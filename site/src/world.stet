@@ -18,6 +18,9 @@ import ./touch { Target, Wish }
 const opening_ticks = 45 * ticks_per_second
 const steps_in_a_hurry = 6
 
+// A press is spent once it has opened a diary, and then neither taps nor drags.
+type Press = on_tree(Spot) | elsewhere | spent
+
 // `between` is how far the picture has come from the tick before last to the last, from 0.0 to 1.0.
 // `reading` is the number of the tree whose diary is open, and `clearing` is the part of the window
 // that the page keeps clear for that tree.
@@ -32,6 +35,7 @@ pub type World {
   pub readonly story: Story = Story(),
   pub camera: Camera = Camera(),
   pub clearing: Camera2d = Camera2d { top_left: Vec2.zero(), size: vec2(1, 1) },
+  press: Press = :elsewhere,
   seconds: F64 = 0.0,
   blown: Vec2 = Vec2.zero(),
 }
@@ -101,6 +105,9 @@ fn World.step_view(edit self, seconds: F32) {
 
 pub fn World.grant(edit self, wish: Wish) {
   match wish {
+    :press(at) => @press_on(@target_at(@camera.to_picture(at)))
+    :hold => @hold()
+    :tap(_) | :drag(_, _) if @press == :spent => {}
     :tap(at) => @tap(@camera.to_picture(at))
     :drag(from, to) => @drag(@camera.to_picture(from), @camera.to_picture(to))
     :turn_wind(angle) => {
@@ -164,6 +171,17 @@ fn World.read_the_next(edit self) {
   }
 
   if chosen is some(number) { @read(number) }
+}
+
+fn World.press_on(edit self, target: Target) {
+  @press = if target is :tree(place) { :on_tree(place) } else { :elsewhere }
+}
+
+fn World.hold(edit self) {
+  :on_tree(place) = @press else return
+  index = @savanna.woodland.find(place) else return
+  @read(@savanna.woodland.trees[index].number)
+  @press = :spent
 }
 
 fn World.tap(edit self, at: Vec2) {

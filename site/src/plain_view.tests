@@ -1,0 +1,76 @@
+import test_tabs { BrowserTab, css, wait }
+import ./looking { height, open_without_drawing, pixel_of, share_clearing, twin_after, width }
+import ./picture/stage
+
+with test_tabs
+
+// This is the middle of the tree at (-17.5, 2.5), which nobody has bitten.
+fn quiet_tree() -> Vec2 { stage.project(vec2(-17.5, 2.5), height: 3) }
+
+fn come_down(tab: BrowserTab, is_finger: Bool, pixel: (F64, F64)) {
+  if is_finger { return tab.finger_down(css("canvas"), pixel.0, pixel.1) }
+  tab.point_at(css("canvas"), pixel.0, pixel.1)
+  tab.pointer_down()
+}
+
+fn lift(tab: BrowserTab, is_finger: Bool) {
+  if is_finger { tab.finger_up() } else { tab.pointer_up() }
+  wait(100ms)
+}
+
+test "holding a tree for half a second reads it, and a quick tap then tickles it" {
+  set_time_limit(12m)
+  is_finger = each(true, false)
+  tab = open_without_drawing(has_touch_screen: is_finger)
+  come_down(tab, is_finger, pixel_of(quiet_tree()))
+  wait(400ms)
+  expect tab.count(css(".diary")) == 0
+  wait(200ms)
+  expect tab.count(css(".diary")) == 1
+  wait(400ms)
+  lift(tab, is_finger)
+  expect tab.has_text(css(".story"), "opens its diary")
+
+  var twin = twin_after(1s)
+  twin.grant(:read(0))
+  share_clearing(tab, edit twin)
+  wait(2s)
+  for _ in 0..26 { twin.step(0.1) }
+  at = (quiet_tree() - twin.camera.view().top_left) / twin.camera.view().size
+  come_down(tab, is_finger, (F64(at.x) * F64(width), F64(at.y) * F64(height)))
+  wait(100ms)
+  lift(tab, is_finger)
+  wait(1s)
+  expect tab.has_text(css(".story"), "The tree giggles") and tab.count(css(".diary")) == 1
+}
+
+test "a drag, a second finger or a canceled touch on a tree opens nothing" {
+  set_time_limit(12m)
+  tab = open_without_drawing(has_touch_screen: true)
+  (x, y) = pixel_of(quiet_tree())
+  tab.finger_down(css("canvas"), x, y)
+  wait(200ms)
+  tab.finger_move(css("canvas"), x - 60.0, y)
+  wait(2s)
+  tab.finger_up()
+  expect tab.is_visible("Wind from the east")
+
+  for finger in 1..=2 {
+    tab.finger_down(css("canvas"), x, y - F64(finger) * 4.0, finger: finger)
+  }
+
+  wait(1s)
+  for finger in 1..=2 { tab.finger_up(finger: finger) }
+
+  tab.finger_down(css("canvas"), x, y)
+  tab.cancel_touch()
+  wait(1s)
+  expect tab.count(css(".diary")) == 0
+
+  // The card opens under this finger, and takes no click from it.
+  (east, north) = pixel_of(stage.project(vec2(21.5, 11.5), height: 0.8))
+  tab.finger_down(css("canvas"), east, north)
+  wait(1s)
+  lift(tab, true)
+  expect tab.has_text(css(".diary li"), "Bitten by Mosi")
+}
