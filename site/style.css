@@ -127,6 +127,10 @@ main:has(.diary) > header {
 .diary li button:hover { background: #f09a1240; }
 .diary li .facts { display: block; }
 
+.heights { position: fixed; inset: 0; width: 100%; height: 100%; pointer-events: none; user-select: none; }
+.heights :is(path, polygon) { stroke: var(--ink); stroke-width: 0.75; }
+.heights text { font-size: 12px; font-style: italic; text-anchor: end; dominant-baseline: central; fill: var(--ink); stroke: var(--paper); stroke-width: 3; stroke-linejoin: round; paint-order: stroke; }
+
 @media (max-height: 32rem) {
   .clearing { bottom: 3rem; }
 }

@@ -4,6 +4,7 @@ import widgets/shortcuts
 import widgets/tooltips
 import ./card { Card }
 import ./diary_card { DiaryCard }
+import ./heights { Heights }
 import ./keys
 import ./plain_view { Plain }
 import ./play
@@ -20,6 +21,7 @@ view Page() {
   <main class="light" on.keydown={press(event)}>
     <Plain/>
     <div class="clearing"></div>
+    if play.ruler is some(ruler) { <Heights ruler={ruler}/> }
     <Heading/>
     if play.thoughts is some(thoughts) {
       <Card thoughts={thoughts} on.close={play.ask(:step_back)}/>

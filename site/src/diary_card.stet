@@ -41,8 +41,12 @@ fn Notice.of(number: Int, warning: Warning, tree: Tree) -> Notice {
   Notice {
     number,
     sender: warning.sender,
-    cause: if warning.biter is some(kin) { "Bitten by {kin.title}" } else { "A false alarm" },
-    detail: "{in_words(tree.age - warning.age)} ago, from a tree {bearing(tree.place, warning.source)}",
+    cause: if warning.biter is some(kin) {
+      "A tree bitten by {kin.title}"
+    } else {
+      "A false alarm"
+    },
+    detail: "{in_words(tree.age - warning.age)} ago, from {bearing(tree.place, warning.source)}",
   }
 }
 

@@ -36,15 +36,15 @@ fn notices_at(edit savanna: Savanna, second: Int, x: Int, y: Int) -> List<Text> 
   while savanna.ticks < (45 + second) * 10 { savanna.tick() }
   index = savanna.woodland.find(Spot { x, y }) else panic("no tree stands there")
   Pages.of(savanna.woodland.trees[index]).notices
-    .map(notice => "{notice.cause}, {notice.detail.cut_text("from a tree ").1 else ""}")
+    .map(notice => "{notice.cause}, {notice.detail.cut_text("from ").1 else ""}")
 }
 
 test "the card lists the last three warnings, newest first" {
   var savanna = Savanna.new(1)
   expect notices_at(edit savanna, 600, -450, 2000) == [
-    "Bitten by Jabu, 13 m to the northwest",
-    "Bitten by Nia, 16 m to the northeast",
-    "Bitten by Amani, 33 m to the east",
+    "A tree bitten by Jabu, 13 m to the northwest",
+    "A tree bitten by Nia, 16 m to the northeast",
+    "A tree bitten by Amani, 33 m to the east",
   ]
 }
 
@@ -54,7 +54,7 @@ test "the card tells a false alarm from a true one" {
   savanna.tickle(Spot { x: -1750, y: 250 })
   expect notices_at(edit savanna, 15, 250, 150) == ["A false alarm, 20 m to the west"]
   expect notices_at(edit savanna, 15, 1500, 450)
-    == ["A false alarm, 33 m to the west", "Bitten by Nia, 13 m to the west"]
+    == ["A false alarm, 33 m to the west", "A tree bitten by Nia, 13 m to the west"]
 }
 
 fn press(tab: BrowserTab, key: Str) {
@@ -70,7 +70,7 @@ test "R reads the most eaten tree, and its warning leads to the sender" with tes
   expect tab.texts(css(".diary td:first-child")) == ["Mosi", "Zuri", "Amani", "Jabu", "Nia", "Pip"]
   expect meals_shown(tab) == "Amani 51/17, Jabu 49/17"
   expect tab.texts(css(".diary li"))
-    == ["Bitten by Mosi 6 seconds ago, from a tree 15 m to the west"]
+    == ["A tree bitten by Mosi 6 seconds ago, from 15 m to the west"]
   expect not tab.is_visible("No warnings have come.")
 
   tab.click(css(".diary li button"))
@@ -168,6 +168,12 @@ test "in any window, the card can all be read, and covers no control and no crow
     for k in 0..9 {
       at = on_tree(tree, F32(k % 3 - 1) * reach, [1.8, 4.0, top][k / 3])
       expect not is_under(tab, ".diary", twin, at) and not is_under(tab, "header", twin, at)
+    }
+
+    names = tab.bounding_boxes(css(".heights text"))
+    for k, name in names {
+      expect is_inside(name, window) and not leaves.any(leaf => leaf.overlaps(name))
+      expect k == 0 or name.y >= names[k - 1].y + 12.9
     }
 
     expect card.height >= 120.0 and not tab.overflows_horizontally(css(".diary"))

@@ -9,6 +9,7 @@ import ./picture/breeze
 import ./picture/coat
 import ./picture/flourishes
 import ./picture/foliage
+import ./picture/ghosts
 import ./picture/ground { Tussock }
 import ./picture/marks
 import ./picture/paper
@@ -38,6 +39,7 @@ fn actors_from_far_to_near(world: World, scene: Scene) -> List<Actor> {
   for tree in world.savanna.woodland.trees {
     var shape = Acacia.of(tree, scene, world.between)
     if world.followed is some(kin) { shape.unveil(Cutout.at(world.figures[Int(kin)].ground)) }
+    if world.tree_being_read() is some(open) and acacia.is_in_front(tree, open) { shape.veil = 1 }
     actors.push(:tree(shape, gpu.Buffer.of(acacia.sprigs(tree))))
   }
 
@@ -65,6 +67,10 @@ pub fn Painter.draw(self, world: World, canvas: HTMLCanvasElement) {
     amber.draw_glow(edit pass, wisps, scene)
     draw_actors(edit pass, actors, wisps, scene)
     breeze.draw(edit pass, scene)
+    if world.tree_being_read() is some(tree) {
+      ghosts.draw(edit pass, Acacia.of(tree, scene, world.between), ghosts.of_tree(tree))
+    }
+
     draw_flourishes(edit pass, actors, scene)
     if world.mark is some(mark) { marks.draw(edit pass, mark, scene) }
     paper.draw(edit pass)

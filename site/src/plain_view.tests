@@ -72,5 +72,5 @@ test "a drag, a second finger or a canceled touch on a tree opens nothing" {
   tab.finger_down(css("canvas"), east, north)
   wait(1s)
   lift(tab, true)
-  expect tab.has_text(css(".diary li"), "Bitten by Mosi")
+  expect tab.has_text(css(".diary li"), "bitten by Mosi")
 }

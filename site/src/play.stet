@@ -6,6 +6,7 @@ import page
 import shading { Camera2d, vec2 }
 import ./card { Thoughts }
 import ./diary_card { Pages }
+import ./heights { Ruler }
 import ./painter { Painter }
 import ./touch { Wish }
 import ./world { World }
@@ -19,6 +20,7 @@ pub var has_gpu: Bool? = none
 pub var wind_degrees = 0
 pub var thoughts: Thoughts? = none
 pub var pages: Pages? = none
+pub var ruler: Ruler? = none
 pub var story_line = ""
 pub var is_close_up = false
 pub var is_hurrying = false
@@ -83,6 +85,8 @@ fn report(world: World) {
   @wind_degrees = world.savanna.weather.angle.to_degrees().round().to_int_clamped()
   @thoughts = world.followed.map(kin => Thoughts.of(world.savanna.herd[Int(kin)]))
   @pages = world.tree_being_read().map(tree => Pages.of(tree))
+  @ruler = world.tree_being_read()
+    .map(tree => Ruler.beside(tree, world.camera.view(), F64(Window.size().1)))
   @story_line = world.story.line
   @is_close_up = world.has_subject() or world.camera.is_steered
   @is_hurrying = world.is_hurrying

@@ -176,3 +176,21 @@ test "a slow press on the grass or on a giraffe is still a tap" {
   for wish in [Wish.press(mosi), :hold, :tap(mosi)] { world.grant(wish) }
   expect world.followed == Kin.mosi
 }
+
+test "the tree that's being read takes a tap through a faint one in front of it" {
+  var world = World.new(1), hidden = 0
+  for tree in copy world.savanna.woodland.trees {
+    at = in_window(world, stage.project(ground_of(tree.place), height: 0.5))
+    var unread = copy world, reading = copy world
+    unread.grant(:tap(at))
+    front = unread.savanna.woodland.trees.first_where(other => other.alarm == 50) else continue
+    if front.place == tree.place { continue }
+    expect acacia.is_in_front(front, tree) and not acacia.is_in_front(tree, front)
+    reading.grant(:read(tree.number))
+    reading.grant(:tap(at))
+    expect open_tree(reading).alarm == 50
+    hidden += 1
+  }
+
+  expect hidden > 0
+}

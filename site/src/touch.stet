@@ -8,8 +8,8 @@ import ./rules/kin { Kin }
 import ./rules/plain { Spot }
 import ./rules/tree { Tree }
 
-// Places in the window run from (0, 0) to (1, 1), and angles are counterclockwise. A finger comes down
-// with a `press`, and a `hold` follows if it stays still.
+// Places in the window run from (0, 0) to (1, 1), and angles are counterclockwise. A finger comes
+// down with a `press`, and a `hold` follows if it stays still.
 pub type Wish =
   | press(at: Vec2)
   | hold
@@ -29,12 +29,23 @@ pub type Wish =
 
 pub type Target = giraffe(Kin) | tree(Spot) | grass(Spot) | sky
 
-// What's drawn at a place in the picture. A giraffe comes first, even if it's seen through a tree.
-pub fn target_at(at: Vec2, figures: [Figure], trees: [Tree], scene: Scene, between: F32) -> Target {
+// What's drawn at a place in the picture. A giraffe comes first, even if it's seen through a tree,
+// and then the tree that's being read, since those in front of it are faint.
+pub fn target_at(
+  at: Vec2,
+  figures: [Figure],
+  trees: [Tree],
+  reading: Int?,
+  scene: Scene,
+  between: F32,
+) -> Target {
   touched = figures.filter(figure => figure.pose(0).is_at(at))
   if touched.min_by(figure => figure.ground.y) is some(figure) { return :giraffe(figure.kin) }
   in_line = trees.filter(tree => Acacia.of(tree, scene, between).is_at(at, acacia.sprigs(tree)))
-  if in_line.min_by(tree => tree.place.y) is some(tree) { return :tree(tree.place) }
+  if in_line.min_by(tree => (tree.number != reading, tree.place.y)) is some(tree) {
+    return :tree(tree.place)
+  }
+
   if at.y < horizon { :sky } else { :grass(stage.spot_of(stage.ground_under(at))) }
 }
 

@@ -196,7 +196,7 @@ fn World.tap(edit self, at: Vec2) {
 
 fn World.target_at(self, at: Vec2) -> Target {
   // The size of a pixel makes no difference to where things are.
-  touch.target_at(at, @figures, @savanna.woodland.trees, @scene(1), @between)
+  touch.target_at(at, @figures, @savanna.woodland.trees, @reading, @scene(1), @between)
 }
 
 fn World.drag(edit self, from: Vec2, to: Vec2) {

@@ -71,6 +71,14 @@ pub fn extent(tree: Tree) -> Camera2d {
   }
 }
 
+// Whether one tree stands between the viewer and some part of another.
+pub fn is_in_front(tree: Tree, other: Tree) -> Bool {
+  (near, far) = (extent(tree), extent(other))
+  shared =
+    (near.top_left + near.size).min(far.top_left + far.size) - near.top_left.max(far.top_left)
+  tree.number != other.number and tree.place.y <= other.place.y and shared.x > 0 and shared.y > 0
+}
+
 pub fn sprigs(tree: Tree) -> List<Sprig> {
   List.filled_by(tree.crown.twigs.size, index => {
     twig = tree.crown.twigs[index]

@@ -29,7 +29,9 @@ pub fn Twig.new(height: Int, wild_offset: i16) -> Twig {
 pub fn Twig.leaves(self) -> Int { @sprouted - @eaten }
 
 // Each bite nips the twig back toward the trunk, which is what carves a crown.
-pub fn Twig.offset(self) -> Int { Int(@wild_offset) * (5 - @nips) / 5 }
+pub fn Twig.offset(self) -> Int { @offset_after(@nips) }
+
+pub fn Twig.offset_after(self, nips: Int) -> Int { Int(@wild_offset) * (5 - nips) / 5 }
 
 // A shorter twig has room for fewer leaves.
 pub fn Twig.room(self) -> Int { full_twig - @nips * 3 / most_nips }
