@@ -91,6 +91,12 @@ main > footer { position: fixed; inset: auto 0.8rem 0.8rem; display: flex; gap: 
   .thoughts > svg { height: 2rem; }
 }
 
+/* With a line more, about trees that have gone, it still reaches no lower. */
+@media (max-height: 50rem) and (orientation: portrait) {
+  .thoughts:has(.gone) { padding-block: 0.25rem 0.35rem; }
+  .thoughts:has(.gone) > svg { height: 2rem; margin-block: 0.1rem; }
+}
+
 @media (max-height: 32rem) and (orientation: landscape) {
   .thoughts { top: 0.4rem; right: 0.4rem; width: clamp(11rem, 50vw - 8rem, 18rem); }
 }

@@ -1,6 +1,7 @@
 // The card that shows what a followed giraffe is thinking: each mouthful at this tree, against what
 // it has lately averaged elsewhere.
 import icons { Icon }
+import ./rules/diary { Tally }
 import ./rules/giraffe { Giraffe }
 import ./rules/kin { Kin }
 
@@ -8,15 +9,24 @@ import ./rules/kin { Kin }
 const best_mouthful = 300
 const most_bars = 20
 
-pub data Thoughts { kin: Kin, mouthfuls: List<Size>, standard: Int, swallowed: Int, verdict: Text }
+// `gone` is how many of the leaves that it has swallowed came from trees that have gone.
+pub data Thoughts {
+  kin: Kin,
+  mouthfuls: List<Size>,
+  standard: Int,
+  swallowed: Int,
+  gone: Int,
+  verdict: Text,
+}
 
-pub fn Thoughts.of(giraffe: Giraffe) -> Thoughts {
+pub fn Thoughts.of(giraffe: Giraffe, gone: Tally) -> Thoughts {
   mouthfuls = giraffe.appetite.mouthfuls
   Thoughts {
     kin: giraffe.kin,
     mouthfuls: mouthfuls[max(mouthfuls.size - most_bars, 0)..],
     standard: giraffe.appetite.last_standard,
     swallowed: giraffe.swallowed,
+    gone: gone.eaten_by(giraffe.kin),
     verdict: verdict_of(giraffe),
   }
 }
@@ -31,6 +41,13 @@ fn verdict_of(giraffe: Giraffe) -> Text {
   }
 }
 
+fn Thoughts.facts(self) -> Text {
+  (height, leaves) = ((F64(@kin.height) / 100.0).to_fixed(1), @swallowed.with_commas())
+  if @gone == 0 { return "{height} m tall, {leaves} leaves eaten" }
+  whose = if @kin.is_female { "her" } else { "his" }
+  "{height} m tall. {@gone.with_commas()} of {whose} {leaves} leaves came from trees that have gone."
+}
+
 fn bar_height(worth: Int) -> F64 { F64(worth) * 60.0 / F64(best_mouthful) }
 
 pub view Card(thoughts: Thoughts, on.close) {
@@ -41,9 +58,7 @@ pub view Card(thoughts: Thoughts, on.close) {
     <button class="ghost icon small" aria-label="Stop following" on.click={on.close()}>
       <Icon name={icons.x}/>
     </button>
-    <p class="facts">
-      "{(F64(thoughts.kin.height) / 100.0).to_fixed(1)} m tall, {thoughts.swallowed.with_commas()} leaves eaten"
-    </p>
+    <p class="facts" class.gone={thoughts.gone > 0}>{thoughts.facts()}</p>
     <svg
       viewBox="0 0 220 64"
       preserveAspectRatio="none"

@@ -5,7 +5,7 @@ test "the card says that a giraffe is staying just when its last bar is up to th
   for _ in 0..6000 {
     savanna.tick()
     for giraffe in savanna.herd {
-      thoughts = Thoughts.of(giraffe)
+      thoughts = Thoughts.of(giraffe, savanna.woodland.gone)
       verdicts.add(thoughts.verdict)
       last = thoughts.mouthfuls.last() else continue
       expect thoughts.verdict.ends_with("Staying.") == (last >= thoughts.standard)

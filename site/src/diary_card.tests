@@ -182,3 +182,46 @@ test "in any window, the card can all be read, and covers no control and no crow
     expect is_inside(tab.bounding_box(css(".diary ol")), card)
   }
 }
+
+test "a dead tree's card says so, then closes, and its giraffes' cards count its leaves"
+    with test_tabs {
+  set_time_limit(20m)
+  tab = open_without_drawing(has_touch_screen: true)
+  for key in ["r", "r", "h"] { tab.press(key) }
+  tab.set_frame_rate(5)
+  wait(146.8s)
+  tab.press("h")
+  tab.set_frame_rate(10)
+  expect tab.is_visible("This tree has died, 15 minutes 25 seconds old.")
+  expect meals_shown(tab) == "Mosi 57/19, Zuri 66/22, Amani 180/60, Jabu 54/18, Nia 135/44"
+  expect becomes_true(12s, () => tab.count(css(".diary")) == 0)
+  expect tab.is_visible("The old tree has withered away, and its diary has gone with it.")
+
+  for _ in 0..3 { tab.press("g") }
+  wait(100ms)
+  expect tab.is_visible("4.6 m tall. 180 of her 1,474 leaves came from trees that have gone.")
+  crowded = windows_crowded_by_card(tab)
+
+  for _ in 0..3 { tab.press("g") }
+  wait(100ms)
+  expect tab.texts(css("aside h2")) == ["Pip"] and not tab.has_text(css("aside"), "have gone")
+  crowded_anyway = windows_crowded_by_card(tab)
+  expect crowded == crowded_anyway and not crowded.has((320, 568))
+}
+
+// Those where a giraffe's card reaches into the 5 m in the middle, which the tallest one would
+// fill. It may cover a control in none.
+fn windows_crowded_by_card(tab: BrowserTab) -> List<(Int, Int)> {
+  var crowded = List<(Int, Int)>()
+  for (wide, high) in windows {
+    tab.resize(wide, high)
+    (window, card) = (tab.bounding_box(css("canvas")), tab.bounding_box(css(".thoughts")))
+    expect is_inside(card, window)
+    expect not tab.bounding_boxes(css("footer .leaf")).any(leaf => leaf.overlaps(card))
+    side = min(window.height, window.width * 1.2) * 5.0 / 12.8
+    (x, y) = ((window.width - side) / 2.0, (window.height - side) / 2.0)
+    if card.overlaps(BoundingBox { x, y, width: side, height: side }) { crowded.push((wide, high)) }
+  }
+
+  crowded
+}
