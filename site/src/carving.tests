@@ -57,3 +57,27 @@ test "the tree that's being read has ghosts and marks, and the one in front fade
   expect not ghosts_of(twin, :amani).any(at => is_amanis(color_seen_by(twin, tab, at)))
   expect color_seen_by(twin, tab, in_front).g < 150 and tab.count(css(".heights")) == 0
 }
+
+test "a tree's shadow runs unbroken from both sides of its foot to the shade of its crown" {
+  set_time_limit(12m)
+  tab = open_without_drawing()
+  var twin = twin_after(500ms)
+  for _ in 0..2 {
+    tab.press("r")
+    twin.grant(:read_the_next)
+  }
+
+  read_in_both(tab, edit twin)
+  pass_time(tab, 200ms)
+  for _ in 0..2 { twin.step(0.1) }
+  tree = twin.tree_being_read() else panic("no diary is open")
+  sunlit = List
+    .filled_by(9, k => on_tree(tree, F32(k) * 0.1 + 1.6, 0.1))
+    .map(at => color_seen_by(twin, tab, at).r)
+    .sorted()[4]
+  for x in [-0.55, 0.5] {
+    for k in 0..5 {
+      expect color_seen_by(twin, tab, on_tree(tree, F32(x), F32(k) * -0.08)).r + 20 < sunlit
+    }
+  }
+}

@@ -39,6 +39,26 @@ pub fn draw_tree(edit pass: RenderPass, tree: Acacia, sprigs: gpu.Buffer<Sprig>,
     ),
     (pixel, _) => rgba(smoothstep(0.5, 0.25, (pixel.uv.y - 0.5).abs()) * tree.opacity(), 0, 0, 1),
   )
+  draw_pool(edit pass, tree, scene)
+}
+
+// The trunk's own shadow is too thin to see, so a pool of shade joins its foot to the crown's.
+fn draw_pool(edit pass: RenderPass, tree: Acacia, scene: Scene) {
+  pass.draw_quads(
+    gpu.Buffer.of([tree]),
+    :max,
+    shape => {
+      size = shape.size() * shape.cutout.scale
+      middle = cast(shape.cutout, shape.bent(vec2(0, 1.1)), scene)
+      Quad {
+        center: middle,
+        across: vec2(size * 1.3, 0),
+        down: middle - shape.cutout.foot + vec2(0, size * 0.24),
+      }
+    },
+    (pixel, shape) =>
+      rgba(smoothstep(0.5, 0.42, (pixel.uv - 0.5).length()) * shape.opacity(), 0, 0, 1),
+  )
 }
 
 pub fn draw_giraffe(edit pass: RenderPass, giraffe: Pose, scene: Scene) {
