@@ -37,9 +37,10 @@ pub fn draw_backdrop(edit pass: RenderPass, scene: Scene) {
 pub data Tussock { ground: Vec2, height: F32, color: Rgb, petal: Rgba }
 
 // They're spread evenly over the picture, from the horizon to well below the plain's near edge.
+// Those after the first `count` are nearer still, for a view that hangs over the picture's foot.
 pub fn tussocks() -> gpu.Buffer<Tussock> {
   count = 6000
-  gpu.Buffer.of(List.filled_by(count, k => {
+  gpu.Buffer.of(List.filled_by(count + 2000, k => {
     seed = i32(k)
     at = vec2(chance(seed, 0) * 96 - 48, mix(horizon + 0.2, 10, (F32(k) / F32(count)).pow(1.25)))
     ground = stage.ground_under(at)
