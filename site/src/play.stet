@@ -83,7 +83,9 @@ fn clearing() -> Camera2d? {
 
 fn report(world: World) {
   @wind_degrees = world.savanna.weather.angle.to_degrees().round().to_int_clamped()
-  @thoughts = world.followed.map(kin => Thoughts.of(world.savanna.herd[Int(kin)], world.savanna.woodland.gone))
+  @thoughts = world.followed.map(
+    kin => Thoughts.of(world.savanna.herd[Int(kin)], world.savanna.woodland.gone)
+  )
   @pages = world.tree_being_read().map(tree => Pages.of(tree))
   @ruler = world.tree_being_read()
     .map(tree => Ruler.beside(tree, world.camera.view(), F64(Window.size().1)))

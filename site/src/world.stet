@@ -147,6 +147,8 @@ pub fn World.tree_being_read(self) -> read Tree? {
 }
 
 fn World.read(edit self, number: Int) {
+  claim identical(@savanna, old @savanna)
+
   if not @savanna.woodland.trees.any(tree => tree.number == number) {
     return @story.tell(story.sender_has_gone)
   }
@@ -159,6 +161,8 @@ fn World.read(edit self, number: Int) {
 fn west_to_east(tree: Tree) -> (Int, Int) { (tree.place.x, tree.place.y) }
 
 fn World.read_the_next(edit self) {
+  claim identical(@savanna, old @savanna)
+
   trees = @savanna.woodland.trees
   chosen = if @tree_being_read() is some(open) {
     trees.min_by(tree => (west_to_east(tree) <= west_to_east(open), west_to_east(tree)))?.number
@@ -178,6 +182,8 @@ fn World.press_on(edit self, target: Target) {
 }
 
 fn World.hold(edit self) {
+  claim identical(@savanna, old @savanna)
+
   :on_tree(place) = @press else return
   index = @savanna.woodland.find(place) else return
   @read(@savanna.woodland.trees[index].number)

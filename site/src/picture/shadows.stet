@@ -56,8 +56,12 @@ fn draw_pool(edit pass: RenderPass, tree: Acacia, scene: Scene) {
         down: middle - shape.cutout.foot + vec2(0, size * 0.24),
       }
     },
-    (pixel, shape) =>
-      rgba(smoothstep(0.5, 0.42, (pixel.uv - 0.5).length()) * shape.opacity(), 0, 0, 1),
+    (pixel, shape) => rgba(
+      smoothstep(0.5, 0.42, (pixel.uv - 0.5).length()) * shape.opacity(),
+      0,
+      0,
+      1,
+    ),
   )
 }
 

@@ -36,10 +36,14 @@ spec fn are_aloft(twigs: [Twig]) -> Bool {
   every twig in twigs { twig.height >= lowest_twig }
 }
 
+spec fn are_unbitten(twigs: [Twig]) -> Bool {
+  laws.leaves_lost(twigs) == 0 and every twig in twigs { twig.nips == 0 }
+}
+
 // A bare crown: flat boughs on either side of the trunk, one above another, and an umbrella on top.
 pub fn Crown.new(height: Int, radius: Int, edit rng: Rng) -> Crown {
   require height >= lowest_twig + 3 * row_gap
-  claim result.leaves == 0
+  claim result.leaves == 0 and are_unbitten(result.twigs)
 
   var twigs = List<Twig>()
   for side in [-1, 1] {
@@ -64,6 +68,7 @@ pub fn Crown.new(height: Int, radius: Int, edit rng: Rng) -> Crown {
 
 fn add_row(edit twigs: List<Twig>, level: Int, from: Int, to: Int, edit rng: Rng) {
   claim leaves_on(twigs) == leaves_on(old twigs)
+  claim if are_unbitten(old twigs) { are_unbitten(twigs) }
   claim if level >= lowest_twig and are_aloft(old twigs) { are_aloft(twigs) }
 
   gaps = max((to - from).abs() / twig_gap, 1)
@@ -94,6 +99,7 @@ pub fn Crown.bite(edit self, trunk: Spot, index: Int, reach: Reach) -> Size {
   claim result
     == (if reach.covers(trunk, bitten) { min(bitten.leaves(), twig.leaves_per_bite) } else { 0 })
   claim @leaves == old @leaves - result
+  claim laws.leaves_lost(@twigs) == laws.leaves_lost(old @twigs) + result
   claim @twigs.size == old @twigs.size
 
   // Nothing is touched that's over the giraffe's head, or otherwise out of its reach.

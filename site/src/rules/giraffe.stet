@@ -79,6 +79,10 @@ pub fn Giraffe.tick(edit self, edit woodland: Woodland) {
     }
   }
 
+  claim every k, was in trees {
+    laws.credits(was, woodland.trees[k], @kin, laws.swallowed_at(was.place, old self, self))
+  }
+
   @was = @place
   @appetite.tick()
   match @activity {

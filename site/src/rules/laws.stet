@@ -3,6 +3,7 @@
 import ./air { Puff, lifetime }
 import ./appetite { Appetite, Meal, meals_remembered, ticks_per_mouthful }
 import ./crown { Crown }
+import ./diary { Cut, Diary, Warning }
 import ./giraffe { Giraffe }
 import ./kin { Kin, Side }
 import ./plain { Spot }
@@ -30,6 +31,7 @@ pub spec fn is_seedling(tree: Tree) -> Bool {
     and tree.alarm == 0
     and tree.wariness == 0
     and tree.bitterness == 0
+    and is_blank(tree.diary)
 }
 
 pub spec fn only_adds_seedlings(before: [Tree], after: [Tree]) -> Bool {
@@ -67,6 +69,7 @@ pub spec fn crown_lasts(was: Crown, now: Crown) -> Bool {
 
 pub spec fn tree_lasts(was: Tree, now: Tree) -> Bool {
   now.place == was.place
+    and now.number == was.number
     and now.lifespan == was.lifespan
     and was.age <= now.age <= was.age + 1
     and crown_lasts(was.crown, now.crown)
@@ -134,6 +137,7 @@ pub spec fn is_only_browsed(was: Tree, now: Tree) -> Bool {
     and now.age == was.age
     and now.wariness == was.wariness
     and now.bitterness == was.bitterness
+    and now.diary.warnings == was.diary.warnings
     and (is_seedling(now) or not is_seedling(was))
     and (if is_bitten(was, now) { is_alive(now) and now.alarm > 0 } else { now.alarm == was.alarm })
     and every j, twig in was.crown.twigs { now.crown.twigs[j].sprouted == twig.sprouted }
@@ -318,6 +322,8 @@ pub spec fn is_carried(was: Puff, now: Puff, blowing: Wind) -> Bool {
   north = now.place.y - was.place.y
   now.number == was.number
     and now.source == was.source
+    and now.sender == was.sender
+    and now.biter == was.biter
     and now.age == was.age + 1
     and (east - blowing.east).abs() <= strongest_eddy
     and (north - blowing.north).abs() <= strongest_eddy
@@ -334,7 +340,10 @@ pub spec fn are_carried(before: [Puff], after: [Puff], blowing: Wind) -> Bool {
 pub spec fn are_given_off(fresh: [Puff], trees: [Tree]) -> Bool {
   alarmed = trees.filter(tree => tree.alarm > 0)
   fresh.size == alarmed.size and every k, puff in fresh {
-    puff.age == 0 and puff.source == alarmed[k].place and puff.place == puff.source
+    puff.age == 0
+      and puff.source == alarmed[k].place
+      and puff.sender == alarmed[k].number
+      and puff.place == puff.source
   }
 }
 
@@ -386,6 +395,144 @@ pub spec fn is_only_alarmed(was: Tree, now: Tree) -> Bool {
     and tree_lasts(was, now)
     and now.age == was.age
     and identical(now.crown, was.crown)
+    and identical(now.diary, was.diary)
     and now.wariness == was.wariness
     and now.bitterness == was.bitterness
+}
+
+// Each leaf and each cut is entered once, at the tree that lost it, under the giraffe that took it.
+
+spec fn is_blank(diary: Diary) -> Bool {
+  diary.cuts.is_empty()
+    and diary.warnings.is_empty()
+    and every kin: Kin { diary.leaves.eaten_by(kin) == 0 }
+}
+
+pub spec fn leaves_lost(twigs: [Twig]) -> Int { twigs.sum(twig => twig.eaten) }
+
+pub spec fn leaves_listed(diary: Diary) -> Int {
+  spec leaves = diary.leaves
+  leaves.eaten_by(:mosi)
+    + leaves.eaten_by(:zuri)
+    + leaves.eaten_by(:amani)
+    + leaves.eaten_by(:jabu)
+    + leaves.eaten_by(:nia)
+    + leaves.eaten_by(:pip)
+}
+
+// There's one cut for each length that a twig has lost, and no other.
+pub spec fn lists_the_cuts(diary: Diary, twigs: [Twig]) -> Bool {
+  opaque
+
+  (every cut in diary.cuts {
+    0 <= cut.twig < twigs.size and 1 <= cut.nip <= twigs[cut.twig].nips
+  })
+    and every j, twig in twigs {
+      every nip in 1..=twig.nips {
+        diary.cuts.count(cut => cut.twig == j and cut.nip == nip) == 1
+      }
+    }
+}
+
+pub spec fn leaves_entered(trees: [Tree], kin: Kin) -> Int {
+  trees.sum(tree => tree.diary.leaves.eaten_by(kin))
+}
+
+pub spec fn swallowed_at(place: Spot, was: Giraffe, now: Giraffe) -> Int {
+  is_there = was.activity is :browsing(berth, _, _) and berth.tree == place
+  if is_there { now.swallowed - was.swallowed } else { 0 }
+}
+
+spec fn keeps_its_cuts(was: Diary, now: Diary) -> Bool {
+  now.cuts.size >= was.cuts.size and every c, cut in was.cuts { now.cuts[c] == cut }
+}
+
+spec fn is_at_the_cutters_height(cut: Cut, twigs: [Twig]) -> Bool {
+  0 <= cut.twig < twigs.size and is_at_its_height(cut.kin, twigs[cut.twig])
+}
+
+// What one giraffe's turn does to a tree's diary, if it swallows this many leaves there.
+pub spec fn credits(was: Tree, now: Tree, biter: Kin, leaves: Int) -> Bool {
+  keeps_its_cuts(was.diary, now.diary)
+    and (every kin: Kin {
+      now.diary.leaves.eaten_by(kin)
+        == was.diary.leaves.eaten_by(kin) + (if kin == biter { leaves } else { 0 })
+    })
+    and every c in was.diary.cuts.size..now.diary.cuts.size {
+      cut = now.diary.cuts[c]
+      cut.kin == biter and leaves > 0 and is_at_the_cutters_height(cut, was.crown.twigs)
+    }
+}
+
+// Each giraffe's count goes up by what it swallowed at this tree.
+pub spec fn credits_the_eaters(
+  was: Tree,
+  now: Tree,
+  herd_before: [Giraffe],
+  herd: [Giraffe],
+) -> Bool {
+  herd.size == herd_before.size and every k, giraffe in herd {
+    now.diary.leaves.eaten_by(giraffe.kin)
+      == was.diary.leaves.eaten_by(giraffe.kin) + swallowed_at(was.place, herd_before[k], giraffe)
+  }
+}
+
+// The old cuts stay. A new one is under a giraffe that has just eaten here, and is at its height.
+pub spec fn credits_the_cutters(was: Tree, now: Tree) -> Bool {
+  keeps_its_cuts(was.diary, now.diary) and every c in was.diary.cuts.size..now.diary.cuts.size {
+    cut = now.diary.cuts[c]
+    now.diary.leaves.eaten_by(cut.kin) > was.diary.leaves.eaten_by(cut.kin)
+      and is_at_the_cutters_height(cut, was.crown.twigs)
+  }
+}
+
+// A diary tells only of scent that reached its tree through the air.
+
+pub spec fn is_brought_by(warning: Warning, puff: Puff, place: Spot) -> Bool {
+  warning.sender == puff.sender
+    and warning.source == puff.source
+    and warning.biter == puff.biter
+    and puff.source != place
+    and puff.age < lifetime
+    and squared_distance(puff.place, place) <= puff.radius() * puff.radius()
+}
+
+// The old warnings stay. A new one is dated now, and is of a puff that lies on the living tree.
+pub spec fn tells_only_of_scent(was: Tree, now: Tree, puffs: [Puff]) -> Bool {
+  (before, after) = (was.diary.warnings, now.diary.warnings)
+  after.size >= before.size
+    and (every w, warning in before { after[w] == warning })
+    and every w in before.size..after.size {
+      is_alive(now)
+        and after[w].age == now.age
+        and any puff in puffs { is_brought_by(after[w], puff, now.place) }
+    }
+}
+
+// All that a tick does to a tree before the giraffes take their turns.
+pub spec fn only_ages(was: Tree, now: Tree, puffs: [Puff]) -> Bool {
+  tree_lasts(was, now)
+    and now.age == was.age + 1
+    and now.alarm == max(was.alarm - 1, 0)
+    and only_grows(was.crown, now.crown)
+    and heeds_the_air(was, now, puffs)
+    and identical(now.diary.leaves, was.diary.leaves)
+    and now.diary.cuts == was.diary.cuts
+    and tells_only_of_scent(was, now, puffs)
+}
+
+// All that a whole tick does to a tree.
+pub spec fn ticks_lawfully(
+  was: Tree,
+  now: Tree,
+  herd_before: [Giraffe],
+  herd: [Giraffe],
+  puffs: [Puff],
+) -> Bool {
+  bites_are_in_reach(was, now, herd_before, herd)
+    and heeds_the_air(was, now, puffs)
+    and is_alarmed_by_bites(was, now)
+    and credits_the_eaters(was, now, herd_before, herd)
+    and credits_the_cutters(was, now)
+    and tells_only_of_scent(was, now, puffs)
 }

@@ -1,11 +1,13 @@
 // The whole of the rules: the weather, the woodland and the herd, a tick at a time.
 import math { pi }
 import random { Rng }
+import ./air { Puff }
 import ./choice { Choice }
 import ./giraffe { Giraffe }
 import ./kin { Kin }
 import ./laws
 import ./plain { Spot, ticks_per_second }
+import ./tree { Tree }
 import ./wind { Weather }
 import ./woodland { Woodland }
 
@@ -32,6 +34,14 @@ pub type Savanna {
 }
   // Each leaf that was eaten went into exactly one giraffe.
   claim @herd.sum(giraffe => giraffe.swallowed) == @woodland.eaten
+
+  // All that a giraffe has eaten is in the standing trees' diaries, or came from trees that have
+  // gone.
+  claim every k, giraffe in @herd { Int(giraffe.kin) == k }
+  claim every giraffe in @herd {
+    laws.leaves_entered(@woodland.trees, giraffe.kin) + @woodland.gone.eaten_by(giraffe.kin)
+      == giraffe.swallowed
+  }
 
   // The page changes a savanna only by these methods.
   claim every pub method { laws.shapes_last(old @woodland.trees, @woodland.trees) }
@@ -98,13 +108,70 @@ pub fn Savanna.tick(edit self) {
     }
   }
 
+  // A diary tells of the bites that were taken at its tree, and of the scent that reached it.
+  claim every was in trees {
+    every now in @woodland.trees {
+      if laws.is_same_tree(was, now) {
+        laws.credits_the_eaters(was, now, herd, @herd)
+          and laws.credits_the_cutters(was, now)
+          and laws.tells_only_of_scent(was, now, @woodland.air.puffs)
+      }
+    }
+  }
+
   @ticks += 1
   @weather.tick()
   @woodland.tick(@weather.wind(), @ticks)
   @woodland.clear_dead_wood()
   @sow()
+  spec unbrowsed = @woodland.trees
+  prove every now in unbrowsed {
+    laws.is_seedling(now)
+      or any was in trees { laws.is_same_tree(was, now) and laws.tree_lasts(was, now) }
+  }
+
+  prove every was in trees {
+    every now in unbrowsed {
+      if laws.is_same_tree(was, now) { laws.only_ages(was, now, @woodland.air.puffs) }
+    }
+  }
+
+  prove laws.shapes_last(trees, unbrowsed)
   @browse()
+  prove every was in trees {
+    every t, now in @woodland.trees {
+      if laws.is_same_tree(was, now) {
+        laws.ticks_lawfully(was, now, herd, @herd, @woodland.air.puffs)
+      }
+    }
+  } by {
+    if laws.is_same_tree(was, now) {
+      aged_then_browsed(was, unbrowsed[t], now, herd, @herd, @woodland.air.puffs)
+    }
+  }
+
+  spec browsers = @herd
   @send_on()
+  prove every k, giraffe in @herd {
+    giraffe.kin == browsers[k].kin
+      and giraffe.place == browsers[k].place
+      and giraffe.swallowed == browsers[k].swallowed
+  }
+}
+
+// Joins the two halves of a tick for one tree.
+proof fn aged_then_browsed(
+  was: Tree,
+  aged: Tree,
+  now: Tree,
+  before: [Giraffe],
+  herd: [Giraffe],
+  puffs: [Puff],
+) {
+  require laws.only_ages(was, aged, puffs) and laws.is_only_browsed(aged, now)
+  require laws.bites_are_in_reach(aged, now, before, herd)
+  require laws.credits_the_eaters(aged, now, before, herd) and laws.credits_the_cutters(aged, now)
+  claim laws.ticks_lawfully(was, now, before, herd, puffs)
 }
 
 // The giraffes take turns, so each one finds what the last has left.
@@ -128,6 +195,12 @@ fn Savanna.browse(edit self) {
   claim every t, was in trees {
     laws.bites_are_in_reach(was, @woodland.trees[t], herd, @herd)
   }
+
+  claim every t, was in trees {
+    laws.credits_the_eaters(was, @woodland.trees[t], herd, @herd)
+  }
+
+  claim every t, was in trees { laws.credits_the_cutters(was, @woodland.trees[t]) }
 
   for k in 0..@herd.size {
     invariant @herd.size == herd.size

@@ -37,6 +37,10 @@ pub type Tree {
   // Nothing starts or prolongs an alarm in a dead tree.
   claim every method { laws.is_alive(old self) or @alarm <= old @alarm }
 
+  // The diary has each leaf and each length that the crown has lost, just once.
+  claim laws.leaves_listed(@diary) == laws.leaves_lost(@crown.twigs)
+  claim laws.lists_the_cuts(@diary, @crown.twigs)
+
 // A seedling, which has no leaves yet.
 pub fn Tree.new(number: Int, place: Spot, edit rng: Rng) -> Tree {
   claim result.place == place and result.crown.leaves == 0
@@ -104,6 +108,10 @@ pub fn Tree.grow(edit self) -> Size {
 
 // Enters the scent that's here now in the diary.
 pub fn Tree.note_warnings(edit self, air: Air) {
+  claim laws.tells_only_of_scent(old self, self, air.puffs)
+  claim identical(self, Tree { ..old self, diary: @diary })
+  claim identical(@diary.leaves, old @diary.leaves) and @diary.cuts == old @diary.cuts
+
   if @is_dead() { return }
   for puff in air.puffs {
     if puff.warns(@place) and puff.strength() > 0 { @diary.smell(puff, @age) }
@@ -115,6 +123,11 @@ pub fn Tree.bite(edit self, index: Int, kin: Kin, reach: Reach) -> Size {
   require 0 <= index < @crown.twigs.size
   claim @crown.leaves == old @crown.leaves - result
   claim if result > 0 { reach.covers(@place, old @crown.twigs[index]) and @alarm > 0 }
+  claim every other: Kin {
+    @diary.leaves.eaten_by(other)
+      == old @diary.leaves.eaten_by(other) + (if other == kin { result } else { 0 })
+  }
+
   claim identical(self, Tree { ..old self, crown: @crown, alarm: @alarm, diary: @diary })
 
   if @is_dead() { return 0 }

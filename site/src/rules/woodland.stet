@@ -33,6 +33,11 @@ pub type Woodland {
     every j, other in @trees { j == k or laws.are_apart(tree.place, other.place) }
   }
 
+  // Trees are numbered as they come up, so no two share a number.
+  claim every k, tree in @trees {
+    tree.number < @planted and every other in @trees[..k] { other.number < tree.number }
+  }
+
   claim every method except [plant, clear_dead_wood] {
     @trees.size == old @trees.size
       and every k, was in old @trees { laws.tree_lasts(was, @trees[k]) }
@@ -84,6 +89,10 @@ pub fn Woodland.bite(edit self, index: Int, twig: Int, kin: Kin, reach: Reach) -
   spec bitten = old @trees[index]
   claim @eaten == old @eaten + result
   claim if result > 0 { reach.covers(bitten.place, bitten.crown.twigs[twig]) }
+  claim every other: Kin {
+    laws.leaves_entered(@trees, other)
+      == laws.leaves_entered(old @trees, other) + (if other == kin { result } else { 0 })
+  }
 
   claim laws.is_only_browsed(bitten, @trees[index])
 
@@ -110,6 +119,7 @@ pub fn Woodland.tick(edit self, blowing: Wind, tick: Int) {
   claim laws.air_moves(old @air.puffs, @air.puffs, blowing, old @trees, tick)
   claim @trees.size == old @trees.size
   claim every k, was in old @trees { laws.heeds_the_air(was, @trees[k], @air.puffs) }
+  claim every k, was in old @trees { laws.tells_only_of_scent(was, @trees[k], @air.puffs) }
 
   // No tree alarms another, or loses a leaf.
   claim every k, was in old @trees {
@@ -117,6 +127,8 @@ pub fn Woodland.tick(edit self, blowing: Wind, tick: Int) {
     now.alarm == max(was.alarm - 1, 0)
       and now.age == was.age + 1
       and laws.only_grows(was.crown, now.crown)
+      and identical(now.diary.leaves, was.diary.leaves)
+      and now.diary.cuts == was.diary.cuts
   }
 
   @air.drift(blowing, tick)
