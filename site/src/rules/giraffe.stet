@@ -127,8 +127,6 @@ proof fn stance_reaches(kin: Kin, feet: Spot, berth: Berth, target: Twig) {
   require laws.is_food(target, kin, berth.side) and target.height >= crown.lowest_twig
   require feet.is_within(lazy_lean, kin.stance(berth, target.offset(), target.height))
   claim laws.reaches(kin, feet, berth.tree, target)
-
-  cases kin
 }
 
 // It keeps to the twig that it wanted while there's something to eat there. Otherwise it picks the
