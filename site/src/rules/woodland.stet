@@ -136,7 +136,9 @@ pub fn Woodland.tick(edit self, blowing: Wind, tick: Int) {
   for edit tree in @trees {
     tree.breathe(@air)
     @sprouted += tree.grow()
-    tree.note_warnings(@air)
+
+    // Any scent leaves a tree wary, so the others needn't search the air again.
+    if tree.wariness > 0 { tree.note_warnings(@air) }
   }
 }
 
