@@ -84,5 +84,6 @@ fn where_it_goes(made: Choice) -> Text {
     (:downwind, false) => "{subject} takes a chance on a crown downwind."
     (:circling_back, true) => "{subject} circles back with {friend}, to start again."
     (:circling_back, false) => "{subject} finds nothing good upwind, and circles back."
+    (:called, _) => "{subject} sets out to answer your call."
   }
 }

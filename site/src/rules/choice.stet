@@ -18,7 +18,7 @@ const longest_meal = 14
 const worthwhile_meal = 4 * leaves_per_bite * 100 * 100
 
 // A giraffe that has come to the upwind end of the woodland circles back, to start over.
-pub type Course = upwind | downwind | circling_back
+pub type Course = upwind | downwind | circling_back | called
 
 pub data Choice { kin: Kin, berth: Berth, course: Course, companion: Kin, is_together: Bool }
 
@@ -33,9 +33,12 @@ fn Prospect.promise(self, is_circling: Bool) -> Int {
   @meal * (100 + @upwind * 7 / 10) / (@walk + longest_meal * ticks_per_mouthful / 2)
 }
 
-// It's none if no free tree has anything that the giraffe can reach.
+// A call comes first. Without one, it's none if no free tree has anything that the giraffe can
+// reach.
 pub fn choose(chooser: Giraffe, herd: [Giraffe], trees: [Tree], blowing: Wind) -> Choice? {
-  claim if result is some(made) {
+  claim if chooser.call is some(berth) {
+    result?.berth == berth
+  } else if result is some(made) {
     not laws.is_taken(herd, made.berth.tree, made.berth.side) and any tree in trees {
       tree.place == made.berth.tree and laws.is_worth_trying(chooser, tree, made.berth.side)
     }
@@ -43,11 +46,21 @@ pub fn choose(chooser: Giraffe, herd: [Giraffe], trees: [Tree], blowing: Wind) -
     laws.has_nowhere_to_go(chooser, herd, trees)
   }
 
+  companion = companion_of(chooser, herd)
+  if chooser.call is some(berth) {
+    return Choice {
+      kin: chooser.kin,
+      berth,
+      course: :called,
+      companion: companion.kin,
+      is_together: false,
+    }
+  }
+
   options = prospects(chooser, herd, trees, blowing)
   is_circling = not options.any(option => option.upwind > 0 and option.meal >= worthwhile_meal)
   best = try options.max_by(option => option.promise(is_circling))
 
-  companion = companion_of(chooser, herd)
   meeting_place = companion.berth()?.tree else companion.place
   nearby = options.filter(option => option.berth.tree.is_within(near, meeting_place))
   least_promise = best.promise(is_circling) * (100 - chooser.kin.devotion) / 100
@@ -99,7 +112,7 @@ fn prospects(chooser: Giraffe, herd: [Giraffe], trees: [Tree], blowing: Wind) ->
     for side in Side.all {
       berth = Berth { tree: tree.place, side }
       meal = meal_hoped_for(chooser.kin, tree, side)
-      if meal == 0 or herd.any(other => other.berth() == berth) { continue }
+      if meal == 0 or herd.any(other => other.holds(berth)) { continue }
       walk = chooser.place.distance_to(chooser.kin.doorstep(berth)) / chooser.kin.stride()
       found.push(Prospect { berth, meal, walk, upwind })
     }

@@ -19,6 +19,7 @@ pub type Activity =
   | browsing(berth: Berth, twig: Int?, ticks: Int)
 
 // `was` is where it was a tick ago, and `swallowed` counts all the leaves that it has eaten.
+// `call` is the berth that the viewer has called it to, until it gets there.
 pub type Giraffe {
   pub readonly kin: Kin,
   pub readonly place: Spot,
@@ -26,6 +27,7 @@ pub type Giraffe {
   pub readonly activity: Activity = :deciding(none, 0),
   pub readonly appetite: Appetite = Appetite(),
   pub readonly swallowed: Int = 0,
+  pub readonly call: Berth? = none,
 }
 
 pub fn Giraffe.new(kin: Kin, place: Spot) -> Giraffe {
@@ -40,6 +42,24 @@ pub fn Giraffe.berth(self) -> Berth? {
     :deciding(_, _) => none
     :walking(berth) | :browsing(berth, _, _) => berth
   }
+}
+
+// A berth is kept for a called giraffe, even while it's finishing a meal at another.
+pub fn Giraffe.holds(self, berth: Berth) -> Bool { @berth() == berth or @call == berth }
+
+// It's still at a tree while it decides where to go from there.
+pub fn Giraffe.is_at(self, tree: Spot) -> Bool {
+  @activity is :browsing(berth, _, _) | :deciding(some(berth), _) and berth.tree == tree
+}
+
+pub fn Giraffe.is_heading_for(self, tree: Spot) -> Bool {
+  @call?.tree == tree or (@activity is :walking(berth) and berth.tree == tree)
+}
+
+// A walker turns at once. Any other giraffe comes when it's ready to go.
+pub fn Giraffe.heed_call(edit self, berth: Berth) {
+  @call = berth
+  if @activity is :walking(_) { @activity = :walking(berth) }
 }
 
 pub fn Giraffe.is_ready_to_go(self) -> Bool {
@@ -98,6 +118,7 @@ fn Giraffe.walk(edit self, berth: Berth) {
   if @place == doorstep {
     @appetite.begin_meal(berth.tree)
     @activity = :browsing(berth, none, 0)
+    @call = none
   }
 }
 

@@ -5,7 +5,7 @@ import ./appetite { Appetite, Meal, meals_remembered, ticks_per_mouthful }
 import ./crown { Crown }
 import ./diary { Cut, Diary, Warning }
 import ./giraffe { Giraffe }
-import ./kin { Kin, Side }
+import ./kin { Berth, Kin, Side }
 import ./plain { Spot }
 import ./tree { Tree, growing_ticks, most_bitter, most_wary, withering_ticks }
 import ./twig { Twig }
@@ -287,11 +287,15 @@ pub spec fn is_worth_trying(giraffe: Giraffe, tree: Tree, side: Side) -> Bool {
     and not (giraffe.activity is :deciding(some(left), _) and left.tree == tree.place)
 }
 
+// It's browsing there, walking there, or has been called there.
+pub spec fn holds(giraffe: Giraffe, berth: Berth) -> Bool {
+  giraffe.call == berth
+    or (giraffe.activity is :walking(own) | :browsing(own, _, _) and own == berth)
+}
+
 pub spec fn is_taken(herd: [Giraffe], tree: Spot, side: Side) -> Bool {
   any other in herd {
-    other.activity is :walking(berth) | :browsing(berth, _, _)
-      and berth.tree == tree
-      and berth.side == side
+    holds(other, Berth { tree, side })
   }
 }
 

@@ -2,9 +2,10 @@
 import math { pi }
 import random { Rng }
 import ./air { Puff }
+import ./calls { Answer }
 import ./choice { Choice }
 import ./giraffe { Giraffe }
-import ./kin { Kin }
+import ./kin { Berth, Kin }
 import ./laws
 import ./plain { Spot, ticks_per_second }
 import ./tree { Tree }
@@ -46,11 +47,10 @@ pub type Savanna {
   // The page changes a savanna only by these methods.
   claim every pub method { laws.shapes_last(old @woodland.trees, @woodland.trees) }
 
-  // Between ticks, nothing touches a giraffe or a puff, and only a tickle touches a standing tree.
-  claim every pub method except [tick] {
-    identical(@herd, old @herd) and identical(@woodland.air, old @woodland.air)
-  }
-
+  // Between ticks, nothing touches a puff, only a call touches a giraffe, and only a tickle touches
+  // a standing tree.
+  claim every pub method except [tick] { identical(@woodland.air, old @woodland.air) }
+  claim every pub method except [tick, call] { identical(@herd, old @herd) }
   claim every pub method except [tick, tickle] {
     laws.only_adds_seedlings(old @woodland.trees, @woodland.trees)
   }
@@ -262,6 +262,17 @@ pub fn Savanna.tickle(edit self, tree: Spot) {
   }
 
   if @woodland.find(tree) is some(index) { @woodland.tickle(index) }
+}
+
+// A tree that has gone counts as dead.
+pub fn Savanna.call(edit self, kin: Kin, tree: Spot) -> Answer {
+  claim identical(self, Savanna { ..old self, herd: @herd })
+  claim result is :coming(_) or identical(self, old self)
+
+  index = @woodland.find(tree) else return :dead
+  answer = calls.answer(@herd[Int(kin)], @herd, @woodland.trees[index])
+  if answer is :coming(side) { @herd[Int(kin)].heed_call(Berth { tree, side }) }
+  answer
 }
 
 // Plants a tree at the place and a couple more around it, as far as there's room. Returns how many.

@@ -1,0 +1,27 @@
+// Whether a giraffe can answer the viewer's call to a tree, and which side it takes.
+import ./giraffe { Giraffe }
+import ./kin { Berth, Kin, Side }
+import ./tree { Tree }
+
+pub type Answer = coming(Side) | too_young | dead | already_there | on_its_way | no_leaves | no_room
+
+pub fn answer(called: Giraffe, herd: [Giraffe], tree: Tree) -> Answer {
+  if tree.is_dead() { return :dead }
+  if not tree.is_grown() { return :too_young }
+  if called.is_at(tree.place) { return :already_there }
+  if called.is_heading_for(tree.place) { return :on_its_way }
+  if not Side.all.any(side => has_leaves(tree, called.kin, side)) { return :no_leaves }
+
+  // The two walks end equally far from the trunk, so the shorter is to the side that it's on.
+  sides: [Side; 2] = if called.place.x <= tree.place.x { [:west, :east] } else { [:east, :west] }
+  for side in sides {
+    is_free = not herd.any(other => other.holds(Berth { tree: tree.place, side }))
+    if is_free and has_leaves(tree, called.kin, side) { return :coming(side) }
+  }
+
+  :no_room
+}
+
+fn has_leaves(tree: Tree, kin: Kin, side: Side) -> Bool {
+  tree.is_grown() and tree.crown.twigs.any(twig => kin.can_browse(twig, side))
+}

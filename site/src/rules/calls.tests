@@ -1,0 +1,175 @@
+import random
+import ./crown { Reach }
+import ./plain { Spot }
+import ./savanna { Savanna }
+
+const far_tree = Spot { x: 2700, y: 2900 }
+const bitter_tree = Spot { x: 1500, y: 450 }
+const jabus_tree = Spot { x: -950, y: 750 }
+const amanis_next = Spot { x: -1750, y: 250 }
+const northern_tree = Spot { x: 1900, y: 3950 }
+
+// The page opens 45 seconds into the savanna's life, and these times are counted from then.
+fn run_until(edit savanna: Savanna, second: Int) {
+  while savanna.ticks < (45 + second) * 10 { savanna.tick() }
+}
+
+fn savanna_at(second: Int) -> Savanna {
+  var savanna = Savanna.new(1)
+  run_until(edit savanna, second)
+  savanna
+}
+
+fn giraffe_of(savanna: Savanna, kin: Kin) -> Giraffe { savanna.herd[Int(kin)] }
+
+fn walks_to(savanna: Savanna, kin: Kin) -> Spot? {
+  if giraffe_of(savanna, kin).activity is :walking(berth) { berth.tree } else { none }
+}
+
+fn browses_at(savanna: Savanna, kin: Kin) -> Berth? {
+  if giraffe_of(savanna, kin).activity is :browsing(berth, _, _) { berth } else { none }
+}
+
+fn tree_at(savanna: Savanna, place: Spot) -> Tree {
+  savanna.woodland.trees.first_where(tree => tree.place == place) else panic("no tree is there")
+}
+
+// A giraffe's leaves and cuts in a tree's diary.
+fn meal(savanna: Savanna, place: Spot, kin: Kin) -> (Int, Int) {
+  diary = tree_at(savanna, place).diary
+  (diary.leaves.eaten_by(kin), diary.cuts_by(kin))
+}
+
+test "a walker turns for the tree that it's called to, eats there once, and goes its own way" {
+  var savanna = savanna_at(15)
+  expect walks_to(savanna, :mosi) == jabus_tree
+  expect savanna.call(:mosi, far_tree) == :coming(:west)
+  run_until(edit savanna, 32)
+  expect walks_to(savanna, :mosi) == far_tree
+  run_until(edit savanna, 33)
+  expect browses_at(savanna, :mosi) == Berth { tree: far_tree, side: :west }
+  run_until(edit savanna, 55)
+  expect meal(savanna, far_tree, :mosi) == (48, 16) and walks_to(savanna, :mosi) == northern_tree
+}
+
+test "two that are called take a side each, and there's no room for a third" {
+  var savanna = savanna_at(15)
+  expect savanna.call(:mosi, far_tree) == :coming(:west)
+  expect savanna.call(:amani, far_tree) == :coming(:east)
+  expect savanna.call(:nia, far_tree) == :no_room and walks_to(savanna, :nia) == amanis_next
+  run_until(edit savanna, 55)
+  expect [Kin.mosi, :amani, :nia].map(kin => meal(savanna, far_tree, kin))
+    == [(48, 16), (42, 14), (0, 0)]
+}
+
+test "a later call replaces an earlier one, even to a bitter tree" {
+  var savanna = savanna_at(15)
+  expect savanna.call(:mosi, far_tree) == :coming(:west)
+  run_until(edit savanna, 20)
+  expect savanna.call(:mosi, bitter_tree) == :coming(:west)
+  expect not savanna.herd.any(giraffe => giraffe.holds(Berth { tree: far_tree, side: :west }))
+  run_until(edit savanna, 26)
+  expect walks_to(savanna, :mosi) == bitter_tree
+  run_until(edit savanna, 28)
+  expect browses_at(savanna, :mosi) == Berth { tree: bitter_tree, side: :west }
+  run_until(edit savanna, 35)
+  expect meal(savanna, bitter_tree, :mosi) == (9, 3) and meal(savanna, far_tree, :mosi) == (0, 0)
+}
+
+test "refused calls leave the savanna as it is where nobody was called" {
+  set_time_limit(120s)
+  var savanna = savanna_at(15)
+  expect savanna.call(:jabu, jabus_tree) == :already_there
+  expect savanna.call(:mosi, jabus_tree) == :on_its_way
+  expect savanna.call(:amani, jabus_tree) == :no_room
+  run_until(edit savanna, 615)
+  uncalled = savanna_at(615)
+  expect savanna.herd == uncalled.herd and savanna.woodland == uncalled.woodland
+}
+
+test "a giraffe that's eating finishes its meal as it would have, and then comes" {
+  var savanna = savanna_at(15), uncalled = savanna_at(15)
+  expect savanna.call(:jabu, far_tree) == :coming(:west)
+
+  // Its side is kept for it meanwhile.
+  var crowded = copy savanna
+  expect crowded.call(:jabu, far_tree) == :on_its_way
+  expect crowded.call(:jabu, jabus_tree) == :already_there
+  expect crowded.call(:mosi, far_tree) == :coming(:east)
+
+  while walks_to(uncalled, :jabu) is none {
+    (called, free) = (giraffe_of(savanna, :jabu), giraffe_of(uncalled, :jabu))
+    expect called.activity == free.activity and called.appetite == free.appetite
+    savanna.tick()
+    uncalled.tick()
+  }
+
+  expect walks_to(savanna, :jabu) == far_tree and walks_to(uncalled, :jabu) != far_tree
+  expect savanna.choices.any(made => made.kin == :jabu and made.course == :called)
+}
+
+test "a giraffe is still at a tree while it pauses, and can be called back once it has set out" {
+  var savanna = savanna_at(15)
+  while browses_at(savanna, :jabu) is not none { savanna.tick() }
+  while walks_to(savanna, :jabu) is none {
+    expect savanna.call(:jabu, jabus_tree) == :already_there
+    savanna.tick()
+  }
+
+  expect savanna.call(:jabu, jabus_tree) is :coming(_) and walks_to(savanna, :jabu) == jabus_tree
+}
+
+const anywhere = Reach { feet: Spot { x: 0, y: 0 }, lowest: 0, highest: 9000, span: 9000 }
+const trunk = Spot { x: 0, y: 50 }
+
+// A grown tree, with no leaves for Pip on these sides.
+fn tree_stripped_on(sides: [Side]) -> Tree {
+  var rng = random.new(4)
+  var stripped = Tree.new(0, trunk, edit rng)
+  while not stripped.is_grown() { _ = stripped.grow() }
+  for index in 0..stripped.crown.twigs.size {
+    while sides.any(side => Kin.pip.can_browse(stripped.crown.twigs[index], side)) {
+      _ = stripped.bite(index, :pip, anywhere)
+    }
+  }
+
+  stripped
+}
+
+fn pip_at(x: Int) -> Giraffe { Giraffe.new(:pip, Spot { x, y: 4000 }) }
+
+fn called_to(kin: Kin, side: Side) -> Giraffe {
+  var giraffe = Giraffe.new(kin, trunk)
+  giraffe.heed_call(Berth { tree: trunk, side })
+  giraffe
+}
+
+test "the shorter walk wins, however slightly, and west wins a tie" {
+  expect [-1, 0, 1].map(x => answer(pip_at(x), [], tree_stripped_on([])))
+    == [:coming(:west), :coming(:west), :coming(:east)]
+}
+
+test "a side with no leaves at its height is no use, and that reason comes before room" {
+  (nia, zuri) = (called_to(:nia, :east), called_to(:zuri, :west))
+  (half_bare, bare) = (tree_stripped_on([:west]), tree_stripped_on([:west, :east]))
+  expect answer(pip_at(-900), [], half_bare) == :coming(:east)
+  expect answer(pip_at(-900), [nia], half_bare) == :no_room
+  expect answer(pip_at(-900), [nia, zuri], bare) == :no_leaves
+  expect answer(called_to(:pip, :west), [nia], bare) == :on_its_way
+}
+
+test "a seedling or a dead tree is the first reason of all" {
+  var rng = random.new(4)
+  var aging = Tree.new(0, trunk, edit rng)
+  (pip, nia) = (called_to(:pip, :west), called_to(:nia, :east))
+  for _ in 0..49 { _ = aging.grow() }
+  expect answer(pip, [pip, nia], aging) == :too_young
+  while aging.age < aging.lifespan {
+    _ = aging.grow()
+    expect (answer(pip, [pip, nia], aging) == :on_its_way) == (aging.age < aging.lifespan)
+  }
+
+  expect answer(pip, [pip, nia], aging) == :dead
+  var savanna = Savanna.new(1)
+  expect savanna.call(:pip, trunk) == :dead
+}
