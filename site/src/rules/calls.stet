@@ -22,6 +22,13 @@ pub fn answer(called: Giraffe, herd: [Giraffe], tree: Tree) -> Answer {
   :no_room
 }
 
+// A giraffe only sets out for food, so a call lapses if that goes before the giraffe has set out.
+pub fn has_lapsed(called: Giraffe, trees: [Tree]) -> Bool {
+  berth = called.call else return false
+  called.activity is not :walking(_)
+    and not trees.any(tree => tree.place == berth.tree and has_leaves(tree, called.kin, berth.side))
+}
+
 fn has_leaves(tree: Tree, kin: Kin, side: Side) -> Bool {
   tree.is_grown() and tree.crown.twigs.any(twig => kin.can_browse(twig, side))
 }

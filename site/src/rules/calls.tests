@@ -119,6 +119,33 @@ test "a giraffe is still at a tree while it pauses, and can be called back once 
   expect savanna.call(:jabu, jabus_tree) is :coming(_) and walks_to(savanna, :jabu) == jabus_tree
 }
 
+// The far tree dies 14 minutes and 40 seconds after the page opens.
+const death_second = 14 * 60 + 40
+
+test "a giraffe whose tree dies during the walk finds nothing there" {
+  var savanna = savanna_at(death_second - 1)
+  walker = Kin.all.first_where(kin => walks_to(savanna, kin) is some(goal) and goal != far_tree)
+    else panic("nobody is walking")
+  swallowed = giraffe_of(savanna, walker).swallowed
+  expect savanna.call(walker, far_tree) is :coming(_)
+  while walks_to(savanna, walker) == far_tree { savanna.tick() }
+  expect browses_at(savanna, walker)?.tree == far_tree
+  savanna.tick()
+  giraffe = giraffe_of(savanna, walker)
+  expect giraffe.appetite.mouthfuls == [0] and giraffe.swallowed == swallowed
+}
+
+test "a call lapses if its tree dies before the giraffe has finished eating" {
+  var savanna = savanna_at(death_second - 1)
+  eater = Kin.all.first_where(kin => browses_at(savanna, kin) is some(at) and at.tree != far_tree)
+    else panic("nobody is eating")
+  expect savanna.call(eater, far_tree) is :coming(_)
+  run_until(edit savanna, death_second)
+  expect savanna.lapsed == [eater] and giraffe_of(savanna, eater).call is none
+  run_until(edit savanna, death_second + 30)
+  expect savanna.herd == savanna_at(death_second + 30).herd
+}
+
 const anywhere = Reach { feet: Spot { x: 0, y: 0 }, lowest: 0, highest: 9000, span: 9000 }
 const trunk = Spot { x: 0, y: 50 }
 

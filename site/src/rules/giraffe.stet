@@ -62,6 +62,8 @@ pub fn Giraffe.heed_call(edit self, berth: Berth) {
   if @activity is :walking(_) { @activity = :walking(berth) }
 }
 
+pub fn Giraffe.forget_call(edit self) { @call = none }
+
 pub fn Giraffe.is_ready_to_go(self) -> Bool {
   @activity is :deciding(_, ticks) and ticks >= ticks_to_decide
 }

@@ -24,12 +24,14 @@ const first_trees: [(Int, Int); _] = [
   (-900, 3900), (1900, 3950),
 ]
 
-// `choices` are those that were made in the last tick.
+// `choices` are those that were made in the last tick, and `lapsed` are the giraffes whose calls
+// lapsed in it.
 pub type Savanna {
   pub readonly woodland: Woodland,
   pub readonly herd: List<Giraffe>,
   pub readonly weather: Weather,
   pub readonly choices: List<Choice> = [],
+  pub readonly lapsed: List<Kin> = [],
   pub readonly ticks: Int = 0,
   rng: Rng,
 }
@@ -151,6 +153,7 @@ pub fn Savanna.tick(edit self) {
   }
 
   spec browsers = @herd
+  @let_calls_lapse()
   @send_on()
   prove every k, giraffe in @herd {
     giraffe.kin == browsers[k].kin
@@ -224,6 +227,15 @@ fn Savanna.sow(edit self) {
   }
 
   _ = @woodland.plant(clearing, edit @rng)
+}
+
+fn Savanna.let_calls_lapse(edit self) {
+  @lapsed.clear()
+  for edit giraffe in @herd {
+    if not calls.has_lapsed(giraffe, @woodland.trees) { continue }
+    giraffe.forget_call()
+    @lapsed.push(giraffe.kin)
+  }
 }
 
 // They choose one at a time, so that no two pick the same berth.

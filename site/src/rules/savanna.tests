@@ -41,7 +41,7 @@ test "a grove is three trees, until the plain is full" {
   expect savanna.plant_grove(Spot { x: 0, y: 0 }) == 0
 }
 
-type Meddling = turn(i8) | tickle(u8) | plant(i8, u8) | wait
+type Meddling = turn(i8) | tickle(u8) | plant(i8, u8) | call(Kin, u8) | wait
 
 fn meddle(edit savanna: Savanna, meddling: Meddling) {
   trees = savanna.woodland.trees.map(tree => tree.place)
@@ -49,6 +49,7 @@ fn meddle(edit savanna: Savanna, meddling: Meddling) {
     :turn(angle) => savanna.turn_wind(F64(angle), F64(angle) / 50.0)
     :tickle(number) => savanna.tickle(trees[Int(number) % trees.size])
     :plant(x, y) => _ = savanna.plant_grove(Spot { x: Int(x) * 30, y: Int(y) * 17 })
+    :call(kin, number) => _ = savanna.call(kin, trees[Int(number) % trees.size])
     :wait => {}
   }
 }
