@@ -1,5 +1,7 @@
 // The storyteller, who puts what's happening into a line at the foot of the page.
+import ./rules/calls { Answer }
 import ./rules/choice { Choice }
+import ./rules/giraffe { Giraffe }
 import ./rules/kin { Kin }
 import ./rules/woodland { Obstacle }
 
@@ -59,6 +61,26 @@ pub table introduction(kin: Kin) -> Str {
   :jabu  => "Jabu is nearly grown, and has begun to wander off by himself."
   :nia   => "Nia is taller than exactly one giraffe, and keeps an eye on him."
   :pip   => "Pip trims the lowest boughs, as near to his mother as he can."
+}
+
+pub fn of_call(called: Giraffe, answer: Answer) -> Text {
+  name = called.kin.title
+  (subject, whose) = if called.kin.is_female { ("she", "her") } else { ("he", "his") }
+  match answer {
+    :coming(_) if called.activity is :browsing(_, _, _) =>
+      "{name} is coming, as soon as {subject} has finished eating."
+    :coming(_) => "{name} hears your call, and is coming."
+    :too_young => "This tree is too young for {name} to eat."
+    :dead => "This tree has died, and has nothing left for {name}."
+    :already_there => "{name} is already there."
+    :on_its_way => "{name} is already on {whose} way."
+    :no_leaves => "{name} can see no leaves at {whose} height on this tree."
+    :no_room => "There's no room for {name} at this tree."
+  }
+}
+
+pub fn of_lapsed_call(kin: Kin) -> Text {
+  "{kin.title} isn't coming after all, since that tree has nothing left."
 }
 
 // `mouthfuls` are those of the meal that has just ended.

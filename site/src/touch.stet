@@ -24,6 +24,7 @@ pub type Wish =
   | follow_the_next
   | read_the_next
   | read(tree: Int)
+  | call(Kin)
   | step_back
   | change_pace
 

@@ -80,6 +80,10 @@ fn World.narrate(edit self) {
       @story.tell(story.of_choice(made, @savanna.herd[Int(made.kin)].appetite.mouthfuls))
     }
   }
+
+  for kin in @savanna.lapsed {
+    if @followed is none or @followed == kin { @story.tell(story.of_lapsed_call(kin)) }
+  }
 }
 
 // The camera, the story and the marks keep the viewer's time, however fast the savanna is going.
@@ -122,6 +126,7 @@ pub fn World.grant(edit self, wish: Wish) {
     :follow_the_next => @follow(Kin.all[(@followed.map(kin => Int(kin) + 1) else 0) % Kin.all.size])
     :read_the_next => @read_the_next()
     :read(tree) => @read(tree)
+    :call(kin) => @call(kin)
     :step_back => @follow(none)
     :change_pace => @is_hurrying = not @is_hurrying
   }
@@ -175,6 +180,13 @@ fn World.read_the_next(edit self) {
   }
 
   if chosen is some(number) { @read(number) }
+}
+
+// The call is to the tree that's being read.
+fn World.call(edit self, kin: Kin) {
+  place = @tree_being_read()?.place else return
+  answer = @savanna.call(kin, place)
+  @story.tell(story.of_call(@savanna.herd[Int(kin)], answer))
 }
 
 fn World.press_on(edit self, target: Target) {
