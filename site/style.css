@@ -126,7 +126,13 @@ main:has(.diary) > header {
 .diary h3 { margin: 0.5rem 0 0.1rem; font-size: 0.95rem; font-style: italic; }
 .diary table { margin-top: 0.3rem; font-size: 0.85rem; }
 .diary :is(th, td) { height: auto; padding: 0.1rem 0; background: none; color: inherit; }
-.swatch { display: inline-block; width: 1.3em; height: 0.6em; margin-right: 0.45em; border: 1px solid var(--ink); }
+.swatch { display: inline-block; width: 0.9em; height: 0.6em; margin-right: 0.3em; border: 1px solid var(--ink); }
+/* A call's button is no taller than its row, and has room for "Coming" even in the narrowest card. */
+.diary :is(th, td):last-child { width: 3.1rem; min-width: 0; padding: 0; text-align: right; }
+.diary th:nth-child(2) { text-indent: -1em; }
+.diary .call { display: inline-block; width: 2.8rem; min-width: 0; min-height: 0; padding: 0; border: 1px solid #43291c50; border-radius: 0.7rem; background: #f09a1220; font-size: 0.7rem; line-height: 1.2rem; text-align: center; vertical-align: middle; outline-offset: -2px; }
+.diary .call:hover { background: #f09a1240; }
+.diary .call.coming { background: var(--amber); font-style: italic; }
 .diary ol { margin: 0; padding: 0; list-style: none; }
 .diary li { margin: 0.25rem 0 0; }
 .diary li button { display: block; width: 100%; padding: 0.2rem 0.5rem; border-left: 3px solid var(--amber); border-radius: 4px; background: #f09a1220; font-size: 0.85rem; line-height: 1.3; text-align: left; }

@@ -27,7 +27,12 @@ view Page() {
       <Card thoughts={thoughts} on.close={play.ask(:step_back)}/>
     }
     if play.pages is some(pages) {
-      <DiaryCard pages={pages} on.close={play.ask(:step_back)} on.choose={play.ask(:read(value))}/>
+      <DiaryCard
+        pages={pages}
+        on.close={play.ask(:step_back)}
+        on.choose={play.ask(:read(value))}
+        on.call={play.ask(:call(value))}
+      />
     }
     if play.has_gpu == false {
       <p class="notice leaf" role="alert">"This page needs WebGPU."</p>

@@ -1,17 +1,19 @@
-// The card that shows a tree's diary: its age, who has eaten it, and who has warned it.
+// The card that shows a tree's diary: its age, who has eaten it, and who has warned it. Each
+// giraffe's row has a button that calls it.
 import browser
 import fields
 import icons { Icon }
 import extra/data_table
 import ./picture/ghosts
 import ./rules/diary { Warning }
+import ./rules/giraffe { Giraffe }
 import ./rules/kin { Kin }
 import ./rules/plain { Spot, ticks_per_second }
 import ./rules/tree { Tree }
 
 const warnings_listed = 3
 
-pub data Meal { giraffe: Kin, leaves: Int, cuts: Int }
+pub data Meal { giraffe: Kin, leaves: Int, cuts: Int, is_coming: Bool }
 pub Meal is fields.Fields
 
 // `number` is the warning's place in its diary.
@@ -19,7 +21,7 @@ pub data Notice { key number: Int, sender: Int, cause: Text, detail: Text }
 
 pub data Pages { tree: Int, age: Text, meals: List<Meal>, notices: List<Notice> }
 
-pub fn Pages.of(tree: Tree) -> Pages {
+pub fn Pages.of(tree: Tree, herd: [Giraffe]) -> Pages {
   (diary, count) = (tree.diary, tree.diary.warnings.size)
   age = in_words(min(tree.age, tree.lifespan))
   Pages {
@@ -29,6 +31,7 @@ pub fn Pages.of(tree: Tree) -> Pages {
       giraffe: kin,
       leaves: diary.leaves.eaten_by(kin),
       cuts: diary.cuts_by(kin),
+      is_coming: herd[Int(kin)].call?.tree == tree.place,
     }),
     notices: List.filled_by(
       min(count, warnings_listed),
@@ -68,12 +71,13 @@ fn bearing(from: Spot, to: Spot) -> Text {
   "{meters} m to the {compass[eighths.floor_mod(8)]}"
 }
 
-pub view DiaryCard(pages: Pages, on.close, on.choose: Int) {
+pub view DiaryCard(pages: Pages, on.close, on.choose: Int, on.call: Kin) {
   var card: HTMLElement? = none
   live columns = [
     data_table.column("giraffe", "Giraffe", sortable: false),
     data_table.column("leaves", "Leaves", sortable: false),
     data_table.column("cuts", "Cuts", sortable: false),
+    data_table.actions_column("Call"),
   ]
   live table = data_table.table(pages.meals, meal => meal.giraffe.name, @columns)
 
@@ -112,7 +116,8 @@ pub view DiaryCard(pages: Pages, on.close, on.choose: Int) {
             {meal.giraffe.title}
           }
           "leaves" => "{meal.leaves.with_commas()}"
-          else => "{meal.cuts.with_commas()}"
+          "cuts" => "{meal.cuts.with_commas()}"
+          else => <CallButton meal={meal} on.click={on.call(meal.giraffe)}/>
         }
       }
     </data_table.Table>
@@ -128,4 +133,17 @@ pub view DiaryCard(pages: Pages, on.close, on.choose: Int) {
       }
     </ol>
   </aside>
+}
+
+// It's never disabled, so it keeps the focus, and the story can say why a call is refused.
+view CallButton(meal: Meal, ...button) {
+  <button
+    class="call plain"
+    class.coming={meal.is_coming}
+    aria-label="Call {meal.giraffe.title}"
+    aria-description={if meal.is_coming { "Coming" } else { "" }}
+    ...
+  >
+    if meal.is_coming { "Coming" } else { "Call" }
+  </button>
 }

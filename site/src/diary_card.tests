@@ -4,6 +4,7 @@ import ./looking {
 }
 import ./picture/stage { meters }
 import ./rules/savanna { Savanna }
+import ./world { World }
 
 expect [9, 10, 599, 600, 610, 6459].map(ticks => in_words(ticks)) == [
   "0 seconds",
@@ -35,7 +36,7 @@ test "a bearing is to the nearest meter and the nearest point" {
 fn notices_at(edit savanna: Savanna, second: Int, x: Int, y: Int) -> List<Text> {
   while savanna.ticks < (45 + second) * 10 { savanna.tick() }
   index = savanna.woodland.find(Spot { x, y }) else panic("no tree stands there")
-  Pages.of(savanna.woodland.trees[index]).notices
+  Pages.of(savanna.woodland.trees[index], savanna.herd).notices
     .map(notice => "{notice.cause}, {notice.detail.cut_text("from ").1 else ""}")
 }
 
@@ -107,6 +108,43 @@ test "R held down reads one tree, and G, Esc or the card's button closes it" wit
   expect tab.count(css("aside")) == 0
 }
 
+fn buttons_shown(tab: BrowserTab) -> Text { tab.texts(css(".diary td button")).join(" ") }
+
+test "a called giraffe's row says that it's coming, until it arrives" with test_tabs {
+  set_time_limit(12m)
+  tab = open_without_drawing()
+  for _ in 0..2 { press(tab, "r") }
+  wait(14.3s)
+  expect buttons_shown(tab) == "Call Call Call Call Call Call"
+  tab.click("Call Mosi")
+  wait(100ms)
+  expect tab.is_visible("Mosi hears your call, and is coming.")
+  expect buttons_shown(tab) == "Coming Call Call Call Call Call"
+  expect tab.attribute("Call Mosi", "aria-description") == "Coming"
+
+  // It's only in this tree's diary, and is still there when that's opened again.
+  press(tab, "r")
+  expect buttons_shown(tab) == "Call Call Call Call Call Call"
+  for _ in 0..14 { press(tab, "r") }
+  wait(15.4s)
+  expect buttons_shown(tab) == "Coming Call Call Call Call Call"
+  wait(1s)
+  expect buttons_shown(tab) == "Call Call Call Call Call Call"
+  wait(22s)
+  expect meals_shown(tab) == "Mosi 48/16"
+}
+
+test "a refused call leaves its row as it was, even for one that's on its way" with test_tabs {
+  set_time_limit(12m)
+  tab = open_without_drawing()
+  for _ in 0..7 { press(tab, "r") }
+  wait(13.8s)
+  tab.click("Call Mosi")
+  wait(100ms)
+  expect tab.is_visible("Mosi is already on his way.")
+  expect buttons_shown(tab) == "Call Call Call Call Call Call"
+}
+
 fn is_inside(box: BoundingBox, outer: BoundingBox) -> Bool {
   outer.x <= box.x <= outer.x + outer.width - box.width
     and outer.y <= box.y <= outer.y + outer.height - box.height
@@ -139,6 +177,76 @@ test "in a small window, the keys alone can scroll the card and work it" with te
   expect tab.count(css(".diary")) == 0
 }
 
+// It covers no control and no crown, and its buttons need no room of their own.
+fn expect_card_to_fit(tab: BrowserTab, twin: World) {
+  (window, card) = (tab.bounding_box(css("canvas")), tab.bounding_box(css(".diary")))
+  leaves = tab.bounding_boxes(css(".leaf"))
+  for k, leaf in leaves {
+    expect is_inside(leaf, window) and not leaves[..k].any(other => other.overlaps(leaf))
+  }
+
+  tree = twin.tree_being_read() else panic("no diary is open")
+  for twig in tree.crown.twigs {
+    at = on_tree(tree, meters(Int(twig.wild_offset)) * 1.1, meters(twig.height) - 0.3)
+    expect twin.camera.shows(at)
+  }
+
+  (reach, top) = (meters(tree.crown.radius) + 0.5, meters(tree.crown.height) + 0.3)
+  for k in 0..9 {
+    at = on_tree(tree, F32(k % 3 - 1) * reach, [1.8, 4.0, top][k / 3])
+    expect not is_under(tab, ".diary", twin, at) and not is_under(tab, "header", twin, at)
+  }
+
+  names = tab.bounding_boxes(css(".heights text"))
+  for k, name in names {
+    expect is_inside(name, window) and not leaves.any(leaf => leaf.overlaps(name))
+    expect k == 0 or name.y >= names[k - 1].y + 12.9
+  }
+
+  expect card.height >= 120.0 and not tab.overflows_horizontally(css(".diary"))
+  expect not tab.overflows_horizontally(css(".diary .data-table"))
+  expect tab.bounding_boxes(css(".diary tr")).all(line => line.height < 24.0)
+}
+
+test "in the smallest windows, Tab reaches each giraffe's button and Enter works it"
+    with test_tabs {
+  set_time_limit(12m)
+  tab = open_without_drawing()
+  var twin = twin_after(500ms)
+  (wide, high) = each((320, 568), (568, 320))
+  resize_both(tab, edit twin, wide, high)
+  for _ in 0..2 { read_in_both(tab, edit twin) }
+  while not tab.is_focused(css(".diary .data-table")) { tab.press("tab") }
+  for kin in Kin.all {
+    button = "Call {kin.title}"
+    tab.press("tab")
+    expect tab.is_focused(button)
+    expect is_inside(tab.bounding_box(button), tab.bounding_box(css(".diary")))
+    press(tab, "enter")
+    twin.grant(:call(kin))
+    expect tab.texts(css(".story")) == [twin.story.line] and tab.is_focused(button)
+    twin.step(0.1)
+    expect_card_to_fit(tab, twin)
+  }
+
+  expect buttons_shown(tab) == "Coming Coming Call Call Call Call"
+}
+
+test "a finger at the edge of a giraffe's button calls that giraffe, and no other" with test_tabs {
+  set_time_limit(12m)
+  tab = open_without_drawing(has_touch_screen: true)
+  press(tab, "r")
+  for kin in Kin.all {
+    box = tab.bounding_box("Call {kin.title}")
+    for y in [2.0, box.height - 2.0] {
+      tab.finger_down("Call {kin.title}", box.width / 2.0, y)
+      tab.finger_up()
+      wait(100ms)
+      expect tab.has_text(css(".story"), kin.title)
+    }
+  }
+}
+
 // The smallest, some large ones, and those on each side of a change in the styles.
 const windows: [(Int, Int); _] = [
   (320, 568), (320, 641), (320, 1200), (390, 664), (568, 320), (568, 568), (569, 568), (667, 331),
@@ -152,31 +260,8 @@ test "in any window, the card can all be read, and covers no control and no crow
   for (wide, high) in windows {
     resize_both(tab, edit twin, wide, high)
     read_in_both(tab, edit twin)
-    (window, card) = (tab.bounding_box(css("canvas")), tab.bounding_box(css(".diary")))
-    leaves = tab.bounding_boxes(css(".leaf"))
-    for k, leaf in leaves {
-      expect is_inside(leaf, window) and not leaves[..k].any(other => other.overlaps(leaf))
-    }
-
-    tree = twin.tree_being_read() else panic("no diary is open")
-    for twig in tree.crown.twigs {
-      at = on_tree(tree, meters(Int(twig.wild_offset)) * 1.1, meters(twig.height) - 0.3)
-      expect twin.camera.shows(at)
-    }
-
-    (reach, top) = (meters(tree.crown.radius) + 0.5, meters(tree.crown.height) + 0.3)
-    for k in 0..9 {
-      at = on_tree(tree, F32(k % 3 - 1) * reach, [1.8, 4.0, top][k / 3])
-      expect not is_under(tab, ".diary", twin, at) and not is_under(tab, "header", twin, at)
-    }
-
-    names = tab.bounding_boxes(css(".heights text"))
-    for k, name in names {
-      expect is_inside(name, window) and not leaves.any(leaf => leaf.overlaps(name))
-      expect k == 0 or name.y >= names[k - 1].y + 12.9
-    }
-
-    expect card.height >= 120.0 and not tab.overflows_horizontally(css(".diary"))
+    expect_card_to_fit(tab, twin)
+    card = tab.bounding_box(css(".diary"))
     expect is_inside(tab.bounding_box(css(".diary h2")), card)
     tab.scroll_by(css(".diary"), 0.0, 900.0)
     expect is_inside(tab.bounding_box(css(".diary ol")), card)

@@ -186,7 +186,7 @@ pub fn read_in_both(tab: BrowserTab, edit twin: World) {
 // Each giraffe's leaves and cuts on the open card, if it has any.
 pub fn meals_shown(tab: BrowserTab) -> Text {
   tab.texts(css(".diary td"))
-    .chunks(3)
+    .chunks(4)
     .map(row => "{row[0]} {row[1]}/{row[2]}")
     .filter(meal => not meal.ends_with(" 0/0"))
     .join(", ")

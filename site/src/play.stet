@@ -86,7 +86,7 @@ fn report(world: World) {
   @thoughts = world.followed.map(
     kin => Thoughts.of(world.savanna.herd[Int(kin)], world.savanna.woodland.gone)
   )
-  @pages = world.tree_being_read().map(tree => Pages.of(tree))
+  @pages = world.tree_being_read().map(tree => Pages.of(tree, world.savanna.herd))
   @ruler = world.tree_being_read()
     .map(tree => Ruler.beside(tree, world.camera.view(), F64(Window.size().1)))
   @story_line = world.story.line

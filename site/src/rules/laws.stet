@@ -294,9 +294,7 @@ pub spec fn holds(giraffe: Giraffe, berth: Berth) -> Bool {
 }
 
 pub spec fn is_taken(herd: [Giraffe], tree: Spot, side: Side) -> Bool {
-  any other in herd {
-    holds(other, Berth { tree, side })
-  }
+  any other in herd { holds(other, Berth { tree, side }) }
 }
 
 pub spec fn has_nowhere_to_go(giraffe: Giraffe, herd: [Giraffe], trees: [Tree]) -> Bool {
