@@ -1,6 +1,6 @@
 // What the picture shows of the tree that's being read.
 import shading { Vec2, vec2 }
-import test_tabs { TestColor, css }
+import test_tabs { BrowserTab, TestColor, css, wait }
 import ./looking {
   color_seen_by, height, is_bark, on_tree, open_without_drawing, pass_time, read_in_both,
   twin_after,
@@ -13,18 +13,29 @@ import ./world { World }
 
 with test_tabs
 
-fn is_amanis(color: TestColor) -> Bool { color.b > 170 and color.r < 130 }
+// Whose ghost a color would be taken for, if anyone's.
+fn seen_as(color: TestColor) -> Kin? {
+  Kin.all.first_where(kin => {
+    (r, g, b) = ghosts.color_of(kin)
+    (Int(r) - color.r).pow(2) + (Int(g) - color.g).pow(2) + (Int(b) - color.b).pow(2) < 50 * 50
+  })
+}
 
-// His is nearly black, and is a dark gray where the pale grass shows through it.
-fn is_jabus(color: TestColor) -> Bool { color.r < 125 and (color.r - color.g).abs() < 30 }
-
-// The middles of a giraffe's ghosts on the tree at (21.5, 11.5).
-fn ghosts_of(twin: World, kin: Kin) -> List<Vec2> {
+// A place on each of a giraffe's ghosts on the tree at (21.5, 11.5), this far from root to tip.
+fn ghosts_of(twin: World, kin: Kin, along: F32 = 0.2) -> List<Vec2> {
   tree = twin.savanna.woodland.trees[5]
   shape = Acacia.of(tree, twin.scene(height), twin.between)
   ghosts.of_tree(tree)
     .filter(ghost => ghost.color == ghosts.paint_of(kin))
-    .map(ghost => shape.cutout.to_picture(shape.bent(ghost.center)))
+    .map(
+      ghost => shape.cutout.to_picture(
+        shape.bent(ghost.center) + ghost.stem().from.mix(ghost.stem().to, along)
+      )
+    )
+}
+
+fn ghosts_seen(twin: World, tab: BrowserTab, kin: Kin) -> Int {
+  ghosts_of(twin, kin).count(at => seen_as(color_seen_by(twin, tab, at)) == kin)
 }
 
 test "the tree that's being read has ghosts and marks, and the one in front fades, until Esc" {
@@ -36,8 +47,8 @@ test "the tree that's being read has ghosts and marks, and the one in front fade
   for _ in 0..2 { twin.step(0.1) }
   trees = copy twin.savanna.woodland.trees
   (open, in_front) = (trees[5], on_tree(trees[4], 2.5, meters(trees[4].crown.height) - 0.4))
-  expect ghosts_of(twin, :amani).count(at => is_amanis(color_seen_by(twin, tab, at))) >= 14
-  expect ghosts_of(twin, :jabu).count(at => is_jabus(color_seen_by(twin, tab, at))) >= 12
+  expect ghosts_seen(twin, tab, :amani) >= 14
+  expect ghosts_seen(twin, tab, :jabu) >= 12
   expect color_seen_by(twin, tab, in_front).g > 150
   expect is_bark(color_seen_by(twin, tab, on_tree(open, 0, 1.2)))
 
@@ -54,8 +65,65 @@ test "the tree that's being read has ghosts and marks, and the one in front fade
   twin.grant(:step_back)
   pass_time(tab, 200ms)
   for _ in 0..2 { twin.step(0.1) }
-  expect not ghosts_of(twin, :amani).any(at => is_amanis(color_seen_by(twin, tab, at)))
+  expect ghosts_seen(twin, tab, :amani) == 0
   expect color_seen_by(twin, tab, in_front).g < 150 and tab.count(css(".heights")) == 0
+}
+
+// Hurries on to just before a second of the savanna, and then draws it.
+fn hurry_both(tab: BrowserTab, edit twin: World, second: Int) {
+  steps = ((45 + second) * 10 - twin.savanna.ticks - 2) / 6
+  tab.set_gpu_drawing(false)
+  tab.press("h")
+  twin.grant(:change_pace)
+  wait(100ms * steps)
+  for _ in 0..steps { twin.step(0.1) }
+  tab.press("h")
+  twin.grant(:change_pace)
+  left = (45 + second) * 10 - twin.savanna.ticks
+  pass_time(tab, 100ms * left)
+  for _ in 0..left { twin.step(0.1) }
+}
+
+test "a giraffe that's eating stands in front of the ghosts, which are in five colors" {
+  set_time_limit(12m)
+  tab = open_without_drawing()
+  var twin = twin_after(500ms)
+  read_in_both(tab, edit twin)
+  hurry_both(tab, edit twin, 3 * 60 + 22)
+  expect twin.savanna.herd[0].is_at(twin.savanna.woodland.trees[5].place)
+
+  // His own ghosts are the ones behind his head. They're blue, and no part of him is.
+  mosi = twin.figures[0].pose(twin.scene(height).time)
+  behind_him = List
+    .filled_by(20, k => F32(k) / 20)
+    .flat_map(along => ghosts_of(twin, :mosi, along: along))
+    .filter(
+      at => mosi.hide(mosi.cutout.from_picture(at) / vec2(mosi.facing, 1) / mosi.height) < -0.01
+    )
+  expect behind_him.size >= 5
+  for at in behind_him {
+    color = color_seen_by(twin, tab, at)
+    expect color.r > color.b
+  }
+
+  expect Kin.all.filter(kin => ghosts_seen(twin, tab, kin) > 0)
+    == [:mosi, :zuri, :amani, :jabu, :pip]
+}
+
+test "the six colors of the ghosts can be told apart, at midnight and at noon" {
+  set_time_limit(20m)
+  tab = open_without_drawing()
+  var twin = twin_after(500ms)
+  read_in_both(tab, edit twin)
+  for (second, night) in [(658, 1.0), (778, 0.0)] {
+    hurry_both(tab, edit twin, second)
+    expect twin.scene(height).night == F32(night)
+
+    // Some are under others.
+    for kin in Kin.all {
+      expect ghosts_seen(twin, tab, kin) * 2 > ghosts_of(twin, kin).size
+    }
+  }
 }
 
 test "a tree's shadow runs unbroken from both sides of its foot to the shade of its crown" {

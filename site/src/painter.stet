@@ -9,7 +9,7 @@ import ./picture/breeze
 import ./picture/coat
 import ./picture/flourishes
 import ./picture/foliage
-import ./picture/ghosts
+import ./picture/ghosts { Ghost }
 import ./picture/ground { Tussock }
 import ./picture/marks
 import ./picture/paper
@@ -24,12 +24,13 @@ pub type Painter { grass: gpu.Buffer<Tussock> }
 
 pub fn Painter.new() -> Painter { Painter { grass: ground.tussocks() } }
 
-// Something that stands on the plain.
-type Actor = tree(Acacia, gpu.Buffer<Sprig>) | giraffe(Pose)
+// Something that stands on the plain. A tree's ghosts stand with it, so a giraffe that's there is
+// in front of them.
+type Actor = tree(Acacia, gpu.Buffer<Sprig>, List<Ghost>) | giraffe(Pose)
 
 fn Actor.foot_y(self) -> F32 {
   match self {
-    :tree(tree, _) => tree.cutout.foot.y
+    :tree(tree, _, _) => tree.cutout.foot.y
     :giraffe(giraffe) => giraffe.cutout.foot.y
   }
 }
@@ -40,7 +41,8 @@ fn actors_from_far_to_near(world: World, scene: Scene) -> List<Actor> {
     var shape = Acacia.of(tree, scene, world.between)
     if world.followed is some(kin) { shape.unveil(Cutout.at(world.figures[Int(kin)].ground)) }
     if world.tree_being_read() is some(open) and acacia.is_in_front(tree, open) { shape.veil = 1 }
-    actors.push(:tree(shape, gpu.Buffer.of(acacia.sprigs(tree))))
+    carving = if tree.number == world.reading { ghosts.of_tree(tree) } else { [] }
+    actors.push(:tree(shape, gpu.Buffer.of(acacia.sprigs(tree)), carving))
   }
 
   actors.sort_by(actor => actor.foot_y())
@@ -67,10 +69,6 @@ pub fn Painter.draw(self, world: World, canvas: HTMLCanvasElement) {
     amber.draw_glow(edit pass, wisps, scene)
     draw_actors(edit pass, actors, wisps, scene)
     breeze.draw(edit pass, scene)
-    if world.tree_being_read() is some(tree) {
-      ghosts.draw(edit pass, Acacia.of(tree, scene, world.between), ghosts.of_tree(tree))
-    }
-
     draw_flourishes(edit pass, actors, scene)
     if world.mark is some(mark) { marks.draw(edit pass, mark, scene) }
     paper.draw(edit pass)
@@ -81,7 +79,7 @@ fn draw_shadows(edit pass: RenderPass, actors: [Actor], scene: Scene) {
   pass.camera = scene.view
   for actor in actors {
     match actor {
-      :tree(tree, sprigs) => shadows.draw_tree(edit pass, tree, sprigs, scene)
+      :tree(tree, sprigs, _) => shadows.draw_tree(edit pass, tree, sprigs, scene)
       :giraffe(giraffe) => shadows.draw_giraffe(edit pass, giraffe, scene)
     }
   }
@@ -96,7 +94,10 @@ fn draw_actors(edit pass: RenderPass, actors: [Actor], wisps: [Wisp], scene: Sce
     amber.draw(edit pass, wisps[drawn..behind], scene)
     drawn = behind
     match actor {
-      :tree(tree, sprigs) => foliage.draw(edit pass, tree, sprigs, scene)
+      :tree(tree, sprigs, carving) => {
+        foliage.draw(edit pass, tree, sprigs, scene)
+        ghosts.draw(edit pass, tree, carving, scene)
+      }
       :giraffe(giraffe) => coat.draw(edit pass, giraffe, scene)
     }
   }
@@ -107,7 +108,7 @@ fn draw_actors(edit pass: RenderPass, actors: [Actor], wisps: [Wisp], scene: Sce
 fn draw_flourishes(edit pass: RenderPass, actors: [Actor], scene: Scene) {
   for actor in actors {
     match actor {
-      :tree(tree, _) => flourishes.draw_birds(edit pass, tree, scene)
+      :tree(tree, _, _) => flourishes.draw_birds(edit pass, tree, scene)
       :giraffe(giraffe) => flourishes.draw_heart(edit pass, giraffe, scene)
     }
   }

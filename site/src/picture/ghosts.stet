@@ -1,24 +1,32 @@
-// The ghosts of the lengths that were nipped from a tree's twigs. They're square, see-through and
-// edged with chalk, and no light falls on them, so that they look nothing like leaves.
+// The ghosts of the lengths that were nipped from a tree's twigs. Each is a bare, slender twig in
+// the color of the giraffe that cut it.
 import gpu
 import graphics { RenderPass }
-import shading { Quad, Rgb, Vec2, smoothstep, srgb, vec2 }
+import shading { Quad, Rgb, Rgba, Vec2, mix, smoothstep, srgb, vec2 }
 import ../rules/kin { Kin }
 import ../rules/tree { Tree }
-import ./acacia { Acacia }
+import ./acacia { Acacia, Stick }
+import ./scene { Scene }
+import ./shapes { taper }
 import ./stage { meters }
 
 const chalk = srgb(0xfffdf4)
-const thickness: F32 = 0.12
 
-// Each giraffe's red, green and blue, which are far from a leaf's green, amber and plum.
+// In meters: the height of a ghost's box, its radius at the root and at the tip, and its outline.
+const thickness: F32 = 0.18
+const stoutest: F32 = 0.034
+const finest: F32 = 0.006
+const rim: F32 = 0.01
+
+// Each giraffe's red, green and blue: indigo, terracotta, duck egg, charcoal, lilac and cream.
+// They're far from a leaf's green, amber and plum.
 pub table color_of(kin: Kin) -> (u8, u8, u8) {
-  :mosi  => (0x22, 0x3c, 0xe0)
-  :zuri  => (0xf2, 0x24, 0x18)
-  :amani => (0x10, 0xd4, 0xf0)
-  :jabu  => (0x1c, 0x1a, 0x22)
-  :nia   => (0xb0, 0x70, 0xff)
-  :pip   => (0xff, 0xf6, 0x3c)
+  :mosi  => (0x44, 0x60, 0xb8)
+  :zuri  => (0xcc, 0x52, 0x38)
+  :amani => (0x84, 0xcf, 0xd4)
+  :jabu  => (0x38, 0x30, 0x3c)
+  :nia   => (0xc0, 0x8c, 0xcc)
+  :pip   => (0xff, 0xf0, 0xb4)
 }
 
 pub fn paint_of(kin: Kin) -> Rgb {
@@ -26,7 +34,7 @@ pub fn paint_of(kin: Kin) -> Rgb {
   srgb((u32(red) << 16) | (u32(green) << 8) | u32(blue))
 }
 
-// A box on the tree's cutout.
+// The box on the tree's cutout that a ghost is cut from.
 pub data Ghost { center: Vec2, size: Vec2, color: Rgb }
 
 // Each runs from where its twig ended before the cut to where it ended after. It hangs from the
@@ -47,7 +55,7 @@ pub fn of_tree(tree: Tree) -> List<Ghost> {
   ghosts.sorted_by(ghost => -ghost.size.x)
 }
 
-pub fn draw(edit pass: RenderPass, tree: Acacia, ghosts: [Ghost]) {
+pub fn draw(edit pass: RenderPass, tree: Acacia, ghosts: [Ghost], scene: Scene) {
   if ghosts.is_empty() { return }
   pass.draw_quads(
     gpu.Buffer.of(ghosts),
@@ -57,10 +65,43 @@ pub fn draw(edit pass: RenderPass, tree: Acacia, ghosts: [Ghost]) {
       ghost.size * tree.cutout.scale,
       0,
     ),
-    (pixel, ghost) => {
-      inset = pixel.uv.min(vec2(1, 1) - pixel.uv) * ghost.size
-      rim = smoothstep(0.022, 0.012, min(inset.x, inset.y))
-      ghost.color.mix(chalk, rim * 0.6).with_alpha(0.8 * tree.opacity())
-    },
+    (pixel, ghost) => color_at((pixel.uv - 0.5) * vec2(1, -1) * ghost.size, ghost, tree, scene),
   )
+}
+
+// Like the wood that it was, it slopes up and away from the trunk, and thins to a point. Its places
+// are measured from the ghost's center.
+pub fn Ghost.stem(self) -> Stick {
+  (outward, radius) = (@center.x.sign(), min(stoutest, finest + @size.x / 9))
+  tip = vec2((@size.x / 2 - rim) * outward, thickness / 2 - rim - finest)
+  rise = min(@size.x * 0.2, thickness - radius - 2 * rim - finest)
+  Stick {
+    from: vec2(radius * outward - tip.x, tip.y - max(rise, radius)),
+    to: tip,
+    from_radius: radius,
+    to_radius: finest,
+  }
+}
+
+// How far a place is from the edge of its stem, or of the shoot that forks from that.
+fn Ghost.distance(self, at: Vec2) -> F32 {
+  stem = @stem()
+  fork = stem.from.mix(stem.to, 0.35)
+  shoot = vec2(mix(stem.from.x, stem.to.x, 0.7), stem.from.y - stem.from_radius + finest)
+  min(
+    taper(at, stem.from, stem.to, stem.from_radius, stem.to_radius),
+    taper(at, fork, shoot, stem.from_radius * 0.5, finest),
+  )
+}
+
+// A pale ghost has a dark outline against the grass, and a dark one a pale outline against the
+// night. The night dims them only a little, so that their colors can still be told apart.
+fn color_at(at: Vec2, ghost: Ghost, tree: Acacia, scene: Scene) -> Rgba {
+  // In a small picture they're a little stouter, or the outline would be all that showed.
+  edge = ghost.distance(at) - max(scene.pixel / tree.cutout.scale * 0.4 - rim, 0)
+  outline = if ghost.color.g > 0.2 { ghost.color * 0.2 } else { ghost.color.mix(chalk, 0.35) }
+  color = outline.mix(ghost.color, scene.cover(edge * tree.cutout.scale))
+  scene.lit(color, tree.cutout.foot.y)
+    .mix(color, 0.75)
+    .with_alpha(scene.cover((edge - rim) * tree.cutout.scale) * tree.opacity())
 }

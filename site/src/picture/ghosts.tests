@@ -25,12 +25,25 @@ test "a twig's ghosts fill the gap from its tip to where it would have ended" {
     for fifth in 0..twig.nips {
       at = vec2(
         meters(Int(twig.wild_offset)) * (0.9 - F32(fifth) * 0.2),
-        meters(twig.height) - 0.06,
+        meters(twig.height) - 0.09,
       )
       length = max(meters(Int(twig.wild_offset)).abs() / 5, 0.07)
       expect ghosts.any(
         ghost => (ghost.center - at).length() < 0.011 and ghost.size.x.is_near(length, 0.011)
       )
+    }
+  }
+}
+
+test "a ghost is a slender twig that thins away from the trunk, and keeps inside its box" {
+  for ghost in of_tree(carved_tree()) {
+    stem = ghost.stem()
+    expect stem.to_radius * 2 < stem.from_radius < min(ghost.size.x / 5, 0.04)
+    expect (stem.to.x - stem.from.x) * ghost.center.x >= 0
+    expect (stem.to.x - stem.from.x).abs() > ghost.size.x / 2
+    for k in 0..=20 {
+      x = (F32(k) / 20 - 0.5) * ghost.size.x
+      expect [-0.5, 0.5].all(y => ghost.distance(vec2(x, F32(y) * ghost.size.y)) > 0)
     }
   }
 }
