@@ -1,11 +1,14 @@
 // Whether a giraffe can answer the viewer's call to a tree, and which side it takes.
 import ./giraffe { Giraffe }
 import ./kin { Berth, Kin, Side }
+import ./laws
 import ./tree { Tree }
 
 pub type Answer = coming(Side) | too_young | dead | already_there | on_its_way | no_leaves | no_room
 
 pub fn answer(called: Giraffe, herd: [Giraffe], tree: Tree) -> Answer {
+  claim laws.is_the_answer(result, called, herd, tree)
+
   if tree.is_dead() { return :dead }
   if not tree.is_grown() { return :too_young }
   if called.is_at(tree.place) { return :already_there }

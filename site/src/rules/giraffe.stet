@@ -83,6 +83,7 @@ pub fn Giraffe.tick(edit self, edit woodland: Woodland) {
   claim laws.leaves_when_poor(old self, self)
   claim laws.tastes_truly(old self, self, woodland.trees)
   claim laws.keeps_going(old self, self)
+  claim laws.carries_its_call(old self, self)
   claim if old @activity is :deciding(_, _) { @activity is :deciding(_, _) }
   claim every tree in trees { laws.closes_on_its_twig(old self, self, tree) }
 

@@ -2,6 +2,7 @@
 // is `now`. Nothing here runs, so don't share it with the code: one slip would then change both.
 import ./air { Puff, lifetime }
 import ./appetite { Appetite, Meal, meals_remembered, ticks_per_mouthful }
+import ./calls { Answer }
 import ./crown { Crown }
 import ./diary { Cut, Diary, Warning }
 import ./giraffe { Giraffe }
@@ -40,12 +41,18 @@ pub spec fn only_adds_seedlings(before: [Tree], after: [Tree]) -> Bool {
     and every k in before.size..after.size { is_seedling(after[k]) }
 }
 
-// A giraffe that has only just left a tree doesn't set out in the same tick.
-pub spec fn only_sets_out(was: Giraffe, now: Giraffe) -> Bool {
+// It has neither moved nor eaten.
+spec fn has_the_same_body(was: Giraffe, now: Giraffe) -> Bool {
   now.kin == was.kin
     and now.place == was.place
     and now.swallowed == was.swallowed
     and identical(now.appetite, was.appetite)
+}
+
+// A giraffe that has only just left a tree doesn't set out in the same tick.
+pub spec fn only_sets_out(was: Giraffe, now: Giraffe) -> Bool {
+  has_the_same_body(was, now)
+    and now.call == was.call
     and (now.activity == was.activity
       or (was.activity is :deciding(_, ticks) and ticks > 0 and now.activity is :walking(_)))
 }
@@ -313,6 +320,107 @@ pub spec fn moves_on(was: Giraffe, now: Giraffe, herd: [Giraffe], trees: [Tree])
     }
     (_, :deciding(_, ticks)) => ticks < 14 or has_nowhere_to_go(now, herd, trees)
     else => true
+  }
+}
+
+// No two giraffes share one side of a tree.
+
+spec fn is_clear_of(giraffe: Giraffe, other: Giraffe) -> Bool {
+  (if giraffe.call is some(berth) { not holds(other, berth) })
+    and (if giraffe.activity is :walking(berth) | :browsing(berth, _, _) {
+      not holds(other, berth)
+    })
+}
+
+pub spec fn share_no_side(herd: [Giraffe]) -> Bool {
+  every k, giraffe in herd {
+    every j, other in herd { j == k or is_clear_of(giraffe, other) }
+  }
+}
+
+// A called giraffe goes to that tree before any other.
+
+spec fn is_there(giraffe: Giraffe, tree: Spot) -> Bool {
+  match giraffe.activity {
+    :browsing(berth, _, _) => berth.tree == tree
+    :deciding(left, _) => left?.tree == tree
+    :walking(_) => false
+  }
+}
+
+spec fn is_open_to(kin: Kin, herd: [Giraffe], tree: Tree, side: Side) -> Bool {
+  has_food(tree, kin, side) and not is_taken(herd, tree.place, side)
+}
+
+spec fn squared_walk(giraffe: Giraffe, tree: Spot, side: Side) -> Int {
+  squared_distance(giraffe.place, giraffe.kin.doorstep(Berth { tree, side }))
+}
+
+// It's the first reason that applies, or else the open side with the shorter walk.
+pub spec fn is_the_answer(answer: Answer, called: Giraffe, herd: [Giraffe], tree: Tree) -> Bool {
+  (kin, place) = (called.kin, tree.place)
+  (west, east) = (is_open_to(kin, herd, tree, :west), is_open_to(kin, herd, tree, :east))
+  if not is_alive(tree) {
+    answer == :dead
+  } else if tree.age < growing_ticks {
+    answer == :too_young
+  } else if is_there(called, place) {
+    answer == :already_there
+  } else if any side: Side { holds(called, Berth { tree: place, side }) } {
+    answer == :on_its_way
+  } else if not has_food(tree, kin, :west) and not has_food(tree, kin, :east) {
+    answer == :no_leaves
+  } else if west and east {
+    is_east_nearer = squared_walk(called, place, :east) < squared_walk(called, place, :west)
+    answer == :coming(if is_east_nearer { :east } else { :west })
+  } else if west or east {
+    answer == :coming(if west { :west } else { :east })
+  } else {
+    answer == :no_room
+  }
+}
+
+// A walker turns where it is, and any other giraffe goes on with what it's doing.
+pub spec fn heeds(was: Giraffe, now: Giraffe, berth: Berth) -> Bool {
+  has_the_same_body(was, now)
+    and now.call == berth
+    and now.activity == (if was.activity is :walking(_) { :walking(berth) } else { was.activity })
+}
+
+// It walks nowhere else, and has no call left once it's there.
+pub spec fn minds_its_call(giraffe: Giraffe) -> Bool {
+  berth = giraffe.call else return true
+  if giraffe.activity is :walking(goal) { goal == berth } else { not is_there(giraffe, berth.tree) }
+}
+
+spec fn offers_food(trees: [Tree], berth: Berth, kin: Kin) -> Bool {
+  any tree in trees { tree.place == berth.tree and has_food(tree, kin, berth.side) }
+}
+
+// In its own turn, only arriving ends a giraffe's call.
+pub spec fn carries_its_call(was: Giraffe, now: Giraffe) -> Bool {
+  has_arrived = was.activity is :walking(_) and now.activity is :browsing(_, _, _)
+  now.call == (if has_arrived { none } else { was.call })
+}
+
+pub spec fn only_lapses(was: Giraffe, now: Giraffe, trees: [Tree]) -> Bool {
+  stands =
+    was.activity is :walking(_) or (was.call is some(berth) and offers_food(trees, berth, was.kin))
+  has_the_same_body(was, now)
+    and now.activity == was.activity
+    and now.call == (if stands { was.call } else { none })
+}
+
+// A call ends when the giraffe arrives, or if its food goes before it has set out. Until then it
+// pauses no longer than usual. No call comes from nowhere.
+pub spec fn keeps_its_call(was: Giraffe, now: Giraffe, trees: [Tree]) -> Bool {
+  berth = was.call else return now.call is none
+  if was.activity is :walking(_) {
+    now.call == (if now.activity is :browsing(_, _, _) { none } else { was.call })
+  } else if offers_food(trees, berth, was.kin) {
+    now.call == berth and not (now.activity is :deciding(_, ticks) and ticks >= 14)
+  } else {
+    now.call is none
   }
 }
 

@@ -46,6 +46,10 @@ pub type Savanna {
       == giraffe.swallowed
   }
 
+  // A side that's kept for a called giraffe counts as its own.
+  claim laws.share_no_side(@herd)
+  claim every giraffe in @herd { laws.minds_its_call(giraffe) }
+
   // The page changes a savanna only by these methods.
   claim every pub method { laws.shapes_last(old @woodland.trees, @woodland.trees) }
 
@@ -86,6 +90,8 @@ pub fn Savanna.tick(edit self) {
   // It never stalls, and when it leaves a tree it goes to another.
   claim every k, was in herd { laws.keeps_going(was, @herd[k]) }
   claim every k, was in herd { laws.moves_on(was, @herd[k], @herd, @woodland.trees) }
+
+  claim every k, was in herd { laws.keeps_its_call(was, @herd[k], @woodland.trees) }
 
   // Each tree is new, or is one that the claims below cover.
   claim every now in @woodland.trees {
@@ -190,6 +196,7 @@ fn Savanna.browse(edit self) {
 
   claim every k, was in herd { laws.tastes_truly(was, @herd[k], @woodland.trees) }
   claim every k, was in herd { laws.keeps_going(was, @herd[k]) }
+  claim every k, was in herd { laws.carries_its_call(was, @herd[k]) }
   claim every k, was in herd {
     was.activity is not :deciding(_, _) or @herd[k].activity is :deciding(_, _)
   }
@@ -230,6 +237,10 @@ fn Savanna.sow(edit self) {
 }
 
 fn Savanna.let_calls_lapse(edit self) {
+  claim identical(self, Savanna { ..old self, herd: @herd, lapsed: @lapsed })
+  claim @herd.size == old @herd.size
+  claim every k, was in old @herd { laws.only_lapses(was, @herd[k], @woodland.trees) }
+
   @lapsed.clear()
   for edit giraffe in @herd {
     if not calls.has_lapsed(giraffe, @woodland.trees) { continue }
@@ -240,6 +251,9 @@ fn Savanna.let_calls_lapse(edit self) {
 
 // They choose one at a time, so that no two pick the same berth.
 fn Savanna.send_on(edit self) {
+  // No call is left to lapse, so one that's answered is to food.
+  proved require every giraffe in @herd { laws.only_lapses(giraffe, giraffe, @woodland.trees) }
+  claim every giraffe in @herd { giraffe.call is none or not giraffe.is_ready_to_go() }
   claim identical(self, Savanna { ..old self, herd: @herd, choices: @choices })
   claim @herd.size == old @herd.size
   claim every k, was in old @herd { laws.only_sets_out(was, @herd[k]) }
@@ -280,6 +294,24 @@ pub fn Savanna.tickle(edit self, tree: Spot) {
 pub fn Savanna.call(edit self, kin: Kin, tree: Spot) -> Answer {
   claim identical(self, Savanna { ..old self, herd: @herd })
   claim result is :coming(_) or identical(self, old self)
+  claim result == :dead or any stood in @woodland.trees { stood.place == tree }
+  claim every stood in @woodland.trees {
+    stood.place != tree or laws.is_the_answer(result, old @herd[Int(kin)], old @herd, stood)
+  }
+
+  claim @herd.size == old @herd.size
+  claim every k, was in old @herd {
+    if was.kin == kin and result is :coming(side) {
+      laws.heeds(was, @herd[k], Berth { tree, side })
+    } else {
+      identical(@herd[k], was)
+    }
+  }
+
+  // No call takes a giraffe from its meal.
+  claim every k, was in old @herd {
+    was.activity is not :browsing(_, _, _) or @herd[k].activity == was.activity
+  }
 
   index = @woodland.find(tree) else return :dead
   answer = calls.answer(@herd[Int(kin)], @herd, @woodland.trees[index])
