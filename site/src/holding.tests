@@ -93,7 +93,9 @@ const buttons: [(Str, Wish); _] = [
 ]
 
 fn figures_of(tree: Tree) -> List<Text> {
-  Kin.all.flat_map(kin => ["{tree.diary.leaves.eaten_by(kin)}", "{tree.diary.cuts_by(kin)}"].list())
+  Kin.all.flat_map(
+    kin => ["{tree.diary.leaves.eaten_by(kin)}", "{tree.diary.cuts_by(kin)}", "Call"].list()
+  )
 }
 
 // Lets a frame go by, and compares all that the page says with its twin.
