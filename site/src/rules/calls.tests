@@ -119,6 +119,25 @@ test "a giraffe is still at a tree while it pauses, and can be called back once 
   expect savanna.call(:jabu, jabus_tree) is :coming(_) and walks_to(savanna, :jabu) == jabus_tree
 }
 
+test "a giraffe that's called back again and again still leaves at the first poor mouthful" {
+  var savanna = savanna_at(15), visits = List<(Int, List<Size>)>(), left_at = 0
+  while visits.size < 7 {
+    second = savanna.ticks / 10 - 45
+    if savanna.ticks % 10 == 0 and second <= 65 { _ = savanna.call(:mosi, far_tree) }
+    savanna.tick()
+    mosi = giraffe_of(savanna, :mosi)
+    :deciding(some(left), 0) = mosi.activity else continue
+    expect left.tree == (if visits.size < 6 { far_tree } else { Spot { x: 1500, y: 2300 } })
+    if left.tree == far_tree { left_at = second }
+    visits.push((mosi.appetite.last_standard, mosi.appetite.mouthfuls))
+  }
+
+  expect visits.map(((standard, mouthfuls)) => (standard, mouthfuls.size))
+    == [(152, 16), (152, 1), (152, 1), (152, 1), (152, 1), (152, 1), (103, 14)]
+  expect visits[1..6].map(((_, mouthfuls)) => mouthfuls[0]) == [132, 117, 102, 90, 78]
+  expect left_at is 66 | 67
+}
+
 // The far tree dies 14 minutes and 40 seconds after the page opens.
 const death_second = 14 * 60 + 40
 
