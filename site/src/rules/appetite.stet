@@ -20,6 +20,11 @@ pub type Appetite {
 }
   claim @meals.size <= meals_remembered
 
+  // Wherever on the plain it eats, it has a meal from somewhere else to go by.
+  claim every tree: Spot {
+    not tree.is_on_plain() or any meal in @meals { meal.tree != tree }
+  }
+
 // A giraffe arrives remembering one ordinary meal, from somewhere beyond the plain.
 pub fn Appetite.new() -> Appetite {
   Appetite { meals: [Meal { tree: Spot { x: 0, y: -1 }, food: 2600, ticks: 170 }] }
@@ -74,6 +79,11 @@ pub fn Appetite.swallow(edit self, tree: Spot, mouthful: Size) -> Bool {
 
   claim if not result {
     @food == 0 and @ticks == 0 and laws.keeps_the_latest(old @meals, @meals)
+  }
+
+  // Coming straight back to a tree costs it nothing that it remembers of the others.
+  claim if (old @meals).last()?.tree == tree {
+    laws.meals_elsewhere(@meals, tree) == laws.meals_elsewhere(old @meals, tree)
   }
 
   is_poor = @is_too_poor(tree, mouthful)

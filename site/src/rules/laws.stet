@@ -152,9 +152,13 @@ pub spec fn is_only_browsed(was: Tree, now: Tree) -> Bool {
 
 // A giraffe leaves a tree when its intake falls below what it has lately averaged elsewhere.
 
+pub spec fn meals_elsewhere(meals: [Meal], tree: Spot) -> [Meal] {
+  meals.filter(meal => meal.tree != tree)
+}
+
 // This is mouthful / ticks_per_mouthful < food / ticks, without the rounding.
 pub spec fn is_too_poor(meals: [Meal], tree: Spot, mouthful: Int) -> Bool {
-  others = meals.filter(meal => meal.tree != tree)
+  others = meals_elsewhere(meals, tree)
   food = others.sum(meal => meal.food)
   ticks = others.sum(meal => meal.ticks)
   mouthful == 0 or (ticks > 0 and mouthful * ticks < food * ticks_per_mouthful)
