@@ -6,10 +6,11 @@ import ./plain { Spot }
 pub const ticks_per_mouthful = 10
 pub const meals_remembered = 5
 
-// What a giraffe got from one tree, and how long it took, including the walk there.
+// What a giraffe got from one tree, and how long it took, including the walk there. Visits in a row
+// to one tree make one meal.
 pub data Meal { tree: Spot, food: Size, ticks: Size }
 
-// `food` and `ticks` are the meal so far, and `mouthfuls` are what each of its bites was worth.
+// `food` and `ticks` are the visit so far, and `mouthfuls` are what each of its bites was worth.
 // `last_standard` is what they were measured against.
 pub type Appetite {
   pub readonly meals: List<Meal>,
@@ -20,9 +21,9 @@ pub type Appetite {
 }
   claim @meals.size <= meals_remembered
 
-  // Wherever on the plain it eats, it has a meal from somewhere else to go by.
+  // No tree stands south of 0, so wherever it eats, it has a meal from somewhere else to go by.
   claim every tree: Spot {
-    not tree.is_on_plain() or any meal in @meals { meal.tree != tree }
+    tree.y < 0 or any meal in @meals { meal.tree != tree }
   }
 
 // A giraffe arrives remembering one ordinary meal, from somewhere beyond the plain.
@@ -63,8 +64,8 @@ pub fn Appetite.tick(edit self) {
   @ticks += 1
 }
 
-// Returns true if the mouthful was good enough to stay for another. Otherwise the meal is over, and
-// it takes the place of the oldest in memory.
+// Returns true if the mouthful was good enough to stay for another. Otherwise the visit is over,
+// and goes into its memory.
 pub fn Appetite.swallow(edit self, tree: Spot, mouthful: Size) -> Bool {
   claim result == not laws.is_too_poor(old @meals, tree, mouthful)
   claim @mouthfuls == old @mouthfuls + [mouthful]
@@ -73,17 +74,14 @@ pub fn Appetite.swallow(edit self, tree: Spot, mouthful: Size) -> Bool {
   }
 
   claim if not result {
-    spec latest = @meals[@meals.size - 1]
-    latest.tree == tree and latest.food == old @food + mouthful and latest.ticks == old @ticks
-  }
-
-  claim if not result {
-    @food == 0 and @ticks == 0 and laws.keeps_the_latest(old @meals, @meals)
+    @food == 0
+      and @ticks == 0
+      and laws.remembers_visit(old @meals, @meals, tree, old @food + mouthful, old @ticks)
   }
 
   // Coming straight back to a tree costs it nothing that it remembers of the others.
   claim if (old @meals).last()?.tree == tree {
-    laws.meals_elsewhere(@meals, tree) == laws.meals_elsewhere(old @meals, tree)
+    @meals.filter(meal => meal.tree != tree) == (old @meals).filter(meal => meal.tree != tree)
   }
 
   is_poor = @is_too_poor(tree, mouthful)
@@ -91,8 +89,15 @@ pub fn Appetite.swallow(edit self, tree: Spot, mouthful: Size) -> Bool {
   @food += mouthful
   if not is_poor { return true }
 
-  if @meals.size == meals_remembered { _ = @meals.remove(0) }
-  @meals.push(Meal { tree, food: @food, ticks: @ticks })
+  if @meals.last()?.tree == tree {
+    edit latest = @meals[@meals.size - 1]
+    latest.food += @food
+    latest.ticks += @ticks
+  } else {
+    if @meals.size == meals_remembered { _ = @meals.remove(0) }
+    @meals.push(Meal { tree, food: @food, ticks: @ticks })
+  }
+
   (@food, @ticks) = (0, 0)
   false
 }

@@ -131,14 +131,22 @@ test "calls are answered and kept as a herald says, and the savanna's rules stil
   ]
 }
 
-test "a giraffe that's called back until it remembers no other tree still keeps the rules" {
+test "a giraffe that's called back for ten minutes keeps the rules, and its memory of elsewhere" {
   set_time_limit(120s)
   var savanna = Savanna.new(1), herald = Herald {}
   (kin, place) = (each(Kin.mosi, Kin.pip), Spot { x: 2700, y: 2900 })
-  while savanna.ticks < 10 * 600 {
+
+  // After three minutes its memory is full.
+  for _ in 0..each(0, 3) * 600 { herald.watch_a_tick(edit savanna) }
+  var standards = List<Int>()
+  for _ in 0..10 * 600 {
     herald.call(edit savanna, kin, place)
     herald.watch_a_tick(edit savanna)
+    giraffe = savanna.herd[Int(kin)]
+    if giraffe.activity is :deciding(some(left), 0) and left.tree == place {
+      standards.push(giraffe.appetite.standard(place))
+    }
   }
 
-  expect savanna.herd[Int(kin)].appetite.meals.count(meal => meal.tree == place) == 5
+  expect standards.size > 20 and standards.all(standard => standard == standards[0] > 0)
 }

@@ -152,22 +152,40 @@ pub spec fn is_only_browsed(was: Tree, now: Tree) -> Bool {
 
 // A giraffe leaves a tree when its intake falls below what it has lately averaged elsewhere.
 
-pub spec fn meals_elsewhere(meals: [Meal], tree: Spot) -> [Meal] {
-  meals.filter(meal => meal.tree != tree)
-}
-
 // This is mouthful / ticks_per_mouthful < food / ticks, without the rounding.
 pub spec fn is_too_poor(meals: [Meal], tree: Spot, mouthful: Int) -> Bool {
-  others = meals_elsewhere(meals, tree)
+  others = meals.filter(meal => meal.tree != tree)
   food = others.sum(meal => meal.food)
   ticks = others.sum(meal => meal.ticks)
   mouthful == 0 or (ticks > 0 and mouthful * ticks < food * ticks_per_mouthful)
 }
 
 // There's one new meal at the end. If that's one too many, it's the oldest that's forgotten.
-pub spec fn keeps_the_latest(before: [Meal], after: [Meal]) -> Bool {
+spec fn keeps_the_latest(before: [Meal], after: [Meal]) -> Bool {
   forgotten = if before.size < meals_remembered { 0 } else { 1 }
   after.size > 0 and after[..after.size - 1] == before[forgotten..]
+}
+
+// A visit adds to the last meal if that was at the same tree, and is otherwise a meal of its own.
+pub spec fn remembers_visit(
+  before: [Meal],
+  after: [Meal],
+  tree: Spot,
+  food: Int,
+  ticks: Int,
+) -> Bool {
+  latest = after.last() else return false
+  if before.last() is some(last) and last.tree == tree {
+    after[..after.size - 1] == before[..before.size - 1]
+      and latest.tree == tree
+      and latest.food == last.food + food
+      and latest.ticks == last.ticks + ticks
+  } else {
+    keeps_the_latest(before, after)
+      and latest.tree == tree
+      and latest.food == food
+      and latest.ticks == ticks
+  }
 }
 
 // What a browsing giraffe tasted in this tick, if anything.
@@ -180,11 +198,7 @@ spec fn meal_goes_on(was: Appetite, now: Appetite, food: Int) -> Bool {
 }
 
 spec fn meal_ends(was: Appetite, now: Appetite, tree: Spot, food: Int) -> Bool {
-  keeps_the_latest(was.meals, now.meals)
-    and now.meals.last() is some(latest)
-    and latest.tree == tree
-    and latest.food == was.food + food
-    and latest.ticks == was.ticks + 1
+  remembers_visit(was.meals, now.meals, tree, was.food + food, was.ticks + 1)
     and now.food == 0
     and now.ticks == 0
 }

@@ -111,9 +111,17 @@ fn watch_leaving(was: Giraffe, now: Giraffe, berth: Berth, worth: Int) {
     return
   }
 
-  food = now.appetite.mouthfuls.sum()
-  latest = Meal { tree: berth.tree, food, ticks: was.appetite.ticks + 1 }
-  expect now.berth() is none and now.appetite.meals == meals[max(meals.size - 4, 0)..] + [latest]
+  // Visits in a row to one tree are one meal.
+  run_start = (meals.find_last_where(meal => meal.tree != berth.tree) else -1) + 1
+  (earlier, in_a_row) = (meals[..run_start], meals[run_start..])
+  latest = Meal {
+    tree: berth.tree,
+    food: in_a_row.sum(meal => meal.food) + now.appetite.mouthfuls.sum(),
+    ticks: in_a_row.sum(meal => meal.ticks) + was.appetite.ticks + 1,
+  }
+
+  expect now.berth() is none
+    and now.appetite.meals == earlier[max(earlier.size - 4, 0)..] + [latest]
 }
 
 // Whether a twig is at the giraffe's height, and on its side of the tree.
