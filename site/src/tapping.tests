@@ -1,0 +1,39 @@
+// What a tap on a giraffe does, and a tap beside one.
+import shading { Vec2, vec2 }
+import test_tabs { css, wait }
+import ./looking { open_without_drawing, twin_after }
+import ./rules/kin { Kin }
+import ./touch { Wish }
+import ./world { World }
+
+test "a click on a striding giraffe's far leg follows it, and plants nothing" with test_tabs {
+  set_time_limit(12m)
+  tab = open_without_drawing()
+  tab.resize(1280, 720)
+  wait(2.5s)
+  (x, y) = each((827.0, 440.0), (825.0, 459.0))
+  tab.point_at(css("canvas"), x, y)
+  tab.pointer_down()
+  tab.pointer_up()
+  wait(100ms)
+  expect tab.texts(css("aside h2")) == ["Mosi"] and not tab.has_text(css(".story"), "springs up")
+}
+
+fn in_window(world: World, at: Vec2) -> Vec2 {
+  (at - world.camera.view().top_left) / world.camera.view().size
+}
+
+test "a finger that comes down on a giraffe taps it, though it has walked on when the finger lifts" {
+  var world = twin_after(3s)
+  world.grant(:change_pace)
+  at = in_window(world, world.figures[0].pose(0).to_picture(vec2(-0.17, 0.45)))
+  world.grant(:press(at))
+  world.step(0.25)
+  var unpressed = copy world
+  world.grant(:tap(at))
+  expect world.followed == Kin.mosi and world.savanna.woodland.trees.size == 15
+
+  // By then it's open grass there.
+  for wish in [Wish.press(at), :tap(at)] { unpressed.grant(wish) }
+  expect unpressed.followed is none and unpressed.savanna.woodland.trees.size > 15
+}
