@@ -37,3 +37,26 @@ test "a finger that comes down on a giraffe taps it, though it has walked on whe
   for wish in [Wish.press(at), :tap(at)] { unpressed.grant(wish) }
   expect unpressed.followed is none and unpressed.savanna.woodland.trees.size > 15
 }
+
+test "however long a tap on a giraffe lasts, and whatever moves meanwhile, it only picks a giraffe" (
+  kin: Kin,
+  start: u8,
+  frames_down: u8,
+  is_hurrying: Bool,
+  is_following: Bool,
+) {
+  set_time_limit(120s)
+  var world = twin_after(100ms * Int(start))
+  if is_hurrying { world.grant(:change_pace) }
+  if is_following { world.grant(:follow_the_next) }
+  at = in_window(world, world.figures[Int(kin)].pose(0).to_picture(vec2(-0.05, 0.5)))
+  var quick = copy world
+  for wish in [Wish.press(at), :tap(at)] { quick.grant(wish) }
+  expect quick.followed != world.followed
+
+  world.grant(:press(at))
+  for _ in 0..frames_down { world.step(0.02) }
+  woodland = copy world.savanna.woodland
+  world.grant(:tap(at))
+  expect world.followed == quick.followed and world.savanna.woodland == woodland
+}
