@@ -24,7 +24,7 @@ fn in_window(world: World, at: Vec2) -> Vec2 {
 }
 
 test "a finger that comes down on a giraffe taps it, though it has walked on when the finger lifts" {
-  var world = twin_after(3s)
+  var world = twin_after(12s)
   world.grant(:change_pace)
   at = in_window(world, world.figures[0].pose(0).to_picture(vec2(-0.17, 0.45)))
   world.grant(:press(at))

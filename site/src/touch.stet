@@ -40,8 +40,9 @@ pub fn target_at(
   scene: Scene,
   between: F32,
 ) -> Target {
-  touched = figures.filter(figure => figure.pose(0).is_at(at))
-  if touched.min_by(figure => figure.ground.y) is some(figure) { return :giraffe(figure.kin) }
+  touched = figures.filter(figure => figure.pose(scene.time).is_at(at))
+  seen = touched.min_by(figure => (not figure.pose(scene.time).covers(at), figure.ground.y))
+  if seen is some(figure) { return :giraffe(figure.kin) }
   in_line = trees.filter(tree => Acacia.of(tree, scene, between).is_at(at, acacia.sprigs(tree)))
   if in_line.min_by(tree => (tree.number != reading, tree.place.y)) is some(tree) {
     return :tree(tree.place)

@@ -18,8 +18,9 @@ import ./touch { Target, Wish }
 const opening_ticks = 45 * ticks_per_second
 const steps_in_a_hurry = 6
 
-// A press is spent once it has opened a diary, and then neither taps nor drags.
-type Press = on_tree(Spot) | elsewhere | spent
+// What a finger came down on. A press is spent once it has opened a diary, and then neither taps nor
+// drags.
+type Press = on_giraffe(Kin) | on_tree(Spot) | elsewhere | spent
 
 // `between` is how far the picture has come from the tick before last to the last, from 0.0 to 1.0.
 // `reading` is the number of the tree whose diary is open, and `clearing` is the part of the window
@@ -190,7 +191,11 @@ fn World.call(edit self, kin: Kin) {
 }
 
 fn World.press_on(edit self, target: Target) {
-  @press = if target is :tree(place) { :on_tree(place) } else { :elsewhere }
+  @press = match target {
+    :giraffe(kin) => :on_giraffe(kin)
+    :tree(place) => :on_tree(place)
+    else => :elsewhere
+  }
 }
 
 fn World.hold(edit self) {
@@ -204,7 +209,11 @@ fn World.hold(edit self) {
 
 fn World.tap(edit self, at: Vec2) {
   @mark = Mark { from: at, to: at }
-  match @target_at(at) {
+
+  // A giraffe may have walked out from under the finger by the time that it lifts.
+  target: Target = if @press is :on_giraffe(kin) { :giraffe(kin) } else { @target_at(at) }
+  @press = :elsewhere
+  match target {
     :giraffe(kin) => @follow(if @followed == kin { none } else { kin })
     :tree(place) => @tickle(place)
     :grass(place) => _ = @plant(place)

@@ -2,7 +2,7 @@
 import gpu
 import graphics { RenderPass }
 import shading { Rgb, Rgba, Vec2, floor, mix, sin, smoothstep, srgb, transparent, vec2 }
-import ./pose { Pose, neck_root }
+import ./pose { Pose, line_width, neck_root }
 import ./scene { Scene }
 import ./shapes { oval, taper }
 import ./stage { chance }
@@ -35,7 +35,7 @@ fn Brush.fill(edit self, distance: F32, color: Rgb) {
 
 // The same, inside a thin dark line.
 fn Brush.outline(edit self, distance: F32, color: Rgb) {
-  @fill(distance - 0.0022 - @blur * 0.5, old_patch.mix(ink, 0.6))
+  @fill(distance - line_width - @blur * 0.5, old_patch.mix(ink, 0.6))
   @fill(distance, color)
 }
 
@@ -48,12 +48,12 @@ fn color_at(at: Vec2, giraffe: Pose, scene: Scene) -> Rgba? {
   brush.outline(far_legs, fur * 0.62)
   brush.fill(giraffe.hooves(at, 1), ink)
   brush.outline(tail, gold.mix(ink, smoothstep(0.37, 0.34, at.y)))
-  brush.fill(mane(at, giraffe), old_patch)
+  brush.fill(giraffe.mane(at), old_patch)
   brush.outline(
     giraffe.ossicones(at),
     gold.mix(ink, smoothstep(0.044, 0.054, giraffe.on_head(at).y)),
   )
-  brush.fill(tongue_at(at, giraffe), tongue)
+  brush.fill(giraffe.tongue_at(at), tongue)
 
   // The edge that faces down and back is in shade.
   shade = smoothstep(-0.012, 0.004, giraffe.hide(at + vec2(-0.006, -0.022)))
@@ -94,21 +94,6 @@ fn patches(at: Vec2, coat: i32) -> (F32, F32) {
   }
 
   (second - nearest, shade)
-}
-
-fn mane(at: Vec2, giraffe: Pose) -> F32 {
-  along = giraffe.along_neck(at)
-  bristles = sin(along * 110) * 0.002
-  giraffe.neck(at, raised: (0.016 + bristles) * smoothstep(1, 0.9, along))
-}
-
-// It curls up around a twig, or hangs out after a bitter mouthful.
-fn tongue_at(at: Vec2, giraffe: Pose) -> F32 {
-  (face, lips) = (giraffe.on_head(at), vec2(0.085, -0.013))
-  middle = lips + vec2(0.032, -0.002 - giraffe.disgust * 0.006) * giraffe.tongue
-  tip = middle + vec2(0.016, 0.014).mix(vec2(0.006, -0.026), giraffe.disgust) * giraffe.tongue
-  min(taper(face, lips, middle, 0.006, 0.006), taper(face, middle, tip, 0.006, 0.0035))
-    * giraffe.head_size
 }
 
 fn paint_face(edit brush: Brush, face: Vec2, giraffe: Pose) {

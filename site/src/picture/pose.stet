@@ -1,11 +1,17 @@
 // A giraffe's outline at one moment, as distances to the edges of its parts. Places on it are in
 // units of its height, with x running the way that it faces and y running up.
 import math { pi }
-import shading { Quad, Vec2, cos, mix, saturate, sin, vec2 }
+import shading { Quad, Vec2, cos, mix, saturate, sin, smoothstep, vec2 }
 import ./shapes { melt, oval, taper }
 import ./stage { Cutout }
 
 pub const neck_root = vec2(0.065, 0.555)
+
+// A dark line is drawn around the parts.
+pub const line_width: F32 = 0.0022
+
+// This one is in meters.
+const fingertip: F32 = 0.3
 
 // Everything that it can do fits between these corners.
 const low_corner = vec2(-0.36, -0.02)
@@ -101,6 +107,12 @@ pub fn Pose.neck(self, at: Vec2, raised: F32 = 0) -> F32 {
   (at - middle).length() - mix(0.056, 0.026 + @youth * 0.004, along * (2 - along))
 }
 
+pub fn Pose.mane(self, at: Vec2) -> F32 {
+  along = @along_neck(at)
+  bristles = sin(along * 110) * 0.002
+  @neck(at, raised: (0.016 + bristles) * smoothstep(1, 0.9, along))
+}
+
 // A place as it is on the head, with x running from the poll to the lips at 0.1.
 pub fn Pose.on_head(self, at: Vec2) -> Vec2 {
   (at - @poll).rotate(vec2(@gaze.x, -@gaze.y)) / @head_size
@@ -130,7 +142,18 @@ pub fn Pose.ear(self, at: Vec2) -> F32 {
   flick = sin(@time * 0.9).powi(40) * sin(@time * 25) * 0.4
   angle = 0.5 + flick - @disgust * 0.8
   own = (@on_head(at) - vec2(-0.016, 0.015)).rotate(vec2(cos(angle), sin(angle)))
-  oval(own, vec2(-0.025, 0), vec2(0.028, 0.011)) * @head_size
+  (center, radii) = (vec2(-0.025, 0), vec2(0.028, 0.011))
+
+  // Beyond its tip, so long an oval would seem much nearer than it is.
+  max(oval(own, center, radii), (own - center).length() - radii.x) * @head_size
+}
+
+// It curls up around a twig, or hangs out after a bitter mouthful.
+pub fn Pose.tongue_at(self, at: Vec2) -> F32 {
+  (face, lips) = (@on_head(at), vec2(0.085, -0.013))
+  middle = lips + vec2(0.032, -0.002 - @disgust * 0.006) * @tongue
+  tip = middle + vec2(0.016, 0.014).mix(vec2(0.006, -0.026), @disgust) * @tongue
+  min(taper(face, lips, middle, 0.006, 0.006), taper(face, middle, tip, 0.006, 0.0035)) * @head_size
 }
 
 pub fn Pose.tail(self, at: Vec2) -> F32 {
@@ -153,7 +176,19 @@ pub fn Pose.to_picture(self, at: Vec2) -> Vec2 {
 
 pub fn Pose.lips(self) -> Vec2 { @to_picture(@poll + @gaze * (0.1 * @head_size)) }
 
-// Whether a place in the picture is on the giraffe, or within a fingertip of it.
+// How many meters a place in the picture is from all that's drawn of the giraffe.
+fn Pose.gap_to(self, place: Vec2) -> F32 {
+  at = @cutout.from_picture(place) / vec2(@facing * @height, @height)
+  below = min(min(@legs(at, 1), @tail(at)), min(@hooves(at, 0), @hooves(at, 1)))
+  above = min(min(@mane(at), @ossicones(at)), min(@ear(at), @tongue_at(at)))
+  (min(@hide(at), min(below, above)) - line_width) * @height
+}
+
+pub fn Pose.covers(self, at: Vec2) -> Bool { @gap_to(at) <= 0 }
+
+// Whether a place in the picture is on the giraffe, or within a fingertip of it. A turning giraffe is
+// drawn narrow and a fingertip isn't, so this feels to either side for the rest of that width.
 pub fn Pose.is_at(self, at: Vec2) -> Bool {
-  @hide(@cutout.from_picture(at) / vec2(@facing * @height, @height)) * @height < 0.3
+  rest = vec2(fingertip * (1 - @facing.abs()) * @cutout.scale, 0)
+  [-4, -3, -2, -1, 0, 1, 2, 3, 4].any(step => @gap_to(at + rest * (F32(step) / 4)) < fingertip)
 }
