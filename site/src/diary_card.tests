@@ -247,6 +247,38 @@ test "a finger at the edge of a giraffe's button calls that giraffe, and no othe
   }
 }
 
+test "two taps on one spot of a scrolled card call one giraffe" with test_tabs {
+  set_time_limit(12m)
+  tab = open_without_drawing(has_touch_screen: true)
+  (wide, high) = each((390, 664), (320, 568))
+  tab.resize(wide, high)
+  press(tab, "r")
+  tab.scroll_by(css(".diary"), 0.0, 900.0)
+  (card, box) = (tab.bounding_box(css(".diary")), tab.bounding_box("Call Pip"))
+  (x, y) = (box.x + box.width / 2.0 - card.x, box.y + box.height / 2.0 - card.y)
+  for _ in 0..2 {
+    tab.finger_down(css(".diary"), x, y)
+    tab.finger_up()
+    wait(1s)
+  }
+
+  expect tab.texts(css(".story")) == ["Pip is already on his way."]
+  expect buttons_shown(tab) == "Call Call Call Call Call Coming"
+}
+
+test "a button that's left alone for five minutes never moves" with test_tabs {
+  set_time_limit(12m)
+  tab = open_without_drawing()
+  tab.resize(568, 320)
+  press(tab, "r")
+  tab.set_frame_rate(4)
+  box = tab.bounding_box("Call Zuri")
+  for _ in 0..60 {
+    wait(5s)
+    expect tab.bounding_box("Call Zuri") == box
+  }
+}
+
 // The smallest, some large ones, and those on each side of a change in the styles.
 const windows: [(Int, Int); _] = [
   (320, 568), (320, 641), (320, 1200), (390, 664), (568, 320), (568, 568), (569, 568), (667, 331),
