@@ -300,6 +300,68 @@ test "in any window, the card can all be read, and covers no control and no crow
   }
 }
 
+fn call_buttons(tab: BrowserTab) -> List<BoundingBox> { tab.bounding_boxes(css(".diary .call")) }
+
+// A card that's scrolled to its end is the touchiest, since its rows drop if anything gives it
+// room.
+fn scroll_to_end(tab: BrowserTab) -> List<BoundingBox> {
+  tab.scroll_by(css(".diary"), 0.0, 900.0)
+  call_buttons(tab)
+}
+
+fn expect_steady(tab: BrowserTab, buttons: [BoundingBox]) {
+  expect call_buttons(tab) == buttons
+  leaves = tab.bounding_boxes(css(".leaf"))
+  for k, leaf in leaves { expect not leaves[..k].any(other => other.overlaps(leaf)) }
+}
+
+test "in any window, the buttons stay put whatever the story says, and while there's no GPU"
+    with test_tabs {
+  set_time_limit(20m)
+  tab = open_without_drawing(has_touch_screen: each(false, true))
+  for (wide, high) in windows {
+    tab.resize(wide, high)
+    press(tab, "r")
+    buttons = scroll_to_end(tab)
+    for key in ["left", "up", "t", "p"] {
+      press(tab, key)
+      expect_steady(tab, buttons)
+    }
+
+    for kin in [Kin.pip, :pip, :amani] {
+      tab.fire_event("Call {kin.title}", "click")
+      wait(100ms)
+      expect_steady(tab, buttons)
+    }
+  }
+
+  tab.resize(320, 568)
+  buttons = scroll_to_end(tab)
+  tab.lose_gpu(missing_for: 3s)
+  expect becomes_true(5s, () => tab.is_visible("This page needs WebGPU."))
+  expect call_buttons(tab) == buttons
+}
+
+test "the buttons stay put all through a tree's life, as it's eaten, is warned and dies"
+    with test_tabs {
+  set_time_limit(20m)
+  tab = open_without_drawing(has_touch_screen: true)
+  (wide, high) = each((320, 568), (568, 320), (1280, 400))
+  tab.resize(wide, high)
+  for key in ["r", "r", "h"] { press(tab, key) }
+  tab.set_frame_rate(4)
+  var buttons = List<BoundingBox>()
+  for second in 0..147 {
+    // The viewer keeps up with the warnings, and has the herd eat here as often as it will.
+    if second % 10 == 0 { buttons = scroll_to_end(tab) }
+    tab.fire_event("Call {Kin.all[second % 6].title}", "click")
+    wait(1s)
+    expect_steady(tab, buttons)
+  }
+
+  expect tab.has_text(css(".diary"), "This tree has died") and tab.count(css(".diary li")) == 3
+}
+
 test "a dead tree's card says so, then closes, and its giraffes' cards count its leaves"
     with test_tabs {
   set_time_limit(20m)

@@ -18,8 +18,8 @@ import ./touch { Target, Wish }
 const opening_ticks = 45 * ticks_per_second
 const steps_in_a_hurry = 6
 
-// What a finger came down on. A press is spent once it has opened a diary, and then neither taps nor
-// drags.
+// What a finger came down on. A press is spent once it has opened a diary, and then neither taps
+// nor drags.
 type Press = on_giraffe(Kin) | on_tree(Spot) | elsewhere | spent
 
 // `between` is how far the picture has come from the tick before last to the last, from 0.0 to 1.0.

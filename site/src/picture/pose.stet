@@ -186,8 +186,8 @@ fn Pose.gap_to(self, place: Vec2) -> F32 {
 
 pub fn Pose.covers(self, at: Vec2) -> Bool { @gap_to(at) <= 0 }
 
-// Whether a place in the picture is on the giraffe, or within a fingertip of it. A turning giraffe is
-// drawn narrow and a fingertip isn't, so this feels to either side for the rest of that width.
+// Whether a place in the picture is on the giraffe, or within a fingertip of it. A turning giraffe
+// is drawn narrow and a fingertip isn't, so this feels to either side for the rest of that width.
 pub fn Pose.is_at(self, at: Vec2) -> Bool {
   rest = vec2(fingertip * (1 - @facing.abs()) * @cutout.scale, 0)
   [-4, -3, -2, -1, 0, 1, 2, 3, 4].any(step => @gap_to(at + rest * (F32(step) / 4)) < fingertip)
