@@ -18,6 +18,7 @@ canvas { position: fixed; inset: 0; width: 100%; height: 100%; touch-action: non
 /* A leaf is a scrap of the book's paper that lies on the picture. */
 .leaf { background: var(--paper); border-radius: 14px; box-shadow: 0 1px 6px #43291c40; pointer-events: auto; }
 .notice { position: fixed; top: 45%; left: 50%; translate: -50%; padding: 1rem 1.5rem; }
+.notice ~ footer { visibility: hidden; }
 
 main > header { position: fixed; top: 0.8rem; left: 0.8rem; width: min(20rem, 100vw - 1.6rem); padding: 0.5rem 0.9rem 0.6rem; }
 h1 { margin: 0; font-size: 1.45rem; font-style: italic; font-weight: 600; letter-spacing: 0; color: inherit; }
@@ -39,9 +40,10 @@ main > footer { position: fixed; inset: auto 0.8rem 0.8rem; display: flex; gap: 
 .vane > svg { width: 2.7rem; }
 .vane > svg circle { fill: #dcebea; stroke: var(--ink); stroke-width: 1; }
 .vane > svg path { fill: var(--amber); stroke: var(--ink); stroke-linejoin: round; }
-.vane p { grid-column: 1 / -1; font-size: 0.75rem; white-space: nowrap; }
+.vane p { grid-column: 1 / -1; font-size: 0.75rem; text-align: center; white-space: nowrap; }
 
-.story { padding: 0.5rem 1.2rem; font-size: 1.1rem; line-height: 1.3; font-style: italic; text-align: center; text-wrap: balance; pointer-events: none; }
+.telling { --margins: 0.5rem 1.2rem; width: fit-content; font-size: 1.1rem; line-height: 1.3; font-style: italic; }
+.story { width: inherit; padding: var(--margins); text-align: center; text-wrap: balance; pointer-events: none; }
 @media (prefers-reduced-motion: no-preference) { .story { animation: turn-page 0.5s; } }
 @keyframes turn-page { from { color: transparent; } }
 
@@ -60,7 +62,7 @@ main > footer { position: fixed; inset: auto 0.8rem 0.8rem; display: flex; gap: 
 
 @media (max-width: 44rem) {
   main > footer { flex-wrap: wrap; gap: 0.4rem; inset: auto 0.4rem 0.4rem; }
-  .story { order: -1; width: 100%; font-size: 0.95rem; }
+  .telling { order: -1; width: 100%; font-size: 0.95rem; }
   .vane { min-width: 9rem; }
   .tools button { min-width: 0; max-width: 2.3rem; }
   main:has(.thoughts) > header { display: none; }
@@ -81,7 +83,7 @@ main > footer { position: fixed; inset: auto 0.8rem 0.8rem; display: flex; gap: 
   }
 
   main > footer { flex-wrap: nowrap; }
-  .story { order: 0; width: auto; padding: 0.3rem 0.6rem; font-size: 0.75rem; }
+  .telling { order: 0; width: fit-content; --margins: 0.3rem 0.6rem; font-size: 0.75rem; }
 }
 
 /* A followed giraffe is in the middle of the window, so in a small one its card keeps above or beside it. */
@@ -111,6 +113,14 @@ main:has(.diary) {
   @media (max-width: 44rem) { padding: 0.4rem; }
 }
 
+/* Nothing may move a Call button from under a finger. So words that change take the room of the longest that they can be, and lie over it. */
+main:has(.diary) [data-longest] {
+  position: relative; display: block;
+  &::before { content: attr(data-longest); display: block; padding: var(--margins, 0); visibility: hidden; }
+  > * { position: absolute; inset: 0 0 auto; }
+  > .story { inset: auto 0 0; margin-inline: auto; }
+}
+
 /* The instructions would hide the crown, so they wait behind their button, as in a short window. */
 main:has(.diary) > header {
   z-index: 1; width: auto; padding: 0.2rem 0.7rem;
@@ -120,16 +130,17 @@ main:has(.diary) > header {
   &:not(.open) :is(p, .legend) { display: none; }
 }
 
-.diary { position: relative; align-self: end; width: var(--diary-width); min-height: 0; padding: 0.5rem 0.7rem; overflow-y: auto; }
+/* It keeps room for a scroll bar, since one that came with a new warning would push the buttons aside. */
+.diary { position: relative; align-self: end; width: var(--diary-width); min-height: 0; padding: 0.5rem 0.7rem; overflow-y: auto; overflow-anchor: none; scrollbar-gutter: stable; scrollbar-width: thin; scrollbar-color: #43291c50 transparent; }
 /* A shade at its foot says that there's more. The paper that scrolls with it hides that at the end. */
-.diary { background: linear-gradient(var(--paper) 0 0) bottom / 100% 1.2rem no-repeat local, linear-gradient(transparent, #43291c50) bottom / 100% 1.2rem no-repeat, var(--paper); }
+.diary { background: linear-gradient(var(--paper) 0 0) bottom / 100% 1.2rem no-repeat local, radial-gradient(farthest-side at bottom, #43291c70, transparent) bottom / 100% 1.2rem no-repeat, var(--paper); }
 .diary h3 { margin: 0.5rem 0 0.1rem; font-size: 0.95rem; font-style: italic; }
 .diary table { margin-top: 0.3rem; font-size: 0.85rem; }
 .diary :is(th, td) { height: auto; padding: 0.1rem 0; background: none; color: inherit; }
 .swatch { display: inline-block; width: 0.9em; height: 0.6em; margin-right: 0.3em; border: 1px solid var(--ink); }
 /* A call's button is no taller than its row, and has room for "Coming" even in the narrowest card. */
 .diary :is(th, td):last-child { width: 3.1rem; min-width: 0; padding: 0; text-align: right; }
-.diary th:nth-child(2) { text-indent: -1em; }
+.diary :is(th, td):nth-child(2) { text-indent: -1em; }
 .diary .call { display: inline-block; width: 2.8rem; min-width: 0; min-height: 0; padding: 0; border: 1px solid #43291c50; border-radius: 0.7rem; background: #f09a1220; font-size: 0.7rem; line-height: 1.2rem; text-align: center; vertical-align: middle; outline-offset: -2px; }
 .diary .call:hover { background: #f09a1240; }
 .diary .call.coming { background: var(--amber); font-style: italic; }
@@ -137,7 +148,6 @@ main:has(.diary) > header {
 .diary li { margin: 0.25rem 0 0; }
 .diary li button { display: block; width: 100%; padding: 0.2rem 0.5rem; border-left: 3px solid var(--amber); border-radius: 4px; background: #f09a1220; font-size: 0.85rem; line-height: 1.3; text-align: left; }
 .diary li button:hover { background: #f09a1240; }
-.diary li .facts { display: block; }
 
 .heights { position: fixed; inset: 0; width: 100%; height: 100%; pointer-events: none; user-select: none; }
 .heights :is(path, polygon) { stroke: var(--ink); stroke-width: 0.75; }
@@ -156,5 +166,5 @@ main:has(.diary) > header {
 /* With so little room, the card hides the foot of the trunk. */
 @media (max-height: 40rem) and (orientation: portrait) {
   .clearing { margin-bottom: -1.8rem; }
-  main:has(.diary) .story { padding: 0.3rem 0.6rem; font-size: 0.75rem; }
+  main:has(.diary) .telling { --margins: 0.3rem 0.6rem; font-size: 0.75rem; }
 }

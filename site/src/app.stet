@@ -8,6 +8,7 @@ import ./heights { Heights }
 import ./keys
 import ./plain_view { Plain }
 import ./play
+import ./story
 import ./vane { Vane }
 
 view Page() {
@@ -36,15 +37,16 @@ view Page() {
     }
     if play.has_gpu == false {
       <p class="notice leaf" role="alert">"This page needs WebGPU."</p>
-    } else {
-      <footer>
-        <Vane/>
-        if not play.story_line.is_empty() {
-          <p class="story leaf" key={play.story_line}>{play.story_line}</p>
-        }
-        <Tools/>
-      </footer>
     }
+    <footer>
+      <Vane/>
+      if not play.story_line.is_empty() {
+        <div class="telling" data-longest={story.longest_line}>
+          <p class="story leaf" key={play.story_line}>{play.story_line}</p>
+        </div>
+      }
+      <Tools/>
+    </footer>
     <tooltips.Tooltips/>
   </main>
 }

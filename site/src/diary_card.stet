@@ -13,6 +13,11 @@ import ./rules/tree { Tree }
 
 const warnings_listed = 3
 
+// The card keeps room for these, so that its buttons stay put as its words change.
+const longest_age = "This tree has died, 20 minutes 20 seconds old."
+const longest_cause = "A tree bitten by Amani"
+const longest_detail = "20 minutes 20 seconds ago, from 20 m to the southwest"
+
 pub data Meal { giraffe: Kin, leaves: Int, cuts: Int, is_coming: Bool }
 pub Meal is fields.Fields
 
@@ -106,7 +111,7 @@ pub view DiaryCard(pages: Pages, on.close, on.choose: Int, on.call: Kin) {
     <button class="close ghost icon small" aria-label="Close the diary" on.click={on.close()}>
       <Icon name={icons.x}/>
     </button>
-    <p class="facts">{pages.age}</p>
+    <p class="facts" data-longest={longest_age}><span>{pages.age}</span></p>
     <data_table.Table table={@table} label="Who has eaten here" cards={false}>
       view cell(meal, field) {
         match field {
@@ -127,7 +132,9 @@ pub view DiaryCard(pages: Pages, on.close, on.choose: Int, on.call: Kin) {
       for notice in pages.notices {
         <li>
           <button class="plain" on.click={on.choose(notice.sender)}>
-            <strong>{notice.cause}</strong>" "<span class="facts">{notice.detail}</span>
+            <strong data-longest={longest_cause}><span>{notice.cause}</span></strong>
+            " "
+            <span class="facts" data-longest={longest_detail}><span>{notice.detail}</span></span>
           </button>
         </li>
       }

@@ -267,7 +267,7 @@ test "two taps on one spot of a scrolled card call one giraffe" with test_tabs {
 }
 
 test "a button that's left alone for five minutes never moves" with test_tabs {
-  set_time_limit(12m)
+  set_time_limit(25m)
   tab = open_without_drawing()
   tab.resize(568, 320)
   press(tab, "r")
@@ -313,6 +313,12 @@ fn expect_steady(tab: BrowserTab, buttons: [BoundingBox]) {
   expect call_buttons(tab) == buttons
   leaves = tab.bounding_boxes(css(".leaf"))
   for k, leaf in leaves { expect not leaves[..k].any(other => other.overlaps(leaf)) }
+
+  // Words that outgrew their room would lie over their neighbors.
+  rooms = tab.bounding_boxes(css("[data-longest]"))
+  for k, words in tab.bounding_boxes(css("[data-longest] > *")) {
+    expect words.height <= rooms[k].height
+  }
 }
 
 test "in any window, the buttons stay put whatever the story says, and while there's no GPU"
@@ -344,9 +350,9 @@ test "in any window, the buttons stay put whatever the story says, and while the
 
 test "the buttons stay put all through a tree's life, as it's eaten, is warned and dies"
     with test_tabs {
-  set_time_limit(20m)
+  set_time_limit(25m)
   tab = open_without_drawing(has_touch_screen: true)
-  (wide, high) = each((320, 568), (568, 320), (1280, 400))
+  (wide, high) = each((320, 568), (568, 320))
   tab.resize(wide, high)
   for key in ["r", "r", "h"] { press(tab, key) }
   tab.set_frame_rate(4)

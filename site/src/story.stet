@@ -22,6 +22,9 @@ pub fn Story.has_been_read(self) -> Bool { @seconds_shown >= reading_time }
 
 pub fn Story.tell(edit self, line: Str) { (@line, @seconds_shown) = (line, 0) }
 
+// The page keeps room for this while a diary is open, so no line may be longer.
+pub const longest_line = "After 100 mouthfuls, Amani finds the pickings poor. She finds nothing good upwind, and circles back."
+
 pub const tickled = "The tree giggles, and cries “Giraffe!” Its neighbors downwind will believe it."
 
 pub const tickled_too_late = "That old tree has died, and has nothing more to say."

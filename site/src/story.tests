@@ -1,3 +1,4 @@
+import ./rules/choice { Course }
 import ./rules/kin { Berth }
 import ./rules/plain { Spot }
 
@@ -20,3 +21,26 @@ expect of_choice(Choice { ..mothering, course: :called, is_together: false }, [9
 
 expect of_call(Giraffe.new(:nia, mothering.berth.tree), :no_leaves)
   == "Nia can see no leaves at her height on this tree."
+
+test "no line is longer than the one that the page keeps room for" {
+  var lines: List<Text> = [
+    Story().line, tickled, tickled_too_late, diary_opened, sender_has_gone, diary_has_gone,
+    wind_turned, of_wind(0.4, 0.6), planted(1), planted(3),
+  ]
+  lines.extend(Obstacle.all.map(obstacle => Text(not_planted(obstacle))))
+  for kin in Kin.all {
+    lines.extend([introduction(kin), of_lapsed_call(kin)])
+    for answer in [Answer.coming(:west), :too_young, :dead, :on_its_way, :no_leaves, :no_room] {
+      lines.push(of_call(Giraffe.new(kin, mothering.berth.tree), answer))
+    }
+
+    for course in Course.all {
+      for is_together in [false, true] {
+        made = Choice { ..mothering, kin, course, companion: :amani, is_together }
+        for meal in [0, 1, 999] { lines.push(of_choice(made, List.filled(meal, Size(90)))) }
+      }
+    }
+  }
+
+  expect lines.map(line => line.char_count()).max() == longest_line.char_count()
+}

@@ -38,6 +38,8 @@ pub view Vane() {
     >
       <Icon name={icons.rotate_cw}/>
     </button>
-    <p>"Wind from the {source_of(play.wind_degrees)}"</p>
+    <p data-longest="Wind from the southwest">
+      <span>"Wind from the {source_of(play.wind_degrees)}"</span>
+    </p>
   </section>
 }
