@@ -3,16 +3,21 @@ import shading { Camera2d, Vec2, clamp, exp, mix, vec2 }
 
 const plain_width: F32 = 51
 const closest: F32 = 5
+
+// A little more than a glide falls behind a giraffe that's walking at the usual pace.
+const leash: F32 = 1.2
 pub const window_middle = vec2(0.5, 0.5)
 
 // `aspect` is the window's width over its height. The camera `is_steered` once the viewer has
 // zoomed or panned it, and it then stays where they put it. `aim` is the place in the window that
 // counts as the view's middle. `overhang` is the share of the view that may lie out of bounds.
+// `way_left` is the share of its glide to a new subject that's still to come.
 pub type Camera {
   aspect: F32 = 1.6,
   center: Vec2 = Vec2.zero(),
   zoom: F32 = 1,
-  overhang: F32 = 0,
+  overhang: Vec2 = Vec2.zero(),
+  way_left: F32 = 1,
   pub readonly aim: Vec2 = window_middle,
   pub readonly is_steered: Bool = false,
 }
@@ -52,7 +57,7 @@ pub fn Camera.steer(edit self, at: Vec2, moved: Vec2, scale: F32) {
 
 pub fn Camera.is_zoomed_in(self) -> Bool { @zoom > 1 }
 
-pub fn Camera.let_go(edit self) { (@is_steered, @aim) = (false, window_middle) }
+pub fn Camera.let_go(edit self) { (@is_steered, @aim, @way_left) = (false, window_middle, 1) }
 
 // Glides toward a subject, until the view is about this tall or as tall as it can be.
 pub fn Camera.glide(edit self, subject: Vec2, height: F32, seconds: F32) {
@@ -61,8 +66,25 @@ pub fn Camera.glide(edit self, subject: Vec2, height: F32, seconds: F32) {
   @center = @middle().mix(subject, progress)
   wanted_zoom = @bounds().size.y / height * min(@aspect * 1.2, 1)
   @zoom = mix(@zoom, clamp(wanted_zoom, 1, closest), progress)
-  @overhang = mix(@overhang, 0, progress)
+  @overhang *= 1 - progress
+  @way_left *= 1 - progress
 }
+
+// After a glide, this keeps the view near a subject however fast that goes, and keeps a circle about
+// its head in the window, even out of bounds. It pays out as much slack as a glide across the whole
+// picture would still need, so it never cuts one short.
+pub fn Camera.keep_up(edit self, subject: Vec2, head: Vec2, radius: F32) {
+  if @is_steered { return }
+  (bounds, size) = (@bounds(), @view().size)
+  slack = bounds.size * @way_left
+  @center = nearest_within(@center, slack + leash, subject)
+  room = (size * 0.45 - radius).max(Vec2.zero())
+  @center = nearest_within(@middle(), slack + room, head)
+  beyond = (@center - bounds.top_left - bounds.size / 2).abs() - (bounds.size - size) / 2
+  @overhang = @overhang.max(beyond / size)
+}
+
+fn nearest_within(from: Vec2, reach: Vec2, of: Vec2) -> Vec2 { from.min(of + reach).max(of - reach) }
 
 // Glides until a part of the picture fits in a part of the window. To get a tree at the picture's
 // edge there, the view has to hang over that edge.
@@ -76,7 +98,7 @@ pub fn Camera.frame(edit self, subject: Camera2d, clearing: Camera2d, seconds: F
   progress = 1 - exp(seconds * -4)
   @center = @to_picture(window_middle).mix(wanted_center, progress)
   @zoom = mix(@zoom, wanted_zoom, progress)
-  @overhang = 0.6
+  @overhang = vec2(0.6, 0.6)
 }
 
 pub fn Camera.shows(self, at: Vec2) -> Bool {

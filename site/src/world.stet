@@ -95,11 +95,9 @@ fn World.step_view(edit self, seconds: F32) {
     @camera.frame(acacia.extent(tree), @clearing, seconds)
   } else if @followed is some(kin) {
     pose = @figures[Int(kin)].pose(0)
-    @camera.glide(
-      pose.cutout.to_picture(vec2(0, pose.height * 0.6)),
-      (pose.height + 7) * pose.cutout.scale,
-      seconds,
-    )
+    shoulders = pose.to_picture(vec2(0, 0.6))
+    @camera.glide(shoulders, (pose.height + 7) * pose.cutout.scale, seconds)
+    @camera.keep_up(shoulders, pose.to_picture(pose.poll), pose.head_reach())
   } else {
     // This only matters in a window that's too narrow for the whole plain.
     middle =

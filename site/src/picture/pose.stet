@@ -176,6 +176,9 @@ pub fn Pose.to_picture(self, at: Vec2) -> Vec2 {
 
 pub fn Pose.lips(self) -> Vec2 { @to_picture(@poll + @gaze * (0.1 * @head_size)) }
 
+// How far any part of its head can be from its poll, in the picture.
+pub fn Pose.head_reach(self) -> F32 { 0.14 * @head_size * @height * @cutout.scale }
+
 // How many meters a place in the picture is from all that's drawn of the giraffe.
 fn Pose.gap_to(self, place: Vec2) -> F32 {
   at = @cutout.from_picture(place) / vec2(@facing * @height, @height)
