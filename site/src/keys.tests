@@ -38,6 +38,38 @@ test "the keys alone can tickle any tree" {
   }
 }
 
+// The tree that T tickles, in a copy of the world.
+fn tickled_by_t(world: World) -> Spot? {
+  var after = copy world
+  press(edit after, "t")
+  after.savanna.woodland.trees.first_where(tree => tree.alarm == 50)?.place
+}
+
+test "T and R take the tree whose top is in the middle, and not the one behind it" {
+  var world = World.new(1)
+  world.camera.resize(1280.0 / 720.0)
+  for (keys, times) in [("plus", 4), ("shift+right", 2), ("shift+down", 4)] {
+    press(edit world, keys, times: times)
+  }
+
+  expect tickled_by_t(world) == Spot { x: 250, y: 150 }
+  press(edit world, "r")
+  expect world.tree_being_read()?.place == Spot { x: 250, y: 150 }
+}
+
+test "T tickles a seedling in the middle" {
+  var world = World.new(1)
+  world.camera.resize(1280.0 / 720.0)
+  for (keys, times) in [("plus", 8), ("shift+right", 1), ("p", 1)] {
+    press(edit world, keys, times: times)
+  }
+
+  for _ in 0..30 { world.step(0.1) }
+  seedling = world.savanna.woodland.trees[15]
+  expect not seedling.is_grown() and seedling.place.is_within(10, Spot { x: 160, y: 2390 })
+  expect tickled_by_t(world) == seedling.place
+}
+
 test "the keys alone can plant wherever there's room" (x: i8, y: u8) {
   set_time_limit(120s)
   var world = World.new(1)
