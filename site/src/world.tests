@@ -1,4 +1,5 @@
 import math { pi }
+import random
 import ./picture/acacia { Acacia, sprigs }
 import ./picture/flourishes
 import ./picture/stage { Cutout, ground_of }
@@ -250,6 +251,67 @@ test "the button always tickles a living tree, and one in view if there is one" 
     expect tickled.is_grown()
     expect world.is_in_view(tickled.place) == living.any(tree => world.is_in_view(tree.place))
   }
+}
+
+fn after_wishes(world: World, wishes: [Wish]) -> World {
+  var after = copy world
+  for wish in wishes { after.grant(wish) }
+  after
+}
+
+// Returns what was in the middle.
+fn expect_keys_to_match_a_finger(world: World) -> Text {
+  (middle, unhidden) = (world.camera.aim, World { ..world, figures: [] })
+  (by_t, by_r) = (after_wishes(world, [:tickle_a_tree]), after_wishes(world, [:read_the_next]))
+  :tree(place) = unhidden.target_at(world.camera.middle()) else {
+    nearest_first = world.savanna.woodland.trees.sorted_by(
+      tree => (not world.is_in_view(tree.place), world.distance_from_middle(tree.place))
+    )
+    expect tree_tickled_by_button(world).place
+      == nearest_first.first_where(tree => tree.is_grown())?.place
+    expect world.reading is not none or by_r.reading == nearest_first[0].number
+    return "no tree"
+  }
+
+  tapped = after_wishes(unhidden, [:tap(middle)])
+  expect by_t.savanna.woodland == tapped.savanna.woodland and by_t.story.line == tapped.story.line
+  if world.reading is not none { return "a tree beside a card" }
+  expect by_r.reading == after_wishes(unhidden, [:press(middle), :hold]).reading
+  if world.target_at(world.camera.middle()) is :giraffe(_) { return "a tree with a giraffe" }
+  tree = tree_at(world, place)
+  if tree.is_grown() {
+    "a grown tree"
+  } else if tree.is_dead() {
+    "a dead tree"
+  } else {
+    "a seedling"
+  }
+}
+
+test "in any steered view, T and R take the tree that a finger finds in the middle, or the nearest" {
+  set_time_limit(120s)
+  var world = World.new(1), rng = random.new(1), seen = Set<Text>()
+  world.camera.resize(each(0.5, 1.6))
+  world.clearing = Camera2d { top_left: vec2(0.1, 0.15), size: vec2(0.5, 0.7) }
+  for _ in 0..20 * 60 {
+    world.grant(if rng.below(4) == 0 { :read_the_next } else { :step_back })
+    pass_seconds(edit world, 1)
+
+    // The view goes to somewhere about a tree, which is a seedling or a dead one if there is one.
+    trees = world.savanna.woodland.trees
+    tree = trees.first_where(tree => not tree.is_grown()) else trees[rng.below(trees.size)]
+    at = stage.project(
+      ground_of(tree.place) + vec2(F32(rng.float()) * 6 - 3, 0),
+      F32(rng.float()) * 7,
+    )
+    world.grant(:zoom(F32(rng.between(2, 5))))
+    world.grant(
+      :steer(world.camera.aim, (world.camera.middle() - at) / world.camera.view().size, 1)
+    )
+    seen.add(expect_keys_to_match_a_finger(world))
+  }
+
+  expect seen.size == 6
 }
 
 test "a tap on open grass beyond the plain isn't told that there's no room" {
