@@ -25,24 +25,26 @@ fn aim_at(edit world: World, place: Spot, height: F32) {
   }
 }
 
-test "the keys alone can tickle any tree" {
-  var world = World.new(1)
-  world.camera.resize(each(0.5, 1.6, 2.4))
-  for _ in 0..4 { press(edit world, "p") }
-  for _ in 0..60 { world.step(0.1) }
-  for k, tree in copy world.savanna.woodland.trees {
-    aim_at(edit world, tree.place, 3)
-    expect world.savanna.woodland.trees[k].alarm < 50
-    press(edit world, "t")
-    expect world.savanna.woodland.trees[k].alarm == 50
-  }
-}
-
 // The tree that T tickles, in a copy of the world.
 fn tickled_by_t(world: World) -> Spot? {
   var after = copy world
   press(edit after, "t")
   after.savanna.woodland.trees.first_where(tree => tree.alarm == 50)?.place
+}
+
+test "the keys alone can tickle any tree" {
+  var world = World.new(1)
+  world.camera.resize(each(0.5, 1.6, 2.4))
+  for _ in 0..4 { press(edit world, "p") }
+  for _ in 0..60 { world.step(0.1) }
+  expect world.savanna.woodland.trees.all(tree => tree.alarm < 50)
+  for tree in copy world.savanna.woodland.trees {
+    // A nearer tree may hide some of it.
+    expect [3, 6, 5, 4, 2, 1].any(height => {
+      aim_at(edit world, tree.place, F32(height))
+      tickled_by_t(world) == tree.place
+    })
+  }
 }
 
 test "T and R take the tree whose top is in the middle, and not the one behind it" {

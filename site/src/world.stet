@@ -170,6 +170,8 @@ fn World.read_the_next(edit self) {
   trees = @savanna.woodland.trees
   chosen = if @tree_being_read() is some(open) {
     trees.min_by(tree => (west_to_east(tree) <= west_to_east(open), west_to_east(tree)))?.number
+  } else if @tree_in_the_middle() is some(place) {
+    trees.first_where(tree => tree.place == place)?.number
   } else if @camera.is_steered {
     trees.min_by(
       tree => (not @is_in_view(tree.place), @distance_from_middle(tree.place), west_to_east(tree))
@@ -268,9 +270,18 @@ fn World.distance_from_middle(self, place: Spot) -> F32 {
   (middle_of_tree(place) - @camera.middle()).length()
 }
 
-// It picks a tree in view. A viewer who has steered the camera gets the one in the middle.
-// Otherwise it's a calm one, far upwind, so that its alarm reaches many others.
+// The one that a tap on the middle of a steered view would find, if no giraffe were in the way.
+fn World.tree_in_the_middle(self) -> Spot? {
+  if not @camera.is_steered { return none }
+  target =
+    touch.target_at(@camera.middle(), [], @savanna.woodland.trees, @reading, @scene(1), @between)
+  if target is :tree(place) { place } else { none }
+}
+
+// With no tree in the middle, it picks a grown one in view. A viewer who has steered the camera
+// gets the nearest. Otherwise it's a calm one, far upwind, so that its alarm reaches many others.
 fn World.tickle_a_tree(edit self) {
+  if @tree_in_the_middle() is some(place) { return @tickle(place) }
   living = @savanna.woodland.trees.filter(tree => tree.is_grown())
   in_view = living.filter(tree => @is_in_view(tree.place))
   candidates = if in_view.is_empty() { living } else { in_view }

@@ -233,7 +233,7 @@ test "the button passes over a dead tree that has all but faded away" {
   expect tree_tickled_by_button(world).is_grown()
 }
 
-test "the button always tickles a living tree, and one in view if there is one" {
+test "with no tree in the middle, the button tickles a living one, and one in view if there is one" {
   set_time_limit(120s)
   var world = World.new(1)
   world.camera.resize(each(0.5, 1.6))
@@ -246,6 +246,7 @@ test "the button always tickles a living tree, and one in view if there is one" 
     }
 
     for _ in 0..4 { world.step(0.25) }
+    if world.tree_in_the_middle() is not none { continue }
     living = world.savanna.woodland.trees.filter(tree => tree.is_grown())
     tickled = tree_tickled_by_button(world)
     expect tickled.is_grown()
