@@ -91,3 +91,19 @@ test "the story takes back its word if the tree dies before the giraffe has set 
   pass_seconds(edit world, 1)
   expect world.story.line == "Nia isn't coming after all, since that tree has nothing left."
 }
+
+test "of two calls that lapse together, the story tells only of the shorter giraffe's" {
+  var world = reading(Spot { x: -900, y: 3900 }, 15 * 60 + 53)
+  for kin in [Kin.zuri, :mosi] { expect call(edit world, kin).contains("is coming") }
+  while world.savanna.lapsed.is_empty() { world.step(0.1) }
+  expect world.savanna.lapsed == [:mosi, :zuri]
+  expect world.story.line == "Zuri isn't coming after all, since that tree has nothing left."
+}
+
+test "the story doesn't tell of a lapsed call while another giraffe is being followed" {
+  var world = reading(far_tree, 14 * 60 + 38)
+  expect call(edit world, :nia).contains("is coming")
+  world.grant(:follow_the_next)
+  while world.savanna.lapsed.is_empty() { world.step(0.1) }
+  expect world.savanna.lapsed == [:nia] and world.story.line.starts_with("Old Mosi")
+}
