@@ -6,6 +6,7 @@ const closest: F32 = 5
 
 // A little more than a glide falls behind a giraffe that's walking at the usual pace.
 const leash: F32 = 1.2
+
 pub const window_middle = vec2(0.5, 0.5)
 
 // `aspect` is the window's width over its height. The camera `is_steered` once the viewer has
@@ -70,9 +71,9 @@ pub fn Camera.glide(edit self, subject: Vec2, height: F32, seconds: F32) {
   @way_left *= 1 - progress
 }
 
-// After a glide, this keeps the view near a subject however fast that goes, and keeps a circle about
-// its head in the window, even out of bounds. It pays out as much slack as a glide across the whole
-// picture would still need, so it never cuts one short.
+// After a glide, this keeps the view near a subject however fast that goes, and keeps a circle
+// about its head in the window, even out of bounds. It pays out as much slack as a glide across the
+// whole picture would still need, so it never cuts one short.
 pub fn Camera.keep_up(edit self, subject: Vec2, head: Vec2, radius: F32) {
   if @is_steered { return }
   (bounds, size) = (@bounds(), @view().size)
@@ -84,7 +85,9 @@ pub fn Camera.keep_up(edit self, subject: Vec2, head: Vec2, radius: F32) {
   @overhang = @overhang.max(beyond / size)
 }
 
-fn nearest_within(from: Vec2, reach: Vec2, of: Vec2) -> Vec2 { from.min(of + reach).max(of - reach) }
+fn nearest_within(from: Vec2, reach: Vec2, of: Vec2) -> Vec2 {
+  from.min(of + reach).max(of - reach)
+}
 
 // Glides until a part of the picture fits in a part of the window. To get a tree at the picture's
 // edge there, the view has to hang over that edge.

@@ -31,7 +31,8 @@ pub type Wish =
 pub type Target = giraffe(Kin) | tree(Spot) | grass(Spot) | sky
 
 // What's drawn at a place in the picture. A giraffe comes first, even if it's seen through a tree,
-// and then the tree that's being read, since those in front of it are faint.
+// and one that covers the place comes before one that's only near it. Then comes the tree that's
+// being read, since those in front of it are faint.
 pub fn target_at(
   at: Vec2,
   figures: [Figure],
