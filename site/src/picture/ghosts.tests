@@ -1,12 +1,6 @@
-import ../rules/plain { Spot }
-import ../rules/savanna { Savanna }
+import ../rules/helpers { middle_tree, savanna_at, tree_at }
 
-fn carved_tree() -> Tree {
-  var savanna = Savanna.new(1)
-  while savanna.ticks < (45 + 600) * 10 { savanna.tick() }
-  index = savanna.woodland.find(Spot { x: -450, y: 2000 }) else panic("no tree stands there")
-  savanna.woodland.trees[index]
-}
+fn carved_tree() -> Tree { tree_at(savanna_at(600), middle_tree) }
 
 test "each cut has a ghost in its giraffe's color, and none is above that giraffe's mark" {
   ghosts = of_tree(carved_tree())

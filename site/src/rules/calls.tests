@@ -1,37 +1,15 @@
 import random
-import ./crown { Reach }
+import ./helpers {
+  anywhere, bitter_tree, death_second, jabus_tree, northern_tree, old_tree, quiet_tree, run_until,
+  savanna_at, second_of, tree_at, walks_to,
+}
 import ./plain { Spot }
 import ./savanna { Savanna }
 
-const far_tree = Spot { x: 2700, y: 2900 }
-const bitter_tree = Spot { x: 1500, y: 450 }
-const jabus_tree = Spot { x: -950, y: 750 }
-const amanis_next = Spot { x: -1750, y: 250 }
-const northern_tree = Spot { x: 1900, y: 3950 }
-
-// The page opens 45 seconds into the savanna's life, and these times are counted from then.
-fn run_until(edit savanna: Savanna, second: Int) {
-  while savanna.ticks < (45 + second) * 10 { savanna.tick() }
-}
-
-fn savanna_at(second: Int) -> Savanna {
-  var savanna = Savanna.new(1)
-  run_until(edit savanna, second)
-  savanna
-}
-
 fn giraffe_of(savanna: Savanna, kin: Kin) -> Giraffe { savanna.herd[Int(kin)] }
-
-fn walks_to(savanna: Savanna, kin: Kin) -> Spot? {
-  if giraffe_of(savanna, kin).activity is :walking(berth) { berth.tree } else { none }
-}
 
 fn browses_at(savanna: Savanna, kin: Kin) -> Berth? {
   if giraffe_of(savanna, kin).activity is :browsing(berth, _, _) { berth } else { none }
-}
-
-fn tree_at(savanna: Savanna, place: Spot) -> Tree {
-  savanna.woodland.trees.first_where(tree => tree.place == place) else panic("no tree is there")
 }
 
 // A giraffe's leaves and cuts in a tree's diary.
@@ -43,37 +21,37 @@ fn meal(savanna: Savanna, place: Spot, kin: Kin) -> (Int, Int) {
 test "a walker turns for the tree that it's called to, eats there once, and goes its own way" {
   var savanna = savanna_at(15)
   expect walks_to(savanna, :mosi) == jabus_tree
-  expect savanna.call(:mosi, far_tree) == :coming(:west)
+  expect savanna.call(:mosi, old_tree) == :coming(:west)
   run_until(edit savanna, 32)
-  expect walks_to(savanna, :mosi) == far_tree
+  expect walks_to(savanna, :mosi) == old_tree
   run_until(edit savanna, 33)
-  expect browses_at(savanna, :mosi) == Berth { tree: far_tree, side: :west }
+  expect browses_at(savanna, :mosi) == Berth { tree: old_tree, side: :west }
   run_until(edit savanna, 55)
-  expect meal(savanna, far_tree, :mosi) == (48, 16) and walks_to(savanna, :mosi) == northern_tree
+  expect meal(savanna, old_tree, :mosi) == (48, 16) and walks_to(savanna, :mosi) == northern_tree
 }
 
 test "two that are called take a side each, and there's no room for a third" {
   var savanna = savanna_at(15)
-  expect savanna.call(:mosi, far_tree) == :coming(:west)
-  expect savanna.call(:amani, far_tree) == :coming(:east)
-  expect savanna.call(:nia, far_tree) == :no_room and walks_to(savanna, :nia) == amanis_next
+  expect savanna.call(:mosi, old_tree) == :coming(:west)
+  expect savanna.call(:amani, old_tree) == :coming(:east)
+  expect savanna.call(:nia, old_tree) == :no_room and walks_to(savanna, :nia) == quiet_tree
   run_until(edit savanna, 55)
-  expect [Kin.mosi, :amani, :nia].map(kin => meal(savanna, far_tree, kin))
+  expect [Kin.mosi, :amani, :nia].map(kin => meal(savanna, old_tree, kin))
     == [(48, 16), (42, 14), (0, 0)]
 }
 
 test "a later call replaces an earlier one, even to a bitter tree" {
   var savanna = savanna_at(15)
-  expect savanna.call(:mosi, far_tree) == :coming(:west)
+  expect savanna.call(:mosi, old_tree) == :coming(:west)
   run_until(edit savanna, 20)
   expect savanna.call(:mosi, bitter_tree) == :coming(:west)
-  expect not savanna.herd.any(giraffe => giraffe.holds(Berth { tree: far_tree, side: :west }))
+  expect not savanna.herd.any(giraffe => giraffe.holds(Berth { tree: old_tree, side: :west }))
   run_until(edit savanna, 26)
   expect walks_to(savanna, :mosi) == bitter_tree
   run_until(edit savanna, 28)
   expect browses_at(savanna, :mosi) == Berth { tree: bitter_tree, side: :west }
   run_until(edit savanna, 35)
-  expect meal(savanna, bitter_tree, :mosi) == (9, 3) and meal(savanna, far_tree, :mosi) == (0, 0)
+  expect meal(savanna, bitter_tree, :mosi) == (9, 3) and meal(savanna, old_tree, :mosi) == (0, 0)
 }
 
 test "refused calls leave the savanna as it is where nobody was called" {
@@ -89,13 +67,13 @@ test "refused calls leave the savanna as it is where nobody was called" {
 
 test "a giraffe that's eating finishes its meal as it would have, and then comes" {
   var savanna = savanna_at(15), uncalled = savanna_at(15)
-  expect savanna.call(:jabu, far_tree) == :coming(:west)
+  expect savanna.call(:jabu, old_tree) == :coming(:west)
 
   // Its side is kept for it meanwhile.
   var crowded = copy savanna
-  expect crowded.call(:jabu, far_tree) == :on_its_way
+  expect crowded.call(:jabu, old_tree) == :on_its_way
   expect crowded.call(:jabu, jabus_tree) == :already_there
-  expect crowded.call(:mosi, far_tree) == :coming(:east)
+  expect crowded.call(:mosi, old_tree) == :coming(:east)
 
   while walks_to(uncalled, :jabu) is none {
     (called, free) = (giraffe_of(savanna, :jabu), giraffe_of(uncalled, :jabu))
@@ -104,7 +82,7 @@ test "a giraffe that's eating finishes its meal as it would have, and then comes
     uncalled.tick()
   }
 
-  expect walks_to(savanna, :jabu) == far_tree and walks_to(uncalled, :jabu) != far_tree
+  expect walks_to(savanna, :jabu) == old_tree and walks_to(uncalled, :jabu) != old_tree
   expect savanna.choices.any(made => made.kin == :jabu and made.course == :called)
 }
 
@@ -122,13 +100,13 @@ test "a giraffe is still at a tree while it pauses, and can be called back once 
 test "a giraffe that's called back again and again still leaves at the first poor mouthful" {
   var savanna = savanna_at(15), visits = List<(Int, List<Size>)>(), left_at = 0
   while visits.size < 7 {
-    second = savanna.ticks / 10 - 45
-    if savanna.ticks % 10 == 0 and second <= 65 { _ = savanna.call(:mosi, far_tree) }
+    second = second_of(savanna)
+    if savanna.ticks % 10 == 0 and second <= 65 { _ = savanna.call(:mosi, old_tree) }
     savanna.tick()
     mosi = giraffe_of(savanna, :mosi)
     :deciding(some(left), 0) = mosi.activity else continue
-    expect left.tree == (if visits.size < 6 { far_tree } else { Spot { x: 1500, y: 2300 } })
-    if left.tree == far_tree { left_at = second }
+    expect left.tree == (if visits.size < 6 { old_tree } else { Spot { x: 1500, y: 2300 } })
+    if left.tree == old_tree { left_at = second }
     visits.push((mosi.appetite.last_standard, mosi.appetite.mouthfuls))
   }
 
@@ -138,17 +116,14 @@ test "a giraffe that's called back again and again still leaves at the first poo
   expect left_at is 66 | 67
 }
 
-// The far tree dies 14 minutes and 40 seconds after the page opens.
-const death_second = 14 * 60 + 40
-
 test "a giraffe whose tree dies during the walk finds nothing there" {
   var savanna = savanna_at(death_second - 1)
-  walker = Kin.all.first_where(kin => walks_to(savanna, kin) is some(goal) and goal != far_tree)
+  walker = Kin.all.first_where(kin => walks_to(savanna, kin) is some(goal) and goal != old_tree)
     else panic("nobody is walking")
   swallowed = giraffe_of(savanna, walker).swallowed
-  expect savanna.call(walker, far_tree) is :coming(_)
-  while walks_to(savanna, walker) == far_tree { savanna.tick() }
-  expect browses_at(savanna, walker)?.tree == far_tree
+  expect savanna.call(walker, old_tree) is :coming(_)
+  while walks_to(savanna, walker) == old_tree { savanna.tick() }
+  expect browses_at(savanna, walker)?.tree == old_tree
   savanna.tick()
   giraffe = giraffe_of(savanna, walker)
   expect giraffe.appetite.mouthfuls == [0] and giraffe.swallowed == swallowed
@@ -156,16 +131,15 @@ test "a giraffe whose tree dies during the walk finds nothing there" {
 
 test "a call lapses if its tree dies before the giraffe has finished eating" {
   var savanna = savanna_at(death_second - 1)
-  eater = Kin.all.first_where(kin => browses_at(savanna, kin) is some(at) and at.tree != far_tree)
+  eater = Kin.all.first_where(kin => browses_at(savanna, kin) is some(at) and at.tree != old_tree)
     else panic("nobody is eating")
-  expect savanna.call(eater, far_tree) is :coming(_)
+  expect savanna.call(eater, old_tree) is :coming(_)
   run_until(edit savanna, death_second)
   expect savanna.lapsed == [eater] and giraffe_of(savanna, eater).call is none
   run_until(edit savanna, death_second + 30)
   expect savanna.herd == savanna_at(death_second + 30).herd
 }
 
-const anywhere = Reach { feet: Spot { x: 0, y: 0 }, lowest: 0, highest: 9000, span: 9000 }
 const trunk = Spot { x: 0, y: 50 }
 
 // A grown tree, with no leaves for Pip on these sides.

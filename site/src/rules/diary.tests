@@ -1,26 +1,12 @@
 import random
 import ./air { Air }
-import ./crown { Reach }
-import ./savanna { Savanna }
+import ./helpers {
+  anywhere, bitter_tree, death_second, middle_tree, mosis_tree, most_eaten_tree, nias_tree,
+  old_tree, quiet_tree, run_until, savanna_at, tree_at,
+}
 import ./tree { Tree }
 import ./wind { Wind }
 import ./woodland { Woodland }
-
-// The page opens 45 seconds into the savanna's life, and these times are counted from then.
-fn opening() -> Savanna {
-  var savanna = Savanna.new(1)
-  run_until(edit savanna, 0)
-  savanna
-}
-
-fn run_until(edit savanna: Savanna, second: Int) {
-  while savanna.ticks < (45 + second) * 10 { savanna.tick() }
-}
-
-fn diary_at(savanna: Savanna, x: Int, y: Int) -> Diary {
-  index = savanna.woodland.find(Spot { x, y }) else panic("no tree stands there")
-  savanna.woodland.trees[index].diary
-}
 
 // Each giraffe's leaves and cuts, if it has any.
 fn meals(diary: Diary) -> Text {
@@ -31,32 +17,29 @@ fn meals(diary: Diary) -> Text {
 }
 
 test "at the opening, the diaries already tell who has eaten what" {
-  savanna = opening()
-  expect meals(diary_at(savanna, 2150, 1150)) == "Amani 51/17, Jabu 49/17"
-  expect meals(diary_at(savanna, 650, 1350)) == "Mosi 33/11, Jabu 24/8"
-  expect meals(diary_at(savanna, 2700, 2900)) == ""
+  savanna = savanna_at(0)
+  expect meals(tree_at(savanna, most_eaten_tree).diary) == "Amani 51/17, Jabu 49/17"
+  expect meals(tree_at(savanna, mosis_tree).diary) == "Mosi 33/11, Jabu 24/8"
+  expect meals(tree_at(savanna, old_tree).diary) == ""
 }
 
 test "ten minutes in, the diaries hold all of the herd's cuts" {
-  var savanna = opening()
-  run_until(edit savanna, 600)
+  savanna = savanna_at(600)
   expect savanna.woodland.trees.sum(tree => tree.diary.cuts.size) == 1880
-  expect meals(diary_at(savanna, -450, 2000)) == "Zuri 114/40, Jabu 27/9, Nia 110/37, Pip 33/11"
+  expect meals(tree_at(savanna, middle_tree).diary)
+    == "Zuri 114/40, Jabu 27/9, Nia 110/37, Pip 33/11"
 }
 
 test "a dead tree's diary takes no more, and its leaves are still counted once it has gone" {
-  var savanna = opening()
-  run_until(edit savanna, 880)
-  last_words = diary_at(savanna, 2700, 2900)
+  var savanna = savanna_at(death_second)
+  last_words = tree_at(savanna, old_tree).diary
   expect meals(last_words) == "Mosi 57/19, Zuri 66/22, Amani 180/60, Jabu 54/18, Nia 135/44"
-  run_until(edit savanna, 891)
-  expect diary_at(savanna, 2700, 2900) == last_words and savanna.woodland.gone.total() == 0
-  run_until(edit savanna, 892)
+  run_until(edit savanna, death_second + 11)
+  expect tree_at(savanna, old_tree).diary == last_words and savanna.woodland.gone.total() == 0
+  run_until(edit savanna, death_second + 12)
   expect Kin.all.map(kin => savanna.woodland.gone.eaten_by(kin)) == [57, 66, 180, 54, 135, 0]
   expect savanna.herd[Int(Kin.amani)].swallowed == 1474
 }
-
-const anywhere = Reach { feet: Spot { x: 0, y: 0 }, lowest: 0, highest: 900, span: 900 }
 
 test "a twig can be cut by several giraffes, and a fifth bite adds leaves but no cut" {
   var rng = random.new(1)
@@ -80,34 +63,34 @@ fn news(diary: Diary) -> List<Text> {
 }
 
 test "at the opening, one tree has been warned by another that Mosi bit" {
-  savanna = opening()
-  expect news(diary_at(savanna, 2150, 1150)) == ["Mosi 650,1350"]
-  expect 60 <= savanna.ticks - diary_at(savanna, 2150, 1150).warnings[0].age < 70
-  expect news(diary_at(savanna, 650, 1350)) == [] and news(diary_at(savanna, 2700, 2900)) == []
+  savanna = savanna_at(0)
+  expect news(tree_at(savanna, most_eaten_tree).diary) == ["Mosi 650,1350"]
+  expect 60 <= savanna.ticks - tree_at(savanna, most_eaten_tree).diary.warnings[0].age < 70
+  expect news(tree_at(savanna, mosis_tree).diary) == []
+    and news(tree_at(savanna, old_tree).diary) == []
 }
 
 test "a false alarm is entered downwind, once it has had time to get there" {
-  var savanna = opening()
-  savanna.tickle(Spot { x: -1750, y: 250 })
+  var savanna = savanna_at(0)
+  savanna.tickle(quiet_tree)
   run_until(edit savanna, 5)
-  expect news(diary_at(savanna, 250, 150)) == []
+  expect news(tree_at(savanna, nias_tree).diary) == []
   run_until(edit savanna, 15)
-  expect news(diary_at(savanna, 250, 150)) == ["False -1750,250"]
-  expect news(diary_at(savanna, 1500, 450)) == ["False -1750,250", "Nia 250,150"]
+  expect news(tree_at(savanna, nias_tree).diary) == ["False -1750,250"]
+  expect news(tree_at(savanna, bitter_tree).diary) == ["False -1750,250", "Nia 250,150"]
 }
 
 test "a tickle of a tree that's being eaten fools nobody" {
-  var savanna = opening()
-  savanna.tickle(Spot { x: 650, y: 1350 })
+  var savanna = savanna_at(0)
+  savanna.tickle(mosis_tree)
   run_until(edit savanna, 15)
   expect savanna.woodland.trees.all(tree => tree.diary.warnings.all(made => made.biter is not none))
-  expect news(diary_at(savanna, 2150, 1150)) == ["Mosi 650,1350"]
+  expect news(tree_at(savanna, most_eaten_tree).diary) == ["Mosi 650,1350"]
 }
 
 test "ten minutes in, a tree has had eight warnings" {
-  var savanna = opening()
-  run_until(edit savanna, 600)
-  warnings = diary_at(savanna, -450, 2000).warnings
+  savanna = savanna_at(600)
+  warnings = tree_at(savanna, middle_tree).diary.warnings
   expect warnings.size == 8
   expect warnings[5..].map(warning => warning.biter) == [some(:amani), some(:nia), some(:jabu)]
 }

@@ -3,6 +3,7 @@
 import random
 import ./calls { Answer }
 import ./giraffe { Giraffe }
+import ./helpers { old_tree, tree_at }
 import ./kin { Berth, Kin, Side }
 import ./plain { Spot }
 import ./savanna { Savanna }
@@ -52,7 +53,7 @@ fn Herald.answer(self, herd: [Giraffe], kin: Kin, tree: Tree) -> Answer {
 
 fn Herald.call(edit self, edit savanna: Savanna, kin: Kin, place: Spot) {
   before = copy savanna.herd
-  tree = savanna.woodland.trees.first_where(tree => tree.place == place) else panic("no such tree")
+  tree = tree_at(savanna, place)
   expected = @answer(before, kin, tree)
   expect savanna.call(kin, place) == expected
   @seen.add(match expected {
@@ -134,7 +135,7 @@ test "calls are answered and kept as a herald says, and the savanna's rules stil
 test "a giraffe that's called back for ten minutes keeps the rules, and its memory of elsewhere" {
   set_time_limit(120s)
   var savanna = Savanna.new(1), herald = Herald {}
-  (kin, place) = (each(Kin.mosi, Kin.pip), Spot { x: 2700, y: 2900 })
+  (kin, place) = (each(Kin.mosi, Kin.pip), old_tree)
 
   // After three minutes its memory is full.
   for _ in 0..each(0, 3) * 600 { herald.watch_a_tick(edit savanna) }

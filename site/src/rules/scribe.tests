@@ -1,7 +1,8 @@
-// The ticket's diaries, as someone would keep them by watching the savanna. The scribe forgets
+// The trees' diaries, as someone would keep them by watching the savanna. The scribe forgets
 // nothing, goes by the savanna's clock, and takes no tree's number or puff's label on trust.
 import random
 import ./diary { Cut }
+import ./helpers { tree_at }
 import ./kin { Kin }
 import ./plain { Spot }
 import ./savanna { Savanna }
@@ -26,10 +27,6 @@ type Scribe { pages: Map<Name, Page> = Map(), labels: Map<Int, Label> = Map() }
 
 fn name_of(tree: Tree, savanna: Savanna) -> Name {
   Name { place: tree.place, sprouted: savanna.ticks - tree.age }
-}
-
-fn tree_at(savanna: Savanna, place: Spot) -> Tree {
-  savanna.woodland.trees.first_where(tree => tree.place == place) else panic("no tree is there")
 }
 
 fn Scribe.watch(edit self, edit savanna: Savanna, seconds: Int) {
@@ -82,13 +79,13 @@ fn Scribe.watch_herd(edit self, before: Savanna, after: Savanna) {
     leaves = after.herd[k].swallowed - was.swallowed
     if leaves == 0 { continue }
     :browsing(berth, _, _) = was.activity else panic("it ate without browsing")
-    (old_tree, tree) = (tree_at(before, berth.tree), tree_at(after, berth.tree))
+    (unbitten, tree) = (tree_at(before, berth.tree), tree_at(after, berth.tree))
     edit page = @pages[name_of(tree, after)]
     page.bites.push(Bite { kin: was.kin, tick: after.ticks, leaves })
     for index, twig in tree.crown.twigs {
       is_its_own = Int(twig.wild_offset) * berth.side.sign() >= 0
         and was.kin.height * 72 / 100 <= twig.height <= was.kin.height
-      if is_its_own and twig.nips > old_tree.crown.twigs[index].nips {
+      if is_its_own and twig.nips > unbitten.crown.twigs[index].nips {
         page.cuts.push(Cut { kin: was.kin, twig: index, nip: twig.nips })
       }
     }
