@@ -1,15 +1,17 @@
 import shading { vec2 }
 import test_tabs { css, open_tab, wait }
+import ./helpers/playing { on_tree }
 import ./looking {
   amber_beside, color_after_spread, color_at, color_in_picture, color_seen_by, colors_of_umbrella,
-  follow_in_both, height, is_amber, is_bark, is_clear_of_leaves, is_giraffe_orange, is_leaf_green,
-  is_plum, is_straw, is_under, on_tree, open_savanna, open_without_drawing, pass_time, resize_both,
-  shows_giraffe, spread_fingers, tap, twin_after,
+  follow_in_both, is_amber, is_bark, is_clear_of_leaves, is_giraffe_orange, is_leaf_green, is_plum,
+  is_straw, is_under, open_savanna, open_without_drawing, pass_time, resize_both, shows_giraffe,
+  spread_fingers, tab_height, tap, twin_after,
 }
 import ./picture/acacia { Acacia }
 import ./picture/breeze
 import ./picture/flourishes
 import ./picture/stage { meters }
+import ./rules/helpers { death_second, old_tree, tick_at, tree_at }
 import ./rules/kin { Kin }
 import ./vane { eighth_turn }
 
@@ -81,7 +83,7 @@ test "a tickled tree gives off amber, which goes the way that the viewer dragged
   expect color_at(tab, 440.0, 200.0).b > 200
   tab.pointer_up()
 
-  quiet = twin_after(500ms).savanna.woodland.trees[11]
+  quiet = tree_at(twin_after(500ms).savanna, old_tree)
   pass_time(tab, 2s)
   expect tab.is_visible("Wind from the east") and amber_beside(tab, quiet, -1) == 0
   tap(tab, on_tree(quiet, 0, meters(quiet.crown.height) - 0.4))
@@ -268,7 +270,7 @@ test "starlings burst from a tickled tree, and a heart rises from a giraffe that
   pass_time(tab, 1s)
 
   birds = world.savanna.woodland.trees.flat_map(
-    tree => flourishes.birds_of(Acacia.of(tree, world.scene(height), world.between))
+    tree => flourishes.birds_of(Acacia.of(tree, world.scene(tab_height), world.between))
   )
   expect birds.map(bird => color_in_picture(tab, bird.at)).count(color => color.b > color.r + 40)
     >= 4
@@ -305,7 +307,7 @@ test "a warned tree's leaves are tipped with amber, and the wind leaves white st
   )
   expect top.count(at => is_amber(color_in_picture(tab, at))) >= 2
 
-  streak = breeze.streaks(world.scene(height)).min_by(streak => (streak.age - 0.5).abs())
+  streak = breeze.streaks(world.scene(tab_height)).min_by(streak => (streak.age - 0.5).abs())
     else panic("it's calm")
   across = List.filled_by(12, k => streak.from.mix(streak.to, 0.5) + vec2(0, F32(k) * 0.05 - 0.3))
   expect across.any(at => color_in_picture(tab, at).b > 190)
@@ -411,22 +413,22 @@ test "a dead tree turns to straw, drops its leaves and fades away" {
   for finger in 1..=2 { tab.finger_up(finger: finger) }
 
   // This is the first tree to die by daylight.
-  old_tree = twin_after(500ms).savanna.woodland.trees[13]
-  expect old_tree.lifespan == 10_000
+  dying = twin_after(500ms).savanna.woodland.trees[13]
+  expect dying.lifespan == 10_000
   tab.press("h")
   tab.set_frame_rate(5)
   wait(158.8s)
   tab.press("h")
-  level = meters(old_tree.crown.height) - 0.3
-  crown = List.filled_by(7, k => on_tree(old_tree, F32(k) * 0.5 - 1.5, level))
-  ground = List.filled_by(7, k => on_tree(old_tree, F32(k) * 0.2 + 0.7, 0))
+  level = meters(dying.crown.height) - 0.3
+  crown = List.filled_by(7, k => on_tree(dying, F32(k) * 0.5 - 1.5, level))
+  ground = List.filled_by(7, k => on_tree(dying, F32(k) * 0.2 + 0.7, 0))
   var stages = List<(Bool, Bool, Bool)>()
   for time in [1s, 2.6s, 6.6s, 3.2s] {
     pass_time(tab, time)
     straws = [crown, ground].map(
       places => places.count(at => is_straw(color_after_spread(tab, 220.0, 90.0, at)))
     )
-    trunk = color_after_spread(tab, 220.0, 90.0, on_tree(old_tree, 0, 0.9))
+    trunk = color_after_spread(tab, 220.0, 90.0, on_tree(dying, 0, 0.9))
     stages.push((straws[0] >= 4, straws[1] >= 4, trunk.r > trunk.g))
   }
 
@@ -439,15 +441,15 @@ test "a dead tree turns to straw, drops its leaves and fades away" {
 test "a tap on a dead tree is told that it has nothing more to say" {
   set_time_limit(12m)
   tab = open_without_drawing()
-  old_tree = twin_after(500ms).savanna.woodland.trees[11]
-  expect old_tree.lifespan == 9250
+  dead = tree_at(twin_after(500ms).savanna, old_tree)
+  expect dead.lifespan == tick_at(death_second)
 
   // In a hurry, this comes to 14 minutes and 44 seconds.
   tab.press("h")
   tab.set_frame_rate(5)
   wait(147.2s)
   tab.press("h")
-  tap(tab, on_tree(old_tree, 0, 0.5))
+  tap(tab, on_tree(dead, 0, 0.5))
   wait(400ms)
   expect tab.texts(css(".story")) == ["That old tree has died, and has nothing more to say."]
 }

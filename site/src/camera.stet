@@ -46,6 +46,8 @@ pub fn Camera.view(self) -> Camera2d {
 // The place in the picture for a place in the window, which runs from (0, 0) to (1, 1).
 pub fn Camera.to_picture(self, at: Vec2) -> Vec2 { @view().top_left + at * @view().size }
 
+pub fn Camera.to_window(self, at: Vec2) -> Vec2 { (at - @view().top_left) / @view().size }
+
 pub fn Camera.middle(self) -> Vec2 { @to_picture(@aim) }
 
 // Zooms and pans, so that what was under the fingers stays under them.
@@ -105,6 +107,6 @@ pub fn Camera.frame(edit self, subject: Camera2d, clearing: Camera2d, seconds: F
 }
 
 pub fn Camera.shows(self, at: Vec2) -> Bool {
-  uv = (at - @view().top_left) / @view().size
+  uv = @to_window(at)
   0 < uv.x < 1 and 0 < uv.y < 1
 }

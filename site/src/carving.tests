@@ -1,13 +1,14 @@
 // What the picture shows of the tree that's being read.
 import shading { Vec2, vec2 }
 import test_tabs { BrowserTab, TestColor, css, wait }
+import ./helpers/playing { on_tree, open_tree }
 import ./looking {
-  color_seen_by, height, is_bark, on_tree, open_without_drawing, pass_time, read_in_both,
-  twin_after,
+  color_seen_by, is_bark, open_without_drawing, pass_time, read_in_both, tab_height, twin_after,
 }
 import ./picture/acacia { Acacia }
 import ./picture/ghosts
 import ./picture/stage { meters }
+import ./rules/helpers { tick_at }
 import ./rules/kin { Kin }
 import ./world { World }
 
@@ -24,7 +25,7 @@ fn seen_as(color: TestColor) -> Kin? {
 // A place on each of a giraffe's ghosts on the tree at (21.5, 11.5), this far from root to tip.
 fn ghosts_of(twin: World, kin: Kin, along: F32 = 0.2) -> List<Vec2> {
   tree = twin.savanna.woodland.trees[5]
-  shape = Acacia.of(tree, twin.scene(height), twin.between)
+  shape = Acacia.of(tree, twin.scene(tab_height), twin.between)
   ghosts.of_tree(tree)
     .filter(ghost => ghost.color == ghosts.paint_of(kin))
     .map(
@@ -56,7 +57,7 @@ test "the tree that's being read has ghosts and marks, and the one in front fade
   view = twin.camera.view()
   for k, mark in tab.bounding_boxes(css(".heights polygon")) {
     at = (on_tree(open, -meters(open.crown.radius), meters(Kin.all[k].height)) - view.top_left)
-      * (F32(height) / view.size.y)
+      * (F32(tab_height) / view.size.y)
     expect (mark.y + mark.height / 2.0).is_near(F64(at.y), 1.0)
     expect F64(at.x) - 30.0 < mark.x + mark.width < F64(at.x)
   }
@@ -71,7 +72,7 @@ test "the tree that's being read has ghosts and marks, and the one in front fade
 
 // Hurries on to just before a second of the savanna, and then draws it.
 fn hurry_both(tab: BrowserTab, edit twin: World, second: Int) {
-  steps = ((45 + second) * 10 - twin.savanna.ticks - 2) / 6
+  steps = (tick_at(second) - twin.savanna.ticks - 2) / 6
   tab.set_gpu_drawing(false)
   tab.press("h")
   twin.grant(:change_pace)
@@ -79,7 +80,7 @@ fn hurry_both(tab: BrowserTab, edit twin: World, second: Int) {
   for _ in 0..steps { twin.step(0.1) }
   tab.press("h")
   twin.grant(:change_pace)
-  left = (45 + second) * 10 - twin.savanna.ticks
+  left = tick_at(second) - twin.savanna.ticks
   pass_time(tab, 100ms * left)
   for _ in 0..left { twin.step(0.1) }
 }
@@ -93,7 +94,7 @@ test "a giraffe that's eating stands in front of the ghosts, which are in five c
   expect twin.savanna.herd[0].is_at(twin.savanna.woodland.trees[5].place)
 
   // His own ghosts are the ones behind his head. They're blue, and no part of him is.
-  mosi = twin.figures[0].pose(twin.scene(height).time)
+  mosi = twin.figures[0].pose(twin.scene(tab_height).time)
   behind_him = List
     .filled_by(20, k => F32(k) / 20)
     .flat_map(along => ghosts_of(twin, :mosi, along: along))
@@ -117,7 +118,7 @@ test "the six colors of the ghosts can be told apart, at midnight and at noon" {
   read_in_both(tab, edit twin)
   for (second, night) in [(658, 1.0), (778, 0.0)] {
     hurry_both(tab, edit twin, second)
-    expect twin.scene(height).night == F32(night)
+    expect twin.scene(tab_height).night == F32(night)
 
     // Some are under others.
     for kin in Kin.all {
@@ -138,7 +139,7 @@ test "a tree's shadow runs unbroken from both sides of its foot to the shade of 
   read_in_both(tab, edit twin)
   pass_time(tab, 200ms)
   for _ in 0..2 { twin.step(0.1) }
-  tree = twin.tree_being_read() else panic("no diary is open")
+  tree = open_tree(twin)
   sunlit = List
     .filled_by(9, k => on_tree(tree, F32(k) * 0.1 + 1.6, 0.1))
     .map(at => color_seen_by(twin, tab, at).r)

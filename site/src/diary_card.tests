@@ -1,8 +1,10 @@
 import test_tabs { BoundingBox, BrowserTab, becomes_true, css, wait }
+import ./helpers/playing { on_tree, open_tree }
 import ./looking {
-  hold, is_under, meals_shown, on_tree, open_without_drawing, read_in_both, resize_both, twin_after,
+  hold, is_under, meals_shown, open_without_drawing, read_in_both, resize_both, twin_after,
 }
 import ./picture/stage { meters }
+import ./rules/helpers { bitter_tree, middle_tree, nias_tree, quiet_tree, run_until, tree_at }
 import ./rules/savanna { Savanna }
 import ./world { World }
 
@@ -33,16 +35,15 @@ test "a bearing is to the nearest meter and the nearest point" {
 }
 
 // The cause and the bearing of each warning that a card would list, some seconds after the opening.
-fn notices_at(edit savanna: Savanna, second: Int, x: Int, y: Int) -> List<Text> {
-  while savanna.ticks < (45 + second) * 10 { savanna.tick() }
-  index = savanna.woodland.find(Spot { x, y }) else panic("no tree stands there")
-  Pages.of(savanna.woodland.trees[index], savanna.herd).notices
+fn notices_at(edit savanna: Savanna, second: Int, place: Spot) -> List<Text> {
+  run_until(edit savanna, second)
+  Pages.of(tree_at(savanna, place), savanna.herd).notices
     .map(notice => "{notice.cause}, {notice.detail.cut_text("from ").1 else ""}")
 }
 
 test "the card lists the last three warnings, newest first" {
   var savanna = Savanna.new(1)
-  expect notices_at(edit savanna, 600, -450, 2000) == [
+  expect notices_at(edit savanna, 600, middle_tree) == [
     "A tree bitten by Jabu, 13 m to the northwest",
     "A tree bitten by Nia, 16 m to the northeast",
     "A tree bitten by Amani, 33 m to the east",
@@ -51,10 +52,10 @@ test "the card lists the last three warnings, newest first" {
 
 test "the card tells a false alarm from a true one" {
   var savanna = Savanna.new(1)
-  expect notices_at(edit savanna, 0, 250, 150) == []
-  savanna.tickle(Spot { x: -1750, y: 250 })
-  expect notices_at(edit savanna, 15, 250, 150) == ["A false alarm, 20 m to the west"]
-  expect notices_at(edit savanna, 15, 1500, 450)
+  expect notices_at(edit savanna, 0, nias_tree) == []
+  savanna.tickle(quiet_tree)
+  expect notices_at(edit savanna, 15, nias_tree) == ["A false alarm, 20 m to the west"]
+  expect notices_at(edit savanna, 15, bitter_tree)
     == ["A false alarm, 33 m to the west", "A tree bitten by Nia, 13 m to the west"]
 }
 
@@ -185,7 +186,7 @@ fn expect_card_to_fit(tab: BrowserTab, twin: World) {
     expect is_inside(leaf, window) and not leaves[..k].any(other => other.overlaps(leaf))
   }
 
-  tree = twin.tree_being_read() else panic("no diary is open")
+  tree = open_tree(twin)
   for twig in tree.crown.twigs {
     at = on_tree(tree, meters(Int(twig.wild_offset)) * 1.1, meters(twig.height) - 0.3)
     expect twin.camera.shows(at)

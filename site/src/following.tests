@@ -1,6 +1,7 @@
 // What the camera does while it follows a giraffe.
-import shading { Vec2, vec2 }
-import ./picture/stage
+import shading { vec2 }
+import ./helpers/playing { pass_seconds, tap_at }
+import ./picture/stage { ground_of }
 import ./rules/kin { Kin }
 import ./rules/plain { Spot }
 import ./touch { Wish }
@@ -51,7 +52,7 @@ fn start_from(edit world: World, start: Start) {
     :reading(presses) => for _ in 0..=presses % 15 { world.grant(:read_the_next) }
   }
 
-  for _ in 0..12 { world.step(0.25) }
+  pass_seconds(edit world, 3)
 }
 
 test "from any view, at any pace and frame rate, its head is in the window after three seconds" (
@@ -78,11 +79,11 @@ test "from any view, at any pace and frame rate, its head is in the window after
 test "its head is in the window on the far side of a tree at the plain's very corner" {
   set_time_limit(120s)
   var world = World.new(1)
-  (corner, view) = (Spot { x: 2100, y: 0 }, world.camera.view())
-  world.grant(:tap((stage.project(stage.ground_of(corner)) - view.top_left) / view.size))
+  corner = Spot { x: 2100, y: 0 }
+  tap_at(edit world, stage.project(ground_of(corner)))
   tree = copy world.savanna.woodland.trees[15]
   expect tree.place == corner
-  for _ in 0..24 { world.step(0.25) }
+  pass_seconds(edit world, 6)
 
   // Nia takes the near side.
   for wish in [Wish.read(tree.number), :call(:nia), :call(:mosi)] { world.grant(wish) }

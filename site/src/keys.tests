@@ -1,48 +1,37 @@
-import shading { vec2 }
+import ./helpers/playing { press_keys, tickled_by_t }
 import ./picture/stage { ground_of }
+import ./rules/helpers { is_just_tickled, nias_tree }
 import ./rules/plain { Spot }
 import ./rules/wind { Wind }
 import ./world { World }
 
-fn press(edit world: World, keys: Str, times: Int = 1) {
-  command = commands.first_where(command => command.keys == keys) else panic("{keys} does nothing")
-  for _ in 0..times { world.grant(command.id) }
-}
-
 // Zooms in, and moves the view until a place is as near to its middle as it will go.
 fn aim_at(edit world: World, place: Spot, height: F32) {
-  press(edit world, "plus", times: 10)
+  press_keys(edit world, "plus", times: 10)
   for _ in 0..120 {
     off = stage.project(ground_of(place), height) - world.camera.to_picture(vec2(0.5, 0.5))
     step = world.camera.view().size * 0.05
     if off.x.abs() > step.x {
-      press(edit world, if off.x < 0 { "shift+left" } else { "shift+right" })
+      press_keys(edit world, if off.x < 0 { "shift+left" } else { "shift+right" })
     }
 
     if off.y.abs() > step.y {
-      press(edit world, if off.y < 0 { "shift+up" } else { "shift+down" })
+      press_keys(edit world, if off.y < 0 { "shift+up" } else { "shift+down" })
     }
   }
-}
-
-// The tree that T tickles, in a copy of the world.
-fn tickled_by_t(world: World) -> Spot? {
-  var after = copy world
-  press(edit after, "t")
-  after.savanna.woodland.trees.first_where(tree => tree.alarm == 50)?.place
 }
 
 test "the keys alone can tickle any tree" {
   var world = World.new(1)
   world.camera.resize(each(0.5, 1.6, 2.4))
-  for _ in 0..4 { press(edit world, "p") }
+  for _ in 0..4 { press_keys(edit world, "p") }
   for _ in 0..60 { world.step(0.1) }
-  expect world.savanna.woodland.trees.all(tree => tree.alarm < 50)
+  expect world.savanna.woodland.trees.all(tree => not is_just_tickled(tree))
   for tree in copy world.savanna.woodland.trees {
     // A nearer tree may hide some of it.
     expect [3, 6, 5, 4, 2, 1].any(height => {
       aim_at(edit world, tree.place, F32(height))
-      tickled_by_t(world) == tree.place
+      tickled_by_t(world).place == tree.place
     })
   }
 }
@@ -51,25 +40,25 @@ test "T and R take the tree whose top is in the middle, and not the one behind i
   var world = World.new(1)
   world.camera.resize(1280.0 / 720.0)
   for (keys, times) in [("plus", 4), ("shift+right", 2), ("shift+down", 4)] {
-    press(edit world, keys, times: times)
+    press_keys(edit world, keys, times: times)
   }
 
-  expect tickled_by_t(world) == Spot { x: 250, y: 150 }
-  press(edit world, "r")
-  expect world.tree_being_read()?.place == Spot { x: 250, y: 150 }
+  expect tickled_by_t(world).place == nias_tree
+  press_keys(edit world, "r")
+  expect world.tree_being_read()?.place == nias_tree
 }
 
 test "T tickles a seedling in the middle" {
   var world = World.new(1)
   world.camera.resize(1280.0 / 720.0)
   for (keys, times) in [("plus", 8), ("shift+right", 1), ("p", 1)] {
-    press(edit world, keys, times: times)
+    press_keys(edit world, keys, times: times)
   }
 
   for _ in 0..30 { world.step(0.1) }
   seedling = world.savanna.woodland.trees[15]
   expect not seedling.is_grown() and seedling.place.is_within(10, Spot { x: 160, y: 2390 })
-  expect tickled_by_t(world) == seedling.place
+  expect tickled_by_t(world).place == seedling.place
 }
 
 test "the keys alone can plant wherever there's room" (x: i8, y: u8) {
@@ -85,14 +74,14 @@ test "the keys alone can plant wherever there's room" (x: i8, y: u8) {
 
   aimed = stage.spot_of(stage.ground_under(middle))
   if world.savanna.woodland.trees.any(tree => tree.place.is_within(620, aimed)) { return }
-  press(edit world, "p")
+  press_keys(edit world, "p")
   expect world.savanna.woodland.trees[15].place == aimed
 }
 
 test "the keys alone can blow the faintest wind and the stiffest" {
   var world = World.new(1)
   for (keys, east) in [("up", 45), ("down", 15), ("up", 45)] {
-    press(edit world, keys, times: 10)
+    press_keys(edit world, keys, times: 10)
     for _ in 0..30 { world.step(0.1) }
     expect world.savanna.weather.wind() is Wind { north: 1..=3, .. }
     expect world.savanna.weather.wind().east == east

@@ -1,13 +1,14 @@
 // Helpers that open the page on a GPU, and look for things in its picture.
 import shading { Camera2d, Vec2, vec2 }
 import test_tabs { BrowserTab, TestColor, css, open_blank_tab, wait }
+import ./helpers/playing { on_tree }
 import ./picture/figure { Figure }
-import ./picture/stage { Cutout, meters }
+import ./picture/stage { meters }
 import ./rules/tree { Tree }
 import ./world { World }
 
-pub const width = 640
-pub const height = 400
+pub const tab_width = 640
+pub const tab_height = 400
 
 // The GPU is slow here, so it only draws when a test is about to look.
 pub fn open_savanna() -> BrowserTab {
@@ -28,7 +29,7 @@ fn open_at_start(has_touch_screen: Bool = false) -> BrowserTab {
   tab = open_blank_tab()
   if has_touch_screen { tab.add_touch_screen() }
   tab.add_gpu()
-  tab.resize(width, height)
+  tab.resize(tab_width, tab_height)
   tab.set_frame_rate(10)
   tab.visit("/")
   tab
@@ -54,7 +55,7 @@ pub fn twin_after(time: Duration) -> World {
 pub fn pixel_of(at: Vec2) -> (F64, F64) {
   view = World.new(1).camera.view()
   uv = (at - view.top_left) / view.size
-  (F64(uv.x) * F64(width), F64(uv.y) * F64(height))
+  (F64(uv.x) * F64(tab_width), F64(uv.y) * F64(tab_height))
 }
 
 pub fn color_in_picture(tab: BrowserTab, at: Vec2) -> TestColor {
@@ -64,10 +65,6 @@ pub fn color_in_picture(tab: BrowserTab, at: Vec2) -> TestColor {
 
 pub fn colors_near(tab: BrowserTab, at: Vec2) -> List<TestColor> {
   List.filled_by(5, k => color_in_picture(tab, at + vec2(F32(k) * 0.1 - 0.2, 0)))
-}
-
-pub fn on_tree(tree: Tree, x: F32, y: F32) -> Vec2 {
-  Cutout.at(stage.ground_of(tree.place)).to_picture(vec2(x, y))
 }
 
 pub fn colors_of_umbrella(tab: BrowserTab, tree: Tree) -> List<TestColor> {
@@ -136,7 +133,7 @@ pub fn is_bark(color: TestColor) -> Bool { color.r > color.g > color.b and color
 // The color of a place in the picture, wherever the twin's camera has got to.
 pub fn color_seen_by(twin: World, tab: BrowserTab, at: Vec2) -> TestColor {
   uv = (at - twin.camera.view().top_left) / twin.camera.view().size
-  color_at(tab, F64(uv.x) * F64(width), F64(uv.y) * F64(height))
+  color_at(tab, F64(uv.x) * F64(tab_width), F64(uv.y) * F64(tab_height))
 }
 
 pub fn is_straw(color: TestColor) -> Bool {

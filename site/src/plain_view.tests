@@ -1,5 +1,7 @@
 import test_tabs { BrowserTab, css, wait }
-import ./looking { height, open_without_drawing, pixel_of, share_clearing, twin_after, width }
+import ./looking {
+  open_without_drawing, pixel_of, share_clearing, tab_height, tab_width, twin_after,
+}
 import ./picture/stage
 
 with test_tabs
@@ -37,7 +39,7 @@ test "holding a tree for half a second reads it, and a quick tap then tickles it
   wait(2s)
   for _ in 0..26 { twin.step(0.1) }
   at = (quiet_tree() - twin.camera.view().top_left) / twin.camera.view().size
-  come_down(tab, is_finger, (F64(at.x) * F64(width), F64(at.y) * F64(height)))
+  come_down(tab, is_finger, (F64(at.x) * F64(tab_width), F64(at.y) * F64(tab_height)))
   wait(100ms)
   lift(tab, is_finger)
   wait(1s)

@@ -1,36 +1,22 @@
 // Which tree's diary is open, and what that does to the view.
-import shading { Camera2d, Vec2, vec2 }
+import shading { Camera2d, vec2 }
+import ./helpers/playing { left_of_a_card, open_tree, pass_seconds, read_at, tap_at }
 import ./picture/acacia
 import ./picture/stage { ground_of }
+import ./rules/helpers {
+  death_second, is_just_tickled, middle_tree, most_eaten_tree, nias_tree, old_tree, quiet_tree,
+}
 import ./rules/kin { Kin }
-import ./rules/plain { Spot }
-import ./rules/tree { Tree }
 import ./story
 import ./touch { Wish }
 import ./world { World }
-
-fn pass_seconds(edit world: World, seconds: Int) {
-  for _ in 0..seconds * 4 { world.step(0.25) }
-}
-
-fn open_tree(world: World) -> Tree { world.tree_being_read() else panic("no diary is open") }
-
-fn open_at(world: World) -> (Int, Int) { (open_tree(world).place.x, open_tree(world).place.y) }
-
-fn read_at(edit world: World, x: Int, y: Int) {
-  index = world.savanna.woodland.find(Spot { x, y }) else panic("no tree stands there")
-  world.grant(:read(world.savanna.woodland.trees[index].number))
-}
-
-fn in_window(world: World, at: Vec2) -> Vec2 {
-  (at - world.camera.view().top_left) / world.camera.view().size
-}
 
 test "reading starts with the most eaten tree, and goes from west to east and round again" {
   var world = World.new(1), places = List<(Int, Int)>()
   for _ in 0..16 {
     world.grant(:read_the_next)
-    places.push(open_at(world))
+    place = open_tree(world).place
+    places.push((place.x, place.y))
   }
 
   expect places == [
@@ -42,20 +28,20 @@ test "reading starts with the most eaten tree, and goes from west to east and ro
 
 test "in a steered view, reading starts with the tree in the middle, and goes on from it" {
   var world = World.new(1)
-  at = in_window(world, stage.project(vec2(-4.5, 20), height: 3))
+  at = world.camera.to_window(stage.project(ground_of(middle_tree), height: 3))
   world.grant(:steer(vec2(0.5, 0.5), vec2(0.5, 0.5) - at, 4))
   world.grant(:read_the_next)
-  expect open_at(world) == (-450, 2000) and not world.camera.is_steered
+  expect open_tree(world).place == middle_tree and not world.camera.is_steered
   world.grant(:zoom(1.25))
   world.grant(:read_the_next)
-  expect open_at(world) == (250, 150)
+  expect open_tree(world).place == nias_tree
 }
 
 test "reading ends following, and the reverse, and stepping back ends either" {
   var world = World.new(1)
   world.grant(:follow_the_next)
   world.grant(:read_the_next)
-  expect world.followed is none and open_at(world) == (2150, 1150)
+  expect world.followed is none and open_tree(world).place == most_eaten_tree
   world.grant(:follow_the_next)
   expect world.followed == Kin.mosi and world.reading is none
   world.grant(:read_the_next)
@@ -74,11 +60,10 @@ test "zooming, the wind, planting, tickling and hurrying leave a diary open" {
     world.grant(wish)
     put = world.camera.view()
     pass_seconds(edit world, 1)
-    expect open_at(world) == (2150, 1150) and world.camera.view() == put
+    expect open_tree(world).place == most_eaten_tree and world.camera.view() == put
   }
 }
 
-const left_of_a_card = Camera2d { top_left: vec2(0.1, 0.15), size: vec2(0.5, 0.7) }
 const above_a_card = Camera2d { top_left: vec2(0.2, 0.1), size: vec2(0.78, 0.3) }
 
 test "the view fits each tree into the clearing, even at the picture's edge, and then goes back" {
@@ -92,8 +77,8 @@ test "the view fits each tree into the clearing, even at the picture's edge, and
     world.grant(:read_the_next)
     pass_seconds(edit world, 2)
     extent = acacia.extent(open_tree(world))
-    near = in_window(world, extent.top_left) - clearing.top_left
-    far = clearing.top_left + clearing.size - in_window(world, extent.top_left + extent.size)
+    near = world.camera.to_window(extent.top_left) - clearing.top_left
+    far = clearing.top_left + clearing.size - world.camera.to_window(extent.top_left + extent.size)
     expect min(min(near.x, near.y), min(far.x, far.y)) > -0.005 and world.camera.is_zoomed_in()
   }
 
@@ -106,19 +91,20 @@ test "the view fits each tree into the clearing, even at the picture's edge, and
 test "the keys zoom about the tree that's being read, and then tickle it" {
   var world = World.new(1)
   world.clearing = left_of_a_card
-  read_at(edit world, 2700, 2900)
+  read_at(edit world, old_tree)
   pass_seconds(edit world, 3)
   extent = acacia.extent(open_tree(world))
   world.grant(:zoom(F32(each(0.3, 0.8, 1.25))))
-  expect (in_window(world, extent.top_left + extent.size / 2) - vec2(0.35, 0.5)).length() < 0.01
+  expect (world.camera.to_window(extent.top_left + extent.size / 2) - vec2(0.35, 0.5)).length()
+    < 0.01
   world.grant(:tickle_a_tree)
-  expect open_tree(world).alarm == 50
+  expect is_just_tickled(open_tree(world))
 }
 
 test "when the tree has gone, its diary closes, the view goes back, and the story says why" {
   var world = World.new(1)
-  read_at(edit world, 2700, 2900)
-  pass_seconds(edit world, 891)
+  read_at(edit world, old_tree)
+  pass_seconds(edit world, death_second + 11)
   world.grant(:zoom(0.8))
   expect open_tree(world).is_dead()
   pass_seconds(edit world, 1)
@@ -129,17 +115,16 @@ test "when the tree has gone, its diary closes, the view goes back, and the stor
 
 test "a sender that has gone isn't read, though a new tree stands in its place" {
   var world = World.new(1)
-  read_at(edit world, 2700, 2900)
+  read_at(edit world, old_tree)
   sender = open_tree(world).number
-  pass_seconds(edit world, 892)
-  at = in_window(world, stage.project(ground_of(Spot { x: 2700, y: 2900 })))
-  world.grant(:tap(at))
-  read_at(edit world, 2700, 2900)
+  pass_seconds(edit world, death_second + 12)
+  tap_at(edit world, stage.project(ground_of(old_tree)))
+  read_at(edit world, old_tree)
   expect open_tree(world).diary.leaves.total() == 0 and open_tree(world).diary.warnings.is_empty()
 
-  read_at(edit world, 2150, 1150)
+  read_at(edit world, most_eaten_tree)
   world.grant(:read(sender))
-  expect open_at(world) == (2150, 1150) and world.story.line == story.sender_has_gone
+  expect open_tree(world).place == most_eaten_tree and world.story.line == story.sender_has_gone
 }
 
 test "reading every tree in turn for ten minutes changes nothing in the savanna" {
@@ -158,19 +143,19 @@ test "reading every tree in turn for ten minutes changes nothing in the savanna"
 
 test "a hold reads a tree without tickling it, and the rest of that press does nothing" {
   var world = World.new(1)
-  at = in_window(world, stage.project(vec2(-17.5, 2.5), height: 0.8))
+  at = world.camera.to_window(stage.project(ground_of(quiet_tree), height: 0.8))
   for wish in [Wish.press(at), :hold, :drag(at, at - 0.2), :tap(at)] { world.grant(wish) }
-  expect open_at(world) == (-1750, 250) and open_tree(world).alarm == 0
+  expect open_tree(world).place == quiet_tree and open_tree(world).alarm == 0
   expect world.savanna.weather == World.new(1).savanna.weather
 
   for wish in [Wish.press(at), :tap(at)] { world.grant(wish) }
-  expect open_at(world) == (-1750, 250) and open_tree(world).alarm == 50
+  expect open_tree(world).place == quiet_tree and is_just_tickled(open_tree(world))
 }
 
 test "a slow press on the grass or on a giraffe is still a tap" {
   var world = World.new(1)
-  grass = in_window(world, stage.project(vec2(-7, 0.5)))
-  mosi = in_window(world, world.figures[0].pose(0).to_picture(vec2(0, 0.52)))
+  grass = world.camera.to_window(stage.project(vec2(-7, 0.5)))
+  mosi = world.camera.to_window(world.figures[0].pose(0).to_picture(vec2(0, 0.52)))
   for wish in [Wish.press(grass), :hold, :tap(grass)] { world.grant(wish) }
   expect world.savanna.woodland.trees.size > 15 and world.reading is none
   for wish in [Wish.press(mosi), :hold, :tap(mosi)] { world.grant(wish) }
@@ -180,15 +165,15 @@ test "a slow press on the grass or on a giraffe is still a tap" {
 test "the tree that's being read takes a tap through a faint one in front of it" {
   var world = World.new(1), hidden = 0
   for tree in copy world.savanna.woodland.trees {
-    at = in_window(world, stage.project(ground_of(tree.place), height: 0.5))
+    at = world.camera.to_window(stage.project(ground_of(tree.place), height: 0.5))
     var unread = copy world, reading = copy world
     unread.grant(:tap(at))
-    front = unread.savanna.woodland.trees.first_where(other => other.alarm == 50) else continue
+    front = unread.savanna.woodland.trees.first_where(is_just_tickled) else continue
     if front.place == tree.place { continue }
     expect acacia.is_in_front(front, tree) and not acacia.is_in_front(tree, front)
     reading.grant(:read(tree.number))
     reading.grant(:tap(at))
-    expect open_tree(reading).alarm == 50
+    expect is_just_tickled(open_tree(reading))
     hidden += 1
   }
 

@@ -1,10 +1,9 @@
 // What a tap on a giraffe does, and a tap beside one.
-import shading { Vec2, vec2 }
+import shading { vec2 }
 import test_tabs { css, wait }
 import ./looking { open_without_drawing, twin_after }
 import ./rules/kin { Kin }
 import ./touch { Wish }
-import ./world { World }
 
 test "a click on a striding giraffe's far leg follows it, and plants nothing" with test_tabs {
   set_time_limit(12m)
@@ -19,14 +18,10 @@ test "a click on a striding giraffe's far leg follows it, and plants nothing" wi
   expect tab.texts(css("aside h2")) == ["Mosi"] and not tab.has_text(css(".story"), "springs up")
 }
 
-fn in_window(world: World, at: Vec2) -> Vec2 {
-  (at - world.camera.view().top_left) / world.camera.view().size
-}
-
 test "a finger that comes down on a giraffe taps it, though it has walked on when the finger lifts" {
   var world = twin_after(12s)
   world.grant(:change_pace)
-  at = in_window(world, world.figures[0].pose(0).to_picture(vec2(-0.17, 0.45)))
+  at = world.camera.to_window(world.figures[0].pose(0).to_picture(vec2(-0.17, 0.45)))
   world.grant(:press(at))
   world.step(0.25)
   var unpressed = copy world
@@ -49,7 +44,7 @@ test "however long a tap on a giraffe lasts, and whatever moves meanwhile, it on
   var world = twin_after(100ms * Int(start))
   if is_hurrying { world.grant(:change_pace) }
   if is_following { world.grant(:follow_the_next) }
-  at = in_window(world, world.figures[Int(kin)].pose(0).to_picture(vec2(-0.05, 0.5)))
+  at = world.camera.to_window(world.figures[Int(kin)].pose(0).to_picture(vec2(-0.05, 0.5)))
   var quick = copy world
   for wish in [Wish.press(at), :tap(at)] { quick.grant(wish) }
   expect quick.followed != world.followed

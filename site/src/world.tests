@@ -1,9 +1,12 @@
 import math { pi }
 import random
-import ./picture/acacia { Acacia, sprigs }
+import ./helpers/playing {
+  after_wishes, drawn_tips, left_of_a_card, on_tree, pass_seconds, shape_of, tap_at, tickled_by_t,
+  world_at,
+}
 import ./picture/flourishes
 import ./picture/stage { Cutout, ground_of }
-import ./rules/tree { Tree }
+import ./rules/helpers { death_second, is_just_tickled, old_tree, tick_at, tree_at }
 import ./rules/wind { Wind }
 
 test "each giraffe's lips are at the twig when it bites" {
@@ -14,10 +17,9 @@ test "each giraffe's lips are at the twig when it bites" {
     for k, giraffe in before.savanna.herd {
       if world.savanna.herd[k].swallowed == giraffe.swallowed { continue }
       :browsing(berth, some(index), _) = giraffe.activity else panic("it bit without browsing")
-      tree = before.savanna.woodland.trees.first_where(tree => tree.place == berth.tree)
-      twig = (tree else panic("it bit no tree")).crown.twigs[index]
-      tip = Cutout.at(ground_of(berth.tree))
-        .to_picture(vec2(meters(twig.offset()), meters(twig.height)))
+      tree = tree_at(before.savanna, berth.tree)
+      twig = tree.crown.twigs[index]
+      tip = on_tree(tree, meters(twig.offset()), meters(twig.height))
       expect (before.figures[k].pose(0).lips() - tip).length() < 0.45
       bites += 1
     }
@@ -30,7 +32,7 @@ test "in a hurry, a second holds six seconds of browsing" {
   var world = World.new(1)
   world.grant(:change_pace)
   for _ in 0..8 { world.step(0.125) }
-  expect world.savanna.ticks == opening_ticks + 60
+  expect world.savanna.ticks == tick_at(6)
 }
 
 test "a narrow window keeps the herd in view" {
@@ -126,10 +128,10 @@ test "the wind settles the same, however quickly it's asked for" (moves: [(i8, i
 
     hasty.grant(wish)
     patient.grant(wish)
-    for _ in 0..20 { patient.step(0.25) }
+    pass_seconds(edit patient, 5)
   }
 
-  for _ in 0..20 { hasty.step(0.25) }
+  pass_seconds(edit hasty, 5)
   (quick, slow) = (hasty.savanna.weather, patient.savanna.weather)
   expect quick.strength.is_near(slow.strength, 0.001) and (quick.angle - slow.angle).cos() > 0.9999
 }
@@ -140,30 +142,20 @@ test "the tree that a followed giraffe is browsing doesn't fade" {
     world.step(0.1)
     for k, giraffe in world.savanna.herd {
       :browsing(berth, _, _) = giraffe.activity else continue
-      index = world.savanna.woodland.find(berth.tree) else panic("its tree has gone")
-      var shape = Acacia.of(world.savanna.woodland.trees[index], world.scene(400), world.between)
+      var shape = shape_of(world, tree_at(world.savanna, berth.tree))
       shape.unveil(Cutout.at(world.figures[k].ground))
       expect shape.opacity() == 1
     }
   }
 }
 
-fn after_seconds(seconds: Int) -> World {
-  var world = World.new(1)
-  for _ in 0..seconds * 4 { world.step(0.25) }
-  world
-}
-
-fn shape_of(world: World, tree: Tree) -> Acacia { Acacia.of(tree, world.scene(400), world.between) }
-
 test "a tap on a limb that the herd has browsed bare tickles its tree" {
-  var world = after_seconds(14 * 60)
+  var world = world_at(14 * 60)
   before = copy world.savanna.woodland.trees
   shape = shape_of(world, before[4])
-  at = shape.cutout.to_picture(shape.bent(shape.limbs()[25].to))
-  world.grant(:tap((at - world.camera.view().top_left) / world.camera.view().size))
+  tap_at(edit world, shape.cutout.to_picture(shape.bent(shape.limbs()[25].to)))
   expect world.savanna.woodland.trees.size == before.size
-  expect world.savanna.woodland.trees[4].alarm == 50
+  expect is_just_tickled(world.savanna.woodland.trees[4])
 }
 
 test "a seedling isn't under a tap where its crown will be" {
@@ -174,13 +166,6 @@ test "a seedling isn't under a tap where its crown will be" {
   expect world.target_at(crown) == :sky
 }
 
-// The ends of a tree's limbs and twigs, where the picture has them now.
-fn drawn_tips(world: World, tree: Tree) -> List<Vec2> {
-  shape = shape_of(world, tree)
-  tips = shape.limbs().map(stick => stick.to) + sprigs(tree).map(sprig => sprig.tip)
-  tips.map(tip => shape.cutout.to_picture(shape.bent(tip)))
-}
-
 fn expect_touched_as_drawn(world: World, tree: Tree) {
   (opacity, tips) = (shape_of(world, tree).opacity(), drawn_tips(world, tree))
   if opacity > 0.5 {
@@ -188,7 +173,7 @@ fn expect_touched_as_drawn(world: World, tree: Tree) {
   }
 
   for k in 0..100 {
-    at = Cutout.at(ground_of(tree.place)).to_picture(vec2(F32(k % 10) - 4.5, F32(k / 10) - 1))
+    at = on_tree(tree, F32(k % 10) - 4.5, F32(k / 10) - 1)
     if world.target_at(at) != :tree(tree.place) { continue }
     expect opacity > 0.05 and tips.any(tip => (tip - at).length() < 1.3)
   }
@@ -199,7 +184,7 @@ test "a tree is under a tap just where it's drawn, as it grows, leans, is carved
   var world = World.new(1), ages = Set<Int>()
   for second in 0..20 * 60 {
     if second % 60 == 0 { world.savanna.turn_wind(F64(second / 60) * 3.0, 1.0) }
-    for _ in 0..4 { world.step(0.25) }
+    pass_seconds(edit world, 1)
     for tree in world.savanna.woodland.trees {
       if tree.is_grown() and second % 240 != 0 { continue }
       expect_touched_as_drawn(world, tree)
@@ -210,27 +195,18 @@ test "a tree is under a tap just where it's drawn, as it grows, leans, is carved
   expect ages.size == 3
 }
 
-// Presses the button in a copy of the world, and returns the tree that it tickles.
-fn tree_tickled_by_button(world: World) -> Tree {
-  var after = copy world
-  after.grant(:tickle_a_tree)
-  tickled = after.savanna.woodland.trees.filter(tree => tree.alarm == 50)
-  [tree] = tickled else panic("it tickled {tickled.size} trees")
-  tree
-}
-
 test "the button tickles a tree in view, even if all of those are being browsed" {
   var world = World.new(1)
   world.grant(:steer(vec2(0.6, 0.6), Vec2.zero(), 5))
   in_view = world.savanna.woodland.trees.filter(tree => world.is_in_view(tree.place))
   expect in_view.size > 0 and in_view.all(tree => tree.alarm > 0)
-  expect world.is_in_view(tree_tickled_by_button(world).place)
+  expect world.is_in_view(tickled_by_t(world).place)
 }
 
 test "the button passes over a dead tree that has all but faded away" {
-  world = after_seconds(891)
+  world = world_at(death_second + 11)
   expect world.savanna.woodland.trees.any(tree => tree.age >= tree.lifespan + 110)
-  expect tree_tickled_by_button(world).is_grown()
+  expect tickled_by_t(world).is_grown()
 }
 
 test "with no tree in the middle, the button tickles a living one, and one in view if there is one" {
@@ -245,19 +221,13 @@ test "with no tree in the middle, the button tickles a living one, and one in vi
       else => {}
     }
 
-    for _ in 0..4 { world.step(0.25) }
+    pass_seconds(edit world, 1)
     if world.tree_in_the_middle() is not none { continue }
     living = world.savanna.woodland.trees.filter(tree => tree.is_grown())
-    tickled = tree_tickled_by_button(world)
+    tickled = tickled_by_t(world)
     expect tickled.is_grown()
     expect world.is_in_view(tickled.place) == living.any(tree => world.is_in_view(tree.place))
   }
-}
-
-fn after_wishes(world: World, wishes: [Wish]) -> World {
-  var after = copy world
-  for wish in wishes { after.grant(wish) }
-  after
 }
 
 // Returns what was in the middle.
@@ -268,8 +238,7 @@ fn expect_keys_to_match_a_finger(world: World) -> Text {
     nearest_first = world.savanna.woodland.trees.sorted_by(
       tree => (not world.is_in_view(tree.place), world.distance_from_middle(tree.place))
     )
-    expect tree_tickled_by_button(world).place
-      == nearest_first.first_where(tree => tree.is_grown())?.place
+    expect tickled_by_t(world).place == nearest_first.first_where(tree => tree.is_grown())?.place
     expect world.reading is not none or by_r.reading == nearest_first[0].number
     return "no tree"
   }
@@ -279,7 +248,7 @@ fn expect_keys_to_match_a_finger(world: World) -> Text {
   if world.reading is not none { return "a tree beside a card" }
   expect by_r.reading == after_wishes(unhidden, [:press(middle), :hold]).reading
   if world.target_at(world.camera.middle()) is :giraffe(_) { return "a tree with a giraffe" }
-  tree = tree_at(world, place)
+  tree = tree_at(world.savanna, place)
   if tree.is_grown() {
     "a grown tree"
   } else if tree.is_dead() {
@@ -293,7 +262,7 @@ test "in any steered view, T and R take the tree that a finger finds in the midd
   set_time_limit(120s)
   var world = World.new(1), rng = random.new(1), seen = Set<Text>()
   world.camera.resize(each(0.5, 1.6))
-  world.clearing = Camera2d { top_left: vec2(0.1, 0.15), size: vec2(0.5, 0.7) }
+  world.clearing = left_of_a_card
   for _ in 0..20 * 60 {
     world.grant(if rng.below(4) == 0 { :read_the_next } else { :step_back })
     pass_seconds(edit world, 1)
@@ -351,31 +320,19 @@ test "a tap on the grass plants trees near it, or is told the true reason why no
   )
 }
 
-// The first tree to die, which it does 14 minutes and 40 seconds after the page opens.
-const old_tree = Spot { x: 2700, y: 2900 }
-const death_second = 14 * 60 + 40
 const epitaph = "That old tree has died, and has nothing more to say."
 
-fn tree_at(world: World, place: Spot) -> Tree {
-  world.savanna.woodland.trees.first_where(tree => tree.place == place) else panic("it has gone")
-}
-
 fn tap_trunk(edit world: World, place: Spot) {
-  shape = shape_of(world, tree_at(world, place))
-  at = shape.cutout.to_picture(shape.bent(vec2(0, 0.5)))
-  world.grant(:tap((at - world.camera.view().top_left) / world.camera.view().size))
-}
-
-fn pass_seconds(edit world: World, seconds: Int) {
-  for _ in 0..seconds * 4 { world.step(0.25) }
+  shape = shape_of(world, tree_at(world.savanna, place))
+  tap_at(edit world, shape.cutout.to_picture(shape.bent(vec2(0, 0.5))))
 }
 
 test "a tap on a withering tree is told that it has died, and changes nothing" {
-  var world = after_seconds(death_second + 4)
+  var world = world_at(death_second + 4)
   var untapped = copy world
   tap_trunk(edit world, old_tree)
   expect world.story.line == epitaph
-  expect flourishes.birds_of(shape_of(world, tree_at(world, old_tree))).is_empty()
+  expect flourishes.birds_of(shape_of(world, tree_at(world.savanna, old_tree))).is_empty()
   pass_seconds(edit world, 10)
   pass_seconds(edit untapped, 10)
   expect world.savanna.woodland == untapped.savanna.woodland
@@ -383,19 +340,19 @@ test "a tap on a withering tree is told that it has died, and changes nothing" {
 }
 
 test "a tap on a dead tree that's faint, but can still be seen, plants nothing" {
-  var world = after_seconds(death_second + 11)
+  var world = world_at(death_second + 11)
   world.step(0.25)
-  expect 0.1 < shape_of(world, tree_at(world, old_tree)).opacity() < 0.2
+  expect 0.1 < shape_of(world, tree_at(world.savanna, old_tree)).opacity() < 0.2
   trees = world.savanna.woodland.trees.size
   tap_trunk(edit world, old_tree)
   expect world.savanna.woodland.trees.size == trees and world.story.line == epitaph
 }
 
 test "an alarm that a tree raised while it lived runs its course, and no longer" {
-  var world = after_seconds(death_second - 1), alarms = List<Int>()
+  var world = world_at(death_second - 1), alarms = List<Int>()
   for second in 0..=5 {
     if second is 0 | 2 { tap_trunk(edit world, old_tree) }
-    alarms.push(tree_at(world, old_tree).alarm)
+    alarms.push(tree_at(world.savanna, old_tree).alarm)
     pass_seconds(edit world, 1)
   }
 
@@ -411,7 +368,7 @@ test "a seedling that's tickled gives off scent" {
   pass_seconds(edit world, 2)
   tap_trunk(edit world, seedling)
   pass_seconds(edit world, 1)
-  expect not tree_at(world, seedling).is_grown() and world.story.line == story.tickled
+  expect not tree_at(world.savanna, seedling).is_grown() and world.story.line == story.tickled
   expect world.savanna.woodland.air.puffs.any(puff => puff.source == seedling)
 }
 
