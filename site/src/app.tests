@@ -1,12 +1,16 @@
 import shading { vec2 }
-import test_tabs { css, open_tab, wait }
-import ./helpers/playing { on_tree }
-import ./looking {
+import test_tabs { BoundingBox, css, open_tab, wait }
+import ./helpers/boxes { expect_to_fit }
+import ./helpers/looking {
   amber_beside, color_after_spread, color_at, color_in_picture, color_seen_by, colors_of_umbrella,
-  follow_in_both, is_amber, is_bark, is_clear_of_leaves, is_giraffe_orange, is_leaf_green, is_plum,
-  is_straw, is_under, open_savanna, open_without_drawing, pass_time, resize_both, shows_giraffe,
-  spread_fingers, tab_height, tap, twin_after,
+  is_amber, is_bark, is_clear_of_leaves, is_giraffe_orange, is_leaf_green, is_plum, is_straw,
+  shows_giraffe,
 }
+import ./helpers/playing { on_tree }
+import ./helpers/tabs {
+  click_pixel, open_savanna, open_without_drawing, pass_time, pixel_of, spread_fingers, tab_height,
+}
+import ./helpers/twin { follow_in_both, is_under, pass_time_in_both, resize_both, twin_after }
 import ./picture/acacia { Acacia }
 import ./picture/breeze
 import ./picture/flourishes
@@ -86,7 +90,7 @@ test "a tickled tree gives off amber, which goes the way that the viewer dragged
   quiet = tree_at(twin_after(500ms).savanna, old_tree)
   pass_time(tab, 2s)
   expect tab.is_visible("Wind from the east") and amber_beside(tab, quiet, -1) == 0
-  tap(tab, on_tree(quiet, 0, meters(quiet.crown.height) - 0.4))
+  click_pixel(tab, pixel_of(on_tree(quiet, 0, meters(quiet.crown.height) - 0.4)))
   pass_time(tab, 5s)
   expect amber_beside(tab, quiet, -1) >= 3 and amber_beside(tab, quiet, 1) == 0
 }
@@ -96,7 +100,7 @@ test "a tap on the grass plants a tree there" {
   tab = open_savanna()
   trunk = stage.project(vec2(-7, 0.5), height: 0.5)
   expect color_in_picture(tab, trunk).g > 150
-  tap(tab, stage.project(vec2(-7, 0.5)))
+  click_pixel(tab, pixel_of(stage.project(vec2(-7, 0.5))))
   pass_time(tab, 6s)
   expect tab.has_text(css(".story"), "springs up")
   expect color_in_picture(tab, trunk).g < 110
@@ -156,7 +160,7 @@ test "the keys change how hard the wind blows, and look closer" {
 test "a tapped giraffe is followed close up, and its card shows its meal" {
   set_time_limit(12m)
   tab = open_savanna()
-  tap(tab, twin_after(500ms).figures[0].pose(0).to_picture(vec2(0, 0.52)))
+  click_pixel(tab, pixel_of(twin_after(500ms).figures[0].pose(0).to_picture(vec2(0, 0.52))))
   pass_time(tab, 3s)
   mosi = twin_after(3.5s).savanna.herd[0]
   expect tab.texts(css("aside h2")) == ["Mosi"]
@@ -199,10 +203,7 @@ test "on a phone, the controls fit and don't cover each other" {
   tab.press("g")
   wait(300ms)
   boxes = [".thoughts", ".story", ".vane", ".tools"].map(name => tab.bounding_box(css(name)))
-  for k, box in boxes {
-    expect 0.0 <= box.x and box.x + box.width <= 360.0 and box.y + box.height <= 700.0
-    expect not boxes[..k].any(other => other.overlaps(box))
-  }
+  expect_to_fit(boxes, BoundingBox { x: 0.0, y: 0.0, width: 360.0, height: 700.0 })
 }
 
 test "the wind's longest name fits its box in a small window" {
@@ -245,11 +246,7 @@ test "in any window, the controls fit, hold their words and leave a followed gir
       world.grant(:turn_wind(eighth_turn))
       follow_in_both(tab, edit world)
       boxes = [".thoughts", ".story", ".vane", ".tools"].map(name => tab.bounding_box(css(name)))
-      for k, box in boxes {
-        expect 0.0 <= box.x <= F64(wide) - box.width and 0.0 <= box.y <= F64(high) - box.height
-        expect not boxes[..k].any(other => other.overlaps(box))
-      }
-
+      expect_to_fit(boxes, BoundingBox { x: 0.0, y: 0.0, width: F64(wide), height: F64(high) })
       expect tab.bounding_box(css(".vane p")).width + 8.0 <= boxes[2].width
       pose = world.figures[figure].pose(0)
       for at in [pose.lips(), pose.to_picture(pose.poll)] {
@@ -266,8 +263,7 @@ test "starlings burst from a tickled tree, and a heart rises from a giraffe that
   var world = twin_after(7.5s)
   tab.press("t")
   world.grant(:tickle_a_tree)
-  for _ in 0..10 { world.step(0.1) }
-  pass_time(tab, 1s)
+  pass_time_in_both(tab, edit world, 1s)
 
   birds = world.savanna.woodland.trees.flat_map(
     tree => flourishes.birds_of(Acacia.of(tree, world.scene(tab_height), world.between))
@@ -386,8 +382,7 @@ test "a tree fades while it's in front of the followed giraffe, and the others d
     world.grant(:follow_the_next)
   }
 
-  pass_time(tab, 14.5s)
-  for _ in 0..145 { world.step(0.1) }
+  pass_time_in_both(tab, edit world, 14.5s)
   trees = world.savanna.woodland.trees
   (in_front, aside) = (on_tree(trees[7], 0, 0.9), on_tree(trees[9], 0, 0.9))
   zuri = world.figures[1].pose(0)
@@ -399,8 +394,7 @@ test "a tree fades while it's in front of the followed giraffe, and the others d
 
   tab.press("escape")
   world.grant(:step_back)
-  pass_time(tab, 200ms)
-  for _ in 0..2 { world.step(0.1) }
+  pass_time_in_both(tab, edit world, 200ms)
   expect flank.count(at => is_giraffe_orange(color_seen_by(world, tab, at))) <= 3
   expect is_bark(color_seen_by(world, tab, in_front))
 }
@@ -449,7 +443,7 @@ test "a tap on a dead tree is told that it has nothing more to say" {
   tab.set_frame_rate(5)
   wait(147.2s)
   tab.press("h")
-  tap(tab, on_tree(dead, 0, 0.5))
+  click_pixel(tab, pixel_of(on_tree(dead, 0, 0.5)))
   wait(400ms)
   expect tab.texts(css(".story")) == ["That old tree has died, and has nothing more to say."]
 }

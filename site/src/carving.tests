@@ -1,10 +1,10 @@
 // What the picture shows of the tree that's being read.
 import shading { Vec2, vec2 }
 import test_tabs { BrowserTab, TestColor, css, wait }
+import ./helpers/looking { color_seen_by, is_bark }
 import ./helpers/playing { on_tree, open_tree }
-import ./looking {
-  color_seen_by, is_bark, open_without_drawing, pass_time, read_in_both, tab_height, twin_after,
-}
+import ./helpers/tabs { open_without_drawing, pixel_of, tab_height }
+import ./helpers/twin { pass_time_in_both, read_in_both, step_twin, twin_after }
 import ./picture/acacia { Acacia }
 import ./picture/ghosts
 import ./picture/stage { meters }
@@ -44,8 +44,7 @@ test "the tree that's being read has ghosts and marks, and the one in front fade
   tab = open_without_drawing()
   var twin = twin_after(500ms)
   read_in_both(tab, edit twin)
-  pass_time(tab, 200ms)
-  for _ in 0..2 { twin.step(0.1) }
+  pass_time_in_both(tab, edit twin, 200ms)
   trees = copy twin.savanna.woodland.trees
   (open, in_front) = (trees[5], on_tree(trees[4], 2.5, meters(trees[4].crown.height) - 0.4))
   expect ghosts_seen(twin, tab, :amani) >= 14
@@ -54,18 +53,16 @@ test "the tree that's being read has ghosts and marks, and the one in front fade
   expect is_bark(color_seen_by(twin, tab, on_tree(open, 0, 1.2)))
 
   expect tab.texts(css(".heights text")) == ["Mosi", "Zuri", "Amani", "Jabu", "Nia", "Pip"]
-  view = twin.camera.view()
   for k, mark in tab.bounding_boxes(css(".heights polygon")) {
-    at = (on_tree(open, -meters(open.crown.radius), meters(Kin.all[k].height)) - view.top_left)
-      * (F32(tab_height) / view.size.y)
-    expect (mark.y + mark.height / 2.0).is_near(F64(at.y), 1.0)
-    expect F64(at.x) - 30.0 < mark.x + mark.width < F64(at.x)
+    beside = on_tree(open, -meters(open.crown.radius), meters(Kin.all[k].height))
+    (x, y) = pixel_of(beside, camera: twin.camera)
+    expect (mark.y + mark.height / 2.0).is_near(y, 1.0)
+    expect x - 30.0 < mark.x + mark.width < x
   }
 
   tab.press("escape")
   twin.grant(:step_back)
-  pass_time(tab, 200ms)
-  for _ in 0..2 { twin.step(0.1) }
+  pass_time_in_both(tab, edit twin, 200ms)
   expect ghosts_seen(twin, tab, :amani) == 0
   expect color_seen_by(twin, tab, in_front).g < 150 and tab.count(css(".heights")) == 0
 }
@@ -77,12 +74,10 @@ fn hurry_both(tab: BrowserTab, edit twin: World, second: Int) {
   tab.press("h")
   twin.grant(:change_pace)
   wait(100ms * steps)
-  for _ in 0..steps { twin.step(0.1) }
+  step_twin(edit twin, 100ms * steps)
   tab.press("h")
   twin.grant(:change_pace)
-  left = tick_at(second) - twin.savanna.ticks
-  pass_time(tab, 100ms * left)
-  for _ in 0..left { twin.step(0.1) }
+  pass_time_in_both(tab, edit twin, 100ms * (tick_at(second) - twin.savanna.ticks))
 }
 
 test "a giraffe that's eating stands in front of the ghosts, which are in five colors" {
@@ -137,8 +132,7 @@ test "a tree's shadow runs unbroken from both sides of its foot to the shade of 
   }
 
   read_in_both(tab, edit twin)
-  pass_time(tab, 200ms)
-  for _ in 0..2 { twin.step(0.1) }
+  pass_time_in_both(tab, edit twin, 200ms)
   tree = open_tree(twin)
   sunlit = List
     .filled_by(9, k => on_tree(tree, F32(k) * 0.1 + 1.6, 0.1))

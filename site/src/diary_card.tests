@@ -1,8 +1,10 @@
 import test_tabs { BoundingBox, BrowserTab, becomes_true, css, wait }
+import ./helpers/boxes { expect_leaves_to_fit, expect_to_fit, is_inside }
 import ./helpers/playing { on_tree, open_tree }
-import ./looking {
-  hold, is_under, meals_shown, open_without_drawing, read_in_both, resize_both, twin_after,
+import ./helpers/tabs {
+  buttons_shown, eaters_shown, hold_key, open_without_drawing, press_and_wait,
 }
+import ./helpers/twin { is_under, read_in_both, resize_both, twin_after }
 import ./picture/stage { meters }
 import ./rules/helpers { bitter_tree, middle_tree, nias_tree, quiet_tree, run_until, tree_at }
 import ./rules/savanna { Savanna }
@@ -59,18 +61,13 @@ test "the card tells a false alarm from a true one" {
     == ["A false alarm, 33 m to the west", "A tree bitten by Nia, 13 m to the west"]
 }
 
-fn press(tab: BrowserTab, key: Str) {
-  tab.press(key)
-  wait(100ms)
-}
-
 test "R reads the most eaten tree, and its warning leads to the sender" with test_tabs {
   set_time_limit(12m)
   tab = open_without_drawing()
-  press(tab, "r")
+  press_and_wait(tab, "r")
   expect tab.is_visible("This tree is 45 seconds old.")
   expect tab.texts(css(".diary td:first-child")) == ["Mosi", "Zuri", "Amani", "Jabu", "Nia", "Pip"]
-  expect meals_shown(tab) == "Amani 51/17, Jabu 49/17"
+  expect eaters_shown(tab) == "Amani 51/17, Jabu 49/17"
   expect tab.texts(css(".diary li"))
     == ["A tree bitten by Mosi 6 seconds ago, from 15 m to the west"]
   expect not tab.is_visible("No warnings have come.")
@@ -83,23 +80,24 @@ test "R reads the most eaten tree, and its warning leads to the sender" with tes
   wait(5s)
   diary = twin_after(5.7s).savanna.woodland.trees[6].diary
   expect diary.leaves.eaten_by(:mosi) > 33 and tab.is_visible("This tree is 50 seconds old.")
-  expect meals_shown(tab).starts_with("Mosi {diary.leaves.eaten_by(:mosi)}/{diary.cuts_by(:mosi)},")
+  expect eaters_shown(tab)
+    .starts_with("Mosi {diary.leaves.eaten_by(:mosi)}/{diary.cuts_by(:mosi)},")
 }
 
 test "R held down reads one tree, and G, Esc or the card's button closes it" with test_tabs {
   set_time_limit(12m)
   tab = open_without_drawing()
-  hold(tab, "r", 3)
+  hold_key(tab, "r", 3)
   wait(100ms)
-  expect meals_shown(tab) == "Amani 51/17, Jabu 49/17"
-  press(tab, "r")
-  expect meals_shown(tab) == "" and tab.is_visible("No warnings have come.")
-  press(tab, "g")
+  expect eaters_shown(tab) == "Amani 51/17, Jabu 49/17"
+  press_and_wait(tab, "r")
+  expect eaters_shown(tab) == "" and tab.is_visible("No warnings have come.")
+  press_and_wait(tab, "g")
   expect tab.texts(css("aside h2")) == ["Mosi"]
 
-  press(tab, "r")
+  press_and_wait(tab, "r")
   expect tab.texts(css("aside h2")) == ["A tree's diary"]
-  press(tab, "escape")
+  press_and_wait(tab, "escape")
   expect tab.count(css("aside")) == 0 and tab.is_disabled("See the whole plain")
 
   tab.click("Read a tree")
@@ -109,12 +107,10 @@ test "R held down reads one tree, and G, Esc or the card's button closes it" wit
   expect tab.count(css("aside")) == 0
 }
 
-fn buttons_shown(tab: BrowserTab) -> Text { tab.texts(css(".diary td button")).join(" ") }
-
 test "a called giraffe's row says that it's coming, until it arrives" with test_tabs {
   set_time_limit(12m)
   tab = open_without_drawing()
-  for _ in 0..2 { press(tab, "r") }
+  for _ in 0..2 { press_and_wait(tab, "r") }
   wait(14.3s)
   expect buttons_shown(tab) == "Call Call Call Call Call Call"
   tab.click("Call Mosi")
@@ -124,21 +120,21 @@ test "a called giraffe's row says that it's coming, until it arrives" with test_
   expect tab.attribute("Call Mosi", "aria-description") == "Coming"
 
   // It's only in this tree's diary, and is still there when that's opened again.
-  press(tab, "r")
+  press_and_wait(tab, "r")
   expect buttons_shown(tab) == "Call Call Call Call Call Call"
-  for _ in 0..14 { press(tab, "r") }
+  for _ in 0..14 { press_and_wait(tab, "r") }
   wait(15.4s)
   expect buttons_shown(tab) == "Coming Call Call Call Call Call"
   wait(1s)
   expect buttons_shown(tab) == "Call Call Call Call Call Call"
   wait(22s)
-  expect meals_shown(tab) == "Mosi 48/16"
+  expect eaters_shown(tab) == "Mosi 48/16"
 }
 
 test "a refused call leaves its row as it was, even for one that's on its way" with test_tabs {
   set_time_limit(12m)
   tab = open_without_drawing()
-  for _ in 0..7 { press(tab, "r") }
+  for _ in 0..7 { press_and_wait(tab, "r") }
   wait(13.8s)
   tab.click("Call Mosi")
   wait(100ms)
@@ -146,35 +142,30 @@ test "a refused call leaves its row as it was, even for one that's on its way" w
   expect buttons_shown(tab) == "Call Call Call Call Call Call"
 }
 
-fn is_inside(box: BoundingBox, outer: BoundingBox) -> Bool {
-  outer.x <= box.x <= outer.x + outer.width - box.width
-    and outer.y <= box.y <= outer.y + outer.height - box.height
-}
-
 test "in a small window, the keys alone can scroll the card and work it" with test_tabs {
   set_time_limit(12m)
   tab = open_without_drawing()
   tab.resize(320, 568)
-  press(tab, "r")
-  while not tab.is_focused(css(".diary")) { press(tab, "tab") }
+  press_and_wait(tab, "r")
+  while not tab.is_focused(css(".diary")) { press_and_wait(tab, "tab") }
   expect not is_inside(tab.bounding_box(css(".diary li")), tab.bounding_box(css(".diary")))
-  for _ in 0..8 { press(tab, "down") }
+  for _ in 0..8 { press_and_wait(tab, "down") }
   expect becomes_true(
     5s,
     () => is_inside(tab.bounding_box(css(".diary li")), tab.bounding_box(css(".diary"))),
   )
   expect tab.has_text(css(".story"), "opens its diary")
 
-  while not tab.is_focused(css(".diary li button")) { press(tab, "tab") }
-  press(tab, "enter")
-  expect meals_shown(tab).starts_with("Mosi") and tab.is_focused(css(".diary"))
+  while not tab.is_focused(css(".diary li button")) { press_and_wait(tab, "tab") }
+  press_and_wait(tab, "enter")
+  expect eaters_shown(tab).starts_with("Mosi") and tab.is_focused(css(".diary"))
   expect is_inside(tab.bounding_box(css(".diary h2")), tab.bounding_box(css(".diary")))
 
   // A card that fits leaves the arrows to the wind.
   tab.resize(900, 700)
-  press(tab, "up")
+  press_and_wait(tab, "up")
   expect tab.has_text(css(".story"), "The wind freshens")
-  press(tab, "escape")
+  press_and_wait(tab, "escape")
   expect tab.count(css(".diary")) == 0
 }
 
@@ -182,9 +173,7 @@ test "in a small window, the keys alone can scroll the card and work it" with te
 fn expect_card_to_fit(tab: BrowserTab, twin: World) {
   (window, card) = (tab.bounding_box(css("canvas")), tab.bounding_box(css(".diary")))
   leaves = tab.bounding_boxes(css(".leaf"))
-  for k, leaf in leaves {
-    expect is_inside(leaf, window) and not leaves[..k].any(other => other.overlaps(leaf))
-  }
+  expect_to_fit(leaves, window)
 
   tree = open_tree(twin)
   for twig in tree.crown.twigs {
@@ -223,7 +212,7 @@ test "in the smallest windows, Tab reaches each giraffe's button and Enter works
     tab.press("tab")
     expect tab.is_focused(button)
     expect is_inside(tab.bounding_box(button), tab.bounding_box(css(".diary")))
-    press(tab, "enter")
+    press_and_wait(tab, "enter")
     twin.grant(:call(kin))
     expect tab.texts(css(".story")) == [twin.story.line] and tab.is_focused(button)
     twin.step(0.1)
@@ -236,7 +225,7 @@ test "in the smallest windows, Tab reaches each giraffe's button and Enter works
 test "a finger at the edge of a giraffe's button calls that giraffe, and no other" with test_tabs {
   set_time_limit(12m)
   tab = open_without_drawing(has_touch_screen: true)
-  press(tab, "r")
+  press_and_wait(tab, "r")
   for kin in Kin.all {
     box = tab.bounding_box("Call {kin.title}")
     for y in [2.0, box.height - 2.0] {
@@ -253,7 +242,7 @@ test "two taps on one spot of a scrolled card call one giraffe" with test_tabs {
   tab = open_without_drawing(has_touch_screen: true)
   (wide, high) = each((390, 664), (320, 568))
   tab.resize(wide, high)
-  press(tab, "r")
+  press_and_wait(tab, "r")
   tab.scroll_by(css(".diary"), 0.0, 900.0)
   (card, box) = (tab.bounding_box(css(".diary")), tab.bounding_box("Call Pip"))
   (x, y) = (box.x + box.width / 2.0 - card.x, box.y + box.height / 2.0 - card.y)
@@ -271,7 +260,7 @@ test "a button that's left alone for five minutes never moves" with test_tabs {
   set_time_limit(25m)
   tab = open_without_drawing()
   tab.resize(568, 320)
-  press(tab, "r")
+  press_and_wait(tab, "r")
   tab.set_frame_rate(4)
   box = tab.bounding_box("Call Zuri")
   for _ in 0..60 {
@@ -312,8 +301,7 @@ fn scroll_to_end(tab: BrowserTab) -> List<BoundingBox> {
 
 fn expect_steady(tab: BrowserTab, buttons: [BoundingBox]) {
   expect call_buttons(tab) == buttons
-  leaves = tab.bounding_boxes(css(".leaf"))
-  for k, leaf in leaves { expect not leaves[..k].any(other => other.overlaps(leaf)) }
+  expect_leaves_to_fit(tab)
 
   // Words that outgrew their room would lie over their neighbors.
   rooms = tab.bounding_boxes(css("[data-longest]"))
@@ -328,10 +316,10 @@ test "in any window, the buttons stay put whatever the story says, and while the
   tab = open_without_drawing(has_touch_screen: each(false, true))
   for (wide, high) in windows {
     tab.resize(wide, high)
-    press(tab, "r")
+    press_and_wait(tab, "r")
     buttons = scroll_to_end(tab)
     for key in ["left", "up", "t", "p"] {
-      press(tab, key)
+      press_and_wait(tab, key)
       expect_steady(tab, buttons)
     }
 
@@ -355,7 +343,7 @@ test "the buttons stay put all through a tree's life, as it's eaten, is warned a
   tab = open_without_drawing(has_touch_screen: true)
   (wide, high) = each((320, 568), (568, 320))
   tab.resize(wide, high)
-  for key in ["r", "r", "h"] { press(tab, key) }
+  for key in ["r", "r", "h"] { press_and_wait(tab, key) }
   tab.set_frame_rate(4)
   var buttons = List<BoundingBox>()
   for second in 0..147 {
@@ -379,7 +367,7 @@ test "a dead tree's card says so, then closes, and its giraffes' cards count its
   tab.press("h")
   tab.set_frame_rate(10)
   expect tab.is_visible("This tree has died, 15 minutes 25 seconds old.")
-  expect meals_shown(tab) == "Mosi 57/19, Zuri 66/22, Amani 180/60, Jabu 54/18, Nia 135/44"
+  expect eaters_shown(tab) == "Mosi 57/19, Zuri 66/22, Amani 180/60, Jabu 54/18, Nia 135/44"
   expect becomes_true(12s, () => tab.count(css(".diary")) == 0)
   expect tab.is_visible("The old tree has withered away, and its diary has gone with it.")
 

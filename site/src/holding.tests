@@ -1,7 +1,8 @@
 // What the page does while a key is held down.
 import test_tabs { BrowserTab, css, wait }
+import ./helpers/tabs { hold_key, open_without_drawing }
+import ./helpers/twin { share_clearing, twin_after }
 import ./keys
-import ./looking { hold, open_without_drawing, share_clearing, twin_after }
 import ./rules/kin { Kin }
 import ./rules/tree { Tree }
 import ./touch { Wish }
@@ -18,7 +19,7 @@ test "holding P plants one grove, and the next press plants another" {
   set_time_limit(12m)
   tab = open_without_drawing()
   var twin = twin_after(500ms)
-  hold(tab, "p", 10)
+  hold_key(tab, "p", 10)
   twin.grant(:plant_a_grove)
   expect_in_step(tab, edit twin)
   expect 15 < twin.savanna.woodland.trees.size <= 18
@@ -57,7 +58,7 @@ fn is_hurrying(tab: BrowserTab) -> Bool {
 test "holding G follows one giraffe, and quick presses each count" {
   set_time_limit(12m)
   tab = open_without_drawing()
-  hold(tab, "g", 2)
+  hold_key(tab, "g", 2)
   wait(100ms)
   expect tab.texts(css("aside h2")) == ["Mosi"]
   for _ in 0..2 { tab.press("g") }
@@ -69,7 +70,7 @@ test "holding Enter on a button presses it once" {
   set_time_limit(12m)
   tab = open_without_drawing()
   tab.focus("Follow a giraffe")
-  hold(tab, "enter", 2)
+  hold_key(tab, "enter", 2)
   wait(100ms)
   expect tab.texts(css("aside h2")) == ["Mosi"]
 }
@@ -77,7 +78,7 @@ test "holding Enter on a button presses it once" {
 test "holding an arrow goes on turning the wind" {
   set_time_limit(12m)
   tab = open_without_drawing()
-  hold(tab, "left", 1)
+  hold_key(tab, "left", 1)
   wait(2s)
   expect tab.is_visible("Wind from the south")
 }

@@ -1,6 +1,7 @@
 // Whether a newcomer can find out what to do.
-import test_tabs { BoundingBox, BrowserTab, css, wait }
-import ./looking { open_without_drawing }
+import test_tabs { BrowserTab, css, wait }
+import ./helpers/boxes { expect_leaves_to_fit, expect_to_fit }
+import ./helpers/tabs { open_without_drawing }
 
 with test_tabs
 
@@ -51,24 +52,11 @@ fn middle_of_button(tab: BrowserTab) -> (F64, F64) {
   ((box.x + box.width / 2.0).round(), (box.y + box.height / 2.0).round())
 }
 
-fn is_inside(box: BoundingBox, outer: BoundingBox) -> Bool {
-  outer.x <= box.x <= outer.x + outer.width - box.width
-    and outer.y <= box.y <= outer.y + outer.height - box.height
-}
-
 fn expect_readable(tab: BrowserTab) {
   expect shown(tab) == 4 and not tab.overflows_horizontally(css("header"))
-  window = tab.bounding_box(css("canvas"))
-  leaves = tab.bounding_boxes(css(".leaf"))
-  for k, leaf in leaves {
-    expect is_inside(leaf, window) and not leaves[..k].any(other => other.overlaps(leaf))
-  }
-
-  header = tab.bounding_box(css("header"))
+  expect_leaves_to_fit(tab)
   parts = tab.bounding_boxes(css("header :is(h1, button, p, li)"))
-  for k, part in parts {
-    expect is_inside(part, header) and not parts[..k].any(other => other.overlaps(part))
-  }
+  expect_to_fit(parts, tab.bounding_box(css("header")))
 }
 
 // The sizes are the smallest, some large ones, and those on each side of a change in the styles.

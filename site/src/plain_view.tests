@@ -1,13 +1,13 @@
 import test_tabs { BrowserTab, css, wait }
-import ./looking {
-  open_without_drawing, pixel_of, share_clearing, tab_height, tab_width, twin_after,
-}
-import ./picture/stage
+import ./helpers/tabs { open_without_drawing, pixel_of }
+import ./helpers/twin { share_clearing, step_twin, twin_after }
+import ./picture/stage { ground_of }
+import ./rules/helpers { most_eaten_tree, quiet_tree }
 
 with test_tabs
 
-// This is the middle of the tree at (-17.5, 2.5), which nobody has bitten.
-fn quiet_tree() -> Vec2 { stage.project(vec2(-17.5, 2.5), height: 3) }
+// Nobody has bitten this tree.
+fn quiet_crown() -> Vec2 { stage.project(ground_of(quiet_tree), height: 3) }
 
 fn come_down(tab: BrowserTab, is_finger: Bool, pixel: (F64, F64)) {
   if is_finger { return tab.finger_down(css("canvas"), pixel.0, pixel.1) }
@@ -24,7 +24,7 @@ test "holding a tree for half a second reads it, and a quick tap then tickles it
   set_time_limit(12m)
   is_finger = each(true, false)
   tab = open_without_drawing(has_touch_screen: is_finger)
-  come_down(tab, is_finger, pixel_of(quiet_tree()))
+  come_down(tab, is_finger, pixel_of(quiet_crown()))
   wait(400ms)
   expect tab.count(css(".diary")) == 0
   wait(200ms)
@@ -37,9 +37,8 @@ test "holding a tree for half a second reads it, and a quick tap then tickles it
   twin.grant(:read(0))
   share_clearing(tab, edit twin)
   wait(2s)
-  for _ in 0..26 { twin.step(0.1) }
-  at = (quiet_tree() - twin.camera.view().top_left) / twin.camera.view().size
-  come_down(tab, is_finger, (F64(at.x) * F64(tab_width), F64(at.y) * F64(tab_height)))
+  step_twin(edit twin, 2.6s)
+  come_down(tab, is_finger, pixel_of(quiet_crown(), camera: twin.camera))
   wait(100ms)
   lift(tab, is_finger)
   wait(1s)
@@ -49,7 +48,7 @@ test "holding a tree for half a second reads it, and a quick tap then tickles it
 test "a drag, a second finger or a canceled touch on a tree opens nothing" {
   set_time_limit(12m)
   tab = open_without_drawing(has_touch_screen: true)
-  (x, y) = pixel_of(quiet_tree())
+  (x, y) = pixel_of(quiet_crown())
   tab.finger_down(css("canvas"), x, y)
   wait(200ms)
   tab.finger_move(css("canvas"), x - 60.0, y)
@@ -70,7 +69,7 @@ test "a drag, a second finger or a canceled touch on a tree opens nothing" {
   expect tab.count(css(".diary")) == 0
 
   // The card opens under this finger, and takes no click from it.
-  (east, north) = pixel_of(stage.project(vec2(21.5, 11.5), height: 0.8))
+  (east, north) = pixel_of(stage.project(ground_of(most_eaten_tree), height: 0.8))
   tab.finger_down(css("canvas"), east, north)
   wait(1s)
   lift(tab, true)

@@ -1,7 +1,8 @@
 // What a tap on a giraffe does, and a tap beside one.
 import shading { vec2 }
 import test_tabs { css, wait }
-import ./looking { open_without_drawing, twin_after }
+import ./helpers/tabs { click_pixel, open_without_drawing }
+import ./helpers/twin { twin_after }
 import ./rules/kin { Kin }
 import ./touch { Wish }
 
@@ -10,10 +11,7 @@ test "a click on a striding giraffe's far leg follows it, and plants nothing" wi
   tab = open_without_drawing()
   tab.resize(1280, 720)
   wait(2.5s)
-  (x, y) = each((827.0, 440.0), (825.0, 459.0))
-  tab.point_at(css("canvas"), x, y)
-  tab.pointer_down()
-  tab.pointer_up()
+  click_pixel(tab, each((827.0, 440.0), (825.0, 459.0)))
   wait(100ms)
   expect tab.texts(css("aside h2")) == ["Mosi"] and not tab.has_text(css(".story"), "springs up")
 }
