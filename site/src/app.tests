@@ -2,19 +2,14 @@ import shading { vec2 }
 import test_tabs { BoundingBox, css, open_tab, wait }
 import ./helpers/boxes { expect_to_fit }
 import ./helpers/looking {
-  amber_beside, color_after_spread, color_at, color_in_picture, color_seen_by, colors_of_umbrella,
-  is_amber, is_bark, is_clear_of_leaves, is_giraffe_orange, is_leaf_green, is_plum, is_straw,
-  shows_giraffe,
+  color_after_spread, color_at, color_in_picture, is_bark, is_giraffe_orange,
 }
 import ./helpers/playing { on_tree }
 import ./helpers/tabs {
-  click_pixel, open_savanna, open_without_drawing, pass_time, pixel_of, spread_fingers, tab_height,
+  click_pixel, open_savanna, open_without_drawing, pass_time, pixel_of, spread_fingers,
 }
-import ./helpers/twin { follow_in_both, is_under, pass_time_in_both, resize_both, twin_after }
-import ./picture/acacia { Acacia }
-import ./picture/breeze
-import ./picture/flourishes
-import ./picture/stage { meters }
+import ./helpers/twin { follow_in_both, is_under, resize_both, twin_after }
+import ./picture/stage
 import ./rules/helpers { death_second, old_tree, tick_at, tree_at }
 import ./rules/kin { Kin }
 import ./vane { eighth_turn }
@@ -34,65 +29,6 @@ test "there's a blue sky over a green plain, even after the GPU has been lost" {
 
 test "a browser without WebGPU is told so" {
   expect open_tab("/").is_visible("This page needs WebGPU.")
-}
-
-test "each tree has a trunk and a shadow, and its leaves are green or plum as the rules say" {
-  set_time_limit(12m)
-  (tab, world) = (open_savanna(), twin_after(500ms))
-  trees = world.savanna.woodland.trees
-  sweet = trees.first_where(tree => tree.bitterness == 0) else panic("no tree is sweet")
-  bitter = trees.max_by(tree => tree.bitterness - tree.wariness) else panic("there are no trees")
-  expect colors_of_umbrella(tab, sweet).all(is_leaf_green)
-
-  // Leaves turn a twig at a time, and a few of this tree's haven't yet.
-  expect colors_of_umbrella(tab, bitter).count(is_plum) >= 7
-
-  trunk = color_in_picture(tab, on_tree(sweet, 0, 0.4))
-  expect trunk.r > trunk.g > trunk.b and trunk.r < 130
-  shade = color_in_picture(tab, on_tree(sweet, -2, -1.2))
-  expect shade.r + 20 < color_in_picture(tab, on_tree(sweet, -2, -2.2)).r
-}
-
-test "the giraffes are drawn where they stand, and are gone from there once they've moved on" {
-  set_time_limit(12m)
-  (tab, first) = (open_savanna(), twin_after(500ms))
-  expect first.figures.all(figure => shows_giraffe(tab, figure))
-
-  // A giraffe that faced the wrong way would have its back in much the same place, but not its
-  // head.
-  cheeks = first.figures.map(figure => figure.pose(0)).map(pose => pose.to_picture(pose.poll))
-  expect cheeks.map(at => color_in_picture(tab, at)).count(is_giraffe_orange) >= 5
-
-  pass_time(tab, 20s)
-  later = twin_after(20.5s)
-  expect later.figures.count(figure => shows_giraffe(tab, figure)) >= 4
-  expect first.figures.count(figure => shows_giraffe(tab, figure)) <= 2
-}
-
-test "amber drifts downwind of a tree that's being browsed, and not upwind" {
-  set_time_limit(12m)
-  (tab, world) = (open_savanna(), twin_after(500ms))
-  browsed = world.savanna.woodland.trees.filter(tree => tree.alarm > 0)
-  foremost = browsed.min_by(tree => tree.place.x) else panic("no tree is being browsed")
-  expect amber_beside(tab, foremost, 1) >= 3 and amber_beside(tab, foremost, -1) == 0
-}
-
-test "a tickled tree gives off amber, which goes the way that the viewer dragged the wind" {
-  set_time_limit(12m)
-  tab = open_savanna()
-  tab.point_at(css("canvas"), 500.0, 200.0)
-  tab.pointer_down()
-  tab.point_at(css("canvas"), 420.0, 200.0)
-  pass_time(tab, 200ms)
-  expect color_at(tab, 440.0, 200.0).b > 200
-  tab.pointer_up()
-
-  quiet = tree_at(twin_after(500ms).savanna, old_tree)
-  pass_time(tab, 2s)
-  expect tab.is_visible("Wind from the east") and amber_beside(tab, quiet, -1) == 0
-  click_pixel(tab, pixel_of(on_tree(quiet, 0, meters(quiet.crown.height) - 0.4)))
-  pass_time(tab, 5s)
-  expect amber_beside(tab, quiet, -1) >= 3 and amber_beside(tab, quiet, 1) == 0
 }
 
 test "a tap on the grass plants a tree there" {
@@ -256,59 +192,6 @@ test "in any window, the controls fit, hold their words and leave a followed gir
   }
 }
 
-test "starlings burst from a tickled tree, and a heart rises from a giraffe that keeps company" {
-  set_time_limit(12m)
-  tab = open_savanna()
-  pass_time(tab, 7s)
-  var world = twin_after(7.5s)
-  tab.press("t")
-  world.grant(:tickle_a_tree)
-  pass_time_in_both(tab, edit world, 1s)
-
-  birds = world.savanna.woodland.trees.flat_map(
-    tree => flourishes.birds_of(Acacia.of(tree, world.scene(tab_height), world.between))
-  )
-  expect birds.map(bird => color_in_picture(tab, bird.at)).count(color => color.b > color.r + 40)
-    >= 4
-
-  poses = world.figures.map(figure => figure.pose(0))
-  fond = poses.first_where(pose => pose.since_fond < 1) else panic("nobody is keeping company")
-  heart = color_in_picture(tab, flourishes.heart_quad(fond).center)
-  expect heart.r > 210 and heart.g < 110
-}
-
-test "a bough that's been browsed is drawn shorter" {
-  set_time_limit(12m)
-  (tab, before, after) = (open_savanna(), twin_after(500ms), twin_after(14.5s))
-  (uneaten, carved) = (before.savanna.woodland.trees[3], after.savanna.woodland.trees[3])
-  tips = uneaten.crown.twigs
-    .filter(twig => twig.leaves() == 6)
-    .map(twig => vec2(meters(twig.offset()), meters(twig.height)))
-  lost =
-    tips.filter(tip => is_clear_of_leaves(carved, tip)).map(tip => on_tree(carved, tip.x, tip.y))
-  dark = lost.filter(at => color_in_picture(tab, at).g < 130)
-
-  pass_time(tab, 14s)
-  expect dark.count(at => color_in_picture(tab, at).g > 150) * 2 > dark.size
-}
-
-test "a warned tree's leaves are tipped with amber, and the wind leaves white streaks" {
-  set_time_limit(12m)
-  (tab, world) = (open_savanna(), twin_after(500ms))
-  warned =
-    world.savanna.woodland.trees.max_by(tree => tree.wariness) else panic("there are no trees")
-  top = List.filled_by(
-    24,
-    k => on_tree(warned, F32(k / 3) * 0.3 - 1, meters(warned.crown.height) - F32(k % 3) * 0.1),
-  )
-  expect top.count(at => is_amber(color_in_picture(tab, at))) >= 2
-
-  streak = breeze.streaks(world.scene(tab_height)).min_by(streak => (streak.age - 0.5).abs())
-    else panic("it's calm")
-  across = List.filled_by(12, k => streak.from.mix(streak.to, 0.5) + vec2(0, F32(k) * 0.05 - 0.3))
-  expect across.any(at => color_in_picture(tab, at).b > 190)
-}
-
 test "the wheel zooms in, and night falls" {
   set_time_limit(12m)
   tab = open_savanna()
@@ -370,66 +253,6 @@ test "a second finger that only brushes the screen doesn't blow the wind from wh
   tab.finger_up()
   wait(2s)
   expect tab.is_visible("Wind from the east")
-}
-
-test "a tree fades while it's in front of the followed giraffe, and the others don't" {
-  set_time_limit(12m)
-  tab = open_savanna()
-  var world = twin_after(500ms)
-  tab.set_gpu_drawing(false)
-  for _ in 0..2 {
-    tab.press("g")
-    world.grant(:follow_the_next)
-  }
-
-  pass_time_in_both(tab, edit world, 14.5s)
-  trees = world.savanna.woodland.trees
-  (in_front, aside) = (on_tree(trees[7], 0, 0.9), on_tree(trees[9], 0, 0.9))
-  zuri = world.figures[1].pose(0)
-  flank = List.filled_by(9, k => zuri.to_picture(vec2(F32(k) * 0.02 - 0.12, 0.5)))
-
-  // The faint leaves still tint a patch or two of her coat.
-  expect flank.count(at => is_giraffe_orange(color_seen_by(world, tab, at))) >= 7
-  expect color_seen_by(world, tab, in_front).g > 170 and is_bark(color_seen_by(world, tab, aside))
-
-  tab.press("escape")
-  world.grant(:step_back)
-  pass_time_in_both(tab, edit world, 200ms)
-  expect flank.count(at => is_giraffe_orange(color_seen_by(world, tab, at))) <= 3
-  expect is_bark(color_seen_by(world, tab, in_front))
-}
-
-test "a dead tree turns to straw, drops its leaves and fades away" {
-  set_time_limit(25m)
-  tab = open_savanna()
-  tab.set_gpu_drawing(false)
-  spread_fingers(tab, 220.0, 90.0)
-  for finger in 1..=2 { tab.finger_up(finger: finger) }
-
-  // This is the first tree to die by daylight.
-  dying = twin_after(500ms).savanna.woodland.trees[13]
-  expect dying.lifespan == 10_000
-  tab.press("h")
-  tab.set_frame_rate(5)
-  wait(158.8s)
-  tab.press("h")
-  level = meters(dying.crown.height) - 0.3
-  crown = List.filled_by(7, k => on_tree(dying, F32(k) * 0.5 - 1.5, level))
-  ground = List.filled_by(7, k => on_tree(dying, F32(k) * 0.2 + 0.7, 0))
-  var stages = List<(Bool, Bool, Bool)>()
-  for time in [1s, 2.6s, 6.6s, 3.2s] {
-    pass_time(tab, time)
-    straws = [crown, ground].map(
-      places => places.count(at => is_straw(color_after_spread(tab, 220.0, 90.0, at)))
-    )
-    trunk = color_after_spread(tab, 220.0, 90.0, on_tree(dying, 0, 0.9))
-    stages.push((straws[0] >= 4, straws[1] >= 4, trunk.r > trunk.g))
-  }
-
-  // Each says whether there's straw in the crown, straw on the ground, and a trunk. The last is
-  // just before the rules take the tree away.
-  expect stages
-    == [(false, false, true), (true, false, true), (false, true, true), (false, false, false)]
 }
 
 test "a tap on a dead tree is told that it has nothing more to say" {

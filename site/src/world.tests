@@ -5,28 +5,9 @@ import ./helpers/playing {
   world_at,
 }
 import ./picture/flourishes
-import ./picture/stage { Cutout, ground_of }
+import ./picture/stage { ground_of }
 import ./rules/helpers { death_second, is_just_tickled, old_tree, tick_at, tree_at }
 import ./rules/wind { Wind }
-
-test "each giraffe's lips are at the twig when it bites" {
-  var world = World.new(1), bites = 0
-  for _ in 0..3000 {
-    before = copy world
-    world.step(1.0 / 30.0)
-    for k, giraffe in before.savanna.herd {
-      if world.savanna.herd[k].swallowed == giraffe.swallowed { continue }
-      :browsing(berth, some(index), _) = giraffe.activity else panic("it bit without browsing")
-      tree = tree_at(before.savanna, berth.tree)
-      twig = tree.crown.twigs[index]
-      tip = on_tree(tree, meters(twig.offset()), meters(twig.height))
-      expect (before.figures[k].pose(0).lips() - tip).length() < 0.45
-      bites += 1
-    }
-  }
-
-  expect bites > 200
-}
 
 test "in a hurry, a second holds six seconds of browsing" {
   var world = World.new(1)
@@ -134,19 +115,6 @@ test "the wind settles the same, however quickly it's asked for" (moves: [(i8, i
   pass_seconds(edit hasty, 5)
   (quick, slow) = (hasty.savanna.weather, patient.savanna.weather)
   expect quick.strength.is_near(slow.strength, 0.001) and (quick.angle - slow.angle).cos() > 0.9999
-}
-
-test "the tree that a followed giraffe is browsing doesn't fade" {
-  var world = World.new(1)
-  for _ in 0..600 {
-    world.step(0.1)
-    for k, giraffe in world.savanna.herd {
-      :browsing(berth, _, _) = giraffe.activity else continue
-      var shape = shape_of(world, tree_at(world.savanna, berth.tree))
-      shape.unveil(Cutout.at(world.figures[k].ground))
-      expect shape.opacity() == 1
-    }
-  }
 }
 
 test "a tap on a limb that the herd has browsed bare tickles its tree" {

@@ -1,16 +1,16 @@
 // What the picture shows of the tree that's being read.
 import shading { Vec2, vec2 }
 import test_tabs { BrowserTab, TestColor, css, wait }
-import ./helpers/looking { color_seen_by, is_bark }
-import ./helpers/playing { on_tree, open_tree }
-import ./helpers/tabs { open_without_drawing, pixel_of, tab_height }
-import ./helpers/twin { pass_time_in_both, read_in_both, step_twin, twin_after }
-import ./picture/acacia { Acacia }
-import ./picture/ghosts
-import ./picture/stage { meters }
-import ./rules/helpers { tick_at }
-import ./rules/kin { Kin }
-import ./world { World }
+import ../helpers/looking { color_seen_by, is_bark }
+import ../helpers/playing { on_tree, open_tree }
+import ../helpers/tabs { open_without_drawing, pixel_of, tab_height }
+import ../helpers/twin { pass_time_in_both, read_in_both, step_twin, twin_after }
+import ../rules/helpers { tick_at }
+import ../rules/kin { Kin }
+import ../world { World }
+import ./acacia { Acacia }
+import ./ghosts
+import ./stage { meters }
 
 with test_tabs
 
