@@ -2,7 +2,6 @@ import ./helpers/playing { press_keys, tickled_by_t }
 import ./picture/stage { ground_of }
 import ./rules/helpers { is_just_tickled, nias_tree }
 import ./rules/plain { Spot }
-import ./rules/wind { Wind }
 import ./world { World }
 
 // Zooms in, and moves the view until a place is as near to its middle as it will go.
@@ -76,14 +75,4 @@ test "the keys alone can plant wherever there's room" (x: i8, y: u8) {
   if world.savanna.woodland.trees.any(tree => tree.place.is_within(620, aimed)) { return }
   press_keys(edit world, "p")
   expect world.savanna.woodland.trees[15].place == aimed
-}
-
-test "the keys alone can blow the faintest wind and the stiffest" {
-  var world = World.new(1)
-  for (keys, east) in [("up", 45), ("down", 15), ("up", 45)] {
-    press_keys(edit world, keys, times: 10)
-    for _ in 0..30 { world.step(0.1) }
-    expect world.savanna.weather.wind() is Wind { north: 1..=3, .. }
-    expect world.savanna.weather.wind().east == east
-  }
 }

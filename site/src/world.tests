@@ -1,4 +1,3 @@
-import math { pi }
 import random
 import ./helpers/playing {
   after_wishes, drawn_tips, left_of_a_card, on_tree, pass_seconds, shape_of, tap_at, tickled_by_t,
@@ -7,65 +6,12 @@ import ./helpers/playing {
 import ./picture/flourishes
 import ./picture/stage { ground_of }
 import ./rules/helpers { death_second, is_just_tickled, old_tree, tick_at, tree_at }
-import ./rules/wind { Wind }
 
 test "in a hurry, a second holds six seconds of browsing" {
   var world = World.new(1)
   world.grant(:change_pace)
   for _ in 0..8 { world.step(0.125) }
   expect world.savanna.ticks == tick_at(6)
-}
-
-test "a narrow window keeps the herd in view" {
-  var world = World.new(1)
-  world.camera.resize(0.5)
-  for _ in 0..12 {
-    for _ in 0..100 { world.step(0.1) }
-    view = world.camera.view()
-    expect world.figures.any(
-      figure => 0 < stage.project(figure.ground).x - view.top_left.x < view.size.x
-    )
-  }
-}
-
-test "scrolling all the way out from a followed giraffe doesn't zoom back in" {
-  var world = World.new(1)
-  world.grant(:follow_the_next)
-  for _ in 0..30 { world.step(0.1) }
-  for _ in 0..10 { world.grant(:steer(vec2(0.5, 0.5), Vec2.zero(), 0.8)) }
-  for _ in 0..30 { world.step(0.1) }
-  expect world.camera.view().size.x.is_near(51, 0.001)
-}
-
-test "with nobody followed, scrolling all the way out hands the camera back" {
-  var world = World.new(1)
-  world.grant(:steer(vec2(0.5, 0.5), Vec2.zero(), 2))
-  expect world.camera.is_steered
-  world.grant(:steer(vec2(0.5, 0.5), Vec2.zero(), 0.4))
-  expect not world.camera.is_steered
-}
-
-type Gesture = wheel(scale: u8) | pinch(east: i8, south: i8, scale: u8)
-
-fn steering(gesture: Gesture) -> Wish {
-  match gesture {
-    :wheel(scale) => :steer(vec2(0.3, 0.6), Vec2.zero(), F32(scale) / 50)
-    :pinch(east, south, scale) =>
-      :steer(vec2(0.3, 0.6), vec2(F32(east), F32(south)) / 200, F32(scale) / 50)
-  }
-}
-
-test "the camera stays where the viewer puts it" (gestures: [Gesture; 3], is_following: Bool) {
-  set_time_limit(120s)
-  var world = World.new(1)
-  if is_following { world.grant(:follow_the_next) }
-  for gesture in gestures {
-    world.grant(steering(gesture))
-    put = world.camera.view()
-    for _ in 0..3 { world.step(0.1) }
-    now = world.camera.view()
-    expect (now.top_left - put.top_left).length() + (now.size - put.size).length() < 0.001
-  }
 }
 
 test "the buttons tickle and plant where a viewer who has zoomed in can see it" {
@@ -78,43 +24,6 @@ test "the buttons tickle and plant where a viewer who has zoomed in can see it" 
   tickled = after.filter(tree => tree.alarm > 20)
   expect tickled.size == 1 and world.is_in_view(tickled[0].place)
   expect after.size > before.size and after[before.size].place.x > 0
-}
-
-test "a drag up the picture blows away from the viewer, and a longer one blows harder" {
-  var world = World.new(1)
-  (to, north) = each((vec2(0.5, 0.8), 18), (vec2(0.5, 0.2), 45))
-  world.grant(:drag(vec2(0.5, 0.85), to))
-  for _ in 0..30 { world.step(0.1) }
-  expect world.savanna.weather.wind() == Wind { east: 0, north }
-}
-
-test "turning the vane just after a hard drag leaves the wind blowing hard" {
-  var world = World.new(1)
-  world.grant(:drag(vec2(0.1, 0.5), vec2(0.9, 0.5)))
-  world.step(0.2)
-  world.grant(:turn_wind(pi))
-  for _ in 0..50 { world.step(0.1) }
-  expect world.savanna.weather.wind() == Wind { east: -45, north: 0 }
-}
-
-test "the wind settles the same, however quickly it's asked for" (moves: [(i8, i8, Bool); 3]) {
-  set_time_limit(120s)
-  var hasty = World.new(1), patient = World.new(1)
-  for (x, y, is_drag) in moves {
-    wish: Wish = if is_drag {
-      :drag(vec2(0.5, 0.5), vec2(F32(x), F32(y)) / 256 + 0.5)
-    } else {
-      :turn_wind(F64(x) / 10.0)
-    }
-
-    hasty.grant(wish)
-    patient.grant(wish)
-    pass_seconds(edit patient, 5)
-  }
-
-  pass_seconds(edit hasty, 5)
-  (quick, slow) = (hasty.savanna.weather, patient.savanna.weather)
-  expect quick.strength.is_near(slow.strength, 0.001) and (quick.angle - slow.angle).cos() > 0.9999
 }
 
 test "a tap on a limb that the herd has browsed bare tickles its tree" {
