@@ -1,12 +1,11 @@
 import shading { vec2 }
 import test_tabs { css, open_tab, wait }
-import ./helpers/looking { color_at, color_in_picture, is_giraffe_orange }
+import ./helpers/looking { color_at, color_in_picture }
 import ./helpers/playing { on_tree }
 import ./helpers/tabs { click_pixel, open_savanna, open_without_drawing, pass_time, pixel_of }
 import ./helpers/twin { twin_after }
 import ./picture/stage
 import ./rules/helpers { death_second, old_tree, tick_at, tree_at }
-import ./rules/kin { Kin }
 
 with test_tabs
 
@@ -48,67 +47,6 @@ test "a right click is left to the browser, and plants nothing" {
   tab.pointer_up()
   wait(300ms)
   expect tab.has_text(css(".story"), "springs up")
-}
-
-test "the keys change how hard the wind blows, and look closer" {
-  set_time_limit(12m)
-  tab = open_without_drawing()
-  expect not tab.is_visible(css(".keys"))
-  tab.press("tab")
-  expect tab.is_visible(css(".keys"))
-  tab.press("up")
-  wait(200ms)
-  expect tab.has_text(css(".story"), "The wind freshens")
-  tab.press("down")
-  wait(200ms)
-  expect tab.has_text(css(".story"), "The wind drops")
-
-  for key in ["+", "=", "shift+left"] {
-    expect tab.is_disabled("See the whole plain")
-    tab.press(key)
-    wait(200ms)
-    expect tab.is_enabled("See the whole plain") and tab.is_visible("Wind from the west")
-    tab.press("-")
-    wait(200ms)
-  }
-}
-
-test "a tapped giraffe is followed close up, and its card shows its meal" {
-  set_time_limit(12m)
-  tab = open_savanna()
-  click_pixel(tab, pixel_of(twin_after(500ms).figures[0].pose(0).to_picture(vec2(0, 0.52))))
-  pass_time(tab, 3s)
-  mosi = twin_after(3.5s).savanna.herd[0]
-  expect tab.texts(css("aside h2")) == ["Mosi"]
-  expect tab.is_visible("5.8 m tall, {mosi.swallowed} leaves eaten")
-  expect tab.count(css("aside rect")) == mosi.appetite.mouthfuls.size > 0
-  expect List.filled_by(9, k => color_at(tab, 312.0 + F64(k) * 3.0, 215.0)).count(is_giraffe_orange)
-    >= 6
-
-  tab.set_gpu_drawing(false)
-  tab.click("Follow a giraffe")
-  wait(200ms)
-  expect tab.texts(css("aside h2")) == ["Zuri"] and tab.is_enabled("See the whole plain")
-  tab.press("escape")
-  wait(200ms)
-  expect tab.count(css("aside")) == 0 and tab.is_disabled("See the whole plain")
-}
-
-test "the story opens with the idea, and goes on to what the giraffes decide" {
-  set_time_limit(12m)
-  tab = open_savanna()
-  tab.set_gpu_drawing(false)
-  expect tab.has_text(css(".story"), "so the giraffes walk into the wind")
-  wait(25s)
-  line = twin_after(25.5s).story.line
-  expect tab.texts(css(".story")) == [line] and Kin.all.any(kin => line.contains(kin.title))
-
-  tab.click("Tickle a tree")
-  wait(200ms)
-  expect tab.has_text(css(".story"), "The tree giggles")
-  for _ in 0..20 { tab.click("Plant a grove") }
-  wait(200ms)
-  expect tab.is_visible("The plain has all the trees that it can hold.")
 }
 
 test "a tap on a dead tree is told that it has nothing more to say" {

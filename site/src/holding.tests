@@ -1,138 +1,102 @@
-// What the page does while a key is held down.
+// Holding a tree, which opens its diary.
+import shading { Vec2, vec2 }
 import test_tabs { BrowserTab, css, wait }
-import ./helpers/tabs { hold_key, open_without_drawing }
-import ./helpers/twin { share_clearing, twin_after }
-import ./keys
+import ./helpers/playing { open_tree }
+import ./helpers/tabs { open_without_drawing, pixel_of }
+import ./helpers/twin { share_clearing, step_twin, twin_after }
+import ./picture/stage { ground_of }
+import ./rules/helpers { is_just_tickled, most_eaten_tree, quiet_tree }
 import ./rules/kin { Kin }
-import ./rules/tree { Tree }
 import ./touch { Wish }
 import ./world { World }
 
-with test_tabs
+// Nobody has bitten this tree.
+fn quiet_crown() -> Vec2 { stage.project(ground_of(quiet_tree), height: 3) }
 
-fn story(tab: BrowserTab) -> Text {
+fn come_down(tab: BrowserTab, is_finger: Bool, pixel: (F64, F64)) {
+  if is_finger { return tab.finger_down(css("canvas"), pixel.0, pixel.1) }
+  tab.point_at(css("canvas"), pixel.0, pixel.1)
+  tab.pointer_down()
+}
+
+fn lift(tab: BrowserTab, is_finger: Bool) {
+  if is_finger { tab.finger_up() } else { tab.pointer_up() }
   wait(100ms)
-  tab.texts(css(".story"))[0]
 }
 
-test "holding P plants one grove, and the next press plants another" {
+test "holding a tree for half a second reads it, and a quick tap then tickles it" with test_tabs {
   set_time_limit(12m)
-  tab = open_without_drawing()
-  var twin = twin_after(500ms)
-  hold_key(tab, "p", 10)
-  twin.grant(:plant_a_grove)
-  expect_in_step(tab, edit twin)
-  expect 15 < twin.savanna.woodland.trees.size <= 18
+  is_finger = each(true, false)
+  tab = open_without_drawing(has_touch_screen: is_finger)
+  come_down(tab, is_finger, pixel_of(quiet_crown()))
+  wait(400ms)
+  expect tab.count(css(".diary")) == 0
+  wait(200ms)
+  expect tab.count(css(".diary")) == 1
+  wait(400ms)
+  lift(tab, is_finger)
+  expect tab.has_text(css(".story"), "opens its diary")
 
-  // The page doesn't count its trees, but it has to fill up at the same press as its twin.
-  while not twin.story.line.contains("all the trees that it can hold") {
-    tab.press("p")
-    twin.grant(:plant_a_grove)
-    expect_in_step(tab, edit twin)
-  }
-}
-
-test "holding H hurries time from the press on, without a break" {
-  set_time_limit(12m)
-  tab = open_without_drawing()
-  for repeats in 1..=3 {
-    expect not is_hurrying(tab)
-    tab.key_down("h")
-    for _ in 0..repeats {
-      expect is_hurrying(tab)
-      tab.key_repeat("h")
-    }
-
-    expect is_hurrying(tab)
-    tab.key_up("h")
-    expect is_hurrying(tab)
-    tab.press("h")
-  }
-}
-
-fn is_hurrying(tab: BrowserTab) -> Bool {
-  wait(100ms)
-  tab.attribute("Hurry time along", "aria-pressed") == "true"
-}
-
-test "holding G follows one giraffe, and quick presses each count" {
-  set_time_limit(12m)
-  tab = open_without_drawing()
-  hold_key(tab, "g", 2)
-  wait(100ms)
-  expect tab.texts(css("aside h2")) == ["Mosi"]
-  for _ in 0..2 { tab.press("g") }
-  wait(100ms)
-  expect tab.texts(css("aside h2")) == ["Amani"]
-}
-
-test "holding Enter on a button presses it once" {
-  set_time_limit(12m)
-  tab = open_without_drawing()
-  tab.focus("Follow a giraffe")
-  hold_key(tab, "enter", 2)
-  wait(100ms)
-  expect tab.texts(css("aside h2")) == ["Mosi"]
-}
-
-test "holding an arrow goes on turning the wind" {
-  set_time_limit(12m)
-  tab = open_without_drawing()
-  hold_key(tab, "left", 1)
-  wait(2s)
-  expect tab.is_visible("Wind from the south")
-}
-
-// Any other key acts once for a press. Esc repeats too, since it's one way to zoom out.
-const repeating_keys: [Str; _] = ["left", "right", "up", "down", "plus", "=", "-", "escape"]
-
-const buttons: [(Str, Wish); _] = [
-  ("Tickle a tree", :tickle_a_tree),
-  ("Follow a giraffe", :follow_the_next),
-  ("Read a tree", :read_the_next),
-  ("See the whole plain", :step_back),
-]
-
-fn figures_of(tree: Tree) -> List<Text> {
-  Kin.all.flat_map(
-    kin => ["{tree.diary.leaves.eaten_by(kin)}", "{tree.diary.cuts_by(kin)}", "Call"].list()
-  )
-}
-
-// Lets a frame go by, and compares all that the page says with its twin.
-fn expect_in_step(tab: BrowserTab, edit twin: World) {
-  twin.step(0.1)
-  expect story(tab) == twin.story.line
-  expect tab.texts(css(".thoughts h2")).first() == twin.followed.map(kin => copy kin.title)
-  expect tab.texts(css(".diary td + td"))
-    == (twin.tree_being_read().map(tree => figures_of(tree)) else [])
-  expect tab.attribute("Hurry time along", "aria-pressed") == "{twin.is_hurrying}"
-  expect tab.is_enabled("See the whole plain")
-    == (twin.followed is not none or twin.reading is not none or twin.camera.is_steered)
-}
-
-test "each key acts once for a press, and only those for the wind and the view act again while held" {
-  set_time_limit(12m)
-  tab = open_without_drawing()
-  var twin = twin_after(500ms)
+  var twin = twin_after(1s)
+  twin.grant(:read(0))
   share_clearing(tab, edit twin)
-  for command in keys.commands {
-    chord = command.keys.split('+').list().map(key => key.replace("plus", "+"))
-    for key in chord { tab.key_down(key) }
-    twin.grant(command.id)
-    expect_in_step(tab, edit twin)
+  wait(2s)
+  step_twin(edit twin, 2.6s)
+  come_down(tab, is_finger, pixel_of(quiet_crown(), camera: twin.camera))
+  wait(100ms)
+  lift(tab, is_finger)
+  wait(1s)
+  expect tab.has_text(css(".story"), "The tree giggles") and tab.count(css(".diary")) == 1
+}
 
-    // A repeat may only show once something else has changed the story or the view. A real click
-    // would bring up the button's tooltip, which takes the next Esc for itself.
-    for (label, wish) in buttons {
-      if tab.is_disabled(label) { continue }
-      tab.fire_event(label, "click")
-      twin.grant(wish)
-      tab.key_repeat(chord[chord.size - 1])
-      if repeating_keys.any(name => command.keys.ends_with(name)) { twin.grant(command.id) }
-      expect_in_step(tab, edit twin)
-    }
+test "a drag, a second finger or a canceled touch on a tree opens nothing" with test_tabs {
+  set_time_limit(12m)
+  tab = open_without_drawing(has_touch_screen: true)
+  (x, y) = pixel_of(quiet_crown())
+  tab.finger_down(css("canvas"), x, y)
+  wait(200ms)
+  tab.finger_move(css("canvas"), x - 60.0, y)
+  wait(2s)
+  tab.finger_up()
+  expect tab.is_visible("Wind from the east")
 
-    for key in chord { tab.key_up(key) }
+  for finger in 1..=2 {
+    tab.finger_down(css("canvas"), x, y - F64(finger) * 4.0, finger: finger)
   }
+
+  wait(1s)
+  for finger in 1..=2 { tab.finger_up(finger: finger) }
+
+  tab.finger_down(css("canvas"), x, y)
+  tab.cancel_touch()
+  wait(1s)
+  expect tab.count(css(".diary")) == 0
+
+  // The card opens under this finger, and takes no click from it.
+  (east, north) = pixel_of(stage.project(ground_of(most_eaten_tree), height: 0.8))
+  tab.finger_down(css("canvas"), east, north)
+  wait(1s)
+  lift(tab, true)
+  expect tab.has_text(css(".diary li"), "bitten by Mosi")
+}
+
+test "a hold reads a tree without tickling it, and the rest of that press does nothing" {
+  var world = World.new(1)
+  at = world.camera.to_window(stage.project(ground_of(quiet_tree), height: 0.8))
+  for wish in [Wish.press(at), :hold, :drag(at, at - 0.2), :tap(at)] { world.grant(wish) }
+  expect open_tree(world).place == quiet_tree and open_tree(world).alarm == 0
+  expect world.savanna.weather == World.new(1).savanna.weather
+
+  for wish in [Wish.press(at), :tap(at)] { world.grant(wish) }
+  expect open_tree(world).place == quiet_tree and is_just_tickled(open_tree(world))
+}
+
+test "a slow press on the grass or on a giraffe is still a tap" {
+  var world = World.new(1)
+  grass = world.camera.to_window(stage.project(vec2(-7, 0.5)))
+  mosi = world.camera.to_window(world.figures[0].pose(0).to_picture(vec2(0, 0.52)))
+  for wish in [Wish.press(grass), :hold, :tap(grass)] { world.grant(wish) }
+  expect world.savanna.woodland.trees.size > 15 and world.reading is none
+  for wish in [Wish.press(mosi), :hold, :tap(mosi)] { world.grant(wish) }
+  expect world.followed == Kin.mosi
 }

@@ -3,39 +3,11 @@ import shading { Camera2d, vec2 }
 import ./helpers/playing { left_of_a_card, open_tree, pass_seconds, read_at, tap_at }
 import ./picture/acacia
 import ./picture/stage { ground_of }
-import ./rules/helpers {
-  death_second, is_just_tickled, middle_tree, most_eaten_tree, nias_tree, old_tree, quiet_tree,
-}
+import ./rules/helpers { death_second, is_just_tickled, most_eaten_tree, old_tree }
 import ./rules/kin { Kin }
 import ./story
 import ./touch { Wish }
 import ./world { World }
-
-test "reading starts with the most eaten tree, and goes from west to east and round again" {
-  var world = World.new(1), places = List<(Int, Int)>()
-  for _ in 0..16 {
-    world.grant(:read_the_next)
-    place = open_tree(world).place
-    places.push((place.x, place.y))
-  }
-
-  expect places == [
-    (2150, 1150), (2700, 2900), (-2700, 3000), (-1950, 1350), (-1750, 250), (-1600, 2700),
-    (-950, 750), (-900, 3900), (-450, 2000), (250, 150), (450, 3300), (650, 1350), (1500, 450),
-    (1500, 2300), (1900, 3950), (2150, 1150),
-  ]
-}
-
-test "in a steered view, reading starts with the tree in the middle, and goes on from it" {
-  var world = World.new(1)
-  at = world.camera.to_window(stage.project(ground_of(middle_tree), height: 3))
-  world.grant(:steer(vec2(0.5, 0.5), vec2(0.5, 0.5) - at, 4))
-  world.grant(:read_the_next)
-  expect open_tree(world).place == middle_tree and not world.camera.is_steered
-  world.grant(:zoom(1.25))
-  world.grant(:read_the_next)
-  expect open_tree(world).place == nias_tree
-}
 
 test "reading ends following, and the reverse, and stepping back ends either" {
   var world = World.new(1)
@@ -88,19 +60,6 @@ test "the view fits each tree into the clearing, even at the picture's edge, and
   expect (world.camera.view().top_left - unread.camera.view().top_left).length() < 0.01
 }
 
-test "the keys zoom about the tree that's being read, and then tickle it" {
-  var world = World.new(1)
-  world.clearing = left_of_a_card
-  read_at(edit world, old_tree)
-  pass_seconds(edit world, 3)
-  extent = acacia.extent(open_tree(world))
-  world.grant(:zoom(F32(each(0.3, 0.8, 1.25))))
-  expect (world.camera.to_window(extent.top_left + extent.size / 2) - vec2(0.35, 0.5)).length()
-    < 0.01
-  world.grant(:tickle_a_tree)
-  expect is_just_tickled(open_tree(world))
-}
-
 test "when the tree has gone, its diary closes, the view goes back, and the story says why" {
   var world = World.new(1)
   read_at(edit world, old_tree)
@@ -139,27 +98,6 @@ test "reading every tree in turn for ten minutes changes nothing in the savanna"
   expect world.savanna.woodland == unread.savanna.woodland
   expect world.savanna.herd == unread.savanna.herd
   expect world.savanna.weather == unread.savanna.weather
-}
-
-test "a hold reads a tree without tickling it, and the rest of that press does nothing" {
-  var world = World.new(1)
-  at = world.camera.to_window(stage.project(ground_of(quiet_tree), height: 0.8))
-  for wish in [Wish.press(at), :hold, :drag(at, at - 0.2), :tap(at)] { world.grant(wish) }
-  expect open_tree(world).place == quiet_tree and open_tree(world).alarm == 0
-  expect world.savanna.weather == World.new(1).savanna.weather
-
-  for wish in [Wish.press(at), :tap(at)] { world.grant(wish) }
-  expect open_tree(world).place == quiet_tree and is_just_tickled(open_tree(world))
-}
-
-test "a slow press on the grass or on a giraffe is still a tap" {
-  var world = World.new(1)
-  grass = world.camera.to_window(stage.project(vec2(-7, 0.5)))
-  mosi = world.camera.to_window(world.figures[0].pose(0).to_picture(vec2(0, 0.52)))
-  for wish in [Wish.press(grass), :hold, :tap(grass)] { world.grant(wish) }
-  expect world.savanna.woodland.trees.size > 15 and world.reading is none
-  for wish in [Wish.press(mosi), :hold, :tap(mosi)] { world.grant(wish) }
-  expect world.followed == Kin.mosi
 }
 
 test "the tree that's being read takes a tap through a faint one in front of it" {

@@ -1,3 +1,6 @@
+import test_tabs { css, wait }
+import ./helpers/tabs { open_savanna }
+import ./helpers/twin { twin_after }
 import ./rules/choice { Course }
 import ./rules/kin { Berth }
 import ./rules/plain { Spot }
@@ -43,4 +46,21 @@ test "no line is longer than the one that the page keeps room for" {
   }
 
   expect lines.map(line => line.char_count()).max() == longest_line.char_count()
+}
+
+test "the story opens with the idea, and goes on to what the giraffes decide" with test_tabs {
+  set_time_limit(12m)
+  tab = open_savanna()
+  tab.set_gpu_drawing(false)
+  expect tab.has_text(css(".story"), "so the giraffes walk into the wind")
+  wait(25s)
+  line = twin_after(25.5s).story.line
+  expect tab.texts(css(".story")) == [line] and Kin.all.any(kin => line.contains(kin.title))
+
+  tab.click("Tickle a tree")
+  wait(200ms)
+  expect tab.has_text(css(".story"), "The tree giggles")
+  for _ in 0..20 { tab.click("Plant a grove") }
+  wait(200ms)
+  expect tab.is_visible("The plain has all the trees that it can hold.")
 }
