@@ -1,11 +1,11 @@
 // What T, P and R aim at.
 import shading { vec2 }
 import ./helpers/playing {
-  left_of_a_card, open_tree, pass_seconds, press_keys, read_at, tickled_by_t,
+  laptop_world_at, left_of_a_card, open_tree, pass_seconds, press_keys, read_at, tickled_by_t,
 }
 import ./picture/acacia
 import ./picture/stage { ground_of }
-import ./rules/helpers { is_just_tickled, middle_tree, nias_tree, old_tree }
+import ./rules/helpers { is_just_tickled, middle_tree, nias_tree, old_tree, tree_at }
 import ./rules/plain { Spot }
 import ./world { World }
 
@@ -41,8 +41,7 @@ test "the keys alone can tickle any tree" {
 }
 
 test "T and R take the tree whose top is in the middle, and not the one behind it" {
-  var world = World.new(1)
-  world.camera.resize(1280.0 / 720.0)
+  var world = laptop_world_at(0)
   for (keys, times) in [("plus", 4), ("shift+right", 2), ("shift+down", 4)] {
     press_keys(edit world, keys, times: times)
   }
@@ -53,8 +52,7 @@ test "T and R take the tree whose top is in the middle, and not the one behind i
 }
 
 test "T tickles a seedling in the middle" {
-  var world = World.new(1)
-  world.camera.resize(1280.0 / 720.0)
+  var world = laptop_world_at(0)
   for (keys, times) in [("plus", 8), ("shift+right", 1), ("p", 1)] {
     press_keys(edit world, keys, times: times)
   }
@@ -119,4 +117,13 @@ test "the keys zoom about the tree that's being read, and then tickle it" {
     < 0.01
   world.grant(:tickle_a_tree)
   expect is_just_tickled(open_tree(world))
+}
+
+test "in a view that's left alone, T tickles the calm tree that's farthest upwind" {
+  var world = laptop_world_at(each(0, 1, 2))
+  for (x, y) in [(-2700, 3000), (-1950, 1350), (-1750, 250), (-1600, 2700)] {
+    press_keys(edit world, "t")
+    expect is_just_tickled(tree_at(world.savanna, Spot { x, y }))
+    pass_seconds(edit world, 1)
+  }
 }

@@ -2,7 +2,7 @@
 import math { pi }
 import shading { vec2 }
 import test_tabs { css, wait }
-import ./helpers/playing { pass_seconds, press_keys }
+import ./helpers/playing { laptop_world_at, pass_seconds, press_keys }
 import ./helpers/tabs { open_savanna }
 import ./rules/wind { Wind }
 import ./touch { Wish }
@@ -88,4 +88,19 @@ test "a second finger that only brushes the screen doesn't blow the wind from wh
   tab.finger_up()
   wait(2s)
   expect tab.is_visible("Wind from the east")
+}
+
+test "the story says when the wind can blow no harder, or no softer" {
+  var world = laptop_world_at(1)
+  for (key, presses, line) in [
+    ("up", 2, "The wind freshens, and hurries the warnings on."),
+    ("up", 1, "The wind blows as hard as it can."),
+    ("down", 4, "The wind drops."),
+    ("down", 1, "The wind is the faintest breath."),
+  ] {
+    for _ in 0..presses {
+      press_keys(edit world, key)
+      expect world.story.line == line
+    }
+  }
 }

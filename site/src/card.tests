@@ -1,7 +1,9 @@
 import shading { vec2 }
 import test_tabs { css, wait }
 import ./helpers/looking { color_at, is_giraffe_orange }
-import ./helpers/tabs { click_pixel, open_savanna, pass_time, pixel_of }
+import ./helpers/tabs {
+  click_pixel, open_savanna, open_without_drawing, pass_time, pixel_of, press_and_wait,
+}
 import ./helpers/twin { twin_after }
 import ./rules/savanna { Savanna }
 
@@ -38,5 +40,19 @@ test "a tapped giraffe is followed close up, and its card shows its meal" with t
   expect tab.texts(css("aside h2")) == ["Zuri"] and tab.is_enabled("See the whole plain")
   tab.press("escape")
   wait(200ms)
+  expect tab.count(css("aside")) == 0 and tab.is_disabled("See the whole plain")
+}
+
+test "G goes through the herd and round again, and the card's button closes it" with test_tabs {
+  set_time_limit(12m)
+  tab = open_without_drawing()
+  tab.resize(1280, 720)
+  for name in ["Mosi", "Zuri", "Amani", "Jabu", "Nia", "Pip", "Mosi"] {
+    press_and_wait(tab, "g")
+    expect tab.texts(css("aside h2")) == [name]
+  }
+
+  tab.click("Stop following")
+  wait(100ms)
   expect tab.count(css("aside")) == 0 and tab.is_disabled("See the whole plain")
 }

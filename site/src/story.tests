@@ -1,9 +1,12 @@
 import test_tabs { css, wait }
+import ./helpers/playing { laptop_world_at, opening_line, press_keys }
 import ./helpers/tabs { open_savanna }
 import ./helpers/twin { twin_after }
 import ./rules/choice { Course }
+import ./rules/helpers { tick_at }
 import ./rules/kin { Berth }
 import ./rules/plain { Spot }
+import ./world { World }
 
 const mothering = Choice {
   kin: :zuri,
@@ -63,4 +66,30 @@ test "the story opens with the idea, and goes on to what the giraffes decide" wi
   for _ in 0..20 { tab.click("Plant a grove") }
   wait(200ms)
   expect tab.is_visible("The plain has all the trees that it can hold.")
+}
+
+fn line_at(edit world: World, second: Int) -> Text {
+  while world.savanna.ticks < tick_at(second) { world.step(1.0 / 60.0) }
+  world.story.line
+}
+
+test "left alone, the story waits to be read, and then tells of whoever chooses next" {
+  var world = laptop_world_at(0)
+  expect line_at(edit world, 9) == opening_line
+  expect line_at(edit world, 12)
+    == "After 9 mouthfuls, Pip finds the pickings poor. He walks into the wind without Zuri."
+  expect line_at(edit world, 50)
+    == "After 18 mouthfuls, Amani finds the pickings poor. She finds nothing good upwind, and circles back."
+}
+
+test "while a giraffe is followed, the story is about it alone" {
+  var world = laptop_world_at(each(0, 1, 2))
+  press_keys(edit world, "g")
+  for second in [10, 30] {
+    expect line_at(edit world, second)
+      == "After 17 mouthfuls, Mosi finds the pickings poor. He walks into the wind, and keeps near Jabu."
+  }
+
+  expect line_at(edit world, 50)
+    == "After 10 mouthfuls, Mosi finds the pickings poor. He walks into the wind without Amani."
 }

@@ -1,6 +1,7 @@
 // What a tap on a giraffe does, and a tap beside one.
 import shading { vec2 }
 import test_tabs { css, wait }
+import ./helpers/playing { after_wishes, laptop_world_at, opening_line }
 import ./helpers/tabs { click_pixel, open_without_drawing }
 import ./helpers/twin { twin_after }
 import ./rules/kin { Kin }
@@ -52,4 +53,12 @@ test "however long a tap on a giraffe lasts, and whatever moves meanwhile, it on
   woodland = copy world.savanna.woodland
   world.grant(:tap(at))
   expect world.followed == quick.followed and world.savanna.woodland == woodland
+}
+
+test "a tap on the sky plants nothing, opens no card and leaves the story alone" {
+  world = laptop_world_at(1)
+  sky = vec2(640.0 / 1280.0, 36.0 / 720.0)
+  tapped = after_wishes(world, [:press(sky), :tap(sky)])
+  expect tapped.savanna.woodland == world.savanna.woodland and not tapped.has_subject()
+  expect tapped.story.line == opening_line
 }

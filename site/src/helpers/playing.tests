@@ -9,6 +9,9 @@ import ../rules/tree { Tree }
 import ../touch { Wish }
 import ../world { World }
 
+pub const opening_line =
+  "A nibbled tree warns its neighbors, so the giraffes walk into the wind, ahead of the news."
+
 pub const left_of_a_card = Camera2d { top_left: vec2(0.1, 0.15), size: vec2(0.5, 0.7) }
 
 pub fn pass_seconds(edit world: World, seconds: Int) {
@@ -18,6 +21,14 @@ pub fn pass_seconds(edit world: World, seconds: Int) {
 // The page's world, this many seconds after it opens.
 pub fn world_at(second: Int) -> World {
   var world = World.new(1)
+  pass_seconds(edit world, second)
+  world
+}
+
+// The same, in a window of 1280 by 720.
+pub fn laptop_world_at(second: Int) -> World {
+  var world = World.new(1)
+  world.camera.resize(1280.0 / 720.0)
   pass_seconds(edit world, second)
   world
 }
