@@ -113,8 +113,7 @@ test "the keys zoom about the tree that's being read, and then tickle it" {
   pass_seconds(edit world, 3)
   extent = acacia.extent(open_tree(world))
   world.grant(:zoom(F32(each(0.3, 0.8, 1.25))))
-  expect (world.camera.to_window(extent.top_left + extent.size / 2) - vec2(0.35, 0.5)).length()
-    < 0.01
+  expect (world.camera.to_window(extent.middle()) - vec2(0.35, 0.5)).length() < 0.01
   world.grant(:tickle_a_tree)
   expect is_just_tickled(open_tree(world))
 }

@@ -3,7 +3,8 @@ import browser
 import gpu
 import graphics
 import page
-import shading { Camera2d, vec2 }
+import shading { vec2 }
+import ./camera { Clearing }
 import ./card { Thoughts }
 import ./diary_card { Pages }
 import ./heights { Ruler }
@@ -71,11 +72,11 @@ task run_world {
 }
 
 // The styles lay out the page, so it's they that say where there's room for a tree.
-fn clearing() -> Camera2d? {
+fn clearing() -> Clearing? {
   (window, box) = (try page.rect("canvas"), try page.rect(".clearing"))
   size = vec2(F32(window.width), F32(window.height))
   if box.width < 1.0 or box.height < 1.0 { return none }
-  Camera2d {
+  Clearing {
     top_left: vec2(F32(box.x), F32(box.y)) / size,
     size: vec2(F32(box.width), F32(box.height)) / size,
   }

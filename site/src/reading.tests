@@ -1,5 +1,6 @@
 // Which tree's diary is open, and what that does to the view.
-import shading { Camera2d, vec2 }
+import shading { vec2 }
+import ./camera { Clearing }
 import ./helpers/playing { left_of_a_card, open_tree, pass_seconds, read_at, tap_at }
 import ./picture/acacia
 import ./picture/stage { ground_of }
@@ -36,7 +37,7 @@ test "zooming, the wind, planting, tickling and hurrying leave a diary open" {
   }
 }
 
-const above_a_card = Camera2d { top_left: vec2(0.2, 0.1), size: vec2(0.78, 0.3) }
+const above_a_card = Clearing { top_left: vec2(0.2, 0.1), size: vec2(0.78, 0.3) }
 
 test "the view fits each tree into the clearing, even at the picture's edge, and then goes back" {
   var world = World.new(1)
@@ -50,7 +51,7 @@ test "the view fits each tree into the clearing, even at the picture's edge, and
     pass_seconds(edit world, 2)
     extent = acacia.extent(open_tree(world))
     near = world.camera.to_window(extent.top_left) - clearing.top_left
-    far = clearing.top_left + clearing.size - world.camera.to_window(extent.top_left + extent.size)
+    far = clearing.top_left + clearing.size - world.camera.to_window(extent.bottom_right())
     expect min(min(near.x, near.y), min(far.x, far.y)) > -0.005 and world.camera.is_zoomed_in()
   }
 

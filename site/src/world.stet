@@ -1,8 +1,7 @@
 // The savanna as the viewer meets it. The rules tick ten times a second, and this moves the picture
 // smoothly in between.
-import shading { Camera2d, Vec2, vec2 }
-import ./camera { Camera }
-import ./picture/acacia
+import shading { Vec2, vec2 }
+import ./camera { Camera, Clearing, Shot }
 import ./picture/figure { Figure }
 import ./picture/marks { Mark }
 import ./picture/scene { Scene }
@@ -11,6 +10,7 @@ import ./rules/kin { Kin }
 import ./rules/plain { Spot, ticks_per_second }
 import ./rules/savanna { Savanna }
 import ./rules/tree { Tree }
+import ./shots
 import ./story { Story }
 import ./touch { Target, Wish }
 
@@ -35,7 +35,7 @@ pub type World {
   pub readonly is_hurrying: Bool = false,
   pub readonly story: Story = Story(),
   pub camera: Camera = Camera(),
-  pub clearing: Camera2d = Camera2d { top_left: Vec2.zero(), size: vec2(1, 1) },
+  pub clearing: Clearing = Clearing { top_left: Vec2.zero(), size: vec2(1, 1) },
   press: Press = :elsewhere,
   seconds: F64 = 0.0,
   blown: Vec2 = Vec2.zero(),
@@ -91,18 +91,15 @@ fn World.narrate(edit self) {
 fn World.step_view(edit self, seconds: F32) {
   @story.step(seconds)
   if edit @mark is some(mark) { mark.fade = min(mark.fade + seconds * 1.3, 1) }
-  if @tree_being_read() is some(tree) {
-    @camera.frame(acacia.extent(tree), @clearing, seconds)
-  } else if @followed is some(kin) {
-    pose = @figures[Int(kin)].pose(0)
-    shoulders = pose.to_picture(vec2(0, 0.6))
-    @camera.glide(shoulders, (pose.height + 7) * pose.cutout.scale, seconds)
-    @camera.keep_up(shoulders, pose.to_picture(pose.poll), pose.head_reach())
+  @camera.step(@shot(), seconds)
+}
+
+fn World.shot(self) -> Shot {
+  if @tree_being_read() is some(tree) { return shots.of_tree(tree, @clearing) }
+  if @followed is some(kin) {
+    shots.of_giraffe(@figures[Int(kin)])
   } else {
-    // This only matters in a window that's too narrow for the whole plain.
-    middle =
-      @figures.map(figure => stage.project(figure.ground)).sorted_by(at => at.x)[@figures.size / 2]
-    @camera.glide(middle, 99, seconds)
+    shots.of_herd(@figures)
   }
 }
 
@@ -143,7 +140,7 @@ pub fn World.has_subject(self) -> Bool { @followed is not none or @reading is no
 fn World.follow(edit self, kin: Kin?) {
   (@followed, @reading) = (kin, none)
   if kin is some(chosen) { @story.tell(story.introduction(chosen)) }
-  @camera.let_go()
+  @camera.start_over()
 }
 
 pub fn World.tree_being_read(self) -> read Tree? {
@@ -159,7 +156,7 @@ fn World.read(edit self, number: Int) {
 
   (@followed, @reading) = (none, number)
   @story.tell(story.diary_opened)
-  @camera.let_go()
+  @camera.start_over()
 }
 
 fn west_to_east(tree: Tree) -> (Int, Int) { (tree.place.x, tree.place.y) }

@@ -1,5 +1,6 @@
 // Helpers that play with a World, with no page around it.
-import shading { Camera2d, Vec2, vec2 }
+import shading { Vec2, vec2 }
+import ../camera { Clearing }
 import ../keys
 import ../picture/acacia { Acacia }
 import ../picture/stage { Cutout, ground_of }
@@ -12,7 +13,7 @@ import ../world { World }
 pub const opening_line =
   "A nibbled tree warns its neighbors, so the giraffes walk into the wind, ahead of the news."
 
-pub const left_of_a_card = Camera2d { top_left: vec2(0.1, 0.15), size: vec2(0.5, 0.7) }
+pub const left_of_a_card = Clearing { top_left: vec2(0.1, 0.15), size: vec2(0.5, 0.7) }
 
 pub fn pass_seconds(edit world: World, seconds: Int) {
   for _ in 0..seconds * 4 { world.step(0.25) }

@@ -1,7 +1,8 @@
 // The page's world is the same each time, so a twin of it tells a test where to look and what to
 // expect. These helpers keep the two in step.
-import shading { Camera2d, Vec2, vec2 }
+import shading { Vec2, vec2 }
 import test_tabs { BrowserTab, css, wait }
+import ../camera { Clearing }
 import ../world { World }
 import ./tabs { pass_time }
 
@@ -39,7 +40,7 @@ pub fn follow_in_both(tab: BrowserTab, edit twin: World) {
 pub fn share_clearing(tab: BrowserTab, edit twin: World) {
   (window, box) = (tab.bounding_box(css("canvas")), tab.bounding_box(css(".clearing")))
   size = vec2(F32(window.width), F32(window.height))
-  twin.clearing = Camera2d {
+  twin.clearing = Clearing {
     top_left: vec2(F32(box.x), F32(box.y)) / size,
     size: vec2(F32(box.width), F32(box.height)) / size,
   }

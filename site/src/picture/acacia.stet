@@ -1,12 +1,12 @@
 // A tree's shape in the picture. Each of the rules' twigs and leaves is drawn where they say it is.
-import shading { Camera2d, Vec2, clamp, mix, round, saturate, sin, smoothstep, vec2 }
+import shading { Vec2, clamp, mix, round, saturate, sin, smoothstep, vec2 }
 import ../rules/tree {
   Tree, alarm_after_bite, alarm_after_tickle, growing_ticks, most_bitter, most_wary,
   withering_ticks,
 }
 import ./scene { Scene }
 import ./shapes { taper }
-import ./stage { Cutout, chance, meters }
+import ./stage { Area, Cutout, chance, meters }
 
 const fork_height: F32 = 1.3
 const limb_joints = 5
@@ -62,10 +62,10 @@ pub fn Acacia.of(tree: Tree, scene: Scene, between: F32) -> Acacia {
 }
 
 // The part of the picture that a tree fills once it's grown, with its leaves and some room to lean.
-pub fn extent(tree: Tree) -> Camera2d {
+pub fn extent(tree: Tree) -> Area {
   cutout = Cutout.at(stage.ground_of(tree.place))
   (reach, top) = (meters(tree.crown.radius) + 0.7, meters(tree.crown.height) + 0.5)
-  Camera2d {
+  Area {
     top_left: cutout.to_picture(vec2(-reach, top)),
     size: vec2(reach * 2, top + 0.4) * cutout.scale,
   }
@@ -74,8 +74,7 @@ pub fn extent(tree: Tree) -> Camera2d {
 // Whether one tree stands between the viewer and some part of another.
 pub fn is_in_front(tree: Tree, other: Tree) -> Bool {
   (near, far) = (extent(tree), extent(other))
-  shared =
-    (near.top_left + near.size).min(far.top_left + far.size) - near.top_left.max(far.top_left)
+  shared = near.bottom_right().min(far.bottom_right()) - near.top_left.max(far.top_left)
   tree.number != other.number and tree.place.y <= other.place.y and shared.x > 0 and shared.y > 0
 }
 

@@ -33,6 +33,13 @@ pub fn ground_under(at: Vec2) -> Vec2 {
   vec2(at.x, halving_distance * (1 - scale)) / scale
 }
 
+// A part of the picture.
+pub data Area { top_left: Vec2, size: Vec2 }
+
+pub fn Area.middle(self) -> Vec2 { @top_left + @size / 2 }
+
+pub fn Area.bottom_right(self) -> Vec2 { @top_left + @size }
+
 // Trees and giraffes are flat, like paper cutouts that are stood up on the ground. A place on one
 // is in its own meters, with y running up from its foot.
 pub data Cutout { foot: Vec2, scale: F32 }
