@@ -52,7 +52,7 @@ test "a refused call changes nothing but the story" {
   pass_seconds(edit uncalled, 600)
   expect world.savanna.herd == uncalled.savanna.herd
   expect world.savanna.woodland == uncalled.savanna.woodland
-  expect world.reading == uncalled.reading and world.camera.view() == uncalled.camera.view()
+  expect world.subject == uncalled.subject and world.camera.view() == uncalled.camera.view()
 }
 
 test "a seedling is too young to be called to" {

@@ -11,7 +11,7 @@ const frames_a_second = 60
 
 fn follow(edit world: World, kin: Kin) {
   world.grant(:follow_the_next)
-  while world.followed != kin { world.grant(:follow_the_next) }
+  while world.followed() != kin { world.grant(:follow_the_next) }
 }
 
 // From its lips to its ears, and from its throat to the knobs on top.

@@ -96,7 +96,7 @@ test "a slow press on the grass or on a giraffe is still a tap" {
   grass = world.camera.to_window(stage.project(vec2(-7, 0.5)))
   mosi = world.camera.to_window(world.figures[0].pose(0).to_picture(vec2(0, 0.52)))
   for wish in [Wish.press(grass), :hold, :tap(grass)] { world.grant(wish) }
-  expect world.savanna.woodland.trees.size > 15 and world.reading is none
+  expect world.savanna.woodland.trees.size > 15 and world.subject == :whole_plain
   for wish in [Wish.press(mosi), :hold, :tap(mosi)] { world.grant(wish) }
-  expect world.followed == Kin.mosi
+  expect world.followed() == Kin.mosi
 }

@@ -101,12 +101,12 @@ fn figures_of(tree: Tree) -> List<Text> {
 fn expect_in_step(tab: BrowserTab, edit twin: World) {
   twin.step(0.1)
   expect story_shown(tab) == twin.story.line
-  expect tab.texts(css(".thoughts h2")).first() == twin.followed.map(kin => copy kin.title)
+  expect tab.texts(css(".thoughts h2")).first() == twin.followed().map(kin => copy kin.title)
   expect tab.texts(css(".diary td + td"))
     == (twin.tree_being_read().map(tree => figures_of(tree)) else [])
   expect tab.attribute("Hurry time along", "aria-pressed") == "{twin.is_hurrying}"
   expect tab.is_enabled("See the whole plain")
-    == (twin.followed is not none or twin.reading is not none or twin.camera.is_steered)
+    == (twin.subject != :whole_plain or twin.camera.is_steered)
 }
 
 test "each key acts once for a press, and only those for the wind and the view act again while held" {

@@ -63,7 +63,7 @@ task run_world {
       graphics.resize_to_display(canvas)
       world.camera.resize(F32(canvas.width) / F32(max(canvas.height, 1)))
       for wish in replace(edit @wishes, []) { world.grant(wish) }
-      if world.reading is not none and clearing() is some(part) { world.clearing = part }
+      if world.subject is :tree(_) and clearing() is some(part) { world.clearing = part }
       world.step(seconds)
       painter.draw(world, canvas)
       report(world)
@@ -84,9 +84,8 @@ fn clearing() -> Clearing? {
 
 fn report(world: World) {
   @wind_degrees = world.savanna.weather.angle.to_degrees().round().to_int_clamped()
-  @thoughts = world.followed.map(
-    kin => Thoughts.of(world.savanna.herd[Int(kin)], world.savanna.woodland.gone)
-  )
+  @thoughts = world.followed()
+    .map(kin => Thoughts.of(world.savanna.herd[Int(kin)], world.savanna.woodland.gone))
   @pages = world.tree_being_read().map(tree => Pages.of(tree, world.savanna.herd))
   @ruler = world.tree_being_read()
     .map(tree => Ruler.beside(tree, world.camera.view(), F64(Window.size().1)))

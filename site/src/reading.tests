@@ -14,9 +14,9 @@ test "reading ends following, and the reverse, and stepping back ends either" {
   var world = World.new(1)
   world.grant(:follow_the_next)
   world.grant(:read_the_next)
-  expect world.followed is none and open_tree(world).place == most_eaten_tree
+  expect world.followed() is none and open_tree(world).place == most_eaten_tree
   world.grant(:follow_the_next)
-  expect world.followed == Kin.mosi and world.reading is none
+  expect world.subject == :giraffe(:mosi) and world.tree_being_read() is none
   world.grant(:read_the_next)
   world.grant(:step_back)
   expect not world.has_subject()
@@ -68,7 +68,7 @@ test "when the tree has gone, its diary closes, the view goes back, and the stor
   world.grant(:zoom(0.8))
   expect open_tree(world).is_dead()
   pass_seconds(edit world, 1)
-  expect world.reading is none and world.story.line == story.diary_has_gone
+  expect world.subject == :whole_plain and world.story.line == story.diary_has_gone
   pass_seconds(edit world, 5)
   expect world.camera.view().size.x.is_near(51, 0.01) and world.story.line == story.diary_has_gone
 }

@@ -25,11 +25,11 @@ test "a finger that comes down on a giraffe taps it, though it has walked on whe
   world.step(0.25)
   var unpressed = copy world
   world.grant(:tap(at))
-  expect world.followed == Kin.mosi and world.savanna.woodland.trees.size == 15
+  expect world.followed() == Kin.mosi and world.savanna.woodland.trees.size == 15
 
   // By then it's open grass there.
   for wish in [Wish.press(at), :tap(at)] { unpressed.grant(wish) }
-  expect unpressed.followed is none and unpressed.savanna.woodland.trees.size > 15
+  expect unpressed.followed() is none and unpressed.savanna.woodland.trees.size > 15
 }
 
 test "however long a tap on a giraffe lasts, and whatever moves meanwhile, it only picks a giraffe" (
@@ -46,13 +46,13 @@ test "however long a tap on a giraffe lasts, and whatever moves meanwhile, it on
   at = world.camera.to_window(world.figures[Int(kin)].pose(0).to_picture(vec2(-0.05, 0.5)))
   var quick = copy world
   for wish in [Wish.press(at), :tap(at)] { quick.grant(wish) }
-  expect quick.followed != world.followed
+  expect quick.followed() != world.followed()
 
   world.grant(:press(at))
   for _ in 0..frames_down { world.step(0.02) }
   woodland = copy world.savanna.woodland
   world.grant(:tap(at))
-  expect world.followed == quick.followed and world.savanna.woodland == woodland
+  expect world.followed() == quick.followed() and world.savanna.woodland == woodland
 }
 
 test "a tap on the sky plants nothing, opens no card and leaves the story alone" {

@@ -18,20 +18,21 @@ import ./touch { Target, Wish }
 const opening_ticks = 45 * ticks_per_second
 const steps_in_a_hurry = 6
 
+// What the viewer is watching. A giraffe is followed, and a tree has its diary open.
+pub type Subject = whole_plain | giraffe(Kin) | tree(number: Int)
+
 // What a finger came down on. A press is spent once it has opened a diary, and then neither taps
 // nor drags.
 type Press = on_giraffe(Kin) | on_tree(Spot) | elsewhere | spent
 
 // `between` is how far the picture has come from the tick before last to the last, from 0.0 to 1.0.
-// `reading` is the number of the tree whose diary is open, and `clearing` is the part of the window
-// that the page keeps clear for that tree.
+// `clearing` is where the page has room for a tree that's being read.
 pub type World {
   pub readonly savanna: Savanna,
   pub readonly figures: List<Figure>,
   pub readonly between: F32 = 0,
   pub readonly mark: Mark? = none,
-  pub readonly followed: Kin? = none,
-  pub readonly reading: Int? = none,
+  pub readonly subject: Subject = :whole_plain,
   pub readonly is_hurrying: Bool = false,
   pub readonly story: Story = Story(),
   pub camera: Camera = Camera(),
@@ -63,8 +64,8 @@ fn World.step_savanna(edit self, seconds: F32) {
     @narrate()
   }
 
-  if @reading is not none and @tree_being_read() is none {
-    @follow(none)
+  if @subject is :tree(_) and @tree_being_read() is none {
+    @watch(:whole_plain)
     @story.tell(story.diary_has_gone)
   }
 
@@ -77,13 +78,13 @@ fn World.step_savanna(edit self, seconds: F32) {
 fn World.narrate(edit self) {
   for made in @savanna.choices {
     if made.is_together { @figures[Int(made.kin)].show_fondness() }
-    if @followed == made.kin or (@followed is none and @story.has_been_read()) {
+    if @followed() == made.kin or (@followed() is none and @story.has_been_read()) {
       @story.tell(story.of_choice(made, @savanna.herd[Int(made.kin)].appetite.mouthfuls))
     }
   }
 
   for kin in @savanna.lapsed {
-    if @followed is none or @followed == kin { @story.tell(story.of_lapsed_call(kin)) }
+    if @followed() is none or @followed() == kin { @story.tell(story.of_lapsed_call(kin)) }
   }
 }
 
@@ -96,7 +97,7 @@ fn World.step_view(edit self, seconds: F32) {
 
 fn World.shot(self) -> Shot {
   if @tree_being_read() is some(tree) { return shots.of_tree(tree, @clearing) }
-  if @followed is some(kin) {
+  if @followed() is some(kin) {
     shots.of_giraffe(@figures[Int(kin)])
   } else {
     shots.of_herd(@figures)
@@ -119,11 +120,11 @@ pub fn World.grant(edit self, wish: Wish) {
     :plant_a_grove => @plant_a_grove()
     :steer(at, moved, scale) => @steer(at, moved, scale)
     :zoom(scale) => @steer(@camera.aim, Vec2.zero(), scale)
-    :follow_the_next => @follow(Kin.all[(@followed.map(kin => Int(kin) + 1) else 0) % Kin.all.size])
+    :follow_the_next => @follow_the_next()
     :read_the_next => @read_the_next()
     :read(tree) => @read(tree)
     :call(kin) => @call(kin)
-    :step_back => @follow(none)
+    :step_back => @watch(:whole_plain)
     :change_pace => @is_hurrying = not @is_hurrying
   }
 }
@@ -135,28 +136,37 @@ fn World.steer(edit self, at: Vec2, moved: Vec2, scale: F32) {
   if moved == Vec2.zero() and not @camera.is_zoomed_in() and not @has_subject() { @camera.let_go() }
 }
 
-pub fn World.has_subject(self) -> Bool { @followed is not none or @reading is not none }
-
-fn World.follow(edit self, kin: Kin?) {
-  (@followed, @reading) = (kin, none)
-  if kin is some(chosen) { @story.tell(story.introduction(chosen)) }
-  @camera.start_over()
+pub fn World.followed(self) -> Kin? {
+  if @subject is :giraffe(kin) { kin } else { none }
 }
 
 pub fn World.tree_being_read(self) -> read Tree? {
-  @savanna.woodland.trees.first_where(tree => tree.number == @reading)
+  :tree(number) = @subject else return none
+  @savanna.woodland.tree_numbered(number)
+}
+
+pub fn World.has_subject(self) -> Bool { @subject != :whole_plain }
+
+fn World.watch(edit self, subject: Subject) {
+  @subject = subject
+  @camera.start_over()
+}
+
+fn World.follow(edit self, kin: Kin) {
+  @watch(:giraffe(kin))
+  @story.tell(story.introduction(kin))
+}
+
+fn World.follow_the_next(edit self) {
+  @follow(Kin.all[(@followed().map(kin => Int(kin) + 1) else 0) % Kin.all.size])
 }
 
 fn World.read(edit self, number: Int) {
   claim identical(@savanna, old @savanna)
 
-  if not @savanna.woodland.trees.any(tree => tree.number == number) {
-    return @story.tell(story.sender_has_gone)
-  }
-
-  (@followed, @reading) = (none, number)
+  if @savanna.woodland.tree_numbered(number) is none { return @story.tell(story.sender_has_gone) }
+  @watch(:tree(number))
   @story.tell(story.diary_opened)
-  @camera.start_over()
 }
 
 fn west_to_east(tree: Tree) -> (Int, Int) { (tree.place.x, tree.place.y) }
@@ -168,7 +178,7 @@ fn World.read_the_next(edit self) {
   chosen = if @tree_being_read() is some(open) {
     trees.min_by(tree => (west_to_east(tree) <= west_to_east(open), west_to_east(tree)))?.number
   } else if @tree_in_the_middle() is some(place) {
-    trees.first_where(tree => tree.place == place)?.number
+    @savanna.woodland.tree_at(place)?.number
   } else if @camera.is_steered {
     trees.min_by(
       tree => (not @is_in_view(tree.place), @distance_from_middle(tree.place), west_to_east(tree))
@@ -199,8 +209,7 @@ fn World.hold(edit self) {
   claim identical(@savanna, old @savanna)
 
   :on_tree(place) = @press else return
-  index = @savanna.woodland.find(place) else return
-  @read(@savanna.woodland.trees[index].number)
+  @read(@savanna.woodland.tree_at(place)?.number else return)
   @press = :spent
 }
 
@@ -211,7 +220,8 @@ fn World.tap(edit self, at: Vec2) {
   target: Target = if @press is :on_giraffe(kin) { :giraffe(kin) } else { @target_at(at) }
   @press = :elsewhere
   match target {
-    :giraffe(kin) => @follow(if @followed == kin { none } else { kin })
+    :giraffe(kin) if @followed() == kin => @watch(:whole_plain)
+    :giraffe(kin) => @follow(kin)
     :tree(place) => @tickle(place)
     :grass(place) => _ = @plant(place)
     :sky => {}
@@ -220,7 +230,14 @@ fn World.tap(edit self, at: Vec2) {
 
 fn World.target_at(self, at: Vec2) -> Target {
   // The size of a pixel makes no difference to where things are.
-  touch.target_at(at, @figures, @savanna.woodland.trees, @reading, @scene(1), @between)
+  touch.target_at(
+    at,
+    @figures,
+    @savanna.woodland.trees,
+    @tree_being_read()?.number,
+    @scene(1),
+    @between,
+  )
 }
 
 fn World.drag(edit self, from: Vec2, to: Vec2) {
@@ -241,7 +258,7 @@ fn World.blow_harder(edit self, amount: F64) {
 }
 
 fn World.tickle(edit self, place: Spot) {
-  is_dead = @savanna.woodland.trees.any(tree => tree.place == place and tree.is_dead())
+  is_dead = @savanna.woodland.tree_at(place) is some(tree) and tree.is_dead()
   @savanna.tickle(place)
   @story.tell(if is_dead { story.tickled_too_late } else { story.tickled })
 }
@@ -270,8 +287,14 @@ fn World.distance_from_middle(self, place: Spot) -> F32 {
 // The one that a tap on the middle of a steered view would find, if no giraffe were in the way.
 fn World.tree_in_the_middle(self) -> Spot? {
   if not @camera.is_steered { return none }
-  target =
-    touch.target_at(@camera.middle(), [], @savanna.woodland.trees, @reading, @scene(1), @between)
+  target = touch.target_at(
+    @camera.middle(),
+    [],
+    @savanna.woodland.trees,
+    @tree_being_read()?.number,
+    @scene(1),
+    @between,
+  )
   if target is :tree(place) { place } else { none }
 }
 

@@ -116,14 +116,14 @@ fn expect_keys_to_match_a_finger(world: World) -> Text {
       tree => (not world.is_in_view(tree.place), world.distance_from_middle(tree.place))
     )
     expect tickled_by_t(world).place == nearest_first.first_where(tree => tree.is_grown())?.place
-    expect world.reading is not none or by_r.reading == nearest_first[0].number
+    expect world.subject is :tree(_) or by_r.subject == :tree(nearest_first[0].number)
     return "no tree"
   }
 
   tapped = after_wishes(unhidden, [:tap(middle)])
   expect by_t.savanna.woodland == tapped.savanna.woodland and by_t.story.line == tapped.story.line
-  if world.reading is not none { return "a tree beside a card" }
-  expect by_r.reading == after_wishes(unhidden, [:press(middle), :hold]).reading
+  if world.subject is :tree(_) { return "a tree beside a card" }
+  expect by_r.subject == after_wishes(unhidden, [:press(middle), :hold]).subject
   if world.target_at(world.camera.middle()) is :giraffe(_) { return "a tree with a giraffe" }
   tree = tree_at(world.savanna, place)
   if tree.is_grown() {

@@ -100,7 +100,7 @@ fn Figure.move_head(edit self, giraffe: Giraffe, woodland: Woodland, seconds: F3
 // Where the twig that it wants is, as a place on the giraffe.
 fn Figure.twig_of(self, giraffe: Giraffe, woodland: Woodland) -> Vec2? {
   :browsing(berth, some(index), _) = giraffe.activity else return none
-  twig = woodland.trees[try woodland.find(berth.tree)].crown.twigs[index]
+  twig = (try woodland.tree_at(berth.tree)).crown.twigs[index]
   at = Cutout.at(ground_of(berth.tree)).to_picture(vec2(meters(twig.offset()), meters(twig.height)))
   own = Cutout.at(@ground).from_picture(at) / @height
   vec2(max(own.x * @wanted_facing, 0.2), own.y)

@@ -55,6 +55,15 @@ pub fn Woodland.find(self, place: Spot) -> Int? {
   @trees.find_where(tree => tree.place == place)
 }
 
+pub fn Woodland.tree_at(self, place: Spot) -> read Tree? {
+  @trees.first_where(tree => tree.place == place)
+}
+
+// Unlike a place, a number never comes to mean a later tree.
+pub fn Woodland.tree_numbered(self, number: Int) -> read Tree? {
+  @trees.first_where(tree => tree.number == number)
+}
+
 pub type Obstacle = plain_is_full | beyond_the_plain | too_near_a_tree
 
 // What stops a tree from being planted at a place, if anything does.
