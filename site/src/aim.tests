@@ -1,29 +1,13 @@
-// What T, P and R aim at.
+import random
 import shading { vec2 }
 import ./helpers/playing {
-  laptop_world_at, left_of_a_card, open_tree, pass_seconds, press_keys, read_at, tickled_by_t,
+  after_wishes, aim_at, laptop_world_at, left_of_a_card, open_tree, pass_seconds, press_keys,
+  read_at, tickled_by_t, world_at,
 }
 import ./picture/acacia
 import ./picture/stage { ground_of }
-import ./rules/helpers { is_just_tickled, middle_tree, nias_tree, old_tree, tree_at }
-import ./rules/plain { Spot }
-import ./world { World }
-
-// Zooms in, and moves the view until a place is as near to its middle as it will go.
-fn aim_at(edit world: World, place: Spot, height: F32) {
-  press_keys(edit world, "plus", times: 10)
-  for _ in 0..120 {
-    off = stage.project(ground_of(place), height) - world.camera.to_picture(vec2(0.5, 0.5))
-    step = world.camera.view().size * 0.05
-    if off.x.abs() > step.x {
-      press_keys(edit world, if off.x < 0 { "shift+left" } else { "shift+right" })
-    }
-
-    if off.y.abs() > step.y {
-      press_keys(edit world, if off.y < 0 { "shift+up" } else { "shift+down" })
-    }
-  }
-}
+import ./rules/helpers { death_second, is_just_tickled, middle_tree, nias_tree, old_tree, tree_at }
+import ./world { World, without_giraffes }
 
 test "the keys alone can tickle any tree" {
   var world = World.new(1)
@@ -61,23 +45,6 @@ test "T tickles a seedling in the middle" {
   seedling = world.savanna.woodland.trees[15]
   expect not seedling.is_grown() and seedling.place.is_within(10, Spot { x: 160, y: 2390 })
   expect tickled_by_t(world).place == seedling.place
-}
-
-test "the keys alone can plant wherever there's room" (x: i8, y: u8) {
-  set_time_limit(120s)
-  var world = World.new(1)
-  place = Spot { x: Int(x) * 14, y: 200 + Int(y) * 14 }
-  aim_at(edit world, place, 0)
-
-  // A press moves the view by a tenth of the window, so the aim is good to half of that.
-  middle = world.camera.to_picture(vec2(0.5, 0.5))
-  off = (stage.project(ground_of(place)) - middle) / world.camera.view().size
-  expect max(off.x.abs(), off.y.abs()) < 0.0501
-
-  aimed = stage.spot_of(stage.ground_under(middle))
-  if world.savanna.woodland.trees.any(tree => tree.place.is_within(620, aimed)) { return }
-  press_keys(edit world, "p")
-  expect world.savanna.woodland.trees[15].place == aimed
 }
 
 test "reading starts with the most eaten tree, and goes from west to east and round again" {
@@ -125,4 +92,115 @@ test "in a view that's left alone, T tickles the calm tree that's farthest upwin
     expect is_just_tickled(tree_at(world.savanna, Spot { x, y }))
     pass_seconds(edit world, 1)
   }
+}
+
+test "the buttons tickle and plant where a viewer who has zoomed in can see it" {
+  var world = World.new(1)
+  world.grant(:steer(vec2(1, 0.3), Vec2.zero(), 3))
+  before = copy world.savanna.woodland.trees
+  world.grant(:tickle_a_tree)
+  world.grant(:plant_a_grove)
+  after = world.savanna.woodland.trees
+  tickled = after.filter(tree => tree.alarm > 20)
+  expect tickled.size == 1 and is_in_view(tickled[0].place, world.camera)
+  expect after.size > before.size and after[before.size].place.x > 0
+}
+
+test "the button tickles a tree in view, even if all of those are being browsed" {
+  var world = World.new(1)
+  world.grant(:steer(vec2(0.6, 0.6), Vec2.zero(), 5))
+  in_view = world.savanna.woodland.trees.filter(tree => is_in_view(tree.place, world.camera))
+  expect in_view.size > 0 and in_view.all(tree => tree.alarm > 0)
+  expect is_in_view(tickled_by_t(world).place, world.camera)
+}
+
+test "the button passes over a dead tree that has all but faded away" {
+  world = world_at(death_second + 11)
+  expect world.savanna.woodland.trees.any(tree => tree.age >= tree.lifespan + 110)
+  expect tickled_by_t(world).is_grown()
+}
+
+test "with no tree in the middle, the button tickles a grown one, and one in view if there is one" {
+  set_time_limit(120s)
+  var world = World.new(1)
+  world.camera.resize(each(0.5, 1.6))
+  for second in 0..20 * 60 {
+    match second % 60 {
+      0 | 15 => world.grant(:follow_the_next)
+      30 => world.grant(:steer(vec2(F32(second % 7) / 6, F32(second % 11) / 10), Vec2.zero(), 2))
+      45 => world.grant(:step_back)
+      else => {}
+    }
+
+    pass_seconds(edit world, 1)
+    if world.camera.is_steered and world.sight().tree_under(world.camera.middle()) is not none {
+      continue
+    }
+
+    grown = world.savanna.woodland.trees.filter(tree => tree.is_grown())
+    tickled = tickled_by_t(world)
+    expect tickled.is_grown()
+    expect is_in_view(tickled.place, world.camera)
+      == grown.any(tree => is_in_view(tree.place, world.camera))
+  }
+}
+
+// Returns what was in the middle.
+fn expect_keys_to_match_a_finger(world: World) -> Text {
+  (middle, unhidden) = (world.camera.aim, without_giraffes(world))
+  (by_t, by_r) = (after_wishes(world, [:tickle_a_tree]), after_wishes(world, [:read_the_next]))
+  :tree(place) = unhidden.sight().target_at(world.camera.middle()) else {
+    nearest_first = world.savanna.woodland.trees.sorted_by(
+      tree => (
+        not is_in_view(tree.place, world.camera),
+        distance_from_middle(tree.place, world.camera),
+      )
+    )
+    expect tickled_by_t(world).place == nearest_first.first_where(tree => tree.is_grown())?.place
+    expect world.subject is :tree(_) or by_r.subject == :tree(nearest_first[0].number)
+    return "no tree"
+  }
+
+  tapped = after_wishes(unhidden, [:tap(middle)])
+  expect by_t.savanna.woodland == tapped.savanna.woodland and by_t.story.line == tapped.story.line
+  if world.subject is :tree(_) { return "a tree beside a card" }
+  expect by_r.subject == after_wishes(unhidden, [:press(middle), :hold]).subject
+  if world.sight().target_at(world.camera.middle()) is :giraffe(_) {
+    return "a tree with a giraffe"
+  }
+
+  tree = tree_at(world.savanna, place)
+  if tree.is_grown() {
+    "a grown tree"
+  } else if tree.is_dead() {
+    "a dead tree"
+  } else {
+    "a seedling"
+  }
+}
+
+test "in any steered view, T and R take the tree that a finger finds in the middle, or the nearest" {
+  set_time_limit(120s)
+  var world = World.new(1), rng = random.new(1), seen = Set<Text>()
+  world.camera.resize(each(0.5, 1.6))
+  world.clearing = left_of_a_card
+  for _ in 0..20 * 60 {
+    world.grant(if rng.below(4) == 0 { :read_the_next } else { :step_back })
+    pass_seconds(edit world, 1)
+
+    // The view goes to somewhere about a tree, which is a seedling or a dead one if there is one.
+    trees = world.savanna.woodland.trees
+    tree = trees.first_where(tree => not tree.is_grown()) else trees[rng.below(trees.size)]
+    at = stage.project(
+      ground_of(tree.place) + vec2(F32(rng.float()) * 6 - 3, 0),
+      F32(rng.float()) * 7,
+    )
+    world.grant(:zoom(F32(rng.between(2, 5))))
+    world.grant(
+      :steer(world.camera.aim, (world.camera.middle() - at) / world.camera.view().size, 1)
+    )
+    seen.add(expect_keys_to_match_a_finger(world))
+  }
+
+  expect seen.size == 6
 }

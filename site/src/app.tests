@@ -1,10 +1,8 @@
-import shading { vec2 }
 import test_tabs { css, open_tab, wait }
-import ./helpers/looking { color_at, color_in_picture }
+import ./helpers/looking { color_at }
 import ./helpers/playing { on_tree }
 import ./helpers/tabs { click_pixel, open_savanna, open_without_drawing, pass_time, pixel_of }
 import ./helpers/twin { twin_after }
-import ./picture/stage
 import ./rules/helpers { death_second, old_tree, tick_at, tree_at }
 
 with test_tabs
@@ -22,31 +20,6 @@ test "there's a blue sky over a green plain, even after the GPU has been lost" {
 
 test "a browser without WebGPU is told so" {
   expect open_tab("/").is_visible("This page needs WebGPU.")
-}
-
-test "a tap on the grass plants a tree there" {
-  set_time_limit(12m)
-  tab = open_savanna()
-  trunk = stage.project(vec2(-7, 0.5), height: 0.5)
-  expect color_in_picture(tab, trunk).g > 150
-  click_pixel(tab, pixel_of(stage.project(vec2(-7, 0.5))))
-  pass_time(tab, 6s)
-  expect tab.has_text(css(".story"), "springs up")
-  expect color_in_picture(tab, trunk).g < 110
-}
-
-test "a right click is left to the browser, and plants nothing" {
-  set_time_limit(12m)
-  tab = open_without_drawing()
-  tab.point_at(css("canvas"), 230.0, 330.0)
-  tab.right_click(css("canvas"))
-  wait(300ms)
-  expect tab.has_text(css(".story"), "so the giraffes walk into the wind")
-
-  tab.pointer_down()
-  tab.pointer_up()
-  wait(300ms)
-  expect tab.has_text(css(".story"), "springs up")
 }
 
 test "a tap on a dead tree is told that it has nothing more to say" {

@@ -1,4 +1,4 @@
-// What the keys do, when they're pressed and while they're held. Their aim is in aim.tests.
+// What the keys do, when they're pressed and while they're held.
 import test_tabs { BrowserTab, css, wait }
 import ./helpers/tabs { hold_key, open_without_drawing }
 import ./helpers/twin { share_clearing, twin_after }

@@ -1,9 +1,9 @@
 // The storyteller, who puts what's happening into a line at the foot of the page.
+import ./planting { Outcome }
 import ./rules/calls { Answer }
 import ./rules/choice { Choice }
 import ./rules/giraffe { Giraffe }
 import ./rules/kin { Kin }
-import ./rules/woodland { Obstacle }
 
 // A line stays up for this many seconds, unless the viewer does something.
 const reading_time: F32 = 7
@@ -46,15 +46,12 @@ pub fn of_wind(was: F64, now: F64) -> Str {
   if now > was { "The wind freshens, and hurries the warnings on." } else { "The wind drops." }
 }
 
-pub table planted(trees: Int) -> Str {
-  1    => "One tree springs up, which is all that there's room for."
-  else => "A grove springs up, sweet and unsuspecting."
-}
-
-pub table not_planted(obstacle: Obstacle) -> Str {
-  :plain_is_full    => "The plain has all the trees that it can hold."
-  :beyond_the_plain => "Acacias won't grow this far out. Try nearer the middle of the plain."
-  :too_near_a_tree  => "There's no room for another tree there."
+pub table of_planting(outcome: Outcome) -> Str {
+  :planted(1)                 => "One tree springs up, which is all that there's room for."
+  :planted(_)                 => "A grove springs up, sweet and unsuspecting."
+  :refused(:plain_is_full)    => "The plain has all the trees that it can hold."
+  :refused(:beyond_the_plain) => "Acacias won't grow this far out. Try nearer the middle of the plain."
+  :refused(:too_near_a_tree)  => "There's no room for another tree there."
 }
 
 pub table introduction(kin: Kin) -> Str {

@@ -6,6 +6,7 @@ import ./rules/choice { Course }
 import ./rules/helpers { tick_at }
 import ./rules/kin { Berth }
 import ./rules/plain { Spot }
+import ./rules/woodland { Obstacle }
 import ./world { World }
 
 const mothering = Choice {
@@ -31,9 +32,9 @@ expect of_call(Giraffe.new(:nia, mothering.berth.tree), :no_leaves)
 test "no line is longer than the one that the page keeps room for" {
   var lines: List<Text> = [
     Story().line, tickled, tickled_too_late, diary_opened, sender_has_gone, diary_has_gone,
-    wind_turned, of_wind(0.4, 0.6), planted(1), planted(3),
+    wind_turned, of_wind(0.4, 0.6), of_planting(:planted(1)), of_planting(:planted(3)),
   ]
-  lines.extend(Obstacle.all.map(obstacle => Text(not_planted(obstacle))))
+  lines.extend(Obstacle.all.map(obstacle => Text(of_planting(:refused(obstacle)))))
   for kin in Kin.all {
     lines.extend([introduction(kin), of_lapsed_call(kin)])
     for answer in [Answer.coming(:west), :too_young, :dead, :on_its_way, :no_leaves, :no_room] {

@@ -1,18 +1,20 @@
 // The savanna as the viewer meets it. The rules tick ten times a second, and this moves the picture
 // smoothly in between.
 import shading { Vec2, vec2 }
+import ./aim
 import ./camera { Camera, Clearing, Shot }
 import ./picture/figure { Figure }
 import ./picture/marks { Mark }
 import ./picture/scene { Scene }
 import ./picture/stage { meters }
+import ./planting
 import ./rules/kin { Kin }
 import ./rules/plain { Spot, ticks_per_second }
 import ./rules/savanna { Savanna }
 import ./rules/tree { Tree }
 import ./shots
 import ./story { Story }
-import ./touch { Target, Wish }
+import ./touch { Sight, Target, Wish }
 
 // The page opens on a herd that's already at work.
 const opening_ticks = 45 * ticks_per_second
@@ -106,7 +108,7 @@ fn World.shot(self) -> Shot {
 
 pub fn World.grant(edit self, wish: Wish) {
   match wish {
-    :press(at) => @press_on(@target_at(@camera.to_picture(at)))
+    :press(at) => @press_on(@sight().target_at(@camera.to_picture(at)))
     :hold => @hold()
     :tap(_) | :drag(_, _) if @press == :spent => {}
     :tap(at) => @tap(@camera.to_picture(at))
@@ -117,7 +119,7 @@ pub fn World.grant(edit self, wish: Wish) {
     }
     :blow_harder(amount) => @blow_harder(amount)
     :tickle_a_tree => @tickle_a_tree()
-    :plant_a_grove => @plant_a_grove()
+    :plant_a_grove => @story.tell(story.of_planting(planting.find_room(edit @savanna, @camera)))
     :steer(at, moved, scale) => @steer(at, moved, scale)
     :zoom(scale) => @steer(@camera.aim, Vec2.zero(), scale)
     :follow_the_next => @follow_the_next()
@@ -169,25 +171,11 @@ fn World.read(edit self, number: Int) {
   @story.tell(story.diary_opened)
 }
 
-fn west_to_east(tree: Tree) -> (Int, Int) { (tree.place.x, tree.place.y) }
-
 fn World.read_the_next(edit self) {
   claim identical(@savanna, old @savanna)
 
-  trees = @savanna.woodland.trees
-  chosen = if @tree_being_read() is some(open) {
-    trees.min_by(tree => (west_to_east(tree) <= west_to_east(open), west_to_east(tree)))?.number
-  } else if @tree_in_the_middle() is some(place) {
-    @savanna.woodland.tree_at(place)?.number
-  } else if @camera.is_steered {
-    trees.min_by(
-      tree => (not @is_in_view(tree.place), @distance_from_middle(tree.place), west_to_east(tree))
-    )?.number
-  } else {
-    trees.min_by(tree => (-tree.diary.leaves.total(), west_to_east(tree)))?.number
-  }
-
-  if chosen is some(number) { @read(number) }
+  place = aim.tree_to_read(@sight()) else return
+  @read(@savanna.woodland.tree_at(place)?.number else return)
 }
 
 // The call is to the tree that's being read.
@@ -217,27 +205,15 @@ fn World.tap(edit self, at: Vec2) {
   @mark = Mark { from: at, to: at }
 
   // A giraffe may have walked out from under the finger by the time that it lifts.
-  target: Target = if @press is :on_giraffe(kin) { :giraffe(kin) } else { @target_at(at) }
+  target: Target = if @press is :on_giraffe(kin) { :giraffe(kin) } else { @sight().target_at(at) }
   @press = :elsewhere
   match target {
     :giraffe(kin) if @followed() == kin => @watch(:whole_plain)
     :giraffe(kin) => @follow(kin)
     :tree(place) => @tickle(place)
-    :grass(place) => _ = @plant(place)
+    :grass(place) => @story.tell(story.of_planting(planting.plant_at(edit @savanna, place)))
     :sky => {}
   }
-}
-
-fn World.target_at(self, at: Vec2) -> Target {
-  // The size of a pixel makes no difference to where things are.
-  touch.target_at(
-    at,
-    @figures,
-    @savanna.woodland.trees,
-    @tree_being_read()?.number,
-    @scene(1),
-    @between,
-  )
 }
 
 fn World.drag(edit self, from: Vec2, to: Vec2) {
@@ -263,65 +239,8 @@ fn World.tickle(edit self, place: Spot) {
   @story.tell(if is_dead { story.tickled_too_late } else { story.tickled })
 }
 
-// Returns whether any tree came up.
-fn World.plant(edit self, place: Spot) -> Bool {
-  obstacle = @savanna.woodland.obstacle_at(place)
-  planted = @savanna.plant_grove(place)
-  @story.tell(match obstacle {
-    some(reason) if planted == 0 => story.not_planted(reason)
-    else => story.planted(planted)
-  })
-
-  planted > 0
-}
-
-// Where the middle of a tree is in the picture.
-fn middle_of_tree(place: Spot) -> Vec2 { stage.project(stage.ground_of(place), height: 3) }
-
-fn World.is_in_view(self, place: Spot) -> Bool { @camera.shows(middle_of_tree(place)) }
-
-fn World.distance_from_middle(self, place: Spot) -> F32 {
-  (middle_of_tree(place) - @camera.middle()).length()
-}
-
-// The one that a tap on the middle of a steered view would find, if no giraffe were in the way.
-fn World.tree_in_the_middle(self) -> Spot? {
-  if not @camera.is_steered { return none }
-  target = touch.target_at(
-    @camera.middle(),
-    [],
-    @savanna.woodland.trees,
-    @tree_being_read()?.number,
-    @scene(1),
-    @between,
-  )
-  if target is :tree(place) { place } else { none }
-}
-
-// With no tree in the middle, it picks a grown one in view. A viewer who has steered the camera
-// gets the nearest. Otherwise it's a calm one, far upwind, so that its alarm reaches many others.
 fn World.tickle_a_tree(edit self) {
-  if @tree_in_the_middle() is some(place) { return @tickle(place) }
-  living = @savanna.woodland.trees.filter(tree => tree.is_grown())
-  in_view = living.filter(tree => @is_in_view(tree.place))
-  candidates = if in_view.is_empty() { living } else { in_view }
-  wind = @savanna.weather.wind()
-  chosen = if @camera.is_steered {
-    candidates.min_by(tree => @distance_from_middle(tree.place))?.place
-  } else {
-    candidates.min_by(tree => (tree.alarm > 0, wind.along(Spot { x: 0, y: 0 }, tree.place)))?.place
-  }
-
-  if chosen is some(place) { @tickle(place) }
-}
-
-// It looks for room in the middle of a steered view first, then in view, and then anywhere.
-fn World.plant_a_grove(edit self) {
-  if @camera.is_steered and @plant(stage.spot_of(stage.ground_under(@camera.middle()))) { return }
-  for attempt in 0..120 {
-    place = @savanna.somewhere()
-    if (attempt >= 100 or @is_in_view(place)) and @plant(place) { return }
-  }
+  if aim.tree_to_tickle(@sight(), @savanna.weather.wind()) is some(place) { @tickle(place) }
 }
 
 // It's in meters a second.
@@ -333,4 +252,16 @@ fn World.wind(self) -> Vec2 {
 pub fn World.scene(self, pixels_high: Int) -> Scene {
   view = @camera.view()
   Scene.new(view, view.size.y / F32(pixels_high), @seconds, @wind(), @blown)
+}
+
+pub fn World.sight(self) -> Sight {
+  Sight {
+    camera: @camera,
+    // The size of a pixel makes no difference to where things are.
+    scene: @scene(1),
+    between: @between,
+    figures: @figures,
+    woodland: @savanna.woodland,
+    being_read: @tree_being_read()?.place,
+  }
 }

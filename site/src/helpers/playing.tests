@@ -78,3 +78,19 @@ pub fn drawn_tips(world: World, tree: Tree) -> List<Vec2> {
   tips = shape.limbs().map(stick => stick.to) + acacia.sprigs(tree).map(sprig => sprig.tip)
   tips.map(tip => shape.cutout.to_picture(shape.bent(tip)))
 }
+
+// Zooms in, and moves the view until a place is as near to its middle as it will go.
+pub fn aim_at(edit world: World, place: Spot, height: F32) {
+  press_keys(edit world, "plus", times: 10)
+  for _ in 0..120 {
+    off = stage.project(ground_of(place), height) - world.camera.to_picture(vec2(0.5, 0.5))
+    step = world.camera.view().size * 0.05
+    if off.x.abs() > step.x {
+      press_keys(edit world, if off.x < 0 { "shift+left" } else { "shift+right" })
+    }
+
+    if off.y.abs() > step.y {
+      press_keys(edit world, if off.y < 0 { "shift+up" } else { "shift+down" })
+    }
+  }
+}

@@ -14,7 +14,7 @@ fn paint_at(at: Vec2, figure: Figure, scene: Scene) -> F32 {
 }
 
 fn tapped_at(at: Vec2, world: World, scene: Scene) -> Kin? {
-  if touch.target_at(at, world.figures, [], none, scene, 0) is :giraffe(kin) { kin } else { none }
+  touch.giraffe_under(at, world.figures, scene.time)
 }
 
 fn any_offset(edit rng: Rng) -> Vec2 { vec2(F32(rng.float()), F32(rng.float())) - 0.5 }
