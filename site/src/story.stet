@@ -4,6 +4,7 @@ import ./rules/calls { Answer }
 import ./rules/choice { Choice }
 import ./rules/giraffe { Giraffe }
 import ./rules/kin { Kin }
+import ./rules/savanna { Savanna }
 
 // A line stays up for this many seconds, unless the viewer does something.
 const reading_time: F32 = 7
@@ -18,9 +19,21 @@ pub fn Story.new() -> Story { Story {} }
 
 pub fn Story.step(edit self, seconds: F32) { @seconds_shown += seconds }
 
-pub fn Story.has_been_read(self) -> Bool { @seconds_shown >= reading_time }
-
 pub fn Story.tell(edit self, line: Str) { (@line, @seconds_shown) = (line, 0) }
+
+// Tells of the last tick. While a giraffe is being followed, the story is about it alone.
+// Otherwise a choice is only told once the last line has been read.
+pub fn Story.narrate(edit self, savanna: Savanna, followed: Kin?) {
+  for made in savanna.choices {
+    if followed == made.kin or (followed is none and @seconds_shown >= reading_time) {
+      @tell(of_choice(made, savanna.herd[Int(made.kin)].appetite.mouthfuls))
+    }
+  }
+
+  for kin in savanna.lapsed {
+    if followed is none or followed == kin { @tell(of_lapsed_call(kin)) }
+  }
+}
 
 // The page keeps room for this while a diary is open, so no line may be longer.
 pub const longest_line = "After 100 mouthfuls, Amani finds the pickings poor. She finds nothing good upwind, and circles back."
@@ -79,12 +92,12 @@ pub fn of_call(called: Giraffe, answer: Answer) -> Text {
   }
 }
 
-pub fn of_lapsed_call(kin: Kin) -> Text {
+fn of_lapsed_call(kin: Kin) -> Text {
   "{kin.title} isn't coming after all, since that tree has nothing left."
 }
 
 // `mouthfuls` are those of the meal that has just ended.
-pub fn of_choice(made: Choice, mouthfuls: [Size]) -> Text {
+fn of_choice(made: Choice, mouthfuls: [Size]) -> Text {
   "{why_it_left(made.kin.title, mouthfuls)} {where_it_goes(made)}"
 }
 

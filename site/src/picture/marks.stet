@@ -10,6 +10,8 @@ const chalk = srgb(0xfffdf4)
 // A tap has the same `from` and `to`. `fade` runs from 0.0 to 1.0.
 pub data Mark { from: Vec2, to: Vec2, fade: F32 = 0 }
 
+pub fn Mark.step(edit self, seconds: F32) { @fade = min(@fade + seconds * 1.3, 1) }
+
 pub fn draw(edit pass: RenderPass, mark: Mark, scene: Scene) {
   // A mark is the same size on the screen, however close the camera is.
   unit = scene.view.size.y / 32
