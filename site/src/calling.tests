@@ -1,5 +1,7 @@
 // Calling a giraffe to the tree that's being read, and what the story says of it.
+import test_tabs { css, wait }
 import ./helpers/playing { pass_seconds, read_at, world_at }
+import ./helpers/tabs { buttons_shown, eaters_shown, open_without_drawing, press_and_wait }
 import ./rules/helpers {
   bitter_tree, death_second, jabus_tree, northern_tree, old_tree, quiet_tree, walks_to,
 }
@@ -93,4 +95,54 @@ test "the story doesn't tell of a lapsed call while another giraffe is being fol
   world.grant(:follow_the_next)
   while world.savanna.lapsed.is_empty() { world.step(0.1) }
   expect world.savanna.lapsed == [:nia] and world.story.line.starts_with("Old Mosi")
+}
+
+test "a called giraffe's row says that it's coming, until it arrives" with test_tabs {
+  set_time_limit(12m)
+  tab = open_without_drawing()
+  for _ in 0..2 { press_and_wait(tab, "r") }
+  wait(14.3s)
+  expect buttons_shown(tab) == "Call Call Call Call Call Call"
+  tab.click("Call Mosi")
+  wait(100ms)
+  expect tab.is_visible("Mosi hears your call, and is coming.")
+  expect buttons_shown(tab) == "Coming Call Call Call Call Call"
+  expect tab.attribute("Call Mosi", "aria-description") == "Coming"
+
+  // It's only in this tree's diary, and is still there when that's opened again.
+  press_and_wait(tab, "r")
+  expect buttons_shown(tab) == "Call Call Call Call Call Call"
+  for _ in 0..14 { press_and_wait(tab, "r") }
+  wait(15.4s)
+  expect buttons_shown(tab) == "Coming Call Call Call Call Call"
+  wait(1s)
+  expect buttons_shown(tab) == "Call Call Call Call Call Call"
+  wait(22s)
+  expect eaters_shown(tab) == "Mosi 48/16"
+}
+
+test "a refused call leaves its row as it was, even for one that's on its way" with test_tabs {
+  set_time_limit(12m)
+  tab = open_without_drawing()
+  for _ in 0..7 { press_and_wait(tab, "r") }
+  wait(13.8s)
+  tab.click("Call Mosi")
+  wait(100ms)
+  expect tab.is_visible("Mosi is already on his way.")
+  expect buttons_shown(tab) == "Call Call Call Call Call Call"
+}
+
+test "a finger at the edge of a giraffe's button calls that giraffe, and no other" with test_tabs {
+  set_time_limit(12m)
+  tab = open_without_drawing(has_touch_screen: true)
+  press_and_wait(tab, "r")
+  for kin in Kin.all {
+    box = tab.bounding_box("Call {kin.title}")
+    for y in [2.0, box.height - 2.0] {
+      tab.finger_down("Call {kin.title}", box.width / 2.0, y)
+      tab.finger_up()
+      wait(100ms)
+      expect tab.has_text(css(".story"), kin.title)
+    }
+  }
 }

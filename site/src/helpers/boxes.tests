@@ -17,3 +17,9 @@ pub fn expect_to_fit(boxes: [BoundingBox], outer: BoundingBox) {
 pub fn expect_leaves_to_fit(tab: BrowserTab) {
   expect_to_fit(tab.bounding_boxes(css(".leaf")), tab.bounding_box(css("canvas")))
 }
+
+// The smallest, some large ones, and those on each side of a change in the styles.
+pub const windows_at_each_change: [(Int, Int); _] = [
+  (320, 568), (320, 641), (320, 1200), (390, 664), (568, 320), (568, 568), (569, 568), (667, 331),
+  (704, 512), (704, 513), (705, 513), (768, 1024), (844, 390), (1280, 620), (1920, 320),
+]
