@@ -22,7 +22,7 @@ test "the card says that a giraffe is staying just when its last bar is up to th
   expect verdicts.size == 5
 }
 
-test "a tapped giraffe is followed close up, and its card shows its meal" with test_tabs {
+test "a tapped giraffe is followed close up, and its card shows its mouthfuls" with test_tabs {
   set_time_limit(12m)
   tab = open_savanna()
   click_pixel(tab, pixel_of(twin_after(500ms).figures[0].pose(0).to_picture(vec2(0, 0.52))))

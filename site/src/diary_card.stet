@@ -18,13 +18,13 @@ const longest_age = "This tree has died, 20 minutes 20 seconds old."
 const longest_cause = "A tree bitten by Amani"
 const longest_detail = "20 minutes 20 seconds ago, from 20 m to the southwest"
 
-pub data Meal { giraffe: Kin, leaves: Int, cuts: Int, is_coming: Bool }
-pub Meal is fields.Fields
+pub data Row { giraffe: Kin, leaves: Int, cuts: Int, is_coming: Bool }
+pub Row is fields.Fields
 
 // `number` is the warning's place in its diary.
 pub data Notice { key number: Int, sender: Int, cause: Text, detail: Text }
 
-pub data Pages { tree: Int, age: Text, meals: List<Meal>, notices: List<Notice> }
+pub data Pages { tree: Int, age: Text, rows: List<Row>, notices: List<Notice> }
 
 pub fn Pages.of(tree: Tree, herd: [Giraffe]) -> Pages {
   (diary, count) = (tree.diary, tree.diary.warnings.size)
@@ -32,7 +32,7 @@ pub fn Pages.of(tree: Tree, herd: [Giraffe]) -> Pages {
   Pages {
     tree: tree.number,
     age: if tree.is_dead() { "This tree has died, {age} old." } else { "This tree is {age} old." },
-    meals: Kin.all.map(kin => Meal {
+    rows: Kin.all.map(kin => Row {
       giraffe: kin,
       leaves: diary.leaves.eaten_by(kin),
       cuts: diary.cuts_by(kin),
@@ -84,7 +84,7 @@ pub view DiaryCard(pages: Pages, on.close, on.choose: Int, on.call: Kin) {
     data_table.column("cuts", "Cuts", sortable: false),
     data_table.actions_column("Call"),
   ]
-  live table = data_table.table(pages.meals, meal => meal.giraffe.name, @columns)
+  live table = data_table.table(pages.rows, row => row.giraffe.name, @columns)
 
   // Each diary opens at its top.
   task rewind {
@@ -113,16 +113,16 @@ pub view DiaryCard(pages: Pages, on.close, on.choose: Int, on.call: Kin) {
     </button>
     <p class="facts" data-longest={longest_age}><span>{pages.age}</span></p>
     <data_table.Table table={@table} label="Who has eaten here" cards={false}>
-      view cell(meal, field) {
+      view cell(row, field) {
         match field {
           "giraffe" => {
-            (r, g, b) = ghosts.color_of(meal.giraffe)
+            (r, g, b) = ghosts.color_of(row.giraffe)
             <span class="swatch" style.background-color="rgb({r} {g} {b})"></span>
-            {meal.giraffe.title}
+            {row.giraffe.title}
           }
-          "leaves" => "{meal.leaves.with_commas()}"
-          "cuts" => "{meal.cuts.with_commas()}"
-          else => <CallButton meal={meal} on.click={on.call(meal.giraffe)}/>
+          "leaves" => "{row.leaves.with_commas()}"
+          "cuts" => "{row.cuts.with_commas()}"
+          else => <CallButton row={row} on.click={on.call(row.giraffe)}/>
         }
       }
     </data_table.Table>
@@ -143,14 +143,14 @@ pub view DiaryCard(pages: Pages, on.close, on.choose: Int, on.call: Kin) {
 }
 
 // It's never disabled, so it keeps the focus, and the story can say why a call is refused.
-view CallButton(meal: Meal, ...button) {
+view CallButton(row: Row, ...button) {
   <button
     class="call plain"
-    class.coming={meal.is_coming}
-    aria-label="Call {meal.giraffe.title}"
-    aria-description={if meal.is_coming { "Coming" } else { "" }}
+    class.coming={row.is_coming}
+    aria-label="Call {row.giraffe.title}"
+    aria-description={if row.is_coming { "Coming" } else { "" }}
     ...
   >
-    if meal.is_coming { "Coming" } else { "Call" }
+    if row.is_coming { "Coming" } else { "Call" }
   </button>
 }

@@ -96,7 +96,7 @@ fn of_lapsed_call(kin: Kin) -> Text {
   "{kin.title} isn't coming after all, since that tree has nothing left."
 }
 
-// `mouthfuls` are those of the meal that has just ended.
+// `mouthfuls` are those of the visit that has just ended.
 fn of_choice(made: Choice, mouthfuls: [Size]) -> Text {
   "{why_it_left(made.kin.title, mouthfuls)} {where_it_goes(made)}"
 }

@@ -44,7 +44,7 @@ test "no line is longer than the one that the page keeps room for" {
     for course in Course.all {
       for is_together in [false, true] {
         made = Choice { ..mothering, kin, course, companion: :amani, is_together }
-        for meal in [0, 1, 999] { lines.push(of_choice(made, List.filled(meal, Size(90)))) }
+        for count in [0, 1, 999] { lines.push(of_choice(made, List.filled(count, Size(90)))) }
       }
     }
   }

@@ -102,7 +102,7 @@ pub fn Appetite.swallow(edit self, tree: Spot, mouthful: Size) -> Bool {
   false
 }
 
-pub fn Appetite.begin_meal(edit self, tree: Spot) {
+pub fn Appetite.begin_visit(edit self, tree: Spot) {
   @mouthfuls.clear()
   @last_standard = @standard(tree)
 }

@@ -12,8 +12,8 @@ fn browses_at(savanna: Savanna, kin: Kin) -> Berth? {
   if giraffe_of(savanna, kin).activity is :browsing(berth, _, _) { berth } else { none }
 }
 
-// A giraffe's leaves and cuts in a tree's diary.
-fn meal(savanna: Savanna, place: Spot, kin: Kin) -> (Int, Int) {
+// These are a giraffe's, in a tree's diary.
+fn leaves_and_cuts(savanna: Savanna, place: Spot, kin: Kin) -> (Int, Int) {
   diary = tree_at(savanna, place).diary
   (diary.leaves.eaten_by(kin), diary.cuts_by(kin))
 }
@@ -27,7 +27,8 @@ test "a walker turns for the tree that it's called to, eats there once, and goes
   run_until(edit savanna, 33)
   expect browses_at(savanna, :mosi) == Berth { tree: old_tree, side: :west }
   run_until(edit savanna, 55)
-  expect meal(savanna, old_tree, :mosi) == (48, 16) and walks_to(savanna, :mosi) == northern_tree
+  expect leaves_and_cuts(savanna, old_tree, :mosi) == (48, 16)
+    and walks_to(savanna, :mosi) == northern_tree
 }
 
 test "two that are called take a side each, and there's no room for a third" {
@@ -36,7 +37,7 @@ test "two that are called take a side each, and there's no room for a third" {
   expect savanna.call(:amani, old_tree) == :coming(:east)
   expect savanna.call(:nia, old_tree) == :no_room and walks_to(savanna, :nia) == quiet_tree
   run_until(edit savanna, 55)
-  expect [Kin.mosi, :amani, :nia].map(kin => meal(savanna, old_tree, kin))
+  expect [Kin.mosi, :amani, :nia].map(kin => leaves_and_cuts(savanna, old_tree, kin))
     == [(48, 16), (42, 14), (0, 0)]
 }
 
@@ -51,7 +52,8 @@ test "a later call replaces an earlier one, even to a bitter tree" {
   run_until(edit savanna, 28)
   expect browses_at(savanna, :mosi) == Berth { tree: bitter_tree, side: :west }
   run_until(edit savanna, 35)
-  expect meal(savanna, bitter_tree, :mosi) == (9, 3) and meal(savanna, old_tree, :mosi) == (0, 0)
+  expect leaves_and_cuts(savanna, bitter_tree, :mosi) == (9, 3)
+    and leaves_and_cuts(savanna, old_tree, :mosi) == (0, 0)
 }
 
 test "refused calls leave the savanna as it is where nobody was called" {
@@ -65,7 +67,7 @@ test "refused calls leave the savanna as it is where nobody was called" {
   expect savanna.herd == uncalled.herd and savanna.woodland == uncalled.woodland
 }
 
-test "a giraffe that's eating finishes its meal as it would have, and then comes" {
+test "a giraffe that's eating finishes its visit as it would have, and then comes" {
   var savanna = savanna_at(15), uncalled = savanna_at(15)
   expect savanna.call(:jabu, old_tree) == :coming(:west)
 

@@ -11,26 +11,26 @@ import ./wind { Wind }
 // Two giraffes are keeping company if their trees are this close.
 pub const near = 1100
 
-// Few meals last longer, since the tree turns bitter first.
-const longest_meal = 14
+// Few visits have more mouthfuls, since the tree turns bitter first.
+const longest_visit = 14
 
-// Four mouthfuls of sweet leaves, in the units of a Prospect's `meal`.
-const worthwhile_meal = 4 * leaves_per_bite * 100 * 100
+// Four mouthfuls of sweet leaves, in the units of a Prospect's `worth`.
+const worth_the_walk = 4 * leaves_per_bite * 100 * 100
 
 // A giraffe that has come to the upwind end of the woodland circles back, to start over.
 pub type Course = upwind | downwind | circling_back | called
 
 pub data Choice { kin: Kin, berth: Berth, course: Course, companion: Kin, is_together: Bool }
 
-// A free berth. `meal` is what it looks to be worth, `walk` is in ticks, and `upwind` runs from 100
-// for straight into the wind to -100 for straight down it.
-data Prospect { berth: Berth, meal: Int, walk: Int, upwind: Int }
+// A free berth. `worth` is what a visit looks to offer, `walk` is in ticks, and `upwind` runs from
+// 100 for straight into the wind to -100 for straight down it.
+data Prospect { berth: Berth, worth: Int, walk: Int, upwind: Int }
 
 // A giraffe can't see which trees are wary, but it has learned that those upwind seldom are. When
 // it's circling back, a long walk is the point, since it leaves more trees ahead.
 fn Prospect.promise(self, is_circling: Bool) -> Int {
-  if is_circling { return @meal * max(-@upwind * @walk, 1) }
-  @meal * (100 + @upwind * 7 / 10) / (@walk + longest_meal * ticks_per_mouthful / 2)
+  if is_circling { return @worth * max(-@upwind * @walk, 1) }
+  @worth * (100 + @upwind * 7 / 10) / (@walk + longest_visit * ticks_per_mouthful / 2)
 }
 
 // A call comes first. Without one, it's none if no free tree has anything that the giraffe can
@@ -58,7 +58,7 @@ pub fn choose(chooser: Giraffe, herd: [Giraffe], trees: [Tree], blowing: Wind) -
   }
 
   options = prospects(chooser, herd, trees, blowing)
-  is_circling = not options.any(option => option.upwind > 0 and option.meal >= worthwhile_meal)
+  is_circling = not options.any(option => option.upwind > 0 and option.worth >= worth_the_walk)
   best = try options.max_by(option => option.promise(is_circling))
 
   meeting_place = companion.berth()?.tree else companion.place
@@ -111,10 +111,10 @@ fn prospects(chooser: Giraffe, herd: [Giraffe], trees: [Tree], blowing: Wind) ->
     upwind = how_upwind(last_tree(chooser) else chooser.place, tree.place, blowing)
     for side in Side.all {
       berth = Berth { tree: tree.place, side }
-      meal = meal_hoped_for(chooser.kin, tree, side)
-      if meal == 0 or herd.any(other => other.holds(berth)) { continue }
+      worth = worth_hoped_for(chooser.kin, tree, side)
+      if worth == 0 or herd.any(other => other.holds(berth)) { continue }
       walk = chooser.place.distance_to(chooser.kin.doorstep(berth)) / chooser.kin.stride()
-      found.push(Prospect { berth, meal, walk, upwind })
+      found.push(Prospect { berth, worth, walk, upwind })
     }
   }
 
@@ -123,11 +123,11 @@ fn prospects(chooser: Giraffe, herd: [Giraffe], trees: [Tree], blowing: Wind) ->
 
 // A giraffe can see how many leaves are at its height, and how dark they've turned. A bitter tree
 // is bad twice over, since its mouthfuls are poorer and there will be fewer of them.
-fn meal_hoped_for(kin: Kin, tree: Tree, side: Side) -> Int {
+fn worth_hoped_for(kin: Kin, tree: Tree, side: Side) -> Int {
   claim (result != 0) == any twig in tree.crown.twigs { laws.is_food(twig, kin, side) }
 
   leaves = tree.crown.twigs.sum(twig => if kin.can_browse(twig, side) { twig.leaves() } else { 0 })
-  min(leaves, longest_meal * leaves_per_bite) * tree.sweetness() * tree.sweetness()
+  min(leaves, longest_visit * leaves_per_bite) * tree.sweetness() * tree.sweetness()
 }
 
 fn how_upwind(from: Spot, to: Spot, blowing: Wind) -> Int {

@@ -9,31 +9,31 @@ import ./wind { Wind }
 import ./woodland { Woodland }
 
 // Each giraffe's leaves and cuts, if it has any.
-fn meals(diary: Diary) -> Text {
+fn eaters(diary: Diary) -> Text {
   Kin.all
     .map(kin => "{kin.title} {diary.leaves.eaten_by(kin)}/{diary.cuts_by(kin)}")
-    .filter(meal => not meal.ends_with(" 0/0"))
+    .filter(eater => not eater.ends_with(" 0/0"))
     .join(", ")
 }
 
 test "at the opening, the diaries already tell who has eaten what" {
   savanna = savanna_at(0)
-  expect meals(tree_at(savanna, most_eaten_tree).diary) == "Amani 51/17, Jabu 49/17"
-  expect meals(tree_at(savanna, mosis_tree).diary) == "Mosi 33/11, Jabu 24/8"
-  expect meals(tree_at(savanna, old_tree).diary) == ""
+  expect eaters(tree_at(savanna, most_eaten_tree).diary) == "Amani 51/17, Jabu 49/17"
+  expect eaters(tree_at(savanna, mosis_tree).diary) == "Mosi 33/11, Jabu 24/8"
+  expect eaters(tree_at(savanna, old_tree).diary) == ""
 }
 
 test "ten minutes in, the diaries hold all of the herd's cuts" {
   savanna = savanna_at(600)
   expect savanna.woodland.trees.sum(tree => tree.diary.cuts.size) == 1880
-  expect meals(tree_at(savanna, middle_tree).diary)
+  expect eaters(tree_at(savanna, middle_tree).diary)
     == "Zuri 114/40, Jabu 27/9, Nia 110/37, Pip 33/11"
 }
 
 test "a dead tree's diary takes no more, and its leaves are still counted once it has gone" {
   var savanna = savanna_at(death_second)
   last_words = tree_at(savanna, old_tree).diary
-  expect meals(last_words) == "Mosi 57/19, Zuri 66/22, Amani 180/60, Jabu 54/18, Nia 135/44"
+  expect eaters(last_words) == "Mosi 57/19, Zuri 66/22, Amani 180/60, Jabu 54/18, Nia 135/44"
   run_until(edit savanna, death_second + 11)
   expect tree_at(savanna, old_tree).diary == last_words and savanna.woodland.gone.total() == 0
   run_until(edit savanna, death_second + 12)
@@ -51,7 +51,7 @@ test "a twig can be cut by several giraffes, and a fifth bite adds leaves but no
 
   // The twig is bare now, so this isn't a bite at all.
   expect tree.bite(20, :zuri, anywhere) == 0
-  expect meals(tree.diary) == "Mosi 3/0, Jabu 3/1, Nia 3/1, Pip 6/2"
+  expect eaters(tree.diary) == "Mosi 3/0, Jabu 3/1, Nia 3/1, Pip 6/2"
   expect tree.diary.cuts.map(cut => (cut.kin, cut.twig, cut.nip))
     == [(:nia, 20, 1), (:pip, 20, 2), (:pip, 20, 3), (:jabu, 20, 4)]
 }

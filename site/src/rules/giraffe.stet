@@ -44,7 +44,7 @@ pub fn Giraffe.berth(self) -> Berth? {
   }
 }
 
-// A berth is kept for a called giraffe, even while it's finishing a meal at another.
+// A berth is kept for a called giraffe, even while it's still eating at another.
 pub fn Giraffe.holds(self, berth: Berth) -> Bool { @berth() == berth or @call == berth }
 
 // It's still at a tree while it decides where to go from there.
@@ -119,7 +119,7 @@ fn Giraffe.walk(edit self, berth: Berth) {
   doorstep = @kin.doorstep(berth)
   @place = @place.toward(doorstep, @kin.stride())
   if @place == doorstep {
-    @appetite.begin_meal(berth.tree)
+    @appetite.begin_visit(berth.tree)
     @activity = :browsing(berth, none, 0)
     @call = none
   }
@@ -207,7 +207,7 @@ fn Giraffe.bite(edit self, edit woodland: Woodland, berth: Berth, index: Int, tw
   @taste(berth, leaves * woodland.trees[index].sweetness())
 }
 
-// This is the only way out of a meal.
+// This is the only way that a visit ends.
 fn Giraffe.taste(edit self, berth: Berth, mouthful: Size) {
   claim (@activity is :browsing(_, _, _))
     == not laws.is_too_poor(old @appetite.meals, berth.tree, mouthful)

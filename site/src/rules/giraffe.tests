@@ -14,7 +14,7 @@ fn two_trees() -> Woodland {
 }
 
 // Sends a giraffe to the tree at `trunk`, and returns it as it turns away.
-fn after_a_meal(edit woodland: Woodland, kin: Kin, side: Side) -> Giraffe {
+fn after_a_visit(edit woodland: Woodland, kin: Kin, side: Side) -> Giraffe {
   var giraffe = Giraffe.new(kin, Spot { x: 0, y: 800 })
   for tick in 0..1000 {
     woodland.tick(breeze, tick)
@@ -28,7 +28,7 @@ fn after_a_meal(edit woodland: Woodland, kin: Kin, side: Side) -> Giraffe {
 
 test "a giraffe eats until the first mouthful that's below its average" {
   var woodland = two_trees()
-  giraffe = after_a_meal(edit woodland, each(Kin.zuri, Kin.jabu), each(Side.west, Side.east))
+  giraffe = after_a_visit(edit woodland, each(Kin.zuri, Kin.jabu), each(Side.west, Side.east))
   mouthfuls = giraffe.appetite.mouthfuls
   expect mouthfuls.size > 8 and mouthfuls[0] == 300
   expect mouthfuls[..mouthfuls.size - 1].all(worth => worth >= 153)
@@ -38,7 +38,7 @@ test "a giraffe eats until the first mouthful that's below its average" {
 test "each giraffe carves its own side of the crown, at its own height" {
   kin = Kin.all[each(0..6)]
   var woodland = two_trees()
-  giraffe = after_a_meal(edit woodland, kin, :west)
+  giraffe = after_a_visit(edit woodland, kin, :west)
   nipped = woodland.trees[0].crown.twigs.filter(twig => twig.nips > 0)
   expect nipped.size >= 2 and giraffe.swallowed == nipped.sum(twig => twig.eaten)
   expect nipped.all(
@@ -46,20 +46,20 @@ test "each giraffe carves its own side of the crown, at its own height" {
   )
 }
 
-test "a tree that was warned gives less than half the meal" {
+test "a tree that was warned gives less than half as many leaves" {
   var calm = two_trees(), warned = two_trees()
   for tick in 0..150 {
     warned.tickle(1)
     warned.tick(breeze, tick)
   }
 
-  expect after_a_meal(edit warned, :zuri, :east).swallowed * 2
-    < after_a_meal(edit calm, :zuri, :east).swallowed
+  expect after_a_visit(edit warned, :zuri, :east).swallowed * 2
+    < after_a_visit(edit calm, :zuri, :east).swallowed
 }
 
 test "a giraffe that finds its tree gone moves on" {
   var woodland = Woodland()
-  expect after_a_meal(edit woodland, :pip, :west).appetite.mouthfuls == [0]
+  expect after_a_visit(edit woodland, :pip, :west).appetite.mouthfuls == [0]
 }
 
 test "a giraffe gets nothing from a tree that dies while it's reaching for a twig" {

@@ -3,7 +3,7 @@ import ./crown { Reach }
 import ./plain { Spot }
 import ./twig { Twig }
 
-// `devotion` is the percentage of a meal that a giraffe will give up to stay near its companion.
+// `devotion` is the percentage of a tree's promise that it will give up to stay near its companion.
 pub table Kin | title: Str | height: Int | devotion: Int | is_female: Bool {
   mosi        | "Mosi"     | 580         | 15            | false
   zuri        | "Zuri"     | 510         | 85            | true

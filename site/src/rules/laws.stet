@@ -193,25 +193,26 @@ spec fn new_mouthful(was: Appetite, now: Appetite) -> Size? {
   now.mouthfuls.get(was.mouthfuls.size)
 }
 
-spec fn meal_goes_on(was: Appetite, now: Appetite, food: Int) -> Bool {
+spec fn visit_goes_on(was: Appetite, now: Appetite, food: Int) -> Bool {
   now.meals == was.meals and now.food == was.food + food and now.ticks == was.ticks + 1
 }
 
-spec fn meal_ends(was: Appetite, now: Appetite, tree: Spot, food: Int) -> Bool {
+spec fn visit_ends(was: Appetite, now: Appetite, tree: Spot, food: Int) -> Bool {
   remembers_visit(was.meals, now.meals, tree, was.food + food, was.ticks + 1)
     and now.food == 0
     and now.ticks == 0
 }
 
 pub spec fn leaves_when_poor(was: Giraffe, now: Giraffe) -> Bool {
-  :browsing(berth, _, _) = was.activity else return meal_goes_on(was.appetite, now.appetite, 0)
+  :browsing(berth, _, _) = was.activity else return visit_goes_on(was.appetite, now.appetite, 0)
   stays = now.activity is :browsing(kept, _, _) and kept == berth
   worth = new_mouthful(was.appetite, now.appetite)
-    else return stays and meal_goes_on(was.appetite, now.appetite, 0)
+    else return stays and visit_goes_on(was.appetite, now.appetite, 0)
   if is_too_poor(was.appetite.meals, berth.tree, worth) {
-    now.activity == :deciding(berth, 0) and meal_ends(was.appetite, now.appetite, berth.tree, worth)
+    now.activity == :deciding(berth, 0)
+      and visit_ends(was.appetite, now.appetite, berth.tree, worth)
   } else {
-    stays and meal_goes_on(was.appetite, now.appetite, worth)
+    stays and visit_goes_on(was.appetite, now.appetite, worth)
   }
 }
 

@@ -308,7 +308,7 @@ pub fn Savanna.call(edit self, kin: Kin, tree: Spot) -> Answer {
     }
   }
 
-  // No call takes a giraffe from its meal.
+  // No call takes a giraffe from a tree that it's browsing.
   claim every k, was in old @herd {
     was.activity is not :browsing(_, _, _) or @herd[k].activity == was.activity
   }
