@@ -44,7 +44,7 @@ fn verdict_of(giraffe: Giraffe) -> Text {
 fn Thoughts.facts(self) -> Text {
   (height, leaves) = ((F64(@kin.height) / 100.0).to_fixed(1), @swallowed.with_commas())
   if @gone == 0 { return "{height} m tall, {leaves} leaves eaten" }
-  whose = if @kin.is_female { "her" } else { "his" }
+  whose = @kin.pronouns.possessive
   "{height} m tall. {@gone.with_commas()} of {whose} {leaves} leaves came from trees that have gone."
 }
 

@@ -39,7 +39,10 @@ fn actors_from_far_to_near(world: World, scene: Scene) -> List<Actor> {
   var actors = world.figures.map(figure => Actor.giraffe(figure.pose(scene.time)))
   for tree in world.savanna.woodland.trees {
     var shape = Acacia.of(tree, scene, world.between)
-    if world.followed() is some(kin) { shape.unveil(Cutout.at(world.figures[Int(kin)].ground)) }
+    if world.followed() is some(kin) {
+      shape.veil_if_hiding(Cutout.at(world.figures[Int(kin)].ground))
+    }
+
     if world.tree_being_read() is some(open) and acacia.is_in_front(tree, open) { shape.veil = 1 }
     carving = if world.subject == :tree(tree.number) { ghosts.of_tree(tree) } else { [] }
     actors.push(:tree(shape, gpu.Buffer.of(acacia.sprigs(tree)), carving))

@@ -78,7 +78,7 @@ pub table introduction(kin: Kin) -> Str {
 
 pub fn of_call(called: Giraffe, answer: Answer) -> Text {
   name = called.kin.title
-  (subject, whose) = if called.kin.is_female { ("she", "her") } else { ("he", "his") }
+  (subject, whose) = (called.kin.pronouns.subject, called.kin.pronouns.possessive)
   match answer {
     :coming(_) if called.activity is :browsing(_, _, _) =>
       "{name} is coming, as soon as {subject} has finished eating."
@@ -111,7 +111,7 @@ fn why_it_left(name: Str, mouthfuls: [Size]) -> Text {
 }
 
 fn where_it_goes(made: Choice) -> Text {
-  (subject, friend) = (if made.kin.is_female { "She" } else { "He" }, made.companion.title)
+  (subject, friend) = (made.kin.pronouns.capitalized, made.companion.title)
   match (made.course, made.is_together) {
     (:upwind, true) => "{subject} walks into the wind, and keeps near {friend}."
     (:upwind, false) => "{subject} walks into the wind without {friend}."

@@ -102,7 +102,7 @@ pub fn Acacia.giggle(self) -> F32 { smoothstep(1, 0.2, @since_tickled) }
 pub fn Acacia.opacity(self) -> F32 { smoothstep(1, 0.75, @withering) * (1 - @veil * 0.88) }
 
 // Makes the tree faint, if it stands between the viewer and a giraffe that they're following.
-pub fn Acacia.unveil(edit self, giraffe: Cutout) {
+pub fn Acacia.veil_if_hiding(edit self, giraffe: Cutout) {
   own = @cutout.from_picture(giraffe.foot)
   @veil = smoothstep(@radius + 1.5, @radius, own.x.abs()) * smoothstep(0, 0.8, own.y)
     * smoothstep(@height - 0.5, @height - 1.5, own.y)

@@ -1,14 +1,14 @@
 // White streaks that show the wind where there's no scent on it.
 import gpu
 import graphics { RenderPass }
-import shading { Quad, Rgba, Vec2, floor, fract, sin, smoothstep, srgb, vec2 }
+import shading { Quad, Rgba, Vec2, floor, fract, sin, smoothstep, vec2 }
+import ./paper { chalk }
 import ./scene { Scene }
 import ./stage { chance }
 
 const streak_count = 12
 const seconds_in_sight: F32 = 4
 const half_width: F32 = 0.5
-const chalk = srgb(0xfffdf4)
 
 // `age` runs from 0.0 to 1.0.
 pub data Streak { from: Vec2, to: Vec2, age: F32 }

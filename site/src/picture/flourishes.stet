@@ -4,6 +4,7 @@ import gpu
 import graphics { RenderPass }
 import shading { Quad, Vec2, sin, smoothstep, srgb, vec2 }
 import ./acacia { Acacia }
+import ./paper { chalk }
 import ./pose { Pose }
 import ./scene { Scene }
 import ./shapes { melt, oval, taper }
@@ -12,7 +13,6 @@ import ./stage { chance }
 const birds_in_a_tree = 7
 const starling_blue = srgb(0x1f5fc0)
 const starling_breast = srgb(0xf08a3c)
-const chalk = srgb(0xfffdf4)
 const rose = srgb(0xe8456b)
 
 // `size` is negative for one that's flying west.

@@ -6,11 +6,10 @@ import shading { Quad, Rgb, Rgba, Vec2, mix, smoothstep, srgb, vec2 }
 import ../rules/kin { Kin }
 import ../rules/tree { Tree }
 import ./acacia { Acacia, Stick }
+import ./paper { chalk }
 import ./scene { Scene }
 import ./shapes { taper }
 import ./stage { meters }
-
-const chalk = srgb(0xfffdf4)
 
 // In meters: the height of a ghost's box, its radius at the root and at the tip, and its outline.
 const thickness: F32 = 0.18

@@ -1,11 +1,10 @@
 // The marks that answer a touch: a ring for a tap, and an arrow for a drag.
 import gpu
 import graphics { RenderPass }
-import shading { Quad, Vec2, smoothstep, srgb, vec2 }
+import shading { Quad, Vec2, smoothstep, vec2 }
+import ./paper { chalk }
 import ./scene { Scene }
 import ./shapes { taper }
-
-const chalk = srgb(0xfffdf4)
 
 // A tap has the same `from` and `to`. `fade` runs from 0.0 to 1.0.
 pub data Mark { from: Vec2, to: Vec2, fade: F32 = 0 }

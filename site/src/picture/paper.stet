@@ -1,6 +1,9 @@
 // The grain of the page that the picture is painted on.
 import graphics { RenderPass }
-import shading { gray, noise, rgb, smoothstep, vec2 }
+import shading { gray, noise, rgb, smoothstep, srgb, vec2 }
+
+// The white of whatever is drawn over the paint.
+pub const chalk = srgb(0xfffdf4)
 
 pub fn draw(edit pass: RenderPass) {
   pass.fill_with_alpha(:multiply, pixel => {

@@ -113,7 +113,7 @@ test "the tree that a followed giraffe is browsing doesn't fade" {
     for k, giraffe in world.savanna.herd {
       :browsing(berth, _, _) = giraffe.activity else continue
       var shape = shape_of(world, tree_at(world.savanna, berth.tree))
-      shape.unveil(Cutout.at(world.figures[k].ground))
+      shape.veil_if_hiding(Cutout.at(world.figures[k].ground))
       expect shape.opacity() == 1
     }
   }

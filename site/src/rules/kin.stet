@@ -3,14 +3,19 @@ import ./crown { Reach }
 import ./plain { Spot }
 import ./twig { Twig }
 
+pub table Pronouns | subject: Str | capitalized: Str | possessive: Str {
+  she              | "she"        | "She"            | "her"
+  he               | "he"         | "He"             | "his"
+}
+
 // `devotion` is the percentage of a tree's promise that it will give up to stay near its companion.
-pub table Kin | title: Str | height: Int | devotion: Int | is_female: Bool {
-  mosi        | "Mosi"     | 580         | 15            | false
-  zuri        | "Zuri"     | 510         | 85            | true
-  amani       | "Amani"    | 460         | 55            | true
-  jabu        | "Jabu"     | 410         | 35            | false
-  nia         | "Nia"      | 350         | 70            | true
-  pip         | "Pip"      | 290         | 90            | false
+pub table Kin | title: Str | height: Int | devotion: Int | pronouns: Pronouns {
+  mosi        | "Mosi"     | 580         | 15            | :he
+  zuri        | "Zuri"     | 510         | 85            | :she
+  amani       | "Amani"    | 460         | 55            | :she
+  jabu        | "Jabu"     | 410         | 35            | :he
+  nia         | "Nia"      | 350         | 70            | :she
+  pip         | "Pip"      | 290         | 90            | :he
 }
 
 // Centimeters in a tick. The young ones trot to keep up.

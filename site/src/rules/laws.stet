@@ -1,5 +1,6 @@
-// The brief's rules, as the claims in the other files state them. Most compare what `was` with what
-// is `now`. Nothing here runs, so don't share it with the code: one slip would then change both.
+// The savanna's rules, for browsing, warnings, calls and diaries, in the terms that the other
+// files' claims use. Most compare what `was` with what is `now`. Nothing here runs. It repeats the
+// code on purpose, so don't share it with the code: one slip would then change both.
 import ./air { Puff, lifetime }
 import ./appetite { Appetite, Meal, meals_remembered, ticks_per_mouthful }
 import ./calls { Answer }

@@ -1,5 +1,5 @@
-// The rules of the brief, as someone would check them by watching one tick. It reads the savanna's
-// fields and does its own sums, so that it shares no mistake with the code or with the claims.
+// The rules of browsing and warnings, as someone would check them by watching one tick. It reads
+// the savanna's fields and does its own sums, so it shares no mistake with the code or the claims.
 import ./air { Puff }
 import ./appetite { Meal }
 import ./giraffe { Giraffe }
