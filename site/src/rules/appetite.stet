@@ -6,6 +6,9 @@ import ./plain { Spot }
 pub const ticks_per_mouthful = 10
 pub const meals_remembered = 5
 
+// No tree can stand here. It's where a giraffe had the meal that it arrives remembering.
+const beyond_the_plain = Spot { x: 0, y: -1 }
+
 // What a giraffe got from one tree, and how long it took, including the walk there. Visits in a row
 // to one tree make one meal.
 pub data Meal { tree: Spot, food: Size, ticks: Size }
@@ -21,14 +24,14 @@ pub type Appetite {
 }
   claim @meals.size <= meals_remembered
 
-  // No tree stands south of 0, so wherever it eats, it has a meal from somewhere else to go by.
+  // Wherever on the plain it eats, it has a meal from somewhere else to go by.
   claim every tree: Spot {
-    tree.y < 0 or any meal in @meals { meal.tree != tree }
+    tree == beyond_the_plain or any meal in @meals { meal.tree != tree }
   }
 
-// A giraffe arrives remembering one ordinary meal, from somewhere beyond the plain.
+// A giraffe arrives remembering one ordinary meal.
 pub fn Appetite.new() -> Appetite {
-  Appetite { meals: [Meal { tree: Spot { x: 0, y: -1 }, food: 2600, ticks: 170 }] }
+  Appetite { meals: [Meal { tree: beyond_the_plain, food: 2600, ticks: 170 }] }
 }
 
 // The food and the ticks of the remembered meals at other trees than this one.

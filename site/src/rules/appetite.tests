@@ -41,3 +41,5 @@ test "visits in a row to one tree are one meal, with all of their food and time"
   for _ in 0..9 { visit(edit appetite, yonder, 700, 20) }
   expect appetite.meals == earlier + [Meal { tree: yonder, food: 6900, ticks: 480 }]
 }
+
+expect not beyond_the_plain.is_on_plain()

@@ -1,6 +1,7 @@
 // Whether a giraffe can answer the viewer's call to a tree, and which side it takes.
+import ./berths { has_leaves, is_open }
 import ./giraffe { Giraffe }
-import ./kin { Berth, Kin, Side }
+import ./kin { Side }
 import ./laws
 import ./tree { Tree }
 
@@ -18,8 +19,7 @@ pub fn answer(called: Giraffe, herd: [Giraffe], tree: Tree) -> Answer {
   // The two walks end equally far from the trunk, so the shorter is to the side that it's on.
   sides: [Side; 2] = if called.place.x <= tree.place.x { [:west, :east] } else { [:east, :west] }
   for side in sides {
-    is_free = not herd.any(other => other.holds(Berth { tree: tree.place, side }))
-    if is_free and has_leaves(tree, called.kin, side) { return :coming(side) }
+    if is_open(tree, called.kin, side, herd) { return :coming(side) }
   }
 
   :no_room
@@ -30,8 +30,4 @@ pub fn has_lapsed(called: Giraffe, trees: [Tree]) -> Bool {
   berth = called.call else return false
   called.activity is not :walking(_)
     and not trees.any(tree => tree.place == berth.tree and has_leaves(tree, called.kin, berth.side))
-}
-
-fn has_leaves(tree: Tree, kin: Kin, side: Side) -> Bool {
-  tree.is_grown() and tree.crown.twigs.any(twig => kin.can_browse(twig, side))
 }

@@ -3,6 +3,7 @@ import ./helpers {
   anywhere, bitter_tree, death_second, jabus_tree, northern_tree, old_tree, quiet_tree, run_until,
   savanna_at, second_of, tree_at, walks_to,
 }
+import ./kin { Berth, Kin }
 import ./plain { Spot }
 import ./savanna { Savanna }
 

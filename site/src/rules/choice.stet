@@ -1,5 +1,6 @@
 // Which crown a giraffe tries next, and whether it stays near a shorter companion.
 import ./appetite { ticks_per_mouthful }
+import ./berths
 import ./giraffe { Giraffe }
 import ./kin { Berth, Kin, Side }
 import ./laws
@@ -22,7 +23,7 @@ pub type Course = upwind | downwind | circling_back | called
 
 pub data Choice { kin: Kin, berth: Berth, course: Course, companion: Kin, is_together: Bool }
 
-// A free berth. `worth` is what a visit looks to offer, `walk` is in ticks, and `upwind` runs from
+// An open berth. `worth` is what a visit looks to offer, `walk` is in ticks, and `upwind` runs from
 // 100 for straight into the wind to -100 for straight down it.
 data Prospect { berth: Berth, worth: Int, walk: Int, upwind: Int }
 
@@ -107,12 +108,12 @@ fn prospects(chooser: Giraffe, herd: [Giraffe], trees: [Tree], blowing: Wind) ->
 
   var found = List<Prospect>()
   for tree in trees {
-    if not tree.is_grown() or last_tree(chooser) == tree.place { continue }
+    if last_tree(chooser) == tree.place { continue }
     upwind = how_upwind(last_tree(chooser) else chooser.place, tree.place, blowing)
     for side in Side.all {
+      if not berths.is_open(tree, chooser.kin, side, herd) { continue }
       berth = Berth { tree: tree.place, side }
       worth = worth_hoped_for(chooser.kin, tree, side)
-      if worth == 0 or herd.any(other => other.holds(berth)) { continue }
       walk = chooser.place.distance_to(chooser.kin.doorstep(berth)) / chooser.kin.stride()
       found.push(Prospect { berth, worth, walk, upwind })
     }
