@@ -51,11 +51,14 @@ spec fn has_the_same_body(was: Giraffe, now: Giraffe) -> Bool {
 }
 
 // A giraffe that has only just left a tree doesn't set out in the same tick.
-pub spec fn only_sets_out(was: Giraffe, now: Giraffe) -> Bool {
+pub spec fn only_changes_course(was: Giraffe, now: Giraffe) -> Bool {
   has_the_same_body(was, now)
-    and now.call == was.call
     and (now.activity == was.activity
       or (was.activity is :deciding(_, ticks) and ticks > 0 and now.activity is :walking(_)))
+}
+
+pub spec fn only_sets_out(was: Giraffe, now: Giraffe) -> Bool {
+  only_changes_course(was, now) and now.call == was.call
 }
 
 // Shapes last, and each leaf is eaten once.

@@ -75,6 +75,7 @@ pub fn Savanna.new(seed: u32) -> Savanna {
   Savanna { woodland, herd, weather: Weather.new(pi * 0.02), rng }
 }
 
+// The wind turns, the woodland ages, each giraffe takes its turn, and those that are ready move on.
 pub fn Savanna.tick(edit self) {
   spec trees = (old self).woodland.trees
   spec herd = (old self).herd
@@ -129,23 +130,12 @@ pub fn Savanna.tick(edit self) {
 
   @ticks += 1
   @weather.tick()
-  @woodland.tick(@weather.wind(), @ticks)
-  @woodland.clear_dead_wood()
-  @sow()
-  spec unbrowsed = @woodland.trees
-  prove every now in unbrowsed {
-    laws.is_seedling(now)
-      or any was in trees { laws.is_same_tree(was, now) and laws.tree_lasts(was, now) }
-  }
-
-  prove every was in trees {
-    every now in unbrowsed {
-      if laws.is_same_tree(was, now) { laws.only_ages(was, now, @woodland.air.puffs) }
-    }
-  }
-
-  prove laws.shapes_last(trees, unbrowsed)
+  @age_the_woodland()
+  spec aged = @woodland.trees
   @browse()
+
+  // The claims above are about a whole tick, and those two steps each speak only of their own half.
+  // Browsing keeps the trees in order, so `aged[t]` is how `now` stood between them.
   prove every was in trees {
     every t, now in @woodland.trees {
       if laws.is_same_tree(was, now) {
@@ -154,18 +144,11 @@ pub fn Savanna.tick(edit self) {
     }
   } by {
     if laws.is_same_tree(was, now) {
-      aged_then_browsed(was, unbrowsed[t], now, herd, @herd, @woodland.air.puffs)
+      aged_then_browsed(was, aged[t], now, herd, @herd, @woodland.air.puffs)
     }
   }
 
-  spec browsers = @herd
-  @let_calls_lapse()
-  @send_on()
-  prove every k, giraffe in @herd {
-    giraffe.kin == browsers[k].kin
-      and giraffe.place == browsers[k].place
-      and giraffe.swallowed == browsers[k].swallowed
-  }
+  @move_on()
 }
 
 // Joins the two halves of a tick for one tree.
@@ -181,6 +164,46 @@ proof fn aged_then_browsed(
   require laws.bites_are_in_reach(aged, now, before, herd)
   require laws.credits_the_eaters(aged, now, before, herd) and laws.credits_the_cutters(aged, now)
   claim laws.ticks_lawfully(was, now, before, herd, puffs)
+}
+
+// The scent drifts, the trees smell it and grow, a withered one goes, and a seedling may come up.
+// That shifts the trees in their list, so the claims match them up by place.
+fn Savanna.age_the_woodland(edit self) {
+  spec trees = (old self).woodland.trees
+  claim identical(self, Savanna { ..old self, woodland: @woodland, rng: @rng })
+  claim laws.air_moves(old @woodland.air.puffs, @woodland.air.puffs, @weather.wind(), trees, @ticks)
+  claim every now in @woodland.trees {
+    laws.is_seedling(now)
+      or any was in trees { laws.is_same_tree(was, now) and laws.tree_lasts(was, now) }
+  }
+
+  claim every was in trees {
+    every now in @woodland.trees {
+      if laws.is_same_tree(was, now) { laws.only_ages(was, now, @woodland.air.puffs) }
+    }
+  }
+
+  claim laws.shapes_last(trees, @woodland.trees)
+
+  @woodland.tick(@weather.wind(), @ticks)
+  @woodland.clear_dead_wood()
+  @sow()
+}
+
+// A wild seedling takes the most open of a few places.
+fn Savanna.sow(edit self) {
+  claim identical(self, Savanna { ..old self, woodland: @woodland, rng: @rng })
+  claim identical(@woodland.air, old @woodland.air)
+  claim laws.only_adds_seedlings(old @woodland.trees, @woodland.trees)
+
+  if @ticks % (3 * ticks_per_second) != 0 or @woodland.trees.size >= wild_trees { return }
+  var clearing = @somewhere()
+  for _ in 0..8 {
+    other = @somewhere()
+    if @woodland.elbow_room(other) > @woodland.elbow_room(clearing) { clearing = other }
+  }
+
+  _ = @woodland.plant(clearing, edit @rng)
 }
 
 // The giraffes take turns, so each one finds what the last has left.
@@ -220,20 +243,16 @@ fn Savanna.browse(edit self) {
   }
 }
 
-// A wild seedling takes the most open of a few places.
-fn Savanna.sow(edit self) {
-  claim identical(self, Savanna { ..old self, woodland: @woodland, rng: @rng })
-  claim identical(@woodland.air, old @woodland.air)
-  claim laws.only_adds_seedlings(old @woodland.trees, @woodland.trees)
+// Calls lapse first, so that a giraffe whose call has lapsed chooses for itself.
+fn Savanna.move_on(edit self) {
+  // This only changes where a giraffe is going, so what's been shown of its bites still holds.
+  claim identical(@woodland, old @woodland) and @herd.size == old @herd.size
+  claim every k, was in old @herd { laws.only_changes_course(was, @herd[k]) }
+  claim every k, was in old @herd { laws.keeps_its_call(was, @herd[k], @woodland.trees) }
+  claim every k, was in old @herd { laws.moves_on(was, @herd[k], @herd, @woodland.trees) }
 
-  if @ticks % (3 * ticks_per_second) != 0 or @woodland.trees.size >= wild_trees { return }
-  var clearing = @somewhere()
-  for _ in 0..8 {
-    other = @somewhere()
-    if @woodland.elbow_room(other) > @woodland.elbow_room(clearing) { clearing = other }
-  }
-
-  _ = @woodland.plant(clearing, edit @rng)
+  @let_calls_lapse()
+  @send_on()
 }
 
 fn Savanna.let_calls_lapse(edit self) {
