@@ -62,7 +62,7 @@ view Heading() {
       "How to play"
       <Icon name={if @is_open { icons.chevron_up } else { icons.chevron_down }}/>
     </button>
-    <p>
+    <p class="instructions">
       "Drag to turn the wind. Tap a tree to tickle it, the grass to plant a grove, or a giraffe to follow it. Hold a tree to read its diary."
     </p>
     <p class="keys">
