@@ -9,12 +9,12 @@
   --radius: 12px;
   --paper: #fcf5e2;
   --ink: #43291c;
-  --ink-shadow: color-mix(in srgb, var(--ink) 25.1%, transparent);
-  --ink-line: color-mix(in srgb, var(--ink) 31.37%, transparent);
-  --ink-shade: color-mix(in srgb, var(--ink) 43.92%, transparent);
+  --ink-shadow: rgb(from var(--ink) r g b / calc(64 / 255));
+  --ink-line: rgb(from var(--ink) r g b / calc(80 / 255));
+  --ink-shade: rgb(from var(--ink) r g b / calc(112 / 255));
   --amber: #f09a12;
-  --amber-wash: color-mix(in srgb, var(--amber) 12.55%, transparent);
-  --amber-hover: color-mix(in srgb, var(--amber) 25.1%, transparent);
+  --amber-wash: rgb(from var(--amber) r g b / calc(32 / 255));
+  --amber-hover: rgb(from var(--amber) r g b / calc(64 / 255));
   --sweet: #5d9c4b;
   --bitter: #9c3a68;
 }
@@ -44,14 +44,15 @@ canvas {
 .notice { position: fixed; top: 45%; left: 50%; translate: -50%; padding: 1rem 1.5rem; }
 .notice ~ footer { visibility: hidden; }
 
-/* Nothing may move a Call button from under a finger. So words that change take the room of the
-   longest that they can be, and lie over it. */
-main:has(.diary) [data-longest] {
-  position: relative; display: block;
+/* These words take the room of the longest that they can be, as steady.stet explains. */
+.steady, .steady > span { display: block; }
+
+main:has(.diary) .steady {
+  position: relative;
   &::before {
     content: attr(data-longest); display: block; padding: var(--margins, 0); visibility: hidden;
   }
-  > * { position: absolute; inset: 0 0 auto; }
+  > span { position: absolute; inset: 0 0 auto; }
 }
 
 /* The header */
@@ -141,23 +142,25 @@ main:has(.diary) > footer { position: relative; inset: auto; margin-top: auto; }
 /* This is the story's place in the footer. In a narrow window it has a row to itself, unless that's
    also short. */
 .telling {
-  --margins: 0.5rem 1.2rem;
-  width: fit-content; font-size: 1.1rem; line-height: 1.3; font-style: italic;
-  @media (max-width: 44rem) { order: -1; width: 100%; font-size: 0.95rem; }
+  --margins: 0.5rem 1.2rem; --width: fit-content;
+  width: var(--width); font-size: 1.1rem; line-height: 1.3; font-style: italic;
+  @media (max-width: 44rem) { --width: 100%; order: -1; font-size: 0.95rem; }
   @media (max-height: 32rem) {
-    --margins: 0.3rem 0.6rem;
-    order: 0; width: fit-content; font-size: 0.75rem;
+    --margins: 0.3rem 0.6rem; --width: fit-content;
+    order: 0; font-size: 0.75rem;
   }
   @media (max-height: 40rem) and (orientation: portrait) {
     main:has(.diary) & { --margins: 0.3rem 0.6rem; font-size: 0.75rem; }
   }
+
+  /* A short line lies at the foot of the room that's kept for a long one. */
+  main:has(.diary) & .steady > span { inset: auto 0 0; }
 }
 
 .story {
-  width: inherit; padding: var(--margins);
+  display: block; width: var(--width); margin-inline: auto; padding: var(--margins);
   text-align: center; text-wrap: balance; pointer-events: none;
   @media (prefers-reduced-motion: no-preference) { animation: turn-page 0.5s; }
-  main:has(.diary) .telling & { inset: auto 0 0; margin-inline: auto; }
 }
 
 @keyframes turn-page { from { color: transparent; } }
@@ -235,7 +238,7 @@ main:has(.diary) {
   /* A shade at its foot says that there's more. At the end, paper that scrolls with it hides it. */
   background:
     linear-gradient(var(--paper) 0 0) bottom / 100% 1.2rem no-repeat local,
-    radial-gradient(farthest-side at bottom, var(--ink-shade), transparent)
+    radial-gradient(farthest-side at bottom in srgb, var(--ink-shade), transparent)
       bottom / 100% 1.2rem no-repeat,
     var(--paper);
 

@@ -8,7 +8,7 @@ import ./heights { Heights }
 import ./keys
 import ./plain_view { Plain }
 import ./play
-import ./story
+import ./steady { Steady }
 import ./vane { Vane }
 
 view Page() {
@@ -41,9 +41,11 @@ view Page() {
     <footer>
       <Vane/>
       if not play.story_line.is_empty() {
-        <div class="telling" data-longest={story.longest_line}>
-          <p class="story leaf" key={play.story_line}>{play.story_line}</p>
-        </div>
+        <p class="telling">
+          <Steady words={:story}>
+            <span class="story leaf" key={play.story_line}>{play.story_line}</span>
+          </Steady>
+        </p>
       }
       <Tools/>
     </footer>

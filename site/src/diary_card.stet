@@ -10,13 +10,9 @@ import ./rules/giraffe { Giraffe }
 import ./rules/kin { Kin }
 import ./rules/plain { Spot, ticks_per_second }
 import ./rules/tree { Tree }
+import ./steady { Steady }
 
 const warnings_listed = 3
-
-// The card keeps room for these, so that its buttons stay put as its words change.
-const longest_age = "This tree has died, 20 minutes 20 seconds old."
-const longest_cause = "A tree bitten by Amani"
-const longest_detail = "20 minutes 20 seconds ago, from 20 m to the southwest"
 
 pub data Row { giraffe: Kin, leaves: Int, cuts: Int, is_coming: Bool }
 pub Row is fields.Fields
@@ -111,7 +107,7 @@ pub view DiaryCard(pages: Pages, on.close, on.choose: Int, on.call: Kin) {
     <button class="close ghost icon small" aria-label="Close the diary" on.click={on.close()}>
       <Icon name={icons.x}/>
     </button>
-    <p class="facts" data-longest={longest_age}><span>{pages.age}</span></p>
+    <p class="facts"><Steady words={:age}>{pages.age}</Steady></p>
     <data_table.Table table={@table} label="Who has eaten here" cards={false}>
       view cell(row, field) {
         match field {
@@ -132,9 +128,9 @@ pub view DiaryCard(pages: Pages, on.close, on.choose: Int, on.call: Kin) {
       for notice in pages.notices {
         <li>
           <button class="plain" on.click={on.choose(notice.sender)}>
-            <strong data-longest={longest_cause}><span>{notice.cause}</span></strong>
+            <strong><Steady words={:cause}>{notice.cause}</Steady></strong>
             " "
-            <span class="facts" data-longest={longest_detail}><span>{notice.detail}</span></span>
+            <span class="facts"><Steady words={:detail}>{notice.detail}</Steady></span>
           </button>
         </li>
       }

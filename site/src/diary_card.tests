@@ -4,6 +4,7 @@ import ./helpers/tabs { eaters_shown, hold_key, open_without_drawing, press_and_
 import ./helpers/twin { twin_after }
 import ./rules/helpers { bitter_tree, middle_tree, nias_tree, quiet_tree, run_until, tree_at }
 import ./rules/savanna { Savanna }
+import ./steady { Words }
 
 expect [9, 10, 599, 600, 610, 6459].map(ticks => in_words(ticks)) == [
   "0 seconds",
@@ -143,4 +144,9 @@ fn windows_crowded_by_card(tab: BrowserTab) -> List<(Int, Int)> {
   }
 
   crowded
+}
+
+test "no age takes more letters than the one that the card keeps room for" {
+  ages = List.filled_by(31 * 60, second => in_words(second * ticks_per_second))
+  expect ages.map(age => "This tree has died, {age} old.".size).max() == Words.age.longest.size
 }

@@ -118,8 +118,8 @@ fn expect_steady(tab: BrowserTab, buttons: [BoundingBox]) {
   expect_leaves_to_fit(tab)
 
   // Words that outgrew their room would lie over their neighbors.
-  rooms = tab.bounding_boxes(css("[data-longest]"))
-  for k, words in tab.bounding_boxes(css("[data-longest] > *")) {
+  rooms = tab.bounding_boxes(css(".steady"))
+  for k, words in tab.bounding_boxes(css(".steady > span")) {
     expect words.height <= rooms[k].height
   }
 }

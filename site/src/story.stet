@@ -1,4 +1,5 @@
-// The storyteller, who puts what's happening into a line at the foot of the page.
+// The storyteller, who puts what's happening into a line at the foot of the page. No line may be
+// longer than the one in steady.stet.
 import ./planting { Outcome }
 import ./rules/calls { Answer }
 import ./rules/choice { Choice }
@@ -34,9 +35,6 @@ pub fn Story.narrate(edit self, savanna: Savanna, followed: Kin?) {
     if followed is none or followed == kin { @tell(of_lapsed_call(kin)) }
   }
 }
-
-// The page keeps room for this while a diary is open, so no line may be longer.
-pub const longest_line = "After 100 mouthfuls, Amani finds the pickings poor. She finds nothing good upwind, and circles back."
 
 pub const tickled = "The tree giggles, and cries “Giraffe!” Its neighbors downwind will believe it."
 

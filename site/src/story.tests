@@ -7,6 +7,7 @@ import ./rules/helpers { tick_at }
 import ./rules/kin { Berth }
 import ./rules/plain { Spot }
 import ./rules/woodland { Obstacle }
+import ./steady { Words }
 import ./world { World }
 
 const mothering = Choice {
@@ -49,7 +50,7 @@ test "no line is longer than the one that the page keeps room for" {
     }
   }
 
-  expect lines.map(line => line.char_count()).max() == longest_line.char_count()
+  expect lines.map(line => line.char_count()).max() == Words.story.longest.char_count()
 }
 
 test "the story opens with the idea, and goes on to what the giraffes decide" with test_tabs {

@@ -2,6 +2,7 @@
 import icons { Icon }
 import math { pi }
 import ./play
+import ./steady { Steady }
 
 pub const eighth_turn = pi / 4.0
 
@@ -38,8 +39,6 @@ pub view Vane() {
     >
       <Icon name={icons.rotate_cw}/>
     </button>
-    <p data-longest="Wind from the southwest">
-      <span>"Wind from the {source_of(play.wind_degrees)}"</span>
-    </p>
+    <p><Steady words={:wind}>"Wind from the {source_of(play.wind_degrees)}"</Steady></p>
   </section>
 }
