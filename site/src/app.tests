@@ -1,6 +1,7 @@
-import test_tabs { open_tab }
+import test_tabs { css, open_tab, wait }
 import ./helpers/looking { color_at }
-import ./helpers/tabs { open_savanna, pass_time }
+import ./helpers/playing { opening_line }
+import ./helpers/tabs { eaters_shown, open_savanna, open_without_drawing, pass_time }
 
 with test_tabs
 
@@ -17,4 +18,31 @@ test "there's a blue sky over a green plain, even after the GPU has been lost" {
 
 test "a browser without WebGPU is told so" {
   expect open_tab("/").is_visible("This page needs WebGPU.")
+}
+
+test "README.md's first visit goes as it says, for a quick reader or a slow one" {
+  set_time_limit(12m)
+  (tab, pause) = (open_without_drawing(), each(2s, 15s))
+  tab.resize(1280, 720)
+  tab.set_frame_rate(4)
+  expect tab.texts(css(".story")) == [opening_line]
+  for (key, words) in [("t", "The tree giggles"), ("left", "The wind swings"), ("g", "Old Mosi")] {
+    wait(pause)
+    tab.press(key)
+    wait(250ms)
+    expect tab.has_text(css(".story"), words)
+  }
+
+  expect tab.texts(css("aside h2")) == ["Mosi"] and not tab.is_visible("Wind from the west")
+  wait(pause)
+  tab.press("r")
+  wait(pause)
+  expect tab.texts(css("aside h2")) == ["A tree's diary"] and eaters_shown(tab) != ""
+  tab.click("Call Pip")
+  wait(250ms)
+  expect tab.has_text(css(".story"), "Pip")
+  for key in ["escape", "h"] { tab.press(key) }
+  wait(250ms)
+  expect tab.count(css("aside")) == 0
+    and tab.attribute("Hurry time along", "aria-pressed") == "true"
 }

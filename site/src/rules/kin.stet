@@ -8,7 +8,7 @@ pub table Pronouns | subject: Str | capitalized: Str | possessive: Str {
   he               | "he"         | "He"             | "his"
 }
 
-// `devotion` is the percentage of a tree's promise that it will give up to stay near its companion.
+// `devotion` is the percentage of its best prospect that a giraffe will give up for company.
 pub table Kin | title: Str | height: Int | devotion: Int | pronouns: Pronouns {
   mosi        | "Mosi"     | 580         | 15            | :he
   zuri        | "Zuri"     | 510         | 85            | :she
