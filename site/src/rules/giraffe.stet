@@ -106,6 +106,12 @@ pub fn Giraffe.tick(edit self, edit woodland: Woodland) {
     laws.credits(was, woodland.trees[k], @kin, laws.swallowed_at(was.place, old self, self))
   }
 
+  claim identical(woodland.gone, old woodland.gone)
+  claim every kin: Kin {
+    laws.leaves_entered(woodland.trees, kin) - laws.leaves_entered(trees, kin)
+      == (if kin == @kin { @swallowed - old @swallowed } else { 0 })
+  }
+
   @was = @place
   @appetite.tick()
   match @activity {
@@ -201,6 +207,20 @@ fn Giraffe.bite(edit self, edit woodland: Woodland, berth: Berth, index: Int, tw
     (bitten.place.x + target.offset() - @place.x).abs() < @kin.height
       and (bitten.place.y - @place.y).abs() <= 100
   }
+
+  // Only that twig changes, and the bite is entered at its tree alone.
+  claim woodland.trees.size == old woodland.trees.size
+  claim every k, was in old woodland.trees { k == index or identical(woodland.trees[k], was) }
+  claim every j, was in bitten.crown.twigs {
+    spec now = woodland.trees[index].crown.twigs[j]
+    now == was
+      or (j == twig
+        and @swallowed > old @swallowed
+        and now.sprouted == was.sprouted
+        and now.eaten - was.eaten == @swallowed - old @swallowed)
+  }
+
+  claim laws.credits(bitten, woodland.trees[index], @kin, @swallowed - old @swallowed)
 
   leaves = woodland.bite(index, twig, @kin, @kin.reach(@place))
   @swallowed += leaves
