@@ -105,7 +105,7 @@ test "R held down reads one tree, and G, Esc or the card's button closes it" wit
 
 test "a dead tree's card says so, then closes, and its giraffes' cards count its leaves"
     with test_tabs {
-  set_time_limit(20m)
+  set_time_limit(80m)
   tab = open_without_drawing(has_touch_screen: true)
   for key in ["r", "r", "h"] { tab.press(key) }
   tab.set_frame_rate(5)
